@@ -1,0 +1,18 @@
+# Notes
+
+## Open questions about the spec
+- **What does a node that conflicts with itself mean?** It can't be chosen, and yet it may have no
+  chosen neighbor to explain why, so the spec's two promises can't both be kept. It's refused.
+- **What does the budget count?** The spec doesn't say. It counts steps of work and not time, so
+  the same call always gives the same answer.
+- **Which reductions are "the reductions it used"?** Those made on the whole graph, before any
+  branching. One made inside a branch is only safe given that branch's guess, so it isn't listed.
+
+## Rules that must always hold
+1. No two chosen nodes conflict.
+2. Every rejected node of positive weight has a chosen neighbor.
+3. Reductions never change the best attainable total.
+4. No conflict-free selection weighs more than the upper bound, however small the budget.
+5. The answer's weight is the exact sum of its nodes, and it's called optimal only when that meets
+   the bound.
+6. The search stops when its budget is spent, and given enough budget it finds the optimum.
