@@ -1,0 +1,56 @@
+// Bounds the best total from above, by covering the nodes' weights with cliques.
+//
+// A clique is a set of nodes that all conflict, so a selection has at most one of them. Taking
+// some amount off the weight of each therefore costs any selection at most that amount. Once every
+// weight is 0, the amounts add up to a bound.
+import ./graph { Graph }
+import ./selection { Weight, live_nodes }
+
+// Returns a total that no conflict-free selection exceeds, and adds the work done to `steps`.
+pub fn cover_bound(graph: Graph, weights: [Weight], edit steps: Int) -> Int {
+  var uncovered = copy weights, bound = 0
+  var clique = List<Size>(), amounts = List<Weight>()
+
+  // A node with few neighbors has few cliques to choose from, so it goes first.
+  var order = live_nodes(weights)
+  order.sort_by_int(node => graph.degree(node))
+  for node in order {
+    while uncovered[node] > 0 {
+      grow_clique(graph, uncovered, node, edit clique, edit steps)
+      amount = amount_to_cover(uncovered, clique, edit amounts)
+      for member in clique { uncovered[member] = max(uncovered[member] - amount, 0) }
+      bound += amount
+    }
+  }
+
+  bound
+}
+
+// Replaces `clique` with one that has `first`, and as many of its live neighbors as fit.
+fn grow_clique(
+  graph: Graph,
+  weights: [Weight],
+  first: Size,
+  edit clique: List<Size>,
+  edit steps: Int,
+) {
+  clique.clear()
+  clique.push(first)
+  for node in graph.neighbors(first) {
+    if weights[node] == 0 { continue }
+    misfit = clique[1..].find_where(member => not graph.are_neighbors(member, node))
+    steps += misfit else clique.size
+    if misfit is none { clique.push(node) }
+  }
+
+  steps += graph.degree(first)
+}
+
+// The clique's least weight would waste nothing, but may finish only one node, which takes cubic
+// time on a large clique. So this picks the least amount that finishes a quarter of the nodes.
+fn amount_to_cover(weights: [Weight], clique: [Size], edit scratch: List<Weight>) -> Weight {
+  scratch.clear()
+  for member in clique { scratch.push(weights[member]) }
+  scratch.sort()
+  scratch[(clique.size - 1) / 4]
+}

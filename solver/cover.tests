@@ -1,0 +1,25 @@
+import ./model { Problem, random_problem, ring, small_problem }
+
+fn bound_of(problem: Problem) -> Int {
+  var steps = 0
+  graph = Graph.new(problem.weights.size, problem.conflicts)
+  cover_bound(graph, problem.weights.map(weight => Weight(weight)), edit steps)
+}
+
+test "a clique's bound is its heaviest node" {
+  clique = random_problem(1, 40, 1.0, 1, 1000)
+  expect bound_of(clique) == clique.weights.max()
+}
+
+test "a node's weight can be shared among cliques" {
+  expect bound_of(Problem { weights: [3, 7, 4], conflicts: [(0, 1), (1, 2)] }) == 7
+}
+
+test "an odd ring's bound is one too high" {
+  expect bound_of(Problem { weights: [1, 1, 1, 1, 1], conflicts: ring(5) }) == 3
+}
+
+test "the bound lies between the best total and the sum of all weights" (seed: Int) {
+  problem = small_problem(seed)
+  expect problem.best_total() <= bound_of(problem) <= problem.weights.sum()
+}

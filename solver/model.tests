@@ -1,0 +1,51 @@
+// A slow and plain version of the problem for tests to compare with. It calls nothing of the
+// solver's.
+import random
+
+pub data Problem { weights: List<Int>, conflicts: List<(Int, Int)> }
+
+// Tries every selection. It takes at most 63 nodes.
+pub fn Problem.best_total(self) -> Int {
+  var clashes = List.filled(@weights.size, u64(0))
+  for (a, b) in @conflicts {
+    clashes[a] |= u64(1) << b
+    clashes[b] |= u64(1) << a
+  }
+
+  best_from(@weights, clashes, 0, 0)
+}
+
+fn best_from(weights: [Int], clashes: [u64], node: Int, chosen: u64) -> Int {
+  if node == weights.size { return 0 }
+  without = best_from(weights, clashes, node + 1, chosen)
+  if (clashes[node] & chosen) != 0 or weights[node] <= 0 { return without }
+  max(without, weights[node] + best_from(weights, clashes, node + 1, chosen | (u64(1) << node)))
+}
+
+pub fn Problem.is_conflict_free(self, nodes: [Size]) -> Bool {
+  chosen = Set.of(nodes.map(node => Int(node)))
+  chosen.size == nodes.size and not @conflicts.any(((a, b)) => chosen.has(a) and chosen.has(b))
+}
+
+pub fn Problem.total(self, nodes: [Size]) -> Int { nodes.sum(node => @weights[node]) }
+
+// Each pair of nodes conflicts with the given chance, and the weights are in `lightest..=heaviest`.
+pub fn random_problem(seed: Int, size: Size, chance: F64, lightest: Int, heaviest: Int) -> Problem {
+  var rng = random.new(seed), conflicts = List<(Int, Int)>()
+  for a in 0..size {
+    for b in 0..a {
+      if rng.chance(chance) { conflicts.push((a, b)) }
+    }
+  }
+
+  Problem { weights: List.filled_by(size, _ => rng.between(lightest, heaviest)), conflicts }
+}
+
+// A problem of up to 14 nodes. The seed decides how dense it is, and how often weights tie.
+pub fn small_problem(seed: Int) -> Problem {
+  var rng = random.new(seed)
+  heaviest = [1, 3, 10, 1000][rng.below(4)]
+  random_problem(seed, rng.below(15), rng.float(), rng.below(2), heaviest)
+}
+
+pub fn ring(size: Size) -> List<(Int, Int)> { List.filled_by(size, i => (i, (i + 1) % size)) }
