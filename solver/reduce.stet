@@ -1,0 +1,148 @@
+// Shrinks a problem by rules that keep its best total, and undoes them on a selection.
+//
+// No rule changes the edges. Each only lowers weights, and a node whose weight reaches 0 is gone.
+import ./graph { Graph }
+import ./selection { Weight, first_fit }
+import ./worklist { Worklist }
+
+// Why a node could be settled. Weights and neighbors are those that earlier reductions left.
+pub type Rule =
+  // It has no positive weight to begin with, so it's dropped.
+  | worthless
+  // It weighs at least as much as all its neighbors together, so it's kept and they're dropped.
+  | outweighs
+  // It has one neighbor, which is heavier. It's folded away: its weight comes off that neighbor's,
+  // and it's kept in the end unless the neighbor is.
+  | dangling
+  // Its neighbors all conflict with each other, so it's folded into all of them in the same way.
+  | clique
+  // Any selection that has it could have this neighbor instead at no loss, so it's dropped.
+  | dominated(Size)
+
+// `gain` is the weight that the reduction secures. It comes off the node and each neighbor, and
+// is 0 for a node that's dropped.
+pub data Reduction { rule: Rule, node: Size, gain: Int }
+
+// What's left of a problem, and the reductions that led there, in order. `gain` is their sum.
+pub data Reduced { weights: List<Weight>, reductions: List<Reduction>, gain: Int }
+
+// Reducing usually takes a few passes over the graph, but can take cubic time on a dense one. It
+// stops after this many passes' worth of steps, and leaves the rest to the search.
+const max_passes = 200
+
+// Applies the rules until none fits, and adds the work done to `steps`.
+pub fn reduce(graph: Graph, take weights: List<Weight>, edit steps: Int) -> Reduced {
+  var reduced = Reduced { weights, reductions: [], gain: 0 }
+  var worklist = Worklist.new(graph), around = List<Size>()
+  for node in reverse 0..graph.size() {
+    if reduced.weights[node] > 0 { worklist.add(graph, node) }
+  }
+
+  deadline = steps + max_passes * graph.entry_count
+  while steps < deadline and worklist.next(graph, edit steps) is some(node) {
+    if reduced.weights[node] == 0 { continue }
+    find_live_neighbors(graph, reduced.weights, node, edit around)
+    steps += 1 + graph.degree(node)
+
+    if folding_rule(graph, reduced.weights, node, around, edit steps) is some(rule) {
+      reduced.fold(rule, node, around)
+      for neighbor in around { worklist.add_lightened(graph, neighbor) }
+    } else if find_dominated(graph, reduced.weights, node, around, deadline, edit steps)
+        is some(loser) {
+      reduced.drop(loser, node)
+      worklist.add_lightened(graph, loser)
+    }
+  }
+
+  reduced
+}
+
+// Extends a selection from what the reductions left to one from the whole graph, which weighs
+// their gain more.
+pub fn undo(graph: Graph, reductions: [Reduction], take chosen: List<Size>) -> List<Size> {
+  for reduction in reverse reductions {
+    if reduction.gain > 0 { chosen.push(reduction.node) }
+  }
+
+  first_fit(graph, chosen)
+}
+
+fn find_live_neighbors(graph: Graph, weights: [Weight], node: Size, edit around: List<Size>) {
+  around.clear()
+  for neighbor in graph.neighbors(node) {
+    if weights[neighbor] > 0 { around.push(neighbor) }
+  }
+}
+
+// Returns a rule that lets a node be folded into `around`, its live neighbors.
+fn folding_rule(
+  graph: Graph,
+  weights: [Weight],
+  node: Size,
+  around: [Size],
+  edit steps: Int,
+) -> Rule? {
+  if around.sum(neighbor => weights[neighbor]) <= weights[node] { return :outweighs }
+  if around.size == 1 { return :dangling }
+  if is_clique(graph, around, edit steps) { :clique } else { none }
+}
+
+fn is_clique(graph: Graph, nodes: [Size], edit steps: Int) -> Bool {
+  for i, node in nodes {
+    for earlier in nodes[..i] {
+      steps += 1
+      if not graph.are_neighbors(node, earlier) { return false }
+    }
+  }
+
+  true
+}
+
+fn find_dominated(
+  graph: Graph,
+  weights: [Weight],
+  node: Size,
+  around: [Size],
+  deadline: Int,
+  edit steps: Int,
+) -> Size? {
+  for neighbor in around {
+    if steps >= deadline { break }
+    if dominates(graph, weights, node, around, neighbor, edit steps) { return neighbor }
+  }
+
+  none
+}
+
+// A selection that has `rival` has none of the rival's neighbors. So `node` can replace it if it
+// weighs as much as the rival and the rest of `around` together.
+fn dominates(
+  graph: Graph,
+  weights: [Weight],
+  node: Size,
+  around: [Size],
+  rival: Size,
+  edit steps: Int,
+) -> Bool {
+  var spare = weights[node] - weights[rival]
+  for other in around {
+    if spare < 0 { return false }
+    steps += 1
+    if other != rival and not graph.are_neighbors(rival, other) { spare -= weights[other] }
+  }
+
+  spare >= 0
+}
+
+fn Reduced.fold(edit self, rule: Rule, node: Size, around: [Size]) {
+  gain = @weights[node]
+  @weights[node] = 0
+  for neighbor in around { @weights[neighbor] = max(@weights[neighbor] - gain, 0) }
+  @gain += gain
+  @reductions.push(Reduction { rule, node, gain })
+}
+
+fn Reduced.drop(edit self, node: Size, winner: Size) {
+  @weights[node] = 0
+  @reductions.push(Reduction { rule: :dominated(winner), node, gain: 0 })
+}

@@ -1,0 +1,67 @@
+import random
+import ./model { Problem, ring, small_problem }
+import ./selection { greedy, weight_of }
+
+fn reduced(weights: [Int], conflicts: [(Int, Int)]) -> Reduced {
+  var steps = 0
+  reduce(Graph.new(weights.size, conflicts), weights.map(weight => Weight(weight)), edit steps)
+}
+
+test "a node that outweighs its neighbors is kept, even on a tie" {
+  result = reduced([4, 2, 9, 2], ring(4))
+  expect result.reductions[0] == Reduction { rule: :outweighs, node: 0, gain: 4 }
+  expect result.gain == 13
+}
+
+test "a dangling node is folded into its neighbor" {
+  result = reduced([5, 3, 3, 3, 3, 2], ring(5) + [(0, 5)])
+  expect result.reductions == [Reduction { rule: :dangling, node: 5, gain: 2 }]
+  expect result.weights == [3, 3, 3, 3, 3, 0]
+}
+
+test "a node whose neighbors all conflict is folded into them" {
+  result = reduced([4, 4, 3, 3, 3, 2], ring(5) + [(0, 5), (1, 5)])
+  expect result.reductions == [Reduction { rule: :clique, node: 5, gain: 2 }]
+  expect result.weights == [2, 2, 3, 3, 3, 0]
+}
+
+test "a node that a neighbor can always replace is dropped" {
+  result = reduced([2, 3, 3, 3, 3, 3], ring(5) + [(5, 4), (5, 0), (5, 1)])
+  expect result.reductions == [Reduction { rule: :dominated(5), node: 0, gain: 0 }]
+}
+
+test "no rule fits a ring of equal weights" {
+  expect reduced([1, 1, 1, 1, 1], ring(5)).reductions.is_empty()
+}
+
+test "a tree is reduced to nothing" (seed: Int) {
+  var rng = random.new(seed)
+  edges = List.filled_by(59, i => (i + 1, rng.below(i + 1)))
+  weights = List.filled_by(60, _ => rng.between(1, 20))
+  expect reduced(weights, edges).weights.all(weight => weight == 0)
+}
+
+test "a hub with many leaves takes a few passes" {
+  graph = Graph.new(2001, List.filled_by(2000, i => (0, i + 1)))
+  var weights = List.filled(2001, Weight(1)), steps = 0
+  weights[0] = 1999
+  expect reduce(graph, weights, edit steps).gain == 2000 and steps < 3 * graph.entry_count
+}
+
+test "reducing keeps the best total, and leaves nothing that a rule fits" (seed: Int) {
+  problem = small_problem(seed)
+  result = reduced(problem.weights, problem.conflicts)
+  rest = Problem { ..problem, weights: result.weights.map(weight => Int(weight)) }
+  expect result.gain + rest.best_total() == problem.best_total()
+  expect reduced(rest.weights, rest.conflicts).reductions.is_empty()
+}
+
+test "undoing adds the gain to a selection of what's left" (seed: Int) {
+  problem = small_problem(seed)
+  graph = Graph.new(problem.weights.size, problem.conflicts)
+  result = reduced(problem.weights, problem.conflicts)
+  part = greedy(graph, result.weights)
+  whole = undo(graph, result.reductions, part)
+  expect problem.is_conflict_free(whole)
+  expect problem.total(whole) >= result.gain + weight_of(result.weights, part)
+}

@@ -1,0 +1,48 @@
+// The nodes that wait to be examined. Those with few neighbors come out first, so that a hub is
+// examined once after all its dangling neighbors, and not once after each.
+import ./graph { Graph }
+
+// A node's bucket is the number of bits in its degree, and those before `lowest` are empty.
+pub type Worklist { buckets: List<List<Size>>, lowest: Size, states: List<State> }
+
+type State = idle | waiting | lightened
+
+pub fn Worklist.new(graph: Graph) -> Worklist {
+  Worklist { buckets: [], lowest: 0, states: List.filled(graph.size(), State.idle) }
+}
+
+// Adds a node, unless it's waiting already.
+pub fn Worklist.add(edit self, graph: Graph, node: Size) {
+  if @states[node] != :idle { return }
+  @states[node] = :waiting
+  bucket = 64 - Int(u64(graph.degree(node)).leading_zeros())
+  while @buckets.size <= bucket { @buckets.push([]) }
+  @buckets[bucket].push(node)
+  @lowest = min(@lowest, bucket)
+}
+
+// Adds a node whose weight has fallen. A rule may now fit its neighbors, so they're added when it
+// comes out.
+pub fn Worklist.add_lightened(edit self, graph: Graph, node: Size) {
+  @add(graph, node)
+  @states[node] = :lightened
+}
+
+pub fn Worklist.next(edit self, graph: Graph, edit steps: Int) -> Size? {
+  node = try @pop()
+  if replace(edit @states[node], :idle) == :lightened {
+    for neighbor in graph.neighbors(node) { @add(graph, neighbor) }
+    steps += graph.degree(node)
+  }
+
+  node
+}
+
+fn Worklist.pop(edit self) -> Size? {
+  while @lowest < @buckets.size {
+    if @buckets[@lowest].pop() is some(node) { return node }
+    @lowest += 1
+  }
+
+  none
+}
