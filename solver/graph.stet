@@ -33,3 +33,21 @@ pub fn Graph.are_neighbors(self, a: Size, b: Size) -> Bool {
   at = list.partition_point(node => node < b)
   at < list.size and list[at] == b
 }
+
+// Returns the graph among `nodes`, which are ascending, with each one numbered by its place in that
+// list. `places` gives that place for each of them, and may hold anything for the other nodes, so
+// that one list serves all of a graph's pieces.
+pub fn Graph.among(self, nodes: [Size], places: [Size]) -> Graph {
+  var lists = List<List<Size>>(), list = List<Size>()
+  for node in nodes {
+    list.clear()
+    for neighbor in @neighbors(node) {
+      place = places[neighbor]
+      if place < nodes.size and nodes[place] == neighbor { list.push(place) }
+    }
+
+    lists.push(copy list)
+  }
+
+  Graph { entry_count: entry_count(lists), lists }
+}

@@ -15,3 +15,8 @@ test "two nodes are neighbors exactly when an edge was given" (pairs: List<(Node
     }
   }
 }
+
+test "a part of a graph keeps the edges among its nodes" {
+  part = Graph.new(5, [(0, 1), (1, 3), (3, 4), (2, 4)]).among([1, 3, 4], [0, 0, 9, 1, 2])
+  expect part.lists == [[1], [0, 2], [1]]
+}

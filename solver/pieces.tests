@@ -1,0 +1,27 @@
+import ./model { Problem, small_problem }
+
+fn pieces_of(weights: [Int], conflicts: [(Int, Int)]) -> List<Piece> {
+  var steps = 0
+  split(Graph.new(weights.size, conflicts), weights.map(weight => Weight(weight)), edit steps)
+}
+
+fn Piece.problem(self) -> Problem {
+  var conflicts = List<(Int, Int)>()
+  for a in 0..@graph.size() {
+    for b in @graph.neighbors(a) { conflicts.push((a, b)) }
+  }
+
+  Problem { weights: @weights.map(weight => Int(weight)), conflicts }
+}
+
+test "a node of no weight joins nothing, and the smallest piece comes first" {
+  pieces = pieces_of([1, 2, 3, 0, 5], [(0, 2), (2, 1), (1, 3), (3, 4)])
+  expect pieces.map(piece => piece.nodes) == [[4], [0, 1, 2]]
+  expect pieces[1].weights == [1, 2, 3] and pieces[1].graph.neighbors(2) == [0, 1]
+}
+
+test "the pieces' best totals add up to the whole's" (seed: Int) {
+  problem = small_problem(seed)
+  pieces = pieces_of(problem.weights, problem.conflicts)
+  expect pieces.sum(piece => piece.problem().best_total()) == problem.best_total()
+}
