@@ -1,0 +1,131 @@
+// Branch and bound. Each branch is reduced and split again, and can be cut short at any point,
+// since a piece always holds a selection and a bound that are sound.
+import ./cover { cover_bound }
+import ./graph { Graph }
+import ./pieces { Piece, split }
+import ./reduce { Reduction, reduce, undo }
+import ./selection { Weight, weight_of }
+
+// The work done so far, and the count at which branching stops. `room` is the bytes of memory that
+// are left for nested branches.
+pub data Meter { steps: Int = 0, deadline: Int, room: Int, depth: Int = 0 }
+
+// Branches nest by recursion, and this many fit on the stack.
+const max_nesting = 1000
+
+// What's known of a piece: the best selection so far, its weight, and a bound on all the others.
+pub type Progress {
+  pub readonly piece: Piece,
+  pub readonly chosen: List<Size> = [],
+  pub readonly weight: Int = 0,
+  pub readonly bound: Int,
+}
+
+// A problem that has been reduced, and then split into pieces.
+pub data Breakdown { reductions: List<Reduction>, gain: Int, parts: List<Progress> }
+
+// `chosen` is none if the search found nothing that it was asked for.
+type Outcome { chosen: List<Size>?, bound: Int }
+
+pub fn break_down(graph: Graph, take weights: List<Weight>, edit steps: Int) -> Breakdown {
+  reduced = reduce(graph, weights, edit steps)
+  var parts = List<Progress>()
+  for piece in take split(graph, reduced.weights, edit steps) {
+    parts.push(Progress { bound: cover_bound(piece.graph, piece.weights, edit steps), piece })
+  }
+
+  Breakdown { reductions: reduced.reductions, gain: reduced.gain, parts }
+}
+
+pub fn Breakdown.bound(self) -> Int { @gain + @parts.sum(part => part.bound) }
+
+// Joins the pieces' selections, and undoes the reductions.
+pub fn Breakdown.selection(self, graph: Graph) -> List<Size> {
+  var chosen = List<Size>()
+  for part in @parts {
+    for node in part.chosen { chosen.push(part.piece.nodes[node]) }
+  }
+
+  undo(graph, @reductions, chosen)
+}
+
+pub fn Progress.is_solved(self) -> Bool { @weight == @bound }
+
+// Keeps a conflict-free selection of the piece's nodes, if it's the best so far.
+pub fn Progress.offer(edit self, take chosen: List<Size>) {
+  weight = weight_of(@piece.weights, chosen)
+  if weight > @weight {
+    @chosen = chosen
+    @weight = weight
+  }
+}
+
+// Looks for a selection that beats both `floor` and the best so far. Unless the meter runs out, the
+// bound ends up no higher than the greater of `floor` and the best weight.
+pub fn Progress.branch(edit self, floor: Int, edit meter: Meter) {
+  if @bound <= max(floor, @weight) or not meter.enter(@piece.graph) { return }
+  node = busiest_node(@piece)
+  weight = @piece.weights[node]
+
+  var without_node = copy @piece.weights
+  without_node[node] = 0
+  var without_neighbors = copy without_node
+  for neighbor in @piece.graph.neighbors(node) { without_neighbors[neighbor] = 0 }
+
+  kept = search(@piece.graph, without_neighbors, max(floor, @weight) - weight, edit meter)
+  if kept.chosen is some(others) { @offer(others + [node]) }
+
+  if meter.has_steps() {
+    dropped = search(@piece.graph, without_node, max(floor, @weight), edit meter)
+    if dropped.chosen is some(others) { @offer(others) }
+    @bound = min(@bound, max(weight + kept.bound, dropped.bound))
+  }
+
+  meter.leave(@piece.graph)
+}
+
+// Looks for a selection that weighs more than `floor`.
+fn search(graph: Graph, take weights: List<Weight>, floor: Int, edit meter: Meter) -> Outcome {
+  var breakdown = break_down(graph, weights, edit meter.steps)
+  var bound = breakdown.bound(), weight = breakdown.gain
+  for edit part in breakdown.parts {
+    // This piece has to make up whatever the others can't, even at their best.
+    others = bound - part.bound
+    part.branch(floor - others, edit meter)
+    bound = others + part.bound
+    weight += part.weight
+  }
+
+  Outcome { chosen: if weight > floor { breakdown.selection(graph) } else { none }, bound }
+}
+
+// Deciding the node with the most neighbors shrinks the piece the most.
+fn busiest_node(piece: Piece) -> Size {
+  var best = 0
+  for node in 1..piece.graph.size() {
+    if (piece.graph.degree(node), piece.weights[node])
+        > (piece.graph.degree(best), piece.weights[best]) {
+      best = node
+    }
+  }
+
+  best
+}
+
+pub fn Meter.has_steps(self) -> Bool { @steps < @deadline }
+
+// Sets aside the room for a branch on this graph, or returns false if the budget doesn't allow one.
+fn Meter.enter(edit self, graph: Graph) -> Bool {
+  if not @has_steps() or @depth == max_nesting or @room < branch_bytes(graph) { return false }
+  @room -= branch_bytes(graph)
+  @depth += 1
+  true
+}
+
+fn Meter.leave(edit self, graph: Graph) {
+  @room += branch_bytes(graph)
+  @depth -= 1
+}
+
+// Roughly what a branch holds while it runs: a copy of most of the graph, and a few lists of nodes.
+fn branch_bytes(graph: Graph) -> Int { 8 * graph.entry_count + 80 * graph.size() }
