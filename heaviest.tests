@@ -1,0 +1,145 @@
+import random
+import ./solver/model { Problem, random_problem, ring, small_problem }
+
+// Solves a problem, and checks the rules that don't need its best total.
+fn checked(problem: Problem, budget: Budget = Budget {}) -> Answer {
+  answer = solve(problem.weights, problem.conflicts, budget)
+  expect answer.chosen.is_sorted() and problem.is_conflict_free(answer.chosen)
+  expect answer.weight == problem.total(answer.chosen) and answer.weight <= answer.upper_bound
+  for node, weight in problem.weights {
+    if weight <= 0 {
+      expect not answer.chosen.has(node)
+    } else {
+      expect not problem.is_conflict_free(answer.chosen + [node])
+    }
+  }
+
+  answer
+}
+
+// Puts two problems side by side, with no conflict between them.
+fn beside(left: Problem, right: Problem) -> Problem {
+  shift = left.weights.size
+  Problem {
+    weights: left.weights + right.weights,
+    conflicts: left.conflicts + right.conflicts.map(((a, b)) => (a + shift, b + shift)),
+  }
+}
+
+test "two light nodes can beat the heavy one between them" {
+  answer = solve([4, 6, 4], [(0, 1), (1, 2)])
+  expect answer.chosen == [0, 2] and answer.weight == 8 and answer.is_optimal()
+  expect answer.reductions.map(reduction => reduction.rule) == [:dangling, :outweighs]
+}
+
+test "no nodes give an empty answer, which is optimal" {
+  answer = solve([], [])
+  expect answer.chosen.is_empty() and answer.weight == 0 and answer.is_optimal()
+}
+
+test "a node of no positive weight is dropped" {
+  answer = solve([0, Int.min_value(), 1], [(1, 2)])
+  expect answer.chosen == [2] and answer.is_optimal()
+  expect answer.reductions.map(reduction => reduction.rule) == [:worthless, :worthless, :outweighs]
+}
+
+test "bad input is refused" {
+  expect solve([1, 1], [(0, 1), each((0, 2), (2, 0), (-1, 0), (0, -1))]) fails :unknown_node(1)
+  expect solve([1, 1], [(1, 1)]) fails :self_conflict(0)
+  expect solve([Int.max_value(), -5, 1], []) fails :too_heavy
+}
+
+test "weights may add up to the largest Int" {
+  var problem = random_problem(each(0..10), 16, 0.3, Int.max_value() / 32, Int.max_value() / 16)
+  problem.weights[0] += Int.max_value() - problem.weights.sum()
+  answer = checked(problem)
+  expect answer.weight == problem.best_total() and answer.is_optimal()
+
+  share = Int.max_value() / 5
+  expect solve(List.filled(5, share), ring(5)).upper_bound == 2 * share
+}
+
+test "the best selection isn't called optimal until the bound meets it" {
+  weights = [1, 1, 1, 1, 1]
+  unproved = solve(weights, ring(5), each(Budget { steps: 0 }, Budget { bytes: 0 }))
+  expect unproved.weight == 2 and unproved.upper_bound == 3 and not unproved.is_optimal()
+  expect solve(weights, ring(5)).is_optimal()
+}
+
+test "with enough budget, it finds the best total" (seed: Int) {
+  problem = small_problem(seed)
+  answer = checked(problem)
+  expect answer.weight == problem.best_total() and answer.is_optimal()
+}
+
+test "it finds the best total where reductions leave most of the graph" {
+  problem = random_problem(each(0..4), 24, each(0.2, 0.4, 0.8), each(1, 20), 20)
+  answer = checked(problem)
+  expect answer.weight == problem.best_total() and answer.is_optimal()
+}
+
+test "on any budget, the best total is between the weight and the bound" (
+  seed: Int,
+  steps: u8,
+  bytes: u16,
+) {
+  var problem = small_problem(seed), rng = random.new(seed)
+  for edit weight in problem.weights {
+    if rng.chance(0.1) { weight = -weight }
+  }
+
+  answer = checked(problem, Budget { steps: 4 * Int(steps), bytes })
+  expect answer.weight <= problem.best_total() <= answer.upper_bound
+}
+
+test "the order, direction and repetition of conflicts make no difference" (seed: Int) {
+  problem = small_problem(seed)
+  turned = problem.conflicts.reversed().map(((a, b)) => (b, a))
+  expect solve(problem.weights, turned + problem.conflicts)
+    == solve(problem.weights, problem.conflicts)
+}
+
+test "each listed reduction keeps the best total" (seed: Int) {
+  var rest = small_problem(seed), gain = 0
+  best = rest.best_total()
+  for reduction in solve(rest.weights, rest.conflicts).reductions {
+    rest.weights[reduction.node] = 0
+    for (a, b) in rest.conflicts {
+      if a == reduction.node { rest.weights[b] -= reduction.gain }
+      if b == reduction.node { rest.weights[a] -= reduction.gain }
+    }
+
+    gain += reduction.gain
+    expect gain + rest.best_total() == best
+  }
+}
+
+test "the search stops soon after its budget is spent" {
+  problem = random_problem(1, 100, 0.1, 50, 100)
+  steps = each(0, 1, 20_000)
+  answer = checked(problem, Budget { steps })
+  expect not answer.is_optimal()
+  expect steps <= answer.steps <= steps + 10 * (problem.weights.size + 2 * problem.conflicts.size)
+}
+
+test "a hard piece doesn't starve a larger, easy one" {
+  hard = random_problem(1, 80, 0.1, 50, 100)
+  easy = Problem { weights: List.filled(301, 1000), conflicts: ring(301) }
+  budget = Budget { steps: 20_000 }
+  answer = solve(beside(hard, easy).weights, beside(hard, easy).conflicts, budget)
+
+  // The ring's first bound is 1000 too high.
+  expect not answer.is_optimal()
+  expect answer.upper_bound
+    <= 150_000 + solve(hard.weights, hard.conflicts, Budget { steps: 0 }).upper_bound
+}
+
+test "steps that one piece doesn't need go to another" {
+  hard = random_problem(1, 40, 0.2, 50, 100)
+  easy = Problem { weights: List.filled(151, 1), conflicts: ring(151) }
+  needed = solve(hard.weights, hard.conflicts).steps
+  all = beside(beside(hard, easy), beside(easy, easy))
+
+  // A quarter of this is too little for the hard piece, which goes first.
+  expect solve(all.weights, all.conflicts, Budget { steps: 3 * needed }).is_optimal()
+}
