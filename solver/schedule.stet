@@ -1,4 +1,5 @@
 // Shares a budget among the pieces of the whole problem.
+import ./anneal { anneal }
 import ./search { Meter, Progress }
 import ./selection { greedy }
 
@@ -7,6 +8,8 @@ pub fn improve(edit parts: List<Progress>, max_steps: Size, max_bytes: Size) -> 
   for edit part in parts { part.offer(greedy(part.piece.graph, part.piece.weights)) }
 
   var meter = Meter { deadline: 0, room: max_bytes }
+  anneal_in_turn(edit parts, max_steps / 2, edit meter.steps)
+
   var unsolved = count_unsolved(parts)
   while unsolved > 0 and meter.steps < max_steps {
     branch_in_turn(edit parts, max_steps, edit meter)
@@ -17,6 +20,19 @@ pub fn improve(edit parts: List<Progress>, max_steps: Size, max_bytes: Size) -> 
   }
 
   meter.steps
+}
+
+// Each unsolved piece gets the same number of passes over its graph, except that a small piece is
+// quicker to search than to anneal for long, so it gets at most one for each of its nodes.
+fn anneal_in_turn(edit parts: List<Progress>, max_steps: Size, edit steps: Int) {
+  entries = parts.sum(part => if part.is_solved() { 0 } else { part.piece.graph.entry_count })
+  if entries == 0 or entries > max_steps { return }
+  for edit part in parts {
+    if part.is_solved() { continue }
+    passes = min(max_steps / entries, part.piece.graph.size())
+    allowance = passes * part.piece.graph.entry_count
+    part.offer(anneal(part.piece.graph, part.piece.weights, part.chosen, allowance, edit steps))
+  }
 }
 
 // Each unsolved piece gets an equal share of the steps that are left, so that a hard piece can't

@@ -1,0 +1,67 @@
+// Improves a selection by simulated annealing. A heavier first selection lets the search cut more
+// branches, and it's most of what can be done for a piece that's too large to search.
+import random
+import ./graph { Graph }
+import ./selection { Weight, nodes_where }
+
+// A swap that loses this share of the incoming node's weight is accepted about a third of the time
+// in the first sweep. The share then falls evenly toward 0.
+const first_temperature = 0.3
+
+// `costs` has the total weight of each node's chosen neighbors.
+type Trial { is_chosen: List<Bool>, costs: List<Int> }
+
+// Sweeps over the nodes for about `allowance` steps, and may swap each in for its chosen neighbors.
+// Returns a conflict-free selection, which is usually heavier than `start`.
+pub fn anneal(
+  graph: Graph,
+  weights: [Weight],
+  start: [Size],
+  allowance: Int,
+  edit steps: Int,
+) -> List<Size> {
+  var trial = Trial {
+    is_chosen: List.filled(graph.size(), false),
+    costs: List.filled(graph.size(), 0),
+  }
+
+  deadline = steps + allowance
+  for node in start { trial.flip(graph, weights, node, edit steps) }
+
+  // The seed is fixed, so that the same problem always gets the same answer.
+  var rng = random.new(0)
+  while steps < deadline {
+    temperature = first_temperature * F64(deadline - steps) / F64(allowance)
+    for node, weight in weights {
+      if trial.is_chosen[node] { continue }
+      loss = trial.costs[node] - weight
+      if is_accepted(loss, temperature * F64(weight), edit rng) {
+        trial.swap_in(graph, weights, node, edit steps)
+      }
+    }
+
+    steps += 1 + graph.size()
+  }
+
+  nodes_where(graph.size(), node => trial.is_chosen[node])
+}
+
+// Most losses are so large that they aren't worth drawing a number for.
+fn is_accepted(loss: Int, scale: F64, edit rng: random.Rng) -> Bool {
+  loss <= 0 or (F64(loss) < 10.0 * scale and rng.float() < (-F64(loss) / scale).exp())
+}
+
+fn Trial.swap_in(edit self, graph: Graph, weights: [Weight], node: Size, edit steps: Int) {
+  for neighbor in graph.neighbors(node) {
+    if @is_chosen[neighbor] { @flip(graph, weights, neighbor, edit steps) }
+  }
+
+  @flip(graph, weights, node, edit steps)
+}
+
+fn Trial.flip(edit self, graph: Graph, weights: [Weight], node: Size, edit steps: Int) {
+  @is_chosen[node] = not @is_chosen[node]
+  change = if @is_chosen[node] { Int(weights[node]) } else { -weights[node] }
+  for neighbor in graph.neighbors(node) { @costs[neighbor] += change }
+  steps += graph.degree(node)
+}

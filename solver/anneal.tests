@@ -1,0 +1,26 @@
+import ./model { Problem, random_problem, small_problem }
+import ./selection { greedy }
+
+// Returns the greedy selection, and what annealing makes of it.
+fn before_and_after(problem: Problem, allowance: Int) -> (List<Size>, List<Size>) {
+  graph = Graph.new(problem.weights.size, problem.conflicts)
+  weights = problem.weights.map(weight => Weight(weight))
+  start = greedy(graph, weights)
+  var steps = 0
+  (start, anneal(graph, weights, start, allowance, edit steps))
+}
+
+test "the selection stays conflict-free" (seed: Int, allowance: u8) {
+  problem = small_problem(seed)
+  expect problem.is_conflict_free(before_and_after(problem, allowance).1)
+}
+
+test "it beats the greedy selection of a larger graph" {
+  problem = random_problem(each(0..3), 200, 0.05, 1, 100)
+  (before, after) = before_and_after(problem, 200_000)
+  expect problem.total(after) > problem.total(before)
+}
+
+test "it ends on a graph with no nodes" {
+  expect before_and_after(Problem { weights: [], conflicts: [] }, 10).1.is_empty()
+}
