@@ -28,7 +28,7 @@ pub data Reduced { weights: List<Weight>, reductions: List<Reduction>, gain: Int
 
 // Reducing usually takes a few passes over the graph, but can take cubic time on a dense one. It
 // stops after this many passes' worth of steps, and leaves the rest to the search.
-const max_passes = 200
+const max_passes = 50
 
 // Applies the rules until none fits, and adds the work done to `steps`.
 pub fn reduce(graph: Graph, take weights: List<Weight>, edit steps: Int) -> Reduced {

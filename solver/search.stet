@@ -4,7 +4,7 @@ import ./cover { cover_bound }
 import ./graph { Graph }
 import ./pieces { Piece, split }
 import ./reduce { Reduction, reduce, undo }
-import ./selection { Weight, weight_of }
+import ./selection { Weight, live_nodes, weight_of }
 
 // The work done so far, and the count at which branching stops. `room` is the bytes of memory that
 // are left for nested branches.
@@ -64,21 +64,27 @@ pub fn Progress.offer(edit self, take chosen: List<Size>) {
 // bound ends up no higher than the greater of `floor` and the best weight.
 pub fn Progress.branch(edit self, floor: Int, edit meter: Meter) {
   if @bound <= max(floor, @weight) or not meter.enter(@piece.graph) { return }
-  node = busiest_node(@piece)
-  weight = @piece.weights[node]
 
-  var without_node = copy @piece.weights
-  without_node[node] = 0
-  var without_neighbors = copy without_node
-  for neighbor in @piece.graph.neighbors(node) { without_neighbors[neighbor] = 0 }
-
-  kept = search(@piece.graph, without_neighbors, max(floor, @weight) - weight, edit meter)
-  if kept.chosen is some(others) { @offer(others + [node]) }
+  // Each pivot is first kept, and then dropped for the branches that follow.
+  var rest = copy @piece.weights, bound = 0
+  for node in pivots(@piece) {
+    if not meter.has_steps() { break }
+    weight = rest[node]
+    kept = search(
+      @piece.graph,
+      after_keeping(@piece.graph, rest, node),
+      max(floor, @weight) - weight,
+      edit meter,
+    )
+    if kept.chosen is some(others) { @offer(others + [node]) }
+    bound = max(bound, weight + kept.bound)
+    rest[node] = 0
+  }
 
   if meter.has_steps() {
-    dropped = search(@piece.graph, without_node, max(floor, @weight), edit meter)
+    dropped = search(@piece.graph, rest, max(floor, @weight), edit meter)
     if dropped.chosen is some(others) { @offer(others) }
-    @bound = min(@bound, max(weight + kept.bound, dropped.bound))
+    @bound = min(@bound, max(bound, dropped.bound))
   }
 
   meter.leave(@piece.graph)
@@ -86,6 +92,10 @@ pub fn Progress.branch(edit self, floor: Int, edit meter: Meter) {
 
 // Looks for a selection that weighs more than `floor`.
 fn search(graph: Graph, take weights: List<Weight>, floor: Int, edit meter: Meter) -> Outcome {
+  // Many branches can be cut before the work of reducing and splitting them.
+  quick_bound = cover_bound(graph, weights, edit meter.steps)
+  if quick_bound <= floor { return Outcome { chosen: none, bound: quick_bound } }
+
   var breakdown = break_down(graph, weights, edit meter.steps)
   var bound = breakdown.bound(), weight = breakdown.gain
   for edit part in breakdown.parts {
@@ -99,17 +109,21 @@ fn search(graph: Graph, take weights: List<Weight>, floor: Int, edit meter: Mete
   Outcome { chosen: if weight > floor { breakdown.selection(graph) } else { none }, bound }
 }
 
-// Deciding the node with the most neighbors shrinks the piece the most.
-fn busiest_node(piece: Piece) -> Size {
-  var best = 0
-  for node in 1..piece.graph.size() {
-    if (piece.graph.degree(node), piece.weights[node])
-        > (piece.graph.degree(best), piece.weights[best]) {
-      best = node
-    }
-  }
+// Returns the nodes to branch on: heavy ones with many neighbors, since they do most to the bound.
+// A dense piece gets several, as dropping just one would leave a copy that's hardly any smaller.
+fn pivots(piece: Piece) -> List<Size> {
+  var nodes = live_nodes(piece.weights)
+  nodes.sort_by(node => -F64(piece.weights[node]) * F64(piece.graph.degree(node)))
+  nodes.truncate(1 + piece.graph.entry_count / piece.graph.size() / 16)
+  nodes
+}
 
-  best
+// Returns the weights that are left once a node is kept, which removes it and its neighbors.
+fn after_keeping(graph: Graph, weights: [Weight], node: Size) -> List<Weight> {
+  var left = copy weights
+  left[node] = 0
+  for neighbor in graph.neighbors(node) { left[neighbor] = 0 }
+  left
 }
 
 pub fn Meter.has_steps(self) -> Bool { @steps < @deadline }
