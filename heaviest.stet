@@ -9,7 +9,7 @@ import ./solver/graph { Graph }
 import ./solver/reduce
 import ./solver/schedule { improve }
 import ./solver/search { break_down }
-import ./solver/selection { Weight, first_fit, live_nodes }
+import ./solver/selection { Weight, first_fit, is_ascending, live_nodes }
 
 pub type Reduction = reduce.Reduction
 pub type Rule = reduce.Rule
@@ -54,6 +54,20 @@ InputError is Shown {
 // Node i weighs `weights[i]`, and each conflict is a pair of nodes that can't both be chosen.
 pub fn solve(weights: [Int], conflicts: [(Int, Int)], budget: Budget = Budget {}) -> Answer
     fails InputError {
+  claim succeeds
+    == (are_pairs_of_nodes(conflicts, weights.size) and positive_total(weights) <= Int.max_value())
+  claim if succeeds { is_selection(result.chosen, weights.size, conflicts) }
+  claim if succeeds { result.weight == total(weights, result.chosen) }
+
+  // Every rejected node of positive weight has a chosen neighbor.
+  claim if succeeds {
+    every node, weight in weights {
+      weight <= 0
+        or result.chosen.has(node)
+        or any other in result.chosen { do_conflict(conflicts, node, other) }
+    }
+  }
+
   check_input(weights, conflicts)
   graph = Graph.new(weights.size, conflicts)
   worths = weights.map(weight => Weight(max(weight, 0)))
@@ -75,6 +89,9 @@ pub fn solve(weights: [Int], conflicts: [(Int, Int)], budget: Budget = Budget {}
 }
 
 fn check_input(weights: [Int], conflicts: [(Int, Int)]) fails InputError {
+  claim succeeds
+    == (are_pairs_of_nodes(conflicts, weights.size) and positive_total(weights) <= Int.max_value())
+
   for at, (a, b) in conflicts {
     if not (0 <= a < weights.size and 0 <= b < weights.size) { fail :unknown_node(at) }
 
@@ -83,10 +100,8 @@ fn check_input(weights: [Int], conflicts: [(Int, Int)]) fails InputError {
   }
 
   // Every total and bound is at most this sum, so none can overflow if it doesn't.
-  var total = 0
-  for weight in weights {
-    total = total.checked_add(max(weight, 0)) else fail :too_heavy
-  }
+  var sum = 0
+  for weight in weights { sum = sum.checked_add(max(weight, 0)) else fail :too_heavy }
 }
 
 fn worthless_nodes(weights: [Int]) -> List<Reduction> {
@@ -98,4 +113,27 @@ fn worthless_nodes(weights: [Int]) -> List<Reduction> {
   }
 
   reductions
+}
+
+// The claims on `solve` are written in these terms.
+
+pub spec fn are_pairs_of_nodes(conflicts: [(Int, Int)], node_count: Int) -> Bool {
+  every (a, b) in conflicts { 0 <= a < node_count and 0 <= b < node_count and a != b }
+}
+
+pub spec fn positive_total(weights: [Int]) -> Int { weights.sum(weight => max(weight, 0)) }
+
+pub spec fn do_conflict(conflicts: [(Int, Int)], a: Size, b: Size) -> Bool {
+  conflicts.has((a, b)) or conflicts.has((b, a))
+}
+
+// Whether these are nodes, in ascending order, of which no two conflict.
+pub spec fn is_selection(nodes: [Size], node_count: Int, conflicts: [(Int, Int)]) -> Bool {
+  is_ascending(nodes) and (every node in nodes { node < node_count }) and every a in nodes {
+    every b in nodes { not do_conflict(conflicts, a, b) }
+  }
+}
+
+pub spec fn total(weights: [Int], nodes: [Size]) -> Int {
+  nodes.sum(node => weights.get(node) else 0)
 }

@@ -2,21 +2,54 @@
 
 // Each node's neighbors are in ascending order, with no repeats.
 pub type Graph { lists: List<List<Size>>, pub readonly entry_count: Int }
+  claim is_undirected(@lists)
+
+spec fn is_undirected(lists: [List<Size>]) -> Bool {
+  opaque
+  every a in 0..lists.size {
+    every b in lists[a] { b < lists.size and b != a and lists[b].has(a) }
+  }
+}
+
+pub spec fn Graph.has_edge(self, a: Size, b: Size) -> Bool { a < @lists.size and @lists[a].has(b) }
+
+pub proof fn edge_goes_both_ways(graph: Graph, a: Size, b: Size) {
+  about graph.has_edge(a, b)
+  claim if graph.has_edge(a, b) { a != b and b < graph.size() and graph.has_edge(b, a) }
+}
 
 // Builds a graph from pairs of different nodes, which may be repeated or turned around.
 pub fn Graph.new(size: Size, edges: [(Int, Int)]) -> Graph {
+  proved require every (a, b) in edges { 0 <= a < size and 0 <= b < size and a != b }
+  claim result.size() == size
+  claim every a in 0..size {
+    every b in 0..size {
+      result.has_edge(a, b) == (edges.has((a, b)) or edges.has((b, a)))
+    }
+  }
+
   var lists = List.filled(size, List<Size>())
-  for (a, b) in edges {
+  for done, (a, b) in edges {
+    invariant lists.size == size and holds_edges(lists, edges[..done])
+
     lists[a].push(b)
     lists[b].push(a)
   }
 
   for edit list in lists {
+    invariant lists.size == size and holds_edges(lists, edges)
+
     list.sort()
     list.dedup()
   }
 
   Graph { entry_count: entry_count(lists), lists }
+}
+
+spec fn holds_edges(lists: [List<Size>], edges: [(Int, Int)]) -> Bool {
+  every a in 0..lists.size {
+    every b: Size { lists[a].has(b) == (edges.has((a, b)) or edges.has((b, a))) }
+  }
 }
 
 // Counts the nodes and both ends of each edge, which is what one pass over the graph looks at.
@@ -29,6 +62,8 @@ pub fn Graph.neighbors(self, node: Size) -> [Size] { @lists[node] }
 pub fn Graph.degree(self, node: Size) -> Size { @lists[node].size }
 
 pub fn Graph.are_neighbors(self, a: Size, b: Size) -> Bool {
+  claim if result { @has_edge(a, b) }
+
   list = @neighbors(a)
   at = list.partition_point(node => node < b)
   at < list.size and list[at] == b
@@ -38,10 +73,21 @@ pub fn Graph.are_neighbors(self, a: Size, b: Size) -> Bool {
 // list. `places` gives that place for each of them, and may hold anything for the other nodes, so
 // that one list serves all of a graph's pieces.
 pub fn Graph.among(self, nodes: [Size], places: [Size]) -> Graph {
+  proved require every place, node in nodes { node < places.size and places[node] == place }
+  claim result.size() == nodes.size
+  claim every i in 0..nodes.size {
+    every j in 0..nodes.size { result.has_edge(i, j) == @has_edge(nodes[i], nodes[j]) }
+  }
+
   var lists = List<List<Size>>(), list = List<Size>()
-  for node in nodes {
+  for done, node in nodes {
+    invariant lists.size == done
+    invariant every i in 0..done { lists_places(lists[i], nodes, @lists[nodes[i]]) }
+
     list.clear()
-    for neighbor in @neighbors(node) {
+    for seen, neighbor in @neighbors(node) {
+      invariant lists_places(list, nodes, @lists[node][..seen])
+
       place = places[neighbor]
       if place < nodes.size and nodes[place] == neighbor { list.push(place) }
     }
@@ -50,4 +96,10 @@ pub fn Graph.among(self, nodes: [Size], places: [Size]) -> Graph {
   }
 
   Graph { entry_count: entry_count(lists), lists }
+}
+
+// Whether `list` has the places in `nodes` of just those that are `wanted`.
+spec fn lists_places(list: [Size], nodes: [Size], wanted: [Size]) -> Bool {
+  (every place in list { place < nodes.size })
+    and every place in 0..nodes.size { list.has(place) == wanted.has(nodes[place]) }
 }

@@ -1,6 +1,6 @@
 // Splits a problem into connected pieces, which can be solved one at a time.
 import ./graph { Graph }
-import ./selection { Weight }
+import ./selection { Weight, is_ascending }
 
 // A problem of its own, whose node i is `nodes[i]` in the graph that it came from.
 pub data Piece { nodes: List<Size>, graph: Graph, weights: List<Weight> }
@@ -11,9 +11,13 @@ pub fn split(graph: Graph, weights: [Weight], edit steps: Int) -> List<Piece> {
   var places = List.filled(graph.size(), Size(0))
   for first in 0..graph.size() {
     if unplaced[first] == 0 { continue }
-    var nodes = remove_connected(graph, edit unplaced, first, edit steps)
-    nodes.sort()
-    for place, node in nodes { places[node] = place }
+    nodes = remove_connected(graph, edit unplaced, first, edit steps)
+    for place, node in nodes {
+      invariant every i in 0..place { nodes[i] < places.size and places[nodes[i]] == i }
+
+      places[node] = place
+    }
+
     pieces.push(Piece {
       graph: graph.among(nodes, places),
       weights: nodes.map(node => weights[node]),
@@ -25,18 +29,30 @@ pub fn split(graph: Graph, weights: [Weight], edit steps: Int) -> List<Piece> {
   pieces
 }
 
-// Removes `first` and the live nodes that it's connected to, and returns them.
+// Removes `first` and the live nodes that it's connected to, and returns them in order.
 fn remove_connected(
   graph: Graph,
   edit weights: List<Weight>,
   first: Size,
   edit steps: Int,
 ) -> List<Size> {
+  proved require first < weights.size and weights[first] > 0
+  claim is_ascending(result)
+  claim weights.size == old weights.size
+  claim every node in result { node < weights.size and (old weights)[node] > 0 }
+  claim every node, weight in weights {
+    weight == if result.has(node) { 0 } else { (old weights)[node] }
+  }
+
   var nodes: List<Size> = [first], visited = 0
   weights[first] = 0
   while visited < nodes.size {
+    invariant are_removed(nodes, old weights, weights)
+
     node = nodes[visited]
     for neighbor in graph.neighbors(node) {
+      invariant are_removed(nodes, old weights, weights)
+
       if weights[neighbor] == 0 { continue }
       weights[neighbor] = 0
       nodes.push(neighbor)
@@ -46,5 +62,30 @@ fn remove_connected(
     visited += 1
   }
 
+  nodes.sort()
+  prove every j in 0..nodes.size {
+    every i in 0..j { nodes[i] != nodes[j] }
+  } by {
+    repeats_count_twice(nodes, j)
+  }
+
   nodes
+}
+
+// Whether `after` is `before` without these nodes, which were live and are each listed once.
+spec fn are_removed(nodes: [Size], before: [Weight], after: [Weight]) -> Bool {
+  after.size == before.size
+    and (every node in nodes {
+      node < before.size and before[node] > 0 and nodes.count_of(node) == 1
+    })
+    and every node, weight in after {
+      weight == if nodes.has(node) { 0 } else { before[node] }
+    }
+}
+
+proof fn repeats_count_twice(nodes: [Size], at: Int) {
+  require 0 <= at < nodes.size
+  claim if nodes[..at].has(nodes[at]) { nodes.count_of(nodes[at]) >= 2 }
+  prove nodes == nodes[..at] + nodes[at..]
+  prove nodes[at..].has(nodes[at])
 }

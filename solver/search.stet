@@ -70,6 +70,8 @@ pub fn Progress.branch(edit self, floor: Int, edit meter: Meter) {
   for node in pivots(@piece) {
     if not meter.has_steps() { break }
     weight = rest[node]
+
+    // allow(may-not-terminate): `meter.enter` refuses to nest deeper than `max_nesting`.
     kept = search(
       @piece.graph,
       after_keeping(@piece.graph, rest, node),

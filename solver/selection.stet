@@ -8,8 +8,34 @@ pub type Weight = Int where it >= 0
 // Goes through the candidates in order, and chooses each one that has no chosen neighbor yet.
 // Returns the chosen nodes in ascending order.
 pub fn first_fit(graph: Graph, candidates: [Size]) -> List<Size> {
+  claim is_ascending(result)
+  claim every node in result { node < graph.size() and candidates.has(node) }
+  claim every a in result {
+    every b in result { not graph.has_edge(a, b) }
+  }
+
+  claim every node in candidates {
+    result.has(node) or any other in result { graph.has_edge(node, other) }
+  }
+
   var is_chosen = List.filled(graph.size(), false)
-  for node in candidates {
+  for done, node in candidates {
+    invariant is_chosen.size == graph.size()
+    invariant every a in 0..graph.size() {
+      if is_chosen[a] { candidates.has(a) }
+    }
+
+    invariant every a in 0..graph.size() {
+      every b in 0..graph.size() {
+        if is_chosen[a] and is_chosen[b] { not graph.has_edge(a, b) }
+      }
+    }
+
+    invariant every a in candidates[..done] {
+      a < graph.size()
+        and (is_chosen[a] or any b in 0..graph.size() { is_chosen[b] and graph.has_edge(a, b) })
+    }
+
     if not graph.neighbors(node).any(other => is_chosen[other]) { is_chosen[node] = true }
   }
 
@@ -29,11 +55,29 @@ pub fn live_nodes(weights: [Weight]) -> List<Size> {
 
 pub fn weight_of(weights: [Weight], nodes: [Size]) -> Int { nodes.sum(node => weights[node]) }
 
-pub fn nodes_where(size: Size, is_wanted: fn(Size) -> Bool) -> List<Size> {
+pub fn nodes_where(size: Size, is_wanted: pure fn(Size) -> Bool) -> List<Size> {
+  claim is_ascending(result)
+  claim every node in result { node < size and is_wanted(node) }
+  claim every node in 0..size {
+    if is_wanted(node) { result.has(node) }
+  }
+
   var nodes = List<Size>()
   for node in 0..size {
+    invariant is_ascending(nodes)
+    invariant every other in nodes { other < node and is_wanted(other) }
+    invariant every other in 0..node {
+      if is_wanted(other) { nodes.has(other) }
+    }
+
     if is_wanted(node) { nodes.push(node) }
   }
 
   nodes
+}
+
+pub spec fn is_ascending(nodes: [Size]) -> Bool {
+  every j in 0..nodes.size {
+    every i in 0..j { nodes[i] < nodes[j] }
+  }
 }
