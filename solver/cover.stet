@@ -3,26 +3,41 @@
 // A clique is a set of nodes that all conflict, so a selection has at most one of them. Taking
 // some amount off the weight of each therefore costs any selection at most that amount. Once every
 // weight is 0, the amounts add up to a bound.
+import ./best { best, is_clique, lightening_a_clique, nothing_is_left }
 import ./graph { Graph }
-import ./selection { Weight, live_nodes }
+import ./selection { Weight, is_distinct, lighten, live_nodes }
 
 // Returns a total that no conflict-free selection exceeds, and adds the work done to `steps`.
 pub fn cover_bound(graph: Graph, weights: [Weight], edit steps: Int) -> Int {
+  proved require weights.size == graph.size()
+  claim best(graph, weights) <= result
+
   var uncovered = copy weights, bound = 0
   var clique = List<Size>(), amounts = List<Weight>()
 
   // A node with few neighbors has few cliques to choose from, so it goes first.
   var order = live_nodes(weights)
   order.sort_by_int(node => graph.degree(node))
-  for node in order {
+  for done, node in order {
+    invariant uncovered.size == weights.size
+      and best(graph, weights) <= bound + best(graph, uncovered)
+    invariant every i in 0..uncovered.size { uncovered[i] == 0 or order[done..].has(i) }
+
     while uncovered[node] > 0 {
+      invariant uncovered.size == weights.size
+        and best(graph, weights) <= bound + best(graph, uncovered)
+      invariant every i in 0..uncovered.size { uncovered[i] == 0 or order[done..].has(i) }
+
       grow_clique(graph, uncovered, node, edit clique, edit steps)
       amount = amount_to_cover(uncovered, clique, edit amounts)
-      for member in clique { uncovered[member] = max(uncovered[member] - amount, 0) }
+      spec before = uncovered
+      lighten(edit uncovered, clique, amount)
+      proof lightening_a_clique(graph, before, uncovered, clique, amount)
       bound += amount
     }
   }
 
+  proof nothing_is_left(graph, uncovered)
   bound
 }
 
@@ -34,9 +49,16 @@ fn grow_clique(
   edit clique: List<Size>,
   edit steps: Int,
 ) {
+  claim is_clique(graph, clique) and is_distinct(clique)
+
   clique.clear()
   clique.push(first)
   for node in graph.neighbors(first) {
+    invariant clique.size > 0
+      and clique[0] == first
+      and is_clique(graph, clique)
+      and is_distinct(clique)
+
     if weights[node] == 0 { continue }
     misfit = clique[1..].find_where(member => not graph.are_neighbors(member, node))
     steps += misfit else clique.size

@@ -1,8 +1,10 @@
 // An undirected graph whose nodes are numbered from 0.
+import ./selection { is_ascending }
 
 // Each node's neighbors are in ascending order, with no repeats.
 pub type Graph { lists: List<List<Size>>, pub readonly entry_count: Int }
   claim is_undirected(@lists)
+  claim every list in @lists { is_ascending(list) }
 
 spec fn is_undirected(lists: [List<Size>]) -> Bool {
   opaque
@@ -36,8 +38,9 @@ pub fn Graph.new(size: Size, edges: [(Int, Int)]) -> Graph {
     lists[b].push(a)
   }
 
-  for edit list in lists {
+  for done, edit list in lists {
     invariant lists.size == size and holds_edges(lists, edges)
+    invariant every i in 0..done { is_ascending(lists[i]) }
 
     list.sort()
     list.dedup()
@@ -57,7 +60,11 @@ fn entry_count(lists: [List<Size>]) -> Int { lists.sum(list => 1 + list.size) }
 
 pub fn Graph.size(self) -> Size { @lists.size }
 
-pub fn Graph.neighbors(self, node: Size) -> [Size] { @lists[node] }
+pub fn Graph.neighbors(self, node: Size) -> [Size] {
+  claim is_ascending(result)
+
+  @lists[node]
+}
 
 pub fn Graph.degree(self, node: Size) -> Size { @lists[node].size }
 
@@ -74,6 +81,7 @@ pub fn Graph.are_neighbors(self, a: Size, b: Size) -> Bool {
 // that one list serves all of a graph's pieces.
 pub fn Graph.among(self, nodes: [Size], places: [Size]) -> Graph {
   proved require every place, node in nodes { node < places.size and places[node] == place }
+  proved require is_ascending(nodes)
   claim result.size() == nodes.size
   claim every i in 0..nodes.size {
     every j in 0..nodes.size { result.has_edge(i, j) == @has_edge(nodes[i], nodes[j]) }
@@ -89,7 +97,14 @@ pub fn Graph.among(self, nodes: [Size], places: [Size]) -> Graph {
       invariant lists_places(list, nodes, @lists[node][..seen])
 
       place = places[neighbor]
-      if place < nodes.size and nodes[place] == neighbor { list.push(place) }
+      if place < nodes.size and nodes[place] == neighbor {
+        prove every earlier in list { earlier < place } by {
+          prove @lists[node][..seen].has(nodes[earlier])
+          prove nodes[earlier] < neighbor
+        }
+
+        list.push(place)
+      }
     }
 
     lists.push(copy list)
@@ -100,6 +115,7 @@ pub fn Graph.among(self, nodes: [Size], places: [Size]) -> Graph {
 
 // Whether `list` has the places in `nodes` of just those that are `wanted`.
 spec fn lists_places(list: [Size], nodes: [Size], wanted: [Size]) -> Bool {
-  (every place in list { place < nodes.size })
+  is_ascending(list)
+    and (every place in list { place < nodes.size })
     and every place in 0..nodes.size { list.has(place) == wanted.has(nodes[place]) }
 }

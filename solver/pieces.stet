@@ -4,6 +4,7 @@ import ./selection { Weight, is_ascending }
 
 // A problem of its own, whose node i is `nodes[i]` in the graph that it came from.
 pub data Piece { nodes: List<Size>, graph: Graph, weights: List<Weight> }
+  where weights.size == graph.size()
 
 // Returns the connected pieces of the live nodes, smallest first.
 pub fn split(graph: Graph, weights: [Weight], edit steps: Int) -> List<Piece> {

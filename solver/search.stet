@@ -68,6 +68,8 @@ pub fn Progress.branch(edit self, floor: Int, edit meter: Meter) {
   // Each pivot is first kept, and then dropped for the branches that follow.
   var rest = copy @piece.weights, bound = 0
   for node in pivots(@piece) {
+    invariant rest.size == @piece.graph.size()
+
     if not meter.has_steps() { break }
     weight = rest[node]
 
@@ -94,6 +96,8 @@ pub fn Progress.branch(edit self, floor: Int, edit meter: Meter) {
 
 // Looks for a selection that weighs more than `floor`.
 fn search(graph: Graph, take weights: List<Weight>, floor: Int, edit meter: Meter) -> Outcome {
+  proved require weights.size == graph.size()
+
   // Many branches can be cut before the work of reducing and splitting them.
   quick_bound = cover_bound(graph, weights, edit meter.steps)
   if quick_bound <= floor { return Outcome { chosen: none, bound: quick_bound } }

@@ -49,6 +49,24 @@ pub fn greedy(graph: Graph, weights: [Weight]) -> List<Size> {
   first_fit(graph, order)
 }
 
+// Takes `amount` off each node's weight, and removes those that have no more than that.
+pub fn lighten(edit weights: List<Weight>, nodes: [Size], amount: Weight) {
+  proved require is_distinct(nodes)
+  claim weights.size == old weights.size
+  claim every i, weight in old weights {
+    weights[i] == if nodes.has(i) { max(weight - amount, 0) } else { weight }
+  }
+
+  for done, node in nodes {
+    invariant weights.size == old weights.size
+    invariant every i, weight in old weights {
+      weights[i] == if nodes[..done].has(i) { max(weight - amount, 0) } else { weight }
+    }
+
+    weights[node] = max(weights[node] - amount, 0)
+  }
+}
+
 pub fn live_nodes(weights: [Weight]) -> List<Size> {
   nodes_where(weights.size, node => weights[node] > 0)
 }
@@ -79,5 +97,11 @@ pub fn nodes_where(size: Size, is_wanted: pure fn(Size) -> Bool) -> List<Size> {
 pub spec fn is_ascending(nodes: [Size]) -> Bool {
   every j in 0..nodes.size {
     every i in 0..j { nodes[i] < nodes[j] }
+  }
+}
+
+pub spec fn is_distinct(nodes: [Size]) -> Bool {
+  every j in 0..nodes.size {
+    every i in 0..j { nodes[i] != nodes[j] }
   }
 }

@@ -1,0 +1,134 @@
+// Defines the best attainable total, for the solver's claims. Nothing here is compiled.
+//
+// A selection is written as `picks`, with a flag for each node.
+import ./graph { Graph }
+import ./selection { Weight }
+
+pub spec fn is_conflict_free(graph: Graph, picks: [Bool]) -> Bool {
+  picks.size == graph.size() and every a in 0..picks.size {
+    every b in 0..picks.size { not (picks[a] and picks[b] and graph.has_edge(a, b)) }
+  }
+}
+
+// What each node adds to a selection's total.
+pub spec fn shares(weights: [Weight], picks: [Bool]) -> [Int] {
+  opaque
+
+  claim result.size == weights.size
+  claim every i in 0..result.size {
+    result[i] == if i < picks.size and picks[i] { weights[i] } else { 0 }
+  }
+
+  range_list(0, weights.size)
+    .map(i => if i < picks.size and picks[i] { Int(weights[i]) } else { 0 })
+}
+
+pub spec fn value(weights: [Weight], picks: [Bool]) -> Int { shares(weights, picks).sum() }
+
+// Some conflict-free selection has this total, and `none_beats_best` shows that none has more.
+pub spec fn best(graph: Graph, weights: [Weight]) -> Int {
+  value(weights, best_picks(graph, weights))
+}
+
+pub spec fn best_picks(graph: Graph, weights: [Weight]) -> [Bool] {
+  opaque
+
+  claim is_conflict_free(graph, result)
+
+  best_completion(graph, weights, [])
+}
+
+// Tries both ways for each node after those that are decided.
+spec fn best_completion(graph: Graph, weights: [Weight], decided: [Bool]) -> [Bool] {
+  decreases graph.size() - decided.size
+  claim is_conflict_free(graph, result)
+
+  if decided.size >= graph.size() {
+    return if is_conflict_free(graph, decided) {
+      decided
+    } else {
+      range_list(0, graph.size()).map(_ => false)
+    }
+  }
+
+  dropped = best_completion(graph, weights, decided + [false])
+  kept = best_completion(graph, weights, decided + [true])
+  if value(weights, kept) > value(weights, dropped) { kept } else { dropped }
+}
+
+pub proof fn none_beats_best(graph: Graph, weights: [Weight], picks: [Bool]) {
+  require is_conflict_free(graph, picks)
+  claim value(weights, picks) <= best(graph, weights)
+
+  none_beats_completion(graph, weights, picks, 0)
+  prove picks[..0] == []
+}
+
+proof fn none_beats_completion(graph: Graph, weights: [Weight], picks: [Bool], count: Int) {
+  require is_conflict_free(graph, picks), 0 <= count <= picks.size
+  decreases picks.size - count
+  claim value(weights, picks) <= value(weights, best_completion(graph, weights, picks[..count]))
+
+  if count < picks.size {
+    none_beats_completion(graph, weights, picks, count + 1)
+    prove picks[..count + 1] == picks[..count] + [picks[count]]
+  } else {
+    prove picks[..count] == picks
+  }
+}
+
+pub proof fn nothing_is_left(graph: Graph, weights: [Weight]) {
+  require every weight in weights { weight == 0 }
+  claim best(graph, weights) == 0
+
+  prove every share in shares(weights, best_picks(graph, weights)) { share == 0 }
+}
+
+// Two sums can be compared item by item, with one position left out of both.
+pub proof fn compare_except(xs: [Int], ys: [Int], at: Int) {
+  require xs.size == ys.size, every i in 0..xs.size { i == at or xs[i] <= ys[i] }
+  decreases xs.size
+  claim xs.sum() - (xs.get(at) else 0) <= ys.sum() - (ys.get(at) else 0)
+
+  if xs.size > 0 { compare_except(xs[..xs.size - 1], ys[..ys.size - 1], at) }
+}
+
+pub proof fn compare(xs: [Int], ys: [Int]) {
+  require xs.size == ys.size, every i in 0..xs.size { xs[i] <= ys[i] }
+  claim xs.sum() <= ys.sum()
+
+  compare_except(xs, ys, -1)
+}
+
+pub spec fn is_clique(graph: Graph, nodes: [Size]) -> Bool {
+  every a in nodes {
+    every b in nodes { a == b or graph.has_edge(a, b) }
+  }
+}
+
+// A selection has at most one node of a clique, so it only loses `amount` once.
+pub proof fn lightening_a_clique(
+  graph: Graph,
+  before: [Weight],
+  after: [Weight],
+  clique: [Size],
+  amount: Int,
+) {
+  require before.size == graph.size(),
+    after.size == graph.size(),
+    is_clique(graph, clique),
+    amount >= 0
+  require every i in 0..before.size {
+    after[i] >= before[i] - if clique.has(i) { amount } else { 0 }
+  }
+
+  claim best(graph, before) <= amount + best(graph, after)
+
+  picks = best_picks(graph, before)
+  none_beats_best(graph, after, picks)
+  if clique.first_where(node => node < picks.size and picks[node]) is some(member) {
+    compare_except(shares(before, picks), shares(after, picks), member)
+  } else {
+    compare(shares(before, picks), shares(after, picks))
+  }
+}
