@@ -132,3 +132,64 @@ pub proof fn lightening_a_clique(
     compare(shares(before, picks), shares(after, picks))
   }
 }
+
+pub spec fn sum_at(xs: [Int], nodes: [Size]) -> Int { nodes.sum(node => xs.get(node) else 0) }
+
+// Two sums can be compared item by item, with some positions paid for separately.
+pub proof fn compare_apart_from(xs: [Int], ys: [Int], nodes: [Size]) {
+  require xs.size == ys.size, every node in nodes { node < xs.size }
+  require every i in 0..xs.size {
+    xs[i] >= 0 and ys[i] >= 0 and (xs[i] <= ys[i] or nodes.has(i))
+  }
+
+  decreases nodes.size
+  claim xs.sum() <= ys.sum() + sum_at(xs, nodes)
+
+  if nodes.last() is some(last) {
+    raised = ys.with_item_at(last, ys[last] + xs[last])
+    compare_apart_from(xs, raised, nodes[..nodes.size - 1])
+    prove raised.sum() == ys.sum() + xs[last]
+  } else {
+    compare(xs, ys)
+  }
+}
+
+pub proof fn lighter_is_no_better(graph: Graph, before: [Weight], after: [Weight]) {
+  require after.size == before.size, every i in 0..before.size { after[i] <= before[i] }
+  claim best(graph, after) <= best(graph, before)
+
+  picks = best_picks(graph, after)
+  compare(shares(after, picks), shares(before, picks))
+  none_beats_best(graph, before, picks)
+}
+
+// Bounds the selections that lack a node.
+pub proof fn without_node(
+  graph: Graph,
+  before: [Weight],
+  after: [Weight],
+  picks: [Bool],
+  node: Size,
+) {
+  require before.size == graph.size(), after.size == graph.size(), node < graph.size()
+  require is_conflict_free(graph, picks), not picks[node]
+  require every i in 0..before.size { i == node or after[i] >= before[i] }
+  claim value(before, picks) <= best(graph, after)
+
+  compare(shares(before, picks), shares(after, picks))
+  none_beats_best(graph, after, picks)
+}
+
+// Bounds the selections that have a node.
+pub proof fn with_node(graph: Graph, before: [Weight], after: [Weight], picks: [Bool], node: Size) {
+  require before.size == graph.size(), after.size == graph.size(), node < graph.size()
+  require is_conflict_free(graph, picks), picks[node]
+  require every i in 0..before.size {
+    i == node or graph.has_edge(node, i) or after[i] >= before[i]
+  }
+
+  claim value(before, picks) <= before[node] + best(graph, after)
+
+  compare_except(shares(before, picks), shares(after, picks), node)
+  none_beats_best(graph, after, picks)
+}

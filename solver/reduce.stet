@@ -1,8 +1,12 @@
 // Shrinks a problem by rules that keep its best total, and undoes them on a selection.
 //
 // No rule changes the edges. Each only lowers weights, and a node whose weight reaches 0 is gone.
+import ./best { best, is_clique }
+import ./exchange {
+  are_live_neighbors, can_fold, dropping_keeps_best, folding_keeps_best, weight_beside,
+}
 import ./graph { Graph }
-import ./selection { Weight, first_fit }
+import ./selection { Weight, first_fit, is_ascending, lighten }
 import ./worklist { Worklist }
 
 // Why a node could be settled. Weights and neighbors are those that earlier reductions left.
@@ -32,6 +36,10 @@ const max_passes = 50
 
 // Applies the rules until none fits, and adds the work done to `steps`.
 pub fn reduce(graph: Graph, take weights: List<Weight>, edit steps: Int) -> Reduced {
+  proved require weights.size == graph.size()
+  claim result.weights.size == graph.size()
+  claim result.gain + best(graph, result.weights) == best(graph, old weights)
+
   var reduced = Reduced { weights, reductions: [], gain: 0 }
   var worklist = Worklist.new(graph), around = List<Size>()
   for node in reverse 0..graph.size() {
@@ -40,16 +48,22 @@ pub fn reduce(graph: Graph, take weights: List<Weight>, edit steps: Int) -> Redu
 
   deadline = steps + max_passes * graph.entry_count
   while steps < deadline and worklist.next(graph, edit steps) is some(node) {
+    invariant reduced.weights.size == graph.size()
+    invariant reduced.gain + best(graph, reduced.weights) == best(graph, old weights)
+
     if reduced.weights[node] == 0 { continue }
     find_live_neighbors(graph, reduced.weights, node, edit around)
     steps += 1 + graph.degree(node)
+    spec before = reduced.weights
 
     if folding_rule(graph, reduced.weights, node, around, edit steps) is some(rule) {
       reduced.fold(rule, node, around)
+      proof folding_keeps_best(graph, before, reduced.weights, node, around)
       for neighbor in around { worklist.add_lightened(graph, neighbor) }
     } else if find_dominated(graph, reduced.weights, node, around, deadline, edit steps)
         is some(loser) {
       reduced.drop(loser, node)
+      proof dropping_keeps_best(graph, before, reduced.weights, node, around, loser)
       worklist.add_lightened(graph, loser)
     }
   }
@@ -68,8 +82,20 @@ pub fn undo(graph: Graph, reductions: [Reduction], take chosen: List<Size>) -> L
 }
 
 fn find_live_neighbors(graph: Graph, weights: [Weight], node: Size, edit around: List<Size>) {
+  proved require weights.size == graph.size()
+  claim are_live_neighbors(graph, weights, node, around)
+
   around.clear()
-  for neighbor in graph.neighbors(node) {
+  for seen, neighbor in graph.neighbors(node) {
+    invariant is_ascending(around)
+    invariant every other in around {
+      weights[other] > 0 and graph.neighbors(node)[..seen].has(other)
+    }
+
+    invariant every other in graph.neighbors(node)[..seen] {
+      weights[other] == 0 or around.has(other)
+    }
+
     if weights[neighbor] > 0 { around.push(neighbor) }
   }
 }
@@ -82,14 +108,22 @@ fn folding_rule(
   around: [Size],
   edit steps: Int,
 ) -> Rule? {
+  claim if result is not none { can_fold(graph, weights, node, around) }
+
   if around.sum(neighbor => weights[neighbor]) <= weights[node] { return :outweighs }
   if around.size == 1 { return :dangling }
-  if is_clique(graph, around, edit steps) { :clique } else { none }
+  if all_conflict(graph, around, edit steps) { :clique } else { none }
 }
 
-fn is_clique(graph: Graph, nodes: [Size], edit steps: Int) -> Bool {
+fn all_conflict(graph: Graph, nodes: [Size], edit steps: Int) -> Bool {
+  claim if result { is_clique(graph, nodes) }
+
   for i, node in nodes {
-    for earlier in nodes[..i] {
+    invariant is_clique(graph, nodes[..i])
+
+    for j, earlier in nodes[..i] {
+      invariant every other in nodes[..j] { graph.has_edge(node, other) }
+
       steps += 1
       if not graph.are_neighbors(node, earlier) { return false }
     }
@@ -106,6 +140,11 @@ fn find_dominated(
   deadline: Int,
   edit steps: Int,
 ) -> Size? {
+  proved require is_ascending(around)
+  claim if result is some(rival) {
+    around.has(rival) and weight_beside(graph, weights, around, rival) <= weights[node]
+  }
+
   for neighbor in around {
     if steps >= deadline { break }
     if dominates(graph, weights, node, around, neighbor, edit steps) { return neighbor }
@@ -124,8 +163,18 @@ fn dominates(
   rival: Size,
   edit steps: Int,
 ) -> Bool {
+  proved require is_ascending(around)
+  claim if result {
+    weight_beside(graph, weights, around, rival) <= weights[node]
+  }
+
   var spare = weights[node] - weights[rival]
-  for other in around {
+  for seen, other in around {
+    invariant spare
+        + weight_beside(graph, weights, around[..seen], rival)
+        + (if around[..seen].has(rival) { 0 } else { weights[rival] })
+      <= weights[node]
+
     if spare < 0 { return false }
     steps += 1
     if other != rival and not graph.are_neighbors(rival, other) { spare -= weights[other] }
@@ -135,9 +184,11 @@ fn dominates(
 }
 
 fn Reduced.fold(edit self, rule: Rule, node: Size, around: [Size]) {
+  proved require is_ascending(around)
+
   gain = @weights[node]
   @weights[node] = 0
-  for neighbor in around { @weights[neighbor] = max(@weights[neighbor] - gain, 0) }
+  lighten(edit @weights, around, gain)
   @gain += gain
   @reductions.push(Reduction { rule, node, gain })
 }

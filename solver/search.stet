@@ -28,6 +28,8 @@ pub data Breakdown { reductions: List<Reduction>, gain: Int, parts: List<Progres
 type Outcome { chosen: List<Size>?, bound: Int }
 
 pub fn break_down(graph: Graph, take weights: List<Weight>, edit steps: Int) -> Breakdown {
+  proved require weights.size == graph.size()
+
   reduced = reduce(graph, weights, edit steps)
   var parts = List<Progress>()
   for piece in take split(graph, reduced.weights, edit steps) {
