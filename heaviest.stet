@@ -5,6 +5,7 @@
 
 pub module
 
+import ./solver/best { best, no_list_beats_best, sum_at }
 import ./solver/graph { Graph }
 import ./solver/reduce
 import ./solver/schedule { improve }
@@ -68,6 +69,16 @@ pub fn solve(weights: [Int], conflicts: [(Int, Int)], budget: Budget = Budget {}
     }
   }
 
+  // No selection beats the bound, and so none beats an answer that's called optimal.
+  claim if succeeds {
+    every rival: List<Size> {
+      if is_selection(rival, weights.size, conflicts) {
+        total(weights, rival) <= result.upper_bound
+          and (not result.is_optimal() or total(weights, rival) <= total(weights, result.chosen))
+      }
+    }
+  }
+
   check_input(weights, conflicts)
   graph = Graph.new(weights.size, conflicts)
   worths = weights.map(weight => Weight(max(weight, 0)))
@@ -75,6 +86,13 @@ pub fn solve(weights: [Int], conflicts: [(Int, Int)], budget: Budget = Budget {}
   var uncounted_steps = 0
   var breakdown = break_down(graph, worths, edit uncounted_steps)
   steps = improve(edit breakdown.parts, budget.steps, budget.bytes)
+
+  prove every rival: List<Size> {
+    if is_selection(rival, weights.size, conflicts) { total(weights, rival) <= best(graph, worths) }
+  } by {
+    no_list_beats_best(graph, worths, rival)
+    prove total(weights, rival) <= sum_at(worths, rival)
+  }
 
   // A search that was cut short may have left out nodes that nothing keeps out.
   chosen = first_fit(graph, breakdown.selection(graph) + live_nodes(worths))

@@ -2,7 +2,7 @@
 //
 // A selection is written as `picks`, with a flag for each node.
 import ./graph { Graph }
-import ./selection { Weight }
+import ./selection { Weight, is_ascending }
 
 pub spec fn is_conflict_free(graph: Graph, picks: [Bool]) -> Bool {
   picks.size == graph.size() and every a in 0..picks.size {
@@ -192,4 +192,60 @@ pub proof fn with_node(graph: Graph, before: [Weight], after: [Weight], picks: [
 
   compare_except(shares(before, picks), shares(after, picks), node)
   none_beats_best(graph, after, picks)
+}
+
+// A best selection either has the node or it doesn't.
+pub proof fn branching(
+  graph: Graph,
+  weights: [Weight],
+  kept: [Weight],
+  dropped: [Weight],
+  node: Size,
+) {
+  require weights.size == graph.size(),
+    kept.size == graph.size(),
+    dropped.size == graph.size(),
+    node < graph.size()
+  require every i in 0..weights.size {
+    i == node or graph.has_edge(node, i) or kept[i] == weights[i]
+  }
+
+  require every i in 0..weights.size { i == node or dropped[i] == weights[i] }
+  claim best(graph, weights) <= max(weights[node] + best(graph, kept), best(graph, dropped))
+
+  picks = best_picks(graph, weights)
+  if picks[node] {
+    with_node(graph, weights, kept, picks, node)
+  } else {
+    without_node(graph, weights, dropped, picks, node)
+  }
+}
+
+// The same as `none_beats_best`, for a selection that's written as a list of nodes.
+pub proof fn no_list_beats_best(graph: Graph, weights: [Weight], nodes: [Size]) {
+  require weights.size == graph.size(),
+    is_ascending(nodes),
+    every node in nodes { node < graph.size() }
+  require every a in nodes {
+    every b in nodes { not graph.has_edge(a, b) }
+  }
+
+  claim sum_at(weights, nodes) <= best(graph, weights)
+
+  picks = range_list(0, graph.size()).map(i => nodes.has(i))
+  none_beats_best(graph, weights, picks)
+  part_of_a_sum(shares(weights, picks), nodes)
+  prove sum_at(weights, nodes) == sum_at(shares(weights, picks), nodes)
+}
+
+proof fn part_of_a_sum(xs: [Int], nodes: [Size]) {
+  require is_ascending(nodes), every node in nodes { node < xs.size }, every x in xs { x >= 0 }
+  decreases nodes.size
+  claim sum_at(xs, nodes) <= xs.sum()
+
+  if nodes.last() is some(last) {
+    earlier = nodes[..nodes.size - 1]
+    part_of_a_sum(xs.with_item_at(last, 0), earlier)
+    prove sum_at(xs.with_item_at(last, 0), earlier) == sum_at(xs, earlier)
+  }
 }

@@ -1,4 +1,5 @@
 // Splits a problem into connected pieces, which can be solved one at a time.
+import ./best { best, best_picks, compare_apart_from, none_beats_best, nothing_is_left, shares }
 import ./graph { Graph }
 import ./selection { Weight, is_ascending }
 
@@ -6,12 +7,26 @@ import ./selection { Weight, is_ascending }
 pub data Piece { nodes: List<Size>, graph: Graph, weights: List<Weight> }
   where weights.size == graph.size()
 
+pub spec fn Piece.best_total(self) -> Int { best(@graph, @weights) }
+
 // Returns the connected pieces of the live nodes, smallest first.
 pub fn split(graph: Graph, weights: [Weight], edit steps: Int) -> List<Piece> {
+  proved require weights.size == graph.size()
+  claim best(graph, weights) <= result.sum(piece => piece.best_total())
+
   var pieces = List<Piece>(), unplaced = copy weights
   var places = List.filled(graph.size(), Size(0))
   for first in 0..graph.size() {
+    invariant unplaced.size == weights.size
+    invariant every i in 0..weights.size {
+      unplaced[i] == 0 or (i >= first and unplaced[i] == weights[i])
+    }
+
+    invariant best(graph, weights)
+      <= pieces.sum(piece => piece.best_total()) + best(graph, unplaced)
+
     if unplaced[first] == 0 { continue }
+    spec before = unplaced
     nodes = remove_connected(graph, edit unplaced, first, edit steps)
     for place, node in nodes {
       invariant every i in 0..place { nodes[i] < places.size and places[nodes[i]] == i }
@@ -19,13 +34,17 @@ pub fn split(graph: Graph, weights: [Weight], edit steps: Int) -> List<Piece> {
       places[node] = place
     }
 
-    pieces.push(Piece {
+    piece = Piece {
       graph: graph.among(nodes, places),
       weights: nodes.map(node => weights[node]),
       nodes,
-    })
+    }
+
+    proof setting_a_piece_apart(graph, before, unplaced, piece)
+    pieces.push(piece)
   }
 
+  proof nothing_is_left(graph, unplaced)
   pieces.sort_by_int(piece => piece.graph.entry_count)
   pieces
 }
@@ -38,7 +57,7 @@ fn remove_connected(
   edit steps: Int,
 ) -> List<Size> {
   proved require first < weights.size and weights[first] > 0
-  claim is_ascending(result)
+  claim is_ascending(result) and result.has(first)
   claim weights.size == old weights.size
   claim every node in result { node < weights.size and (old weights)[node] > 0 }
   claim every node, weight in weights {
@@ -89,4 +108,26 @@ proof fn repeats_count_twice(nodes: [Size], at: Int) {
   claim if nodes[..at].has(nodes[at]) { nodes.count_of(nodes[at]) >= 2 }
   prove nodes == nodes[..at] + nodes[at..]
   prove nodes[at..].has(nodes[at])
+}
+
+// Any selection is one from the piece together with one from the rest.
+proof fn setting_a_piece_apart(graph: Graph, before: [Weight], after: [Weight], piece: Piece) {
+  require before.size == graph.size(),
+    after.size == graph.size(),
+    piece.nodes.size == piece.graph.size()
+  require every i, node in piece.nodes { node < before.size and piece.weights[i] == before[node] }
+  require every i, a in piece.nodes {
+    every j, b in piece.nodes { piece.graph.has_edge(i, j) == graph.has_edge(a, b) }
+  }
+
+  require every i in 0..before.size { after[i] == before[i] or piece.nodes.has(i) }
+  claim best(graph, before) <= piece.best_total() + best(graph, after)
+
+  picks = best_picks(graph, before)
+  inside = piece.nodes.map(node => picks.get(node) else false)
+  none_beats_best(piece.graph, piece.weights, inside)
+  none_beats_best(graph, after, picks)
+  compare_apart_from(shares(before, picks), shares(after, picks), piece.nodes)
+  prove shares(piece.weights, inside)
+    == piece.nodes.map(node => shares(before, picks).get(node) else 0)
 }

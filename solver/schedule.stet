@@ -1,17 +1,25 @@
 // Shares a budget among the pieces of the whole problem.
 import ./anneal { anneal }
-import ./search { Meter, Progress }
+import ./search { Meter, Progress, sum_of_bests }
 import ./selection { greedy }
 
 // Improves the pieces, which come smallest first, and returns the steps that it took.
 pub fn improve(edit parts: List<Progress>, max_steps: Size, max_bytes: Size) -> Int {
-  for edit part in parts { part.offer(greedy(part.piece.graph, part.piece.weights)) }
+  claim sum_of_bests(parts) == sum_of_bests(old parts)
+
+  for edit part in parts {
+    invariant sum_of_bests(parts) == sum_of_bests(old parts)
+
+    part.offer(greedy(part.piece.graph, part.piece.weights))
+  }
 
   var meter = Meter { deadline: 0, room: max_bytes }
   anneal_in_turn(edit parts, max_steps / 2, edit meter.steps)
 
   var unsolved = count_unsolved(parts)
   while unsolved > 0 and meter.steps < max_steps {
+    invariant sum_of_bests(parts) == sum_of_bests(old parts)
+
     branch_in_turn(edit parts, max_steps, edit meter)
 
     // If that solved a piece, the steps that it didn't need give the rest another try.
@@ -25,9 +33,13 @@ pub fn improve(edit parts: List<Progress>, max_steps: Size, max_bytes: Size) -> 
 // Each unsolved piece gets the same number of passes over its graph, except that a small piece is
 // quicker to search than to anneal for long, so it gets at most one for each of its nodes.
 fn anneal_in_turn(edit parts: List<Progress>, max_steps: Size, edit steps: Int) {
+  claim sum_of_bests(parts) == sum_of_bests(old parts)
+
   entries = parts.sum(part => if part.is_solved() { 0 } else { part.piece.graph.entry_count })
   if entries == 0 or entries > max_steps { return }
   for edit part in parts {
+    invariant sum_of_bests(parts) == sum_of_bests(old parts)
+
     if part.is_solved() { continue }
     passes = min(max_steps / entries, part.piece.graph.size())
     allowance = passes * part.piece.graph.entry_count
@@ -38,8 +50,12 @@ fn anneal_in_turn(edit parts: List<Progress>, max_steps: Size, edit steps: Int) 
 // Each unsolved piece gets an equal share of the steps that are left, so that a hard piece can't
 // starve an easy one.
 fn branch_in_turn(edit parts: List<Progress>, max_steps: Size, edit meter: Meter) {
+  claim sum_of_bests(parts) == sum_of_bests(old parts)
+
   var waiting = count_unsolved(parts)
   for edit part in parts {
+    invariant sum_of_bests(parts) == sum_of_bests(old parts)
+
     if part.is_solved() { continue }
     meter.deadline = meter.steps + (max_steps - meter.steps).ceil_div(waiting)
     part.branch(0, edit meter)

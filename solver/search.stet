@@ -1,5 +1,6 @@
 // Branch and bound. Each branch is reduced and split again, and can be cut short at any point,
 // since a piece always holds a selection and a bound that are sound.
+import ./best { best, branching }
 import ./cover { cover_bound }
 import ./graph { Graph }
 import ./pieces { Piece, split }
@@ -20,6 +21,9 @@ pub type Progress {
   pub readonly weight: Int = 0,
   pub readonly bound: Int,
 }
+  claim @piece.best_total() <= @bound
+
+pub spec fn sum_of_bests(parts: [Progress]) -> Int { parts.sum(part => part.piece.best_total()) }
 
 // A problem that has been reduced, and then split into pieces.
 pub data Breakdown { reductions: List<Reduction>, gain: Int, parts: List<Progress> }
@@ -29,17 +33,26 @@ type Outcome { chosen: List<Size>?, bound: Int }
 
 pub fn break_down(graph: Graph, take weights: List<Weight>, edit steps: Int) -> Breakdown {
   proved require weights.size == graph.size()
+  claim best(graph, old weights) <= result.gain + sum_of_bests(result.parts)
 
   reduced = reduce(graph, weights, edit steps)
   var parts = List<Progress>()
-  for piece in take split(graph, reduced.weights, edit steps) {
+  pieces = split(graph, reduced.weights, edit steps)
+  spec all_pieces = pieces
+  for done, piece in take pieces {
+    invariant sum_of_bests(parts) == all_pieces[..done].sum(each => each.best_total())
+
     parts.push(Progress { bound: cover_bound(piece.graph, piece.weights, edit steps), piece })
   }
 
   Breakdown { reductions: reduced.reductions, gain: reduced.gain, parts }
 }
 
-pub fn Breakdown.bound(self) -> Int { @gain + @parts.sum(part => part.bound) }
+pub fn Breakdown.bound(self) -> Int {
+  claim result >= @gain + sum_of_bests(@parts)
+
+  @gain + @parts.sum(part => part.bound)
+}
 
 // Joins the pieces' selections, and undoes the reductions.
 pub fn Breakdown.selection(self, graph: Graph) -> List<Size> {
@@ -65,23 +78,24 @@ pub fn Progress.offer(edit self, take chosen: List<Size>) {
 // Looks for a selection that beats both `floor` and the best so far. Unless the meter runs out, the
 // bound ends up no higher than the greater of `floor` and the best weight.
 pub fn Progress.branch(edit self, floor: Int, edit meter: Meter) {
+  claim identical(@piece, old @piece)
+
   if @bound <= max(floor, @weight) or not meter.enter(@piece.graph) { return }
 
   // Each pivot is first kept, and then dropped for the branches that follow.
   var rest = copy @piece.weights, bound = 0
   for node in pivots(@piece) {
-    invariant rest.size == @piece.graph.size()
+    invariant identical(@piece, old @piece) and rest.size == @piece.graph.size()
+    invariant @piece.best_total() <= max(bound, best(@piece.graph, rest))
 
     if not meter.has_steps() { break }
     weight = rest[node]
 
+    kept_weights = after_keeping(@piece.graph, rest, node)
+    proof branching(@piece.graph, rest, kept_weights, rest.with_item_at(node, 0), node)
+
     // allow(may-not-terminate): `meter.enter` refuses to nest deeper than `max_nesting`.
-    kept = search(
-      @piece.graph,
-      after_keeping(@piece.graph, rest, node),
-      max(floor, @weight) - weight,
-      edit meter,
-    )
+    kept = search(@piece.graph, kept_weights, max(floor, @weight) - weight, edit meter)
     if kept.chosen is some(others) { @offer(others + [node]) }
     bound = max(bound, weight + kept.bound)
     rest[node] = 0
@@ -99,6 +113,7 @@ pub fn Progress.branch(edit self, floor: Int, edit meter: Meter) {
 // Looks for a selection that weighs more than `floor`.
 fn search(graph: Graph, take weights: List<Weight>, floor: Int, edit meter: Meter) -> Outcome {
   proved require weights.size == graph.size()
+  claim best(graph, old weights) <= result.bound
 
   // Many branches can be cut before the work of reducing and splitting them.
   quick_bound = cover_bound(graph, weights, edit meter.steps)
@@ -107,6 +122,9 @@ fn search(graph: Graph, take weights: List<Weight>, floor: Int, edit meter: Mete
   var breakdown = break_down(graph, weights, edit meter.steps)
   var bound = breakdown.bound(), weight = breakdown.gain
   for edit part in breakdown.parts {
+    invariant bound == breakdown.gain + breakdown.parts.sum(each => each.bound)
+    invariant best(graph, old weights) <= breakdown.gain + sum_of_bests(breakdown.parts)
+
     // This piece has to make up whatever the others can't, even at their best.
     others = bound - part.bound
     part.branch(floor - others, edit meter)
@@ -128,6 +146,11 @@ fn pivots(piece: Piece) -> List<Size> {
 
 // Returns the weights that are left once a node is kept, which removes it and its neighbors.
 fn after_keeping(graph: Graph, weights: [Weight], node: Size) -> List<Weight> {
+  claim result.size == weights.size
+  claim every i in 0..weights.size {
+    i == node or graph.has_edge(node, i) or result[i] == weights[i]
+  }
+
   var left = copy weights
   left[node] = 0
   for neighbor in graph.neighbors(node) { left[neighbor] = 0 }
