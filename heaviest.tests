@@ -143,3 +143,8 @@ test "steps that one piece doesn't need go to another" {
   // A quarter of this is too little for the hard piece, which goes first.
   expect solve(all.weights, all.conflicts, Budget { steps: 3 * needed }).is_optimal()
 }
+
+test "a generous budget isn't spent on a large piece that one branch solves" {
+  answer = solve(List.filled(1001, 1), ring(1001), Budget { steps: 1 << 56, bytes: 1 << 56 })
+  expect answer.weight == 500 and answer.is_optimal() and answer.steps < 30_000
+}

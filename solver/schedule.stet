@@ -3,6 +3,11 @@ import ./anneal { anneal }
 import ./search { Meter, Progress, sum_of_bests }
 import ./selection { greedy }
 
+// These limits are in passes over a piece's graph. They keep a generous budget from being spent on
+// annealing a large piece that a few branches would solve.
+const trial_passes = 10
+const max_annealing_passes = 1000
+
 // Improves the pieces, which come smallest first, and returns the steps that it took.
 pub fn improve(edit parts: List<Progress>, max_steps: Size, max_bytes: Size) -> Int {
   claim sum_of_bests(parts) == sum_of_bests(old parts)
@@ -14,7 +19,9 @@ pub fn improve(edit parts: List<Progress>, max_steps: Size, max_bytes: Size) -> 
   }
 
   var meter = Meter { deadline: 0, room: max_bytes }
-  anneal_in_turn(edit parts, max_steps / 2, edit meter.steps)
+  trial_steps = trial_passes * unsolved_entries(parts)
+  if trial_steps <= max_steps / 10 { branch_in_turn(edit parts, trial_steps, edit meter) }
+  anneal_in_turn(edit parts, max(max_steps - meter.steps, 0) / 2, edit meter.steps)
 
   var unsolved = count_unsolved(parts)
   while unsolved > 0 and meter.steps < max_steps {
@@ -35,13 +42,13 @@ pub fn improve(edit parts: List<Progress>, max_steps: Size, max_bytes: Size) -> 
 fn anneal_in_turn(edit parts: List<Progress>, max_steps: Size, edit steps: Int) {
   claim sum_of_bests(parts) == sum_of_bests(old parts)
 
-  entries = parts.sum(part => if part.is_solved() { 0 } else { part.piece.graph.entry_count })
+  entries = unsolved_entries(parts)
   if entries == 0 or entries > max_steps { return }
   for edit part in parts {
     invariant sum_of_bests(parts) == sum_of_bests(old parts)
 
     if part.is_solved() { continue }
-    passes = min(max_steps / entries, part.piece.graph.size())
+    passes = min(max_steps / entries, min(part.piece.graph.size(), max_annealing_passes))
     allowance = passes * part.piece.graph.entry_count
     part.offer(anneal(part.piece.graph, part.piece.weights, part.chosen, allowance, edit steps))
   }
@@ -64,3 +71,7 @@ fn branch_in_turn(edit parts: List<Progress>, max_steps: Size, edit meter: Meter
 }
 
 fn count_unsolved(parts: [Progress]) -> Int { parts.count(part => not part.is_solved()) }
+
+fn unsolved_entries(parts: [Progress]) -> Int {
+  parts.sum(part => if part.is_solved() { 0 } else { part.piece.graph.entry_count })
+}
