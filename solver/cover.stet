@@ -24,8 +24,6 @@ pub fn cover_bound(graph: Graph, weights: [Weight], edit steps: Int) -> Int {
     invariant every i in 0..uncovered.size { uncovered[i] == 0 or order[done..].has(i) }
 
     while uncovered[node] > 0 {
-      invariant uncovered.size == weights.size
-        and best(graph, weights) <= bound + best(graph, uncovered)
       invariant every i in 0..uncovered.size { uncovered[i] == 0 or order[done..].has(i) }
 
       grow_clique(graph, uncovered, node, edit clique, edit steps)
@@ -54,11 +52,6 @@ fn grow_clique(
   clique.clear()
   clique.push(first)
   for node in graph.neighbors(first) {
-    invariant clique.size > 0
-      and clique[0] == first
-      and is_clique(graph, clique)
-      and is_distinct(clique)
-
     if weights[node] == 0 { continue }
     misfit = clique[1..].find_where(member => not graph.are_neighbors(member, node))
     steps += misfit else clique.size

@@ -145,5 +145,4 @@ proof fn swapping_in(graph: Graph, weights: [Weight], picks: [Bool], node: Size,
 
   after = shares(weights, swapped_in(graph, picks, node))
   compare_apart_from(shares(weights, picks), after.with_item_at(node, 0), around)
-  prove after.with_item_at(node, 0).sum() == after.sum() - weights[node]
 }

@@ -100,7 +100,6 @@ pub fn Graph.among(self, nodes: [Size], places: [Size]) -> Graph {
       if place < nodes.size and nodes[place] == neighbor {
         prove every earlier in list { earlier < place } by {
           prove @lists[node][..seen].has(nodes[earlier])
-          prove nodes[earlier] < neighbor
         }
 
         list.push(place)

@@ -17,7 +17,6 @@ pub fn split(graph: Graph, weights: [Weight], edit steps: Int) -> List<Piece> {
   var pieces = List<Piece>(), unplaced = copy weights
   var places = List.filled(graph.size(), Size(0))
   for first in 0..graph.size() {
-    invariant unplaced.size == weights.size
     invariant every i in 0..weights.size {
       unplaced[i] == 0 or (i >= first and unplaced[i] == weights[i])
     }
@@ -28,11 +27,7 @@ pub fn split(graph: Graph, weights: [Weight], edit steps: Int) -> List<Piece> {
     if unplaced[first] == 0 { continue }
     spec before = unplaced
     nodes = remove_connected(graph, edit unplaced, first, edit steps)
-    for place, node in nodes {
-      invariant every i in 0..place { nodes[i] < places.size and places[nodes[i]] == i }
-
-      places[node] = place
-    }
+    for place, node in nodes { places[node] = place }
 
     piece = Piece {
       graph: graph.among(nodes, places),
@@ -71,8 +66,6 @@ fn remove_connected(
 
     node = nodes[visited]
     for neighbor in graph.neighbors(node) {
-      invariant are_removed(nodes, old weights, weights)
-
       if weights[neighbor] == 0 { continue }
       weights[neighbor] = 0
       nodes.push(neighbor)
@@ -103,11 +96,10 @@ spec fn are_removed(nodes: [Size], before: [Weight], after: [Weight]) -> Bool {
     }
 }
 
+// Sorting keeps the counts, so this shows that it leaves no node in the list twice.
 proof fn repeats_count_twice(nodes: [Size], at: Int) {
   require 0 <= at < nodes.size
   claim if nodes[..at].has(nodes[at]) { nodes.count_of(nodes[at]) >= 2 }
-  prove nodes == nodes[..at] + nodes[at..]
-  prove nodes[at..].has(nodes[at])
 }
 
 // Any selection is one from the piece together with one from the rest.

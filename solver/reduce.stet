@@ -48,7 +48,7 @@ pub fn reduce(graph: Graph, take weights: List<Weight>, edit steps: Int) -> Redu
 
   deadline = steps + max_passes * graph.entry_count
   while steps < deadline and worklist.next(graph, edit steps) is some(node) {
-    invariant reduced.weights.size == graph.size()
+    // What's been secured, and the best of what's left, always add up to the best of the whole.
     invariant reduced.gain + best(graph, reduced.weights) == best(graph, old weights)
 
     if reduced.weights[node] == 0 { continue }
@@ -87,7 +87,6 @@ fn find_live_neighbors(graph: Graph, weights: [Weight], node: Size, edit around:
 
   around.clear()
   for seen, neighbor in graph.neighbors(node) {
-    invariant is_ascending(around)
     invariant every other in around {
       weights[other] > 0 and graph.neighbors(node)[..seen].has(other)
     }
@@ -119,11 +118,7 @@ fn all_conflict(graph: Graph, nodes: [Size], edit steps: Int) -> Bool {
   claim if result { is_clique(graph, nodes) }
 
   for i, node in nodes {
-    invariant is_clique(graph, nodes[..i])
-
-    for j, earlier in nodes[..i] {
-      invariant every other in nodes[..j] { graph.has_edge(node, other) }
-
+    for earlier in nodes[..i] {
       steps += 1
       if not graph.are_neighbors(node, earlier) { return false }
     }

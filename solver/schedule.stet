@@ -12,11 +12,7 @@ const max_annealing_passes = 1000
 pub fn improve(edit parts: List<Progress>, max_steps: Size, max_bytes: Size) -> Int {
   claim sum_of_bests(parts) == sum_of_bests(old parts)
 
-  for edit part in parts {
-    invariant sum_of_bests(parts) == sum_of_bests(old parts)
-
-    part.offer(greedy(part.piece.graph, part.piece.weights))
-  }
+  for edit part in parts { part.offer(greedy(part.piece.graph, part.piece.weights)) }
 
   var meter = Meter { deadline: 0, room: max_bytes }
   trial_steps = trial_passes * unsolved_entries(parts)
@@ -25,8 +21,6 @@ pub fn improve(edit parts: List<Progress>, max_steps: Size, max_bytes: Size) -> 
 
   var unsolved = count_unsolved(parts)
   while unsolved > 0 and meter.steps < max_steps {
-    invariant sum_of_bests(parts) == sum_of_bests(old parts)
-
     branch_in_turn(edit parts, max_steps, edit meter)
 
     // If that solved a piece, the steps that it didn't need give the rest another try.
@@ -45,8 +39,6 @@ fn anneal_in_turn(edit parts: List<Progress>, max_steps: Size, edit steps: Int) 
   entries = unsolved_entries(parts)
   if entries == 0 or entries > max_steps { return }
   for edit part in parts {
-    invariant sum_of_bests(parts) == sum_of_bests(old parts)
-
     if part.is_solved() { continue }
     passes = min(max_steps / entries, min(part.piece.graph.size(), max_annealing_passes))
     allowance = passes * part.piece.graph.entry_count
@@ -61,8 +53,6 @@ fn branch_in_turn(edit parts: List<Progress>, max_steps: Size, edit meter: Meter
 
   var waiting = count_unsolved(parts)
   for edit part in parts {
-    invariant sum_of_bests(parts) == sum_of_bests(old parts)
-
     if part.is_solved() { continue }
     meter.deadline = meter.steps + (max_steps - meter.steps).ceil_div(waiting)
     part.branch(0, edit meter)

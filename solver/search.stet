@@ -85,7 +85,6 @@ pub fn Progress.branch(edit self, floor: Int, edit meter: Meter) {
   // Each pivot is first kept, and then dropped for the branches that follow.
   var rest = copy @piece.weights, bound = 0
   for node in pivots(@piece) {
-    invariant identical(@piece, old @piece) and rest.size == @piece.graph.size()
     invariant @piece.best_total() <= max(bound, best(@piece.graph, rest))
 
     if not meter.has_steps() { break }

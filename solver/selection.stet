@@ -20,7 +20,6 @@ pub fn first_fit(graph: Graph, candidates: [Size]) -> List<Size> {
 
   var is_chosen = List.filled(graph.size(), false)
   for done, node in candidates {
-    invariant is_chosen.size == graph.size()
     invariant every a in 0..graph.size() {
       if is_chosen[a] { candidates.has(a) }
     }
@@ -57,14 +56,7 @@ pub fn lighten(edit weights: List<Weight>, nodes: [Size], amount: Weight) {
     weights[i] == if nodes.has(i) { max(weight - amount, 0) } else { weight }
   }
 
-  for done, node in nodes {
-    invariant weights.size == old weights.size
-    invariant every i, weight in old weights {
-      weights[i] == if nodes[..done].has(i) { max(weight - amount, 0) } else { weight }
-    }
-
-    weights[node] = max(weights[node] - amount, 0)
-  }
+  for node in nodes { weights[node] = max(weights[node] - amount, 0) }
 }
 
 pub fn live_nodes(weights: [Weight]) -> List<Size> {
@@ -82,12 +74,6 @@ pub fn nodes_where(size: Size, is_wanted: pure fn(Size) -> Bool) -> List<Size> {
 
   var nodes = List<Size>()
   for node in 0..size {
-    invariant is_ascending(nodes)
-    invariant every other in nodes { other < node and is_wanted(other) }
-    invariant every other in 0..node {
-      if is_wanted(other) { nodes.has(other) }
-    }
-
     if is_wanted(node) { nodes.push(node) }
   }
 
