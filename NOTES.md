@@ -16,3 +16,16 @@
 5. The answer's weight is the exact sum of its nodes, and it's called optimal only when that meets
    the bound.
 6. The search stops when its budget is spent, and given enough budget it finds the optimum.
+
+## Other rules that a user would notice
+- A node whose weight is 0 or less is never chosen.
+- Conflicts may be repeated, turned around or given in any order, and the answer is the same.
+- Among equally heavy selections, which one is returned isn't promised, but the same call always
+  returns the same one. A larger budget may return another, and on a graph that it can't finish, even
+  a slightly lighter one.
+- The search may pass its budget by the work of one branch, since a branch isn't stopped halfway.
+- It may also stop with steps to spare and no optimal answer, if its branches would need more than
+  the budget's bytes, or would nest more than 1,000 deep.
+- Pieces share the budget, smallest first, so a hard piece doesn't keep an easy one from being solved.
+- Reducing stops after about 50 passes over the graph, so on a very dense graph the list may lack
+  reductions that would fit. The search handles those nodes instead.
