@@ -114,6 +114,69 @@ test "each listed reduction keeps the best total" (seed: Int) {
   }
 }
 
+// Every reduction that could be made next, by the table in README.md.
+fn possible_reductions(problem: Problem) -> List<Reduction> {
+  var found = List<Reduction>()
+  for node, weight in problem.weights {
+    if weight <= 0 { continue }
+    rivals = problem.rivals(node)
+    if weight >= problem.total(rivals) {
+      found.push(Reduction { rule: :outweighs, node, gain: weight })
+    } else if rivals.size == 1 {
+      found.push(Reduction { rule: :dangling, node, gain: weight })
+    } else if rivals.all(a => rivals.all(b => a == b or problem.do_conflict(a, b))) {
+      found.push(Reduction { rule: :clique, node, gain: weight })
+    }
+
+    for winner in rivals {
+      displaced = problem.rivals(winner).filter(other => not problem.do_conflict(node, other))
+      if problem.total(displaced) <= problem.weights[winner] {
+        found.push(Reduction { rule: :dominated(winner), node, gain: 0 })
+      }
+    }
+  }
+
+  found
+}
+
+fn check_reductions(problem: Problem, reductions: [Reduction]) {
+  var rest = copy problem, listed = 0
+  for node, weight in problem.weights {
+    if weight > 0 { continue }
+    expect reductions[listed] == Reduction { rule: :worthless, node, gain: 0 }
+    listed += 1
+  }
+
+  for reduction in reductions[listed..] {
+    expect possible_reductions(rest).has(reduction)
+    rest.settle(reduction.node, reduction.gain)
+  }
+
+  expect possible_reductions(rest).is_empty()
+}
+
+test "each listed reduction fits its rule, and none fits what they leave" (seed: Int) {
+  var problem = small_problem(seed), rng = random.new(seed)
+  for edit weight in problem.weights {
+    if rng.chance(0.1) { weight = -weight }
+  }
+
+  check_reductions(problem, solve(problem.weights, problem.conflicts).reductions)
+}
+
+test "a long list of reductions is whole, on any budget" {
+  problem = random_problem(each(0..3), 60, 0.04, -2, 20)
+  answer = solve(problem.weights, problem.conflicts, each(Budget { steps: 0 }, Budget {}))
+  expect answer.reductions.count(reduction => reduction.rule != :worthless) >= 10
+  check_reductions(problem, answer.reductions)
+}
+
+test "a fold into a clique of any size is listed as one" {
+  clique = random_problem(0, each(3..8), 1.0, 5, 5)
+  expect solve(clique.weights, clique.conflicts).reductions
+    == [Reduction { rule: :clique, node: 0, gain: 5 }]
+}
+
 test "the search stops soon after its budget is spent" {
   problem = random_problem(1, 100, 0.1, 50, 100)
   steps = each(0, 1, 20_000)

@@ -49,3 +49,23 @@ pub fn small_problem(seed: Int) -> Problem {
 }
 
 pub fn ring(size: Size) -> List<(Int, Int)> { List.filled_by(size, i => (i, (i + 1) % size)) }
+
+// The nodes of positive weight that conflict with this one.
+pub fn Problem.rivals(self, node: Size) -> List<Size> {
+  var rivals = List<Size>()
+  for other, weight in @weights {
+    if weight > 0 and @do_conflict(node, other) { rivals.push(other) }
+  }
+
+  rivals
+}
+
+pub fn Problem.do_conflict(self, a: Size, b: Size) -> Bool {
+  @conflicts.has((a, b)) or @conflicts.has((b, a))
+}
+
+// Removes a node, and takes `gain` off each of its neighbors.
+pub fn Problem.settle(edit self, node: Size, gain: Int) {
+  for rival in @rivals(node) { @weights[rival] -= gain }
+  @weights[node] = 0
+}
