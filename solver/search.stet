@@ -79,6 +79,7 @@ pub fn Progress.offer(edit self, take chosen: List<Size>) {
 // bound ends up no higher than the greater of `floor` and the best weight.
 pub fn Progress.branch(edit self, floor: Int, edit meter: Meter) {
   claim identical(@piece, old @piece)
+  claim meter.has_same_limits(old meter)
 
   if @bound <= max(floor, @weight) or not meter.enter(@piece.graph) { return }
 
@@ -113,6 +114,7 @@ pub fn Progress.branch(edit self, floor: Int, edit meter: Meter) {
 fn search(graph: Graph, take weights: List<Weight>, floor: Int, edit meter: Meter) -> Outcome {
   proved require weights.size == graph.size()
   claim best(graph, old weights) <= result.bound
+  claim meter.has_same_limits(old meter)
 
   // Many branches can be cut before the work of reducing and splitting them.
   quick_bound = cover_bound(graph, weights, edit meter.steps)
@@ -158,8 +160,21 @@ fn after_keeping(graph: Graph, weights: [Weight], node: Size) -> List<Weight> {
 
 pub fn Meter.has_steps(self) -> Bool { @steps < @deadline }
 
+pub spec fn Meter.has_same_limits(self, other: Meter) -> Bool {
+  @deadline == other.deadline and @room == other.room and @depth == other.depth
+}
+
 // Sets aside the room for a branch on this graph, or returns false if the budget doesn't allow one.
 fn Meter.enter(edit self, graph: Graph) -> Bool {
+  claim result
+    == ((old self).has_steps() and old @depth != max_nesting and old @room >= branch_bytes(graph))
+  claim self
+    == if result {
+      Meter { ..old self, room: old @room - branch_bytes(graph), depth: old @depth + 1 }
+    } else {
+      old self
+    }
+
   if not @has_steps() or @depth == max_nesting or @room < branch_bytes(graph) { return false }
   @room -= branch_bytes(graph)
   @depth += 1

@@ -46,3 +46,39 @@ test "it doesn't branch without steps, memory or stack" {
   expect searched(Problem { weights: [1, 1, 1, 1, 1], conflicts: ring(5) }, -1, edit meter).bound
     == 3
 }
+
+test "nested branches share the room and the nesting limit, and give them back" {
+  graph = Graph.new(5, ring(5))
+  start = each(
+    Meter { deadline: plenty, room: 3 * branch_bytes(graph) - 1 },
+    Meter { deadline: plenty, room: plenty, depth: max_nesting - 2 },
+  )
+
+  var meter = copy start
+  expect meter.enter(graph)
+  expect meter.enter(graph)
+  expect not meter.enter(graph)
+  meter.leave(graph)
+  expect meter.enter(graph)
+  meter.leave(graph)
+  meter.leave(graph)
+  expect meter == start
+}
+
+test "with room or stack for one branch, it solves only what needs no second one inside it" {
+  hard = random_problem(1, 24, 0.3, 5, 5)
+  easy = Problem {
+    weights: List.filled(10, 1),
+    conflicts: ring(5) + ring(5).map(((a, b)) => (a + 5, b + 5)),
+  }
+
+  start = each(
+    Meter { deadline: plenty, room: branch_bytes(Graph.new(24, hard.conflicts)) },
+    Meter { deadline: plenty, room: plenty, depth: max_nesting - 1 },
+  )
+
+  var meter = copy start
+  expect searched(easy, -1, edit meter).bound == easy.best_total()
+  expect searched(hard, -1, edit meter).bound > hard.best_total()
+  expect meter.room == start.room and meter.depth == start.depth
+}
