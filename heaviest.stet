@@ -7,9 +7,10 @@ pub module
 
 import ./solver/best { best, no_list_beats_best, sum_at }
 import ./solver/graph { Graph }
+import ./solver/record { a_true_record_keeps_best, after_worthless, is_true_record, keeps_best }
 import ./solver/reduce
 import ./solver/schedule { improve }
-import ./solver/search { break_down }
+import ./solver/search { Breakdown, break_down }
 import ./solver/selection { Weight, first_fit, is_ascending, live_nodes }
 
 pub type Reduction = reduce.Reduction
@@ -79,12 +80,25 @@ pub fn solve(weights: [Int], conflicts: [(Int, Int)], budget: Budget = Budget {}
     }
   }
 
+  spec graph_of_input = Graph.new(weights.size, conflicts)
+
+  // Each listed reduction fits its rule, and replaying the list keeps the best total at each step.
+  claim if succeeds {
+    is_true_record(graph_of_input, worths_of(weights), result.reductions)
+      and keeps_best(graph_of_input, worths_of(weights), result.reductions)
+  }
+
+  // The list is whole: it has every reduction that the search started from.
+  claim if succeeds {
+    result.reductions
+      == worthless_nodes(weights) + first_breakdown(graph_of_input, worths_of(weights)).reductions
+  }
+
   check_input(weights, conflicts)
   graph = Graph.new(weights.size, conflicts)
-  worths = weights.map(weight => Weight(max(weight, 0)))
+  worths = worths_of(weights)
 
-  var uncounted_steps = 0
-  var breakdown = break_down(graph, worths, edit uncounted_steps)
+  var breakdown = first_breakdown(graph, worths)
   steps = improve(edit breakdown.parts, budget.steps, budget.bytes)
 
   prove every rival: List<Size> {
@@ -97,11 +111,15 @@ pub fn solve(weights: [Int], conflicts: [(Int, Int)], budget: Budget = Budget {}
   // A search that was cut short may have left out nodes that nothing keeps out.
   chosen = first_fit(graph, breakdown.selection(graph) + live_nodes(worths))
 
+  reductions = worthless_nodes(weights) + breakdown.reductions
+  proof after_worthless(graph, worths, worthless_nodes(weights), breakdown.reductions)
+  proof a_true_record_keeps_best(graph, worths, reductions)
+
   Answer {
     weight: chosen.sum(node => weights[node]),
     chosen,
     upper_bound: breakdown.bound(),
-    reductions: worthless_nodes(weights) + breakdown.reductions,
+    reductions,
     steps,
   }
 }
@@ -122,7 +140,34 @@ fn check_input(weights: [Int], conflicts: [(Int, Int)]) fails InputError {
   for weight in weights { sum = sum.checked_add(max(weight, 0)) else fail :too_heavy }
 }
 
+// The solver treats a node of no positive weight as gone.
+fn worths_of(weights: [Int]) -> List<Weight> {
+  claim result.size == weights.size
+  claim every node, weight in weights { result[node] == max(weight, 0) }
+
+  weights.map(weight => Weight(max(weight, 0)))
+}
+
+// The budget doesn't count this work.
+fn first_breakdown(graph: Graph, worths: [Weight]) -> Breakdown {
+  proved require worths.size == graph.size()
+
+  var uncounted_steps = 0
+  break_down(graph, worths, edit uncounted_steps)
+}
+
 fn worthless_nodes(weights: [Int]) -> List<Reduction> {
+  claim every each in result {
+    each.rule == :worthless
+      and each.gain == 0
+      and each.node < weights.size
+      and weights[each.node] <= 0
+  }
+
+  claim every node, weight in weights {
+    if weight <= 0 { result.has(Reduction { rule: :worthless, node, gain: 0 }) }
+  }
+
   var reductions = List<Reduction>()
   for node, weight in weights {
     if weight <= 0 {

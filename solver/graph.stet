@@ -15,6 +15,10 @@ spec fn is_undirected(lists: [List<Size>]) -> Bool {
 
 pub spec fn Graph.has_edge(self, a: Size, b: Size) -> Bool { a < @lists.size and @lists[a].has(b) }
 
+pub spec fn Graph.neighbor_list(self, node: Size) -> [Size] {
+  if node < @lists.size { @lists[node] } else { [] }
+}
+
 pub proof fn edge_goes_both_ways(graph: Graph, a: Size, b: Size) {
   about graph.has_edge(a, b)
   claim if graph.has_edge(a, b) { a != b and b < graph.size() and graph.has_edge(b, a) }

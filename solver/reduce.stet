@@ -2,10 +2,11 @@
 //
 // No rule changes the edges. Each only lowers weights, and a node whose weight reaches 0 is gone.
 import ./best { best, is_clique }
-import ./exchange {
-  are_live_neighbors, can_fold, dropping_keeps_best, folding_keeps_best, weight_beside,
-}
+import ./exchange { weight_beside }
 import ./graph { Graph }
+import ./record {
+  a_true_record_keeps_best, applied, fits, gains, is_true_record, live_neighbors, replayed,
+}
 import ./selection { Weight, first_fit, is_ascending, lighten }
 import ./worklist { Worklist }
 
@@ -30,6 +31,12 @@ pub data Reduction { rule: Rule, node: Size, gain: Int }
 // What's left of a problem, and the reductions that led there, in order. `gain` is their sum.
 pub data Reduced { weights: List<Weight>, reductions: List<Reduction>, gain: Int }
 
+spec fn Reduced.is_record_of(self, graph: Graph, weights: [Weight]) -> Bool {
+  is_true_record(graph, weights, @reductions)
+    and @weights == replayed(graph, weights, @reductions)
+    and @gain == gains(@reductions)
+}
+
 // Reducing usually takes a few passes over the graph, but can take cubic time on a dense one. It
 // stops after this many passes' worth of steps, and leaves the rest to the search.
 const max_passes = 50
@@ -38,6 +45,7 @@ const max_passes = 50
 pub fn reduce(graph: Graph, take weights: List<Weight>, edit steps: Int) -> Reduced {
   proved require weights.size == graph.size()
   claim result.weights.size == graph.size()
+  claim result.is_record_of(graph, old weights)
   claim result.gain + best(graph, result.weights) == best(graph, old weights)
 
   var reduced = Reduced { weights, reductions: [], gain: 0 }
@@ -48,26 +56,32 @@ pub fn reduce(graph: Graph, take weights: List<Weight>, edit steps: Int) -> Redu
 
   deadline = steps + max_passes * graph.entry_count
   while steps < deadline and worklist.next(graph, edit steps) is some(node) {
-    // What's been secured, and the best of what's left, always add up to the best of the whole.
-    invariant reduced.gain + best(graph, reduced.weights) == best(graph, old weights)
+    invariant reduced.is_record_of(graph, old weights)
 
     if reduced.weights[node] == 0 { continue }
     find_live_neighbors(graph, reduced.weights, node, edit around)
     steps += 1 + graph.degree(node)
-    spec before = reduced.weights
+    spec before = reduced
 
     if folding_rule(graph, reduced.weights, node, around, edit steps) is some(rule) {
       reduced.fold(rule, node, around)
-      proof folding_keeps_best(graph, before, reduced.weights, node, around)
+      prove reduced.weights
+        == applied(graph, before.weights, Reduction { rule, node, gain: before.weights[node] })
       for neighbor in around { worklist.add_lightened(graph, neighbor) }
     } else if find_dominated(graph, reduced.weights, node, around, deadline, edit steps)
         is some(loser) {
       reduced.drop(loser, node)
-      proof dropping_keeps_best(graph, before, reduced.weights, node, around, loser)
+      prove reduced.weights == applied(graph, before.weights, Reduction {
+        rule: :dominated(node),
+        node: loser,
+        gain: 0,
+      })
+
       worklist.add_lightened(graph, loser)
     }
   }
 
+  proof a_true_record_keeps_best(graph, old weights, reduced.reductions)
   reduced
 }
 
@@ -83,18 +97,10 @@ pub fn undo(graph: Graph, reductions: [Reduction], take chosen: List<Size>) -> L
 
 fn find_live_neighbors(graph: Graph, weights: [Weight], node: Size, edit around: List<Size>) {
   proved require weights.size == graph.size()
-  claim are_live_neighbors(graph, weights, node, around)
+  claim around == live_neighbors(graph, weights, node)
 
   around.clear()
-  for seen, neighbor in graph.neighbors(node) {
-    invariant every other in around {
-      weights[other] > 0 and graph.neighbors(node)[..seen].has(other)
-    }
-
-    invariant every other in graph.neighbors(node)[..seen] {
-      weights[other] == 0 or around.has(other)
-    }
-
+  for neighbor in graph.neighbors(node) {
     if weights[neighbor] > 0 { around.push(neighbor) }
   }
 }
@@ -107,7 +113,11 @@ fn folding_rule(
   around: [Size],
   edit steps: Int,
 ) -> Rule? {
-  claim if result is not none { can_fold(graph, weights, node, around) }
+  proved require weights.size == graph.size() and node < weights.size and weights[node] > 0
+  proved require around == live_neighbors(graph, weights, node)
+  claim if result is some(rule) {
+    fits(graph, weights, Reduction { rule, node, gain: weights[node] })
+  }
 
   if around.sum(neighbor => weights[neighbor]) <= weights[node] { return :outweighs }
   if around.size == 1 { return :dangling }

@@ -4,6 +4,7 @@ import ./best { best, branching }
 import ./cover { cover_bound }
 import ./graph { Graph }
 import ./pieces { Piece, split }
+import ./record { gains, is_true_record }
 import ./reduce { Reduction, reduce, undo }
 import ./selection { Weight, live_nodes, weight_of }
 
@@ -33,6 +34,8 @@ type Outcome { chosen: List<Size>?, bound: Int }
 
 pub fn break_down(graph: Graph, take weights: List<Weight>, edit steps: Int) -> Breakdown {
   proved require weights.size == graph.size()
+  claim is_true_record(graph, old weights, result.reductions)
+  claim result.gain == gains(result.reductions)
   claim best(graph, old weights) <= result.gain + sum_of_bests(result.parts)
 
   reduced = reduce(graph, weights, edit steps)

@@ -1,0 +1,155 @@
+// Says what a list of reductions means, and shows that a true one keeps the best total. Nothing
+// here is compiled.
+import ./best { best, is_clique, sum_at }
+import ./exchange { are_live_neighbors, dropping_keeps_best, folding_keeps_best, weight_beside }
+import ./graph { Graph }
+import ./reduce { Reduction }
+import ./selection { Weight }
+
+// Whether each reduction fits the weights that the earlier ones left.
+pub spec fn is_true_record(graph: Graph, weights: [Weight], reductions: [Reduction]) -> Bool {
+  if weights.size != graph.size() { return false }
+  last = reductions.last() else return true
+  earlier = reductions[..reductions.size - 1]
+  is_true_record(graph, weights, earlier) and fits(graph, replayed(graph, weights, earlier), last)
+}
+
+// The weights that these reductions leave.
+pub spec fn replayed(graph: Graph, weights: [Weight], reductions: [Reduction]) -> [Weight] {
+  require weights.size == graph.size()
+  claim result.size == weights.size
+
+  last = reductions.last() else return weights
+  applied(graph, replayed(graph, weights, reductions[..reductions.size - 1]), last)
+}
+
+pub spec fn gains(reductions: [Reduction]) -> Int { reductions.sum(reduction => reduction.gain) }
+
+// The node goes, and the gain comes off each of its neighbors.
+pub spec fn applied(graph: Graph, weights: [Weight], reduction: Reduction) -> [Weight] {
+  opaque
+
+  require weights.size == graph.size()
+  claim result.size == weights.size
+  claim every i in 0..weights.size {
+    result[i]
+      == if i == reduction.node {
+        0
+      } else if graph.has_edge(reduction.node, i) {
+        max(weights[i] - max(reduction.gain, 0), 0)
+      } else {
+        weights[i]
+      }
+  }
+
+  range_list(0, weights.size).map(
+    i => Weight(
+      if i == reduction.node {
+        0
+      } else if graph.has_edge(reduction.node, i) {
+        max(weights[i] - max(reduction.gain, 0), 0)
+      } else {
+        weights[i]
+      }
+    )
+  )
+}
+
+// Whether a reduction is what its rule says. This is the table in README.md.
+pub spec fn fits(graph: Graph, weights: [Weight], reduction: Reduction) -> Bool {
+  node = reduction.node
+  if weights.size != graph.size() or node >= weights.size { return false }
+  weight = weights[node]
+  around = live_neighbors(graph, weights, node)
+  is_fold = weight > 0 and reduction.gain == weight
+  outweighs = sum_at(weights, around) <= weight
+
+  match reduction.rule {
+    :worthless => weight == 0 and reduction.gain == 0
+    :outweighs => is_fold and outweighs
+    :dangling => is_fold and not outweighs and around.size == 1
+    :clique => is_fold and not outweighs and around.size > 1 and is_clique(graph, around)
+    :dominated(winner) => reduction.gain == 0 and can_replace(graph, weights, winner, node)
+  }
+}
+
+pub spec fn can_replace(graph: Graph, weights: [Weight], winner: Size, node: Size) -> Bool {
+  winner < weights.size
+    and live_neighbors(graph, weights, winner).has(node)
+    and weight_beside(graph, weights, live_neighbors(graph, weights, winner), node)
+      <= weights[winner]
+}
+
+pub spec fn live_neighbors(graph: Graph, weights: [Weight], node: Size) -> [Size] {
+  claim if weights.size == graph.size() and node < graph.size() {
+    are_live_neighbors(graph, weights, node, result)
+  }
+
+  graph.neighbor_list(node).filter(other => (weights.get(other) else 0) > 0)
+}
+
+pub proof fn a_reduction_keeps_best(graph: Graph, weights: [Weight], reduction: Reduction) {
+  require fits(graph, weights, reduction)
+  claim best(graph, weights) == reduction.gain + best(graph, applied(graph, weights, reduction))
+
+  node = reduction.node
+  after = applied(graph, weights, reduction)
+  match reduction.rule {
+    :worthless => prove after == weights
+    :dominated(winner) => dropping_keeps_best(
+      graph,
+      weights,
+      after,
+      winner,
+      live_neighbors(graph, weights, winner),
+      node,
+    )
+    :outweighs | :dangling | :clique =>
+      folding_keeps_best(graph, weights, after, node, live_neighbors(graph, weights, node))
+  }
+}
+
+// Whether the gains so far and the best of what's left make the best of the whole, at every step.
+pub spec fn keeps_best(graph: Graph, weights: [Weight], reductions: [Reduction]) -> Bool {
+  weights.size == graph.size() and every count in 0..=reductions.size {
+    gains(reductions[..count]) + best(graph, replayed(graph, weights, reductions[..count]))
+      == best(graph, weights)
+  }
+}
+
+pub proof fn a_true_record_keeps_best(graph: Graph, weights: [Weight], reductions: [Reduction]) {
+  require is_true_record(graph, weights, reductions)
+  decreases reductions.size
+  claim keeps_best(graph, weights, reductions)
+  claim gains(reductions) + best(graph, replayed(graph, weights, reductions))
+    == best(graph, weights)
+
+  if reductions.last() is some(last) {
+    earlier = reductions[..reductions.size - 1]
+    a_true_record_keeps_best(graph, weights, earlier)
+    a_reduction_keeps_best(graph, replayed(graph, weights, earlier), last)
+  }
+}
+
+// A record still holds after some entries for nodes that were gone already.
+pub proof fn after_worthless(
+  graph: Graph,
+  weights: [Weight],
+  worthless: [Reduction],
+  others: [Reduction],
+) {
+  require is_true_record(graph, weights, others)
+  require every each in worthless { each.rule == :worthless and fits(graph, weights, each) }
+  decreases worthless.size + others.size
+  claim is_true_record(graph, weights, worthless + others)
+  claim replayed(graph, weights, worthless + others) == replayed(graph, weights, others)
+
+  if others.size > 0 {
+    after_worthless(graph, weights, worthless, others[..others.size - 1])
+    prove (worthless + others)[..worthless.size + others.size - 1]
+      == worthless + others[..others.size - 1]
+  } else if worthless.last() is some(last) {
+    after_worthless(graph, weights, worthless[..worthless.size - 1], others)
+    prove applied(graph, weights, last) == weights
+  }
+}
