@@ -1,10 +1,11 @@
-// Says what a list of reductions means, and shows that a true one keeps the best total. Nothing
-// here is compiled.
+// Says what a list of reductions means, and shows that a true one keeps the best total and that
+// undoing it restores its gains. Nothing here is compiled.
 import ./best { best, is_clique, sum_at }
 import ./exchange { are_live_neighbors, dropping_keeps_best, folding_keeps_best, weight_beside }
 import ./graph { Graph }
 import ./reduce { Reduction }
-import ./selection { Weight }
+import ./selection { Weight, is_live_selection, with_fitted }
+import ./sums { raising_items }
 
 // Whether each reduction fits the weights that the earlier ones left.
 pub spec fn is_true_record(graph: Graph, weights: [Weight], reductions: [Reduction]) -> Bool {
@@ -151,5 +152,53 @@ pub proof fn after_worthless(
   } else if worthless.last() is some(last) {
     after_worthless(graph, weights, worthless[..worthless.size - 1], others)
     prove applied(graph, weights, last) == weights
+  }
+}
+
+// Goes back through the reductions, and adds each folded node that has no chosen neighbor.
+pub spec fn undone(graph: Graph, reductions: [Reduction], chosen: [Size]) -> [Size] {
+  decreases reductions.size
+
+  last = reductions.last() else return chosen
+  undone(graph, reductions[..reductions.size - 1], undone_once(graph, last, chosen))
+}
+
+pub spec fn undone_once(graph: Graph, reduction: Reduction, chosen: [Size]) -> [Size] {
+  if reduction.gain > 0 { with_fitted(graph, chosen, reduction.node) } else { chosen }
+}
+
+// A chosen neighbor gets the folded weight back. If there's none, the node itself brings it.
+proof fn undoing_once(graph: Graph, before: [Weight], reduction: Reduction, chosen: [Size]) {
+  require fits(graph, before, reduction)
+  require is_live_selection(graph, applied(graph, before, reduction), chosen)
+  claim is_live_selection(graph, before, undone_once(graph, reduction, chosen))
+  claim sum_at(before, undone_once(graph, reduction, chosen))
+    >= reduction.gain + sum_at(applied(graph, before, reduction), chosen)
+
+  after = applied(graph, before, reduction)
+  if chosen.first_where(other => graph.has_edge(reduction.node, other)) is some(neighbor) {
+    raising_items(after, before, chosen, neighbor)
+  } else {
+    raising_items(after, before, chosen, reduction.node)
+  }
+}
+
+pub proof fn undoing_restores_gains(
+  graph: Graph,
+  weights: [Weight],
+  reductions: [Reduction],
+  chosen: [Size],
+) {
+  require is_true_record(graph, weights, reductions)
+  require is_live_selection(graph, replayed(graph, weights, reductions), chosen)
+  decreases reductions.size
+  claim is_live_selection(graph, weights, undone(graph, reductions, chosen))
+  claim sum_at(weights, undone(graph, reductions, chosen))
+    >= gains(reductions) + sum_at(replayed(graph, weights, reductions), chosen)
+
+  if reductions.last() is some(last) {
+    earlier = reductions[..reductions.size - 1]
+    undoing_once(graph, replayed(graph, weights, earlier), last, chosen)
+    undoing_restores_gains(graph, weights, earlier, undone_once(graph, last, chosen))
   }
 }

@@ -1,13 +1,17 @@
 // Shrinks a problem by rules that keep its best total, and undoes them on a selection.
 //
 // No rule changes the edges. Each only lowers weights, and a node whose weight reaches 0 is gone.
-import ./best { best, is_clique }
+import ./best { best, is_clique, sum_at }
 import ./exchange { weight_beside }
 import ./graph { Graph }
 import ./record {
   a_true_record_keeps_best, applied, fits, gains, is_true_record, live_neighbors, replayed,
+  undoing_restores_gains, undone,
 }
-import ./selection { Weight, first_fit, is_ascending, lighten }
+import ./selection {
+  Weight, a_selection_fits, first_fit, fitted, is_ascending, is_live_selection, lighten,
+}
+import ./sums { more_positions }
 import ./worklist { Worklist }
 
 // Why a node could be settled. Weights and neighbors are those that earlier reductions left.
@@ -88,7 +92,23 @@ pub fn reduce(graph: Graph, take weights: List<Weight>, edit steps: Int) -> Redu
 // Extends a selection from what the reductions left to one from the whole graph, which weighs
 // their gain more.
 pub fn undo(graph: Graph, reductions: [Reduction], take chosen: List<Size>) -> List<Size> {
-  for reduction in reverse reductions {
+  claim every weights: List<Weight> {
+    if is_true_record(graph, weights, reductions)
+        and is_live_selection(graph, replayed(graph, weights, reductions), old chosen) {
+      is_live_selection(graph, weights, result)
+        and sum_at(weights, result)
+          >= gains(reductions) + sum_at(replayed(graph, weights, reductions), old chosen)
+    }
+  } by {
+    a_selection_fits(graph, replayed(graph, weights, reductions), old chosen)
+    undoing_restores_gains(graph, weights, reductions, old chosen)
+    more_positions(weights, undone(graph, reductions, old chosen), result)
+  }
+
+  for left, reduction in reverse reductions {
+    invariant undone(graph, reductions[..left], fitted(graph, chosen))
+      == undone(graph, reductions, fitted(graph, old chosen))
+
     if reduction.gain > 0 { chosen.push(reduction.node) }
   }
 

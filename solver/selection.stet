@@ -18,6 +18,8 @@ pub fn first_fit(graph: Graph, candidates: [Size]) -> List<Size> {
     result.has(node) or any other in result { graph.has_edge(node, other) }
   }
 
+  claim every node: Size { result.has(node) == fitted(graph, candidates).has(node) }
+
   var is_chosen = List.filled(graph.size(), false)
   for done, node in candidates {
     invariant every a in 0..graph.size() {
@@ -34,6 +36,12 @@ pub fn first_fit(graph: Graph, candidates: [Size]) -> List<Size> {
       a < graph.size()
         and (is_chosen[a] or any b in 0..graph.size() { is_chosen[b] and graph.has_edge(a, b) })
     }
+
+    invariant every a in 0..graph.size() {
+      is_chosen[a] == fitted(graph, candidates[..done]).has(a)
+    }
+
+    invariant every a in fitted(graph, candidates[..done]) { a < graph.size() }
 
     if not graph.neighbors(node).any(other => is_chosen[other]) { is_chosen[node] = true }
   }
@@ -78,6 +86,37 @@ pub fn nodes_where(size: Size, is_wanted: pure fn(Size) -> Bool) -> List<Size> {
   }
 
   nodes
+}
+
+// Whether these are live nodes, each listed once, of which no two conflict.
+pub spec fn is_live_selection(graph: Graph, weights: [Weight], nodes: [Size]) -> Bool {
+  is_distinct(nodes)
+    and (every node in nodes { node < weights.size and weights[node] > 0 })
+    and every a in nodes {
+      every b in nodes { not graph.has_edge(a, b) }
+    }
+}
+
+// The nodes that `first_fit` chooses, in the order that it does.
+pub spec fn fitted(graph: Graph, candidates: [Size]) -> [Size] {
+  last = candidates.last() else return []
+  with_fitted(graph, fitted(graph, candidates[..candidates.size - 1]), last)
+}
+
+pub spec fn with_fitted(graph: Graph, chosen: [Size], node: Size) -> [Size] {
+  if any other in chosen { other == node or graph.has_edge(node, other) } {
+    chosen
+  } else {
+    chosen + [node]
+  }
+}
+
+pub proof fn a_selection_fits(graph: Graph, weights: [Weight], nodes: [Size]) {
+  require is_live_selection(graph, weights, nodes)
+  decreases nodes.size
+  claim fitted(graph, nodes) == nodes
+
+  if nodes.size > 0 { a_selection_fits(graph, weights, nodes[..nodes.size - 1]) }
 }
 
 pub spec fn is_ascending(nodes: [Size]) -> Bool {

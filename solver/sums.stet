@@ -1,0 +1,30 @@
+// Facts about sums over some of a list's positions. Nothing here is compiled.
+import ./best { sum_at }
+import ./selection { is_distinct }
+
+// Raising the items raises a sum by at least what one of its positions gains.
+pub proof fn raising_items(low: [Int], high: [Int], nodes: [Size], at: Size) {
+  require low.size == high.size, every i in 0..low.size { low[i] <= high[i] }
+  decreases nodes.size
+  claim sum_at(low, nodes) <= sum_at(high, nodes)
+  claim if nodes.has(at) and at < low.size {
+    sum_at(low, nodes) + high[at] - low[at] <= sum_at(high, nodes)
+  }
+
+  if nodes.size > 0 { raising_items(low, high, nodes[..nodes.size - 1], at) }
+}
+
+pub proof fn more_positions(xs: [Int], few: [Size], many: [Size]) {
+  require every x in xs { x >= 0 }
+  require is_distinct(few), every node in few { node < xs.size and many.has(node) }
+  decreases few.size
+  claim sum_at(xs, few) <= sum_at(xs, many)
+
+  if few.last() is some(last) {
+    earlier = few[..few.size - 1]
+    cleared = xs.with_item_at(last, 0)
+    more_positions(cleared, earlier, many)
+    raising_items(cleared, xs, many, last)
+    prove sum_at(cleared, earlier) == sum_at(xs, earlier)
+  }
+}
