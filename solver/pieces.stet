@@ -1,7 +1,10 @@
 // Splits a problem into connected pieces, which can be solved one at a time.
-import ./best { best, best_picks, compare_apart_from, none_beats_best, nothing_is_left, shares }
+import ./best {
+  best, best_picks, compare_apart_from, none_beats_best, nothing_is_left, shares, sum_at,
+}
 import ./graph { Graph }
 import ./selection { Weight, is_ascending }
+import ./sums { clearing_positions }
 
 // A problem of its own, whose node i is `nodes[i]` in the graph that it came from.
 pub data Piece { nodes: List<Size>, graph: Graph, weights: List<Weight> }
@@ -9,9 +12,41 @@ pub data Piece { nodes: List<Size>, graph: Graph, weights: List<Weight> }
 
 pub spec fn Piece.best_total(self) -> Int { best(@graph, @weights) }
 
+// Whether it's a faithful copy of some of a problem's live nodes.
+pub spec fn Piece.is_part_of(self, graph: Graph, weights: [Weight]) -> Bool {
+  @nodes.size == @weights.size
+    and @nodes.size > 0
+    and is_ascending(@nodes)
+    and (every i, node in @nodes {
+      node < weights.size and weights[node] > 0 and @weights[i] == weights[node]
+    })
+    and every i, a in @nodes {
+      every j, b in @nodes { @graph.has_edge(i, j) == graph.has_edge(a, b) }
+    }
+}
+
+// Whether two lists have no node in common, and no conflict between them.
+pub spec fn are_apart(graph: Graph, these: [Size], those: [Size]) -> Bool {
+  every a in these {
+    every b in those {
+      a != b and not graph.has_edge(a, b) and not graph.has_edge(b, a)
+    }
+  }
+}
+
+// Whether these pieces can be solved one at a time, and have all of the problem's weight.
+pub spec fn are_pieces_of(graph: Graph, weights: [Weight], pieces: [Piece]) -> Bool {
+  (every piece in pieces { piece.is_part_of(graph, weights) })
+    and (every i, a in pieces {
+      every j, b in pieces { i == j or are_apart(graph, a.nodes, b.nodes) }
+    })
+    and pieces.sum(piece => piece.weights.sum()) == weights.sum()
+}
+
 // Returns the connected pieces of the live nodes, smallest first.
 pub fn split(graph: Graph, weights: [Weight], edit steps: Int) -> List<Piece> {
   proved require weights.size == graph.size()
+  claim are_pieces_of(graph, weights, result)
   claim best(graph, weights) <= result.sum(piece => piece.best_total())
 
   var pieces = List<Piece>(), unplaced = copy weights
@@ -23,6 +58,16 @@ pub fn split(graph: Graph, weights: [Weight], edit steps: Int) -> List<Piece> {
 
     invariant best(graph, weights)
       <= pieces.sum(piece => piece.best_total()) + best(graph, unplaced)
+
+    invariant every piece in pieces {
+      piece.is_part_of(graph, weights) and is_cut_off(graph, unplaced, piece.nodes)
+    }
+
+    invariant every i, a in pieces {
+      every j, b in pieces { i == j or are_apart(graph, a.nodes, b.nodes) }
+    }
+
+    invariant pieces.sum(piece => piece.weights.sum()) + unplaced.sum() == weights.sum()
 
     if unplaced[first] == 0 { continue }
     spec before = unplaced
@@ -36,6 +81,14 @@ pub fn split(graph: Graph, weights: [Weight], edit steps: Int) -> List<Piece> {
     }
 
     proof setting_a_piece_apart(graph, before, unplaced, piece)
+    proof clearing_positions(before, unplaced, piece.nodes)
+    prove piece.weights.sum() == sum_at(before, piece.nodes)
+    prove piece.is_part_of(graph, weights)
+    prove every other in pieces {
+      are_apart(graph, other.nodes, piece.nodes) and are_apart(graph, piece.nodes, other.nodes)
+    }
+
+    prove every other in pieces { is_cut_off(graph, unplaced, other.nodes) }
     pieces.push(piece)
   }
 
@@ -54,6 +107,7 @@ fn remove_connected(
   proved require first < weights.size and weights[first] > 0
   claim is_ascending(result) and result.has(first)
   claim weights.size == old weights.size
+  claim is_cut_off(graph, weights, result)
   claim every node in result { node < weights.size and (old weights)[node] > 0 }
   claim every node, weight in weights {
     weight == if result.has(node) { 0 } else { (old weights)[node] }
@@ -64,8 +118,16 @@ fn remove_connected(
   while visited < nodes.size {
     invariant are_removed(nodes, old weights, weights)
 
+    invariant visited <= nodes.size and is_cut_off(graph, weights, nodes[..visited])
+
     node = nodes[visited]
-    for neighbor in graph.neighbors(node) {
+    for seen, neighbor in graph.neighbors(node) {
+      invariant are_removed(nodes, old weights, weights)
+      invariant visited < nodes.size
+        and nodes[visited] == node
+        and is_cut_off(graph, weights, nodes[..visited])
+      invariant every other in graph.neighbors(node)[..seen] { weights[other] == 0 }
+
       if weights[neighbor] == 0 { continue }
       weights[neighbor] = 0
       nodes.push(neighbor)
@@ -83,6 +145,15 @@ fn remove_connected(
   }
 
   nodes
+}
+
+// Whether these nodes are gone, and so are all their neighbors.
+spec fn is_cut_off(graph: Graph, weights: [Weight], nodes: [Size]) -> Bool {
+  every node in nodes {
+    every other in 0..weights.size {
+      if other == node or graph.has_edge(node, other) { weights[other] == 0 }
+    }
+  }
 }
 
 // Whether `after` is `before` without these nodes, which were live and are each listed once.

@@ -28,3 +28,21 @@ pub proof fn more_positions(xs: [Int], few: [Size], many: [Size]) {
     prove sum_at(cleared, earlier) == sum_at(xs, earlier)
   }
 }
+
+// Setting some positions to 0 lowers the whole sum by what they held.
+pub proof fn clearing_positions(before: [Int], after: [Int], nodes: [Size]) {
+  require is_distinct(nodes), every node in nodes { node < before.size }
+  require after.size == before.size,
+    every i in 0..before.size {
+      after[i] == if nodes.has(i) { 0 } else { before[i] }
+    }
+
+  decreases nodes.size
+  claim before.sum() == after.sum() + sum_at(before, nodes)
+
+  if nodes.last() is some(last) {
+    clearing_positions(before, after.with_item_at(last, before[last]), nodes[..nodes.size - 1])
+  } else {
+    prove after == before
+  }
+}
