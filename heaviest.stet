@@ -7,11 +7,13 @@ pub module
 
 import ./solver/best { best, no_list_beats_best, sum_at }
 import ./solver/graph { Graph }
-import ./solver/record { a_true_record_keeps_best, after_worthless, is_true_record, keeps_best }
+import ./solver/record {
+  a_true_record_keeps_best, after_worthless, gains, is_true_record, keeps_best,
+}
 import ./solver/reduce
 import ./solver/schedule { improve }
 import ./solver/search { Breakdown, break_down }
-import ./solver/selection { Weight, first_fit, is_ascending, live_nodes }
+import ./solver/selection { Weight, completed, is_ascending }
 
 pub type Reduction = reduce.Reduction
 pub type Rule = reduce.Rule
@@ -70,6 +72,11 @@ pub fn solve(weights: [Int], conflicts: [(Int, Int)], budget: Budget = Budget {}
     }
   }
 
+  // A node of no positive weight is never chosen.
+  claim if succeeds {
+    every node in result.chosen { weights[node] > 0 }
+  }
+
   // No selection beats the bound, and so none beats an answer that's called optimal.
   claim if succeeds {
     every rival: List<Size> {
@@ -87,6 +94,9 @@ pub fn solve(weights: [Int], conflicts: [(Int, Int)], budget: Budget = Budget {}
     is_true_record(graph_of_input, worths_of(weights), result.reductions)
       and keeps_best(graph_of_input, worths_of(weights), result.reductions)
   }
+
+  // The answer has all the weight that the reductions secured.
+  claim if succeeds { result.weight >= gains(result.reductions) }
 
   // The list is whole: it has every reduction that the search started from.
   claim if succeeds {
@@ -108,8 +118,10 @@ pub fn solve(weights: [Int], conflicts: [(Int, Int)], budget: Budget = Budget {}
     prove total(weights, rival) <= sum_at(worths, rival)
   }
 
-  // A search that was cut short may have left out nodes that nothing keeps out.
-  chosen = first_fit(graph, breakdown.selection(graph) + live_nodes(worths))
+  chosen = completed(graph, worths, breakdown.selection(graph))
+  prove sum_at(worths, chosen) == total(weights, chosen)
+  prove breakdown.parts.sum(part => part.weight) >= 0
+  prove gains(worthless_nodes(weights)) == 0
 
   reductions = worthless_nodes(weights) + breakdown.reductions
   proof after_worthless(graph, worths, worthless_nodes(weights), breakdown.reductions)
@@ -151,6 +163,7 @@ fn worths_of(weights: [Int]) -> List<Weight> {
 // The budget doesn't count this work.
 fn first_breakdown(graph: Graph, worths: [Weight]) -> Breakdown {
   proved require worths.size == graph.size()
+  claim result.weights == worths and result.is_of(graph)
 
   var uncounted_steps = 0
   break_down(graph, worths, edit uncounted_steps)

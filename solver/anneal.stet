@@ -1,8 +1,9 @@
 // Improves a selection by simulated annealing. A heavier first selection lets the search cut more
 // branches, and it's most of what can be done for a piece that's too large to search.
 import random
+import ./best { is_conflict_free }
 import ./graph { Graph }
-import ./selection { Weight, nodes_where }
+import ./selection { Weight, is_live_selection, nodes_where }
 
 // A swap that loses this share of the incoming node's weight is accepted about a third of the time
 // in the first sweep. The share then falls evenly toward 0.
@@ -20,19 +21,32 @@ pub fn anneal(
   allowance: Int,
   edit steps: Int,
 ) -> List<Size> {
+  proved require weights.size == graph.size() and every weight in weights { weight > 0 }
+  proved require is_live_selection(graph, weights, start)
+  claim is_live_selection(graph, weights, result)
+
   var trial = Trial {
     is_chosen: List.filled(graph.size(), false),
     costs: List.filled(graph.size(), 0),
   }
 
   deadline = steps + allowance
-  for node in start { trial.flip(graph, weights, node, edit steps) }
+  for done, node in start {
+    invariant trial.is_chosen.size == graph.size()
+    invariant every i in 0..graph.size() { trial.is_chosen[i] == start[..done].has(i) }
+
+    trial.flip(graph, weights, node, edit steps)
+  }
 
   // The seed is fixed, so that the same problem always gets the same answer.
   var rng = random.new(0)
   while steps < deadline {
+    invariant is_conflict_free(graph, trial.is_chosen)
+
     temperature = first_temperature * F64(deadline - steps) / F64(allowance)
     for node, weight in weights {
+      invariant is_conflict_free(graph, trial.is_chosen)
+
       if trial.is_chosen[node] { continue }
       loss = trial.costs[node] - weight
       if is_accepted(loss, temperature * F64(weight), edit rng) {
@@ -52,7 +66,15 @@ fn is_accepted(loss: Int, scale: F64, edit rng: random.Rng) -> Bool {
 }
 
 fn Trial.swap_in(edit self, graph: Graph, weights: [Weight], node: Size, edit steps: Int) {
-  for neighbor in graph.neighbors(node) {
+  proved require is_conflict_free(graph, @is_chosen)
+    and node < graph.size()
+    and not @is_chosen[node]
+  claim is_conflict_free(graph, @is_chosen)
+
+  for seen, neighbor in graph.neighbors(node) {
+    invariant is_conflict_free(graph, @is_chosen) and not @is_chosen[node]
+    invariant every other in graph.neighbors(node)[..seen] { not @is_chosen[other] }
+
     if @is_chosen[neighbor] { @flip(graph, weights, neighbor, edit steps) }
   }
 

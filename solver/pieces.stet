@@ -3,7 +3,7 @@ import ./best {
   best, best_picks, compare_apart_from, none_beats_best, nothing_is_left, shares, sum_at,
 }
 import ./graph { Graph }
-import ./selection { Weight, is_ascending }
+import ./selection { Weight, is_ascending, is_live_selection }
 import ./sums { clearing_positions }
 
 // A problem of its own, whose node i is `nodes[i]` in the graph that it came from.
@@ -193,4 +193,29 @@ proof fn setting_a_piece_apart(graph: Graph, before: [Weight], after: [Weight], 
   compare_apart_from(shares(before, picks), shares(after, picks), piece.nodes)
   prove shares(piece.weights, inside)
     == piece.nodes.map(node => shares(before, picks).get(node) else 0)
+}
+
+// Some of the piece's nodes, as they're numbered in the graph that it came from.
+pub spec fn Piece.in_whole(self, chosen: [Size]) -> [Size] {
+  chosen.map(node => @nodes.get(node) else 0)
+}
+
+// A selection from a piece can be joined to one that lies apart from it.
+pub proof fn adding_a_piece(
+  graph: Graph,
+  weights: [Weight],
+  earlier: [Size],
+  piece: Piece,
+  chosen: [Size],
+) {
+  require piece.is_part_of(graph, weights), are_apart(graph, earlier, piece.nodes)
+  require is_live_selection(graph, weights, earlier),
+    is_live_selection(piece.graph, piece.weights, chosen)
+  claim every node in piece.in_whole(chosen) { piece.nodes.has(node) }
+  claim is_live_selection(graph, weights, earlier + piece.in_whole(chosen))
+  claim sum_at(weights, earlier + piece.in_whole(chosen))
+    == sum_at(weights, earlier) + sum_at(piece.weights, chosen)
+
+  prove is_live_selection(graph, weights, piece.in_whole(chosen))
+  prove sum_at(weights, piece.in_whole(chosen)) == sum_at(piece.weights, chosen)
 }

@@ -1,6 +1,6 @@
 // Shares a budget among the pieces of the whole problem.
 import ./anneal { anneal }
-import ./search { Meter, Progress, sum_of_bests }
+import ./search { Meter, Progress, pieces_of }
 import ./selection { greedy }
 
 // These limits are in passes over a piece's graph. They keep a generous budget from being spent on
@@ -10,7 +10,7 @@ const max_annealing_passes = 1000
 
 // Improves the pieces, which come smallest first, and returns the steps that it took.
 pub fn improve(edit parts: List<Progress>, max_steps: Size, max_bytes: Size) -> Int {
-  claim sum_of_bests(parts) == sum_of_bests(old parts)
+  claim pieces_of(parts) == pieces_of(old parts)
 
   for edit part in parts { part.offer(greedy(part.piece.graph, part.piece.weights)) }
 
@@ -34,7 +34,7 @@ pub fn improve(edit parts: List<Progress>, max_steps: Size, max_bytes: Size) -> 
 // Each unsolved piece gets the same number of passes over its graph, except that a small piece is
 // quicker to search than to anneal for long, so it gets at most one for each of its nodes.
 fn anneal_in_turn(edit parts: List<Progress>, max_steps: Size, edit steps: Int) {
-  claim sum_of_bests(parts) == sum_of_bests(old parts)
+  claim pieces_of(parts) == pieces_of(old parts)
 
   entries = unsolved_entries(parts)
   if entries == 0 or entries > max_steps { return }
@@ -49,7 +49,7 @@ fn anneal_in_turn(edit parts: List<Progress>, max_steps: Size, edit steps: Int) 
 // Each unsolved piece gets an equal share of the steps that are left, so that a hard piece can't
 // starve an easy one.
 fn branch_in_turn(edit parts: List<Progress>, max_steps: Size, edit meter: Meter) {
-  claim sum_of_bests(parts) == sum_of_bests(old parts)
+  claim pieces_of(parts) == pieces_of(old parts)
 
   var waiting = count_unsolved(parts)
   for edit part in parts {

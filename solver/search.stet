@@ -1,12 +1,12 @@
 // Branch and bound. Each branch is reduced and split again, and can be cut short at any point,
 // since a piece always holds a selection and a bound that are sound.
-import ./best { best, branching }
+import ./best { best, branching, sum_at }
 import ./cover { cover_bound }
 import ./graph { Graph }
-import ./pieces { Piece, split }
-import ./record { gains, is_true_record }
+import ./pieces { Piece, adding_a_piece, are_apart, are_pieces_of, split }
+import ./record { gains, is_true_record, replayed }
 import ./reduce { Reduction, reduce, undo }
-import ./selection { Weight, live_nodes, weight_of }
+import ./selection { Weight, is_live_selection, live_nodes, weight_of }
 
 // The work done so far, and the count at which branching stops. `room` is the bytes of memory that
 // are left for nested branches.
@@ -22,20 +22,39 @@ pub type Progress {
   pub readonly weight: Int = 0,
   pub readonly bound: Int,
 }
+  claim @piece.weights.size > 0 and every weight in @piece.weights { weight > 0 }
+  claim is_live_selection(@piece.graph, @piece.weights, @chosen)
+  claim @weight == sum_at(@piece.weights, @chosen)
   claim @piece.best_total() <= @bound
 
-pub spec fn sum_of_bests(parts: [Progress]) -> Int { parts.sum(part => part.piece.best_total()) }
+pub spec fn pieces_of(parts: [Progress]) -> [Piece] { parts.map(part => part.piece) }
 
-// A problem that has been reduced, and then split into pieces.
-pub data Breakdown { reductions: List<Reduction>, gain: Int, parts: List<Progress> }
+pub spec fn sum_of_bests(parts: [Progress]) -> Int {
+  pieces_of(parts).sum(piece => piece.best_total())
+}
+
+// A problem that has been reduced, and then split into pieces. `weights` are those it began with.
+pub data Breakdown {
+  weights: ProofOnly<List<Weight>>,
+  reductions: List<Reduction>,
+  gain: Int,
+  parts: List<Progress>,
+}
+
+// Whether the pieces are just what the reductions leave.
+pub spec fn Breakdown.is_of(self, graph: Graph) -> Bool {
+  is_true_record(graph, @weights, @reductions)
+    and @gain == gains(@reductions)
+    and are_pieces_of(graph, replayed(graph, @weights, @reductions), pieces_of(@parts))
+    and best(graph, @weights) <= @gain + sum_of_bests(@parts)
+}
 
 // `chosen` is none if the search found nothing that it was asked for.
 type Outcome { chosen: List<Size>?, bound: Int }
 
 pub fn break_down(graph: Graph, take weights: List<Weight>, edit steps: Int) -> Breakdown {
   proved require weights.size == graph.size()
-  claim is_true_record(graph, old weights, result.reductions)
-  claim result.gain == gains(result.reductions)
+  claim result.weights == old weights and result.is_of(graph)
   claim best(graph, old weights) <= result.gain + sum_of_bests(result.parts)
 
   reduced = reduce(graph, weights, edit steps)
@@ -43,12 +62,17 @@ pub fn break_down(graph: Graph, take weights: List<Weight>, edit steps: Int) -> 
   pieces = split(graph, reduced.weights, edit steps)
   spec all_pieces = pieces
   for done, piece in take pieces {
-    invariant sum_of_bests(parts) == all_pieces[..done].sum(each => each.best_total())
+    invariant pieces_of(parts) == all_pieces[..done]
 
     parts.push(Progress { bound: cover_bound(piece.graph, piece.weights, edit steps), piece })
   }
 
-  Breakdown { reductions: reduced.reductions, gain: reduced.gain, parts }
+  Breakdown {
+    weights: proof_only(old weights),
+    reductions: reduced.reductions,
+    gain: reduced.gain,
+    parts,
+  }
 }
 
 pub fn Breakdown.bound(self) -> Int {
@@ -59,9 +83,35 @@ pub fn Breakdown.bound(self) -> Int {
 
 // Joins the pieces' selections, and undoes the reductions.
 pub fn Breakdown.selection(self, graph: Graph) -> List<Size> {
+  proved require @is_of(graph)
+  claim is_live_selection(graph, @weights, result)
+  claim sum_at(@weights, result) >= @gain + @parts.sum(part => part.weight)
+
+  spec left = replayed(graph, @weights, @reductions)
   var chosen = List<Size>()
-  for part in @parts {
-    for node in part.chosen { chosen.push(part.piece.nodes[node]) }
+  for done, part in @parts {
+    invariant is_live_selection(graph, left, chosen)
+    invariant sum_at(left, chosen) == @parts[..done].sum(each => each.weight)
+    invariant every later in done..@parts.size {
+      are_apart(graph, chosen, @parts[later].piece.nodes)
+    }
+
+    prove pieces_of(@parts)[done] == part.piece
+    spec earlier = chosen
+    for count, node in part.chosen {
+      invariant chosen == earlier + part.piece.in_whole(part.chosen[..count])
+
+      chosen.push(part.piece.nodes[node])
+    }
+
+    prove chosen == earlier + part.piece.in_whole(part.chosen)
+    proof adding_a_piece(graph, left, earlier, part.piece, part.chosen)
+    prove every later in done + 1..@parts.size {
+      are_apart(graph, chosen, @parts[later].piece.nodes)
+    } by {
+      prove pieces_of(@parts)[later] == @parts[later].piece
+      prove are_apart(graph, part.piece.nodes, @parts[later].piece.nodes)
+    }
   }
 
   undo(graph, @reductions, chosen)
@@ -71,6 +121,10 @@ pub fn Progress.is_solved(self) -> Bool { @weight == @bound }
 
 // Keeps a conflict-free selection of the piece's nodes, if it's the best so far.
 pub fn Progress.offer(edit self, take chosen: List<Size>) {
+  proved require is_live_selection(@piece.graph, @piece.weights, chosen)
+  claim @piece == old @piece and @bound == old @bound
+  claim @weight == max(old @weight, sum_at(@piece.weights, old chosen))
+
   weight = weight_of(@piece.weights, chosen)
   if weight > @weight {
     @chosen = chosen
@@ -86,10 +140,15 @@ pub fn Progress.branch(edit self, floor: Int, edit meter: Meter) {
 
   if @bound <= max(floor, @weight) or not meter.enter(@piece.graph) { return }
 
+  spec entered = meter
+
   // Each pivot is first kept, and then dropped for the branches that follow.
   var rest = copy @piece.weights, bound = 0
   for node in pivots(@piece) {
     invariant @piece.best_total() <= max(bound, best(@piece.graph, rest))
+    invariant @piece == old @piece and meter.has_same_limits(entered)
+    invariant rest.size == @piece.weights.size
+      and every i in 0..rest.size { rest[i] <= @piece.weights[i] }
 
     if not meter.has_steps() { break }
     weight = rest[node]
@@ -117,6 +176,7 @@ pub fn Progress.branch(edit self, floor: Int, edit meter: Meter) {
 fn search(graph: Graph, take weights: List<Weight>, floor: Int, edit meter: Meter) -> Outcome {
   proved require weights.size == graph.size()
   claim best(graph, old weights) <= result.bound
+  claim if result.chosen is some(chosen) { is_live_selection(graph, old weights, chosen) }
   claim meter.has_same_limits(old meter)
 
   // Many branches can be cut before the work of reducing and splitting them.
@@ -125,9 +185,10 @@ fn search(graph: Graph, take weights: List<Weight>, floor: Int, edit meter: Mete
 
   var breakdown = break_down(graph, weights, edit meter.steps)
   var bound = breakdown.bound(), weight = breakdown.gain
+  spec start = breakdown
   for edit part in breakdown.parts {
     invariant bound == breakdown.gain + breakdown.parts.sum(each => each.bound)
-    invariant best(graph, old weights) <= breakdown.gain + sum_of_bests(breakdown.parts)
+    invariant pieces_of(breakdown.parts) == pieces_of(start.parts)
 
     // This piece has to make up whatever the others can't, even at their best.
     others = bound - part.bound
@@ -142,6 +203,8 @@ fn search(graph: Graph, take weights: List<Weight>, floor: Int, edit meter: Mete
 // Returns the nodes to branch on: heavy ones with many neighbors, since they do most to the bound.
 // A dense piece gets several, as dropping just one would leave a copy that's hardly any smaller.
 fn pivots(piece: Piece) -> List<Size> {
+  claim every node in result { node < piece.weights.size }
+
   var nodes = live_nodes(piece.weights)
   nodes.sort_by(node => -F64(piece.weights[node]) * F64(piece.graph.degree(node)))
   nodes.truncate(1 + piece.graph.entry_count / piece.graph.size() / 16)
@@ -152,7 +215,7 @@ fn pivots(piece: Piece) -> List<Size> {
 fn after_keeping(graph: Graph, weights: [Weight], node: Size) -> List<Weight> {
   claim result.size == weights.size
   claim every i in 0..weights.size {
-    i == node or graph.has_edge(node, i) or result[i] == weights[i]
+    result[i] == if i == node or graph.has_edge(node, i) { 0 } else { weights[i] }
   }
 
   var left = copy weights

@@ -1,5 +1,7 @@
 // Builds conflict-free selections.
+import ./best { sum_at }
 import ./graph { Graph }
+import ./sums { more_positions }
 
 // A node of weight 0 adds nothing, so the solver removes a node by setting its weight to 0. The
 // others are called live.
@@ -49,8 +51,27 @@ pub fn first_fit(graph: Graph, candidates: [Size]) -> List<Size> {
   nodes_where(graph.size(), node => is_chosen[node])
 }
 
+// Adds the live nodes that nothing keeps out, which a search that was cut short may have left.
+pub fn completed(graph: Graph, weights: [Weight], chosen: [Size]) -> List<Size> {
+  proved require weights.size == graph.size() and is_live_selection(graph, weights, chosen)
+  claim is_ascending(result) and is_live_selection(graph, weights, result)
+  claim every node, weight in weights {
+    weight == 0 or result.has(node) or any other in result { graph.has_edge(node, other) }
+  }
+
+  claim sum_at(weights, chosen) <= sum_at(weights, result)
+
+  others = live_nodes(weights)
+  proof a_selection_is_kept(graph, weights, chosen, others)
+  all = first_fit(graph, chosen + others)
+  proof more_positions(weights, chosen, all)
+  all
+}
+
 // Favors the nodes that weigh the most for the number of nodes that they rule out.
 pub fn greedy(graph: Graph, weights: [Weight]) -> List<Size> {
+  claim is_live_selection(graph, weights, result)
+
   var order = live_nodes(weights)
   order.sort_by(node => -F64(weights[node]) / F64(graph.degree(node) + 1))
   first_fit(graph, order)
@@ -117,6 +138,19 @@ pub proof fn a_selection_fits(graph: Graph, weights: [Weight], nodes: [Size]) {
   claim fitted(graph, nodes) == nodes
 
   if nodes.size > 0 { a_selection_fits(graph, weights, nodes[..nodes.size - 1]) }
+}
+
+proof fn a_selection_is_kept(graph: Graph, weights: [Weight], nodes: [Size], others: [Size]) {
+  require is_live_selection(graph, weights, nodes)
+  decreases others.size
+  claim every node in nodes { fitted(graph, nodes + others).has(node) }
+
+  if others.size > 0 {
+    a_selection_is_kept(graph, weights, nodes, others[..others.size - 1])
+    prove (nodes + others)[..nodes.size + others.size - 1] == nodes + others[..others.size - 1]
+  } else {
+    a_selection_fits(graph, weights, nodes)
+  }
 }
 
 pub spec fn is_ascending(nodes: [Size]) -> Bool {
