@@ -5,6 +5,8 @@
 
 pub module
 
+must terminate
+
 import ./solver/best { best, no_list_beats_best, sum_at }
 import ./solver/graph { Graph }
 import ./solver/record {
@@ -58,6 +60,7 @@ InputError is Shown {
 // Node i weighs `weights[i]`, and each conflict is a pair of nodes that can't both be chosen.
 pub fn solve(weights: [Int], conflicts: [(Int, Int)], budget: Budget = Budget {}) -> Answer
     fails InputError {
+  claim terminates
   claim succeeds
     == (are_pairs_of_nodes(conflicts, weights.size) and positive_total(weights) <= Int.max_value())
   claim if succeeds { is_selection(result.chosen, weights.size, conflicts) }

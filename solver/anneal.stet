@@ -42,10 +42,12 @@ pub fn anneal(
   var rng = random.new(0)
   while steps < deadline {
     invariant is_conflict_free(graph, trial.is_chosen)
+    decreases deadline - steps
 
     temperature = first_temperature * F64(deadline - steps) / F64(allowance)
+    spec swept_from = steps
     for node, weight in weights {
-      invariant is_conflict_free(graph, trial.is_chosen)
+      invariant is_conflict_free(graph, trial.is_chosen) and steps >= swept_from
 
       if trial.is_chosen[node] { continue }
       loss = trial.costs[node] - weight
@@ -70,6 +72,7 @@ fn Trial.swap_in(edit self, graph: Graph, weights: [Weight], node: Size, edit st
     and node < graph.size()
     and not @is_chosen[node]
   claim is_conflict_free(graph, @is_chosen)
+  claim steps >= old steps
 
   for seen, neighbor in graph.neighbors(node) {
     invariant is_conflict_free(graph, @is_chosen) and not @is_chosen[node]

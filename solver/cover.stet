@@ -25,6 +25,7 @@ pub fn cover_bound(graph: Graph, weights: [Weight], edit steps: Int) -> Int {
 
     while uncovered[node] > 0 {
       invariant every i in 0..uncovered.size { uncovered[i] == 0 or order[done..].has(i) }
+      decreases uncovered[node]
 
       grow_clique(graph, uncovered, node, edit clique, edit steps)
       amount = amount_to_cover(uncovered, clique, edit amounts)
@@ -47,7 +48,8 @@ fn grow_clique(
   edit clique: List<Size>,
   edit steps: Int,
 ) {
-  claim is_clique(graph, clique) and is_distinct(clique)
+  claim is_clique(graph, clique) and is_distinct(clique) and clique.has(first)
+  claim every member in clique { member == first or weights[member] > 0 }
 
   clique.clear()
   clique.push(first)
@@ -64,6 +66,8 @@ fn grow_clique(
 // The clique's least weight would waste nothing, but may finish only one node, which takes cubic
 // time on a large clique. So this picks the least amount that finishes a quarter of the nodes.
 fn amount_to_cover(weights: [Weight], clique: [Size], edit scratch: List<Weight>) -> Weight {
+  claim any member in clique { weights[member] == result }
+
   scratch.clear()
   for member in clique { scratch.push(weights[member]) }
   scratch.sort()

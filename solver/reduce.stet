@@ -61,6 +61,7 @@ pub fn reduce(graph: Graph, take weights: List<Weight>, edit steps: Int) -> Redu
   deadline = steps + max_passes * graph.entry_count
   while steps < deadline and worklist.next(graph, edit steps) is some(node) {
     invariant reduced.is_record_of(graph, old weights)
+    decreases (deadline - steps, worklist.size())
 
     if reduced.weights[node] == 0 { continue }
     find_live_neighbors(graph, reduced.weights, node, edit around)
@@ -135,6 +136,7 @@ fn folding_rule(
 ) -> Rule? {
   proved require weights.size == graph.size() and node < weights.size and weights[node] > 0
   proved require around == live_neighbors(graph, weights, node)
+  claim steps >= old steps
   claim if result is some(rule) {
     fits(graph, weights, Reduction { rule, node, gain: weights[node] })
   }
@@ -145,6 +147,7 @@ fn folding_rule(
 }
 
 fn all_conflict(graph: Graph, nodes: [Size], edit steps: Int) -> Bool {
+  claim steps >= old steps
   claim if result { is_clique(graph, nodes) }
 
   for i, node in nodes {
@@ -166,6 +169,7 @@ fn find_dominated(
   edit steps: Int,
 ) -> Size? {
   proved require is_ascending(around)
+  claim steps >= old steps
   claim if result is some(rival) {
     around.has(rival) and weight_beside(graph, weights, around, rival) <= weights[node]
   }
@@ -189,6 +193,7 @@ fn dominates(
   edit steps: Int,
 ) -> Bool {
   proved require is_ascending(around)
+  claim steps >= old steps
   claim if result {
     weight_beside(graph, weights, around, rival) <= weights[node]
   }

@@ -21,6 +21,9 @@ pub fn improve(edit parts: List<Progress>, max_steps: Size, max_bytes: Size) -> 
 
   var unsolved = count_unsolved(parts)
   while unsolved > 0 and meter.steps < max_steps {
+    invariant unsolved == count_unsolved(parts) and pieces_of(parts) == pieces_of(old parts)
+    decreases unsolved
+
     branch_in_turn(edit parts, max_steps, edit meter)
 
     // If that solved a piece, the steps that it didn't need give the rest another try.
@@ -49,6 +52,7 @@ fn anneal_in_turn(edit parts: List<Progress>, max_steps: Size, edit steps: Int) 
 // Each unsolved piece gets an equal share of the steps that are left, so that a hard piece can't
 // starve an easy one.
 fn branch_in_turn(edit parts: List<Progress>, max_steps: Size, edit meter: Meter) {
+  claim count_unsolved(parts) <= count_unsolved(old parts)
   claim pieces_of(parts) == pieces_of(old parts)
 
   var waiting = count_unsolved(parts)

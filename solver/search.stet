@@ -10,10 +10,12 @@ import ./selection { Weight, is_live_selection, live_nodes, weight_of }
 
 // The work done so far, and the count at which branching stops. `room` is the bytes of memory that
 // are left for nested branches.
-pub data Meter { steps: Int = 0, deadline: Int, room: Int, depth: Int = 0 }
+pub data Meter { steps: Int = 0, deadline: Int, room: Int, depth: Depth = 0 }
 
 // Branches nest by recursion, and this many fit on the stack.
 const max_nesting = 1000
+
+type Depth = Int where 0 <= it <= max_nesting
 
 // What's known of a piece: the best selection so far, its weight, and a bound on all the others.
 pub type Progress {
@@ -135,6 +137,8 @@ pub fn Progress.offer(edit self, take chosen: List<Size>) {
 // Looks for a selection that beats both `floor` and the best so far. Unless the meter runs out, the
 // bound ends up no higher than the greater of `floor` and the best weight.
 pub fn Progress.branch(edit self, floor: Int, edit meter: Meter) {
+  decreases 2 * (max_nesting - meter.depth)
+  claim terminates
   claim identical(@piece, old @piece)
   claim meter.has_same_limits(old meter)
 
@@ -156,7 +160,7 @@ pub fn Progress.branch(edit self, floor: Int, edit meter: Meter) {
     kept_weights = after_keeping(@piece.graph, rest, node)
     proof branching(@piece.graph, rest, kept_weights, rest.with_item_at(node, 0), node)
 
-    // allow(may-not-terminate): `meter.enter` refuses to nest deeper than `max_nesting`.
+    // allow(deep-input): `meter.enter` refuses to nest deeper than `max_nesting`.
     kept = search(@piece.graph, kept_weights, max(floor, @weight) - weight, edit meter)
     if kept.chosen is some(others) { @offer(others + [node]) }
     bound = max(bound, weight + kept.bound)
@@ -174,6 +178,7 @@ pub fn Progress.branch(edit self, floor: Int, edit meter: Meter) {
 
 // Looks for a selection that weighs more than `floor`.
 fn search(graph: Graph, take weights: List<Weight>, floor: Int, edit meter: Meter) -> Outcome {
+  decreases 2 * (max_nesting - meter.depth) + 1
   proved require weights.size == graph.size()
   claim best(graph, old weights) <= result.bound
   claim if result.chosen is some(chosen) { is_live_selection(graph, old weights, chosen) }

@@ -7,6 +7,8 @@ pub type Worklist { buckets: List<List<Size>>, lowest: Size, states: List<State>
 
 type State = idle | waiting | lightened
 
+pub spec fn Worklist.size(self) -> Int { @buckets.sum(bucket => bucket.size) }
+
 pub fn Worklist.new(graph: Graph) -> Worklist {
   Worklist { buckets: [], lowest: 0, states: List.filled(graph.size(), State.idle) }
 }
@@ -29,6 +31,10 @@ pub fn Worklist.add_lightened(edit self, graph: Graph, node: Size) {
 }
 
 pub fn Worklist.next(edit self, graph: Graph, edit steps: Int) -> Size? {
+  // Only counted work can lengthen the list.
+  claim steps >= old steps
+  claim if result is not none and steps == old steps { @size() < (old self).size() }
+
   node = try @pop()
   if replace(edit @states[node], :idle) == :lightened {
     for neighbor in graph.neighbors(node) { @add(graph, neighbor) }
