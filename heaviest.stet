@@ -168,7 +168,7 @@ fn first_breakdown(graph: Graph, worths: [Weight]) -> Breakdown {
   proved require worths.size == graph.size()
   claim result.weights == worths and result.is_of(graph)
 
-  var uncounted_steps = 0
+  var uncounted_steps: Size = 0
   break_down(graph, worths, edit uncounted_steps)
 }
 

@@ -4,6 +4,7 @@ import random
 import ./best { is_conflict_free }
 import ./graph { Graph }
 import ./selection { Weight, is_live_selection, nodes_where }
+import ./work { spend }
 
 // A swap that loses this share of the incoming node's weight is accepted about a third of the time
 // in the first sweep. The share then falls evenly toward 0.
@@ -19,7 +20,7 @@ pub fn anneal(
   weights: [Weight],
   start: [Size],
   allowance: Int,
-  edit steps: Int,
+  edit steps: Size,
 ) -> List<Size> {
   proved require weights.size == graph.size() and every weight in weights { weight > 0 }
   proved require is_live_selection(graph, weights, start)
@@ -56,7 +57,7 @@ pub fn anneal(
       }
     }
 
-    steps += 1 + graph.size()
+    spend(edit steps, 1 + graph.size())
   }
 
   nodes_where(graph.size(), node => trial.is_chosen[node])
@@ -67,7 +68,7 @@ fn is_accepted(loss: Int, scale: F64, edit rng: random.Rng) -> Bool {
   loss <= 0 or (F64(loss) < 10.0 * scale and rng.float() < (-F64(loss) / scale).exp())
 }
 
-fn Trial.swap_in(edit self, graph: Graph, weights: [Weight], node: Size, edit steps: Int) {
+fn Trial.swap_in(edit self, graph: Graph, weights: [Weight], node: Size, edit steps: Size) {
   proved require is_conflict_free(graph, @is_chosen)
     and node < graph.size()
     and not @is_chosen[node]
@@ -84,9 +85,9 @@ fn Trial.swap_in(edit self, graph: Graph, weights: [Weight], node: Size, edit st
   @flip(graph, weights, node, edit steps)
 }
 
-fn Trial.flip(edit self, graph: Graph, weights: [Weight], node: Size, edit steps: Int) {
+fn Trial.flip(edit self, graph: Graph, weights: [Weight], node: Size, edit steps: Size) {
   @is_chosen[node] = not @is_chosen[node]
   change = if @is_chosen[node] { Int(weights[node]) } else { -weights[node] }
   for neighbor in graph.neighbors(node) { @costs[neighbor] += change }
-  steps += graph.degree(node)
+  spend(edit steps, graph.degree(node))
 }

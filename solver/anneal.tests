@@ -6,7 +6,7 @@ fn before_and_after(problem: Problem, allowance: Int) -> (List<Size>, List<Size>
   graph = Graph.new(problem.weights.size, problem.conflicts)
   weights = problem.weights.map(weight => Weight(weight))
   start = greedy(graph, weights)
-  var steps = 0
+  var steps: Size = 0
   (start, anneal(graph, weights, start, allowance, edit steps))
 }
 

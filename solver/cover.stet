@@ -6,9 +6,10 @@
 import ./best { best, is_clique, lightening_a_clique, nothing_is_left }
 import ./graph { Graph }
 import ./selection { Weight, is_distinct, lighten, live_nodes }
+import ./work { spend }
 
 // Returns a total that no conflict-free selection exceeds, and adds the work done to `steps`.
-pub fn cover_bound(graph: Graph, weights: [Weight], edit steps: Int) -> Int {
+pub fn cover_bound(graph: Graph, weights: [Weight], edit steps: Size) -> Int {
   proved require weights.size == graph.size()
   claim best(graph, weights) <= result
 
@@ -46,21 +47,23 @@ fn grow_clique(
   weights: [Weight],
   first: Size,
   edit clique: List<Size>,
-  edit steps: Int,
+  edit steps: Size,
 ) {
   claim is_clique(graph, clique) and is_distinct(clique) and clique.has(first)
-  claim every member in clique { member == first or weights[member] > 0 }
+  claim every member in clique {
+    member == first or (member < weights.size and weights[member] > 0)
+  }
 
   clique.clear()
   clique.push(first)
   for node in graph.neighbors(first) {
     if weights[node] == 0 { continue }
     misfit = clique[1..].find_where(member => not graph.are_neighbors(member, node))
-    steps += misfit else clique.size
+    spend(edit steps, misfit else clique.size)
     if misfit is none { clique.push(node) }
   }
 
-  steps += graph.degree(first)
+  spend(edit steps, graph.degree(first))
 }
 
 // The clique's least weight would waste nothing, but may finish only one node, which takes cubic

@@ -1,7 +1,7 @@
 import ./model { Problem, random_problem, ring, small_problem }
 
 fn bound_of(problem: Problem) -> Int {
-  var steps = 0
+  var steps: Size = 0
   graph = Graph.new(problem.weights.size, problem.conflicts)
   cover_bound(graph, problem.weights.map(weight => Weight(weight)), edit steps)
 }

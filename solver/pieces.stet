@@ -5,6 +5,7 @@ import ./best {
 import ./graph { Graph }
 import ./selection { Weight, is_ascending, is_live_selection }
 import ./sums { clearing_positions }
+import ./work { spend }
 
 // A problem of its own, whose node i is `nodes[i]` in the graph that it came from.
 pub data Piece { nodes: List<Size>, graph: Graph, weights: List<Weight> }
@@ -44,7 +45,7 @@ pub spec fn are_pieces_of(graph: Graph, weights: [Weight], pieces: [Piece]) -> B
 }
 
 // Returns the connected pieces of the live nodes, smallest first.
-pub fn split(graph: Graph, weights: [Weight], edit steps: Int) -> List<Piece> {
+pub fn split(graph: Graph, weights: [Weight], edit steps: Size) -> List<Piece> {
   proved require weights.size == graph.size()
   claim are_pieces_of(graph, weights, result)
   claim best(graph, weights) <= result.sum(piece => piece.best_total())
@@ -102,7 +103,7 @@ fn remove_connected(
   graph: Graph,
   edit weights: List<Weight>,
   first: Size,
-  edit steps: Int,
+  edit steps: Size,
 ) -> List<Size> {
   proved require first < weights.size and weights[first] > 0
   claim is_ascending(result) and result.has(first)
@@ -136,7 +137,7 @@ fn remove_connected(
       nodes.push(neighbor)
     }
 
-    steps += 1 + graph.degree(node)
+    spend(edit steps, 1 + graph.degree(node))
     visited += 1
   }
 

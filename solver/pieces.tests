@@ -1,7 +1,7 @@
 import ./model { Problem, small_problem }
 
 fn pieces_of(weights: [Int], conflicts: [(Int, Int)]) -> List<Piece> {
-  var steps = 0
+  var steps: Size = 0
   split(Graph.new(weights.size, conflicts), weights.map(weight => Weight(weight)), edit steps)
 }
 

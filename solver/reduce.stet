@@ -13,6 +13,7 @@ import ./selection {
 }
 import ./sums { more_positions }
 import ./worklist { Worklist }
+import ./work { spend }
 
 // Why a node could be settled. Weights and neighbors are those that earlier reductions left.
 pub type Rule =
@@ -46,7 +47,7 @@ spec fn Reduced.is_record_of(self, graph: Graph, weights: [Weight]) -> Bool {
 const max_passes = 50
 
 // Applies the rules until none fits, and adds the work done to `steps`.
-pub fn reduce(graph: Graph, take weights: List<Weight>, edit steps: Int) -> Reduced {
+pub fn reduce(graph: Graph, take weights: List<Weight>, edit steps: Size) -> Reduced {
   proved require weights.size == graph.size()
   claim result.weights.size == graph.size()
   claim result.is_record_of(graph, old weights)
@@ -65,7 +66,7 @@ pub fn reduce(graph: Graph, take weights: List<Weight>, edit steps: Int) -> Redu
 
     if reduced.weights[node] == 0 { continue }
     find_live_neighbors(graph, reduced.weights, node, edit around)
-    steps += 1 + graph.degree(node)
+    spend(edit steps, 1 + graph.degree(node))
     spec before = reduced
 
     if folding_rule(graph, reduced.weights, node, around, edit steps) is some(rule) {
@@ -132,7 +133,7 @@ fn folding_rule(
   weights: [Weight],
   node: Size,
   around: [Size],
-  edit steps: Int,
+  edit steps: Size,
 ) -> Rule? {
   proved require weights.size == graph.size() and node < weights.size and weights[node] > 0
   proved require around == live_neighbors(graph, weights, node)
@@ -146,13 +147,17 @@ fn folding_rule(
   if all_conflict(graph, around, edit steps) { :clique } else { none }
 }
 
-fn all_conflict(graph: Graph, nodes: [Size], edit steps: Int) -> Bool {
+fn all_conflict(graph: Graph, nodes: [Size], edit steps: Size) -> Bool {
   claim steps >= old steps
   claim if result { is_clique(graph, nodes) }
 
   for i, node in nodes {
-    for earlier in nodes[..i] {
-      steps += 1
+    invariant is_clique(graph, nodes[..i])
+
+    for j, earlier in nodes[..i] {
+      invariant every other in nodes[..j] { graph.has_edge(node, other) }
+
+      spend(edit steps, 1)
       if not graph.are_neighbors(node, earlier) { return false }
     }
   }
@@ -166,7 +171,7 @@ fn find_dominated(
   node: Size,
   around: [Size],
   deadline: Int,
-  edit steps: Int,
+  edit steps: Size,
 ) -> Size? {
   proved require is_ascending(around)
   claim steps >= old steps
@@ -190,7 +195,7 @@ fn dominates(
   node: Size,
   around: [Size],
   rival: Size,
-  edit steps: Int,
+  edit steps: Size,
 ) -> Bool {
   proved require is_ascending(around)
   claim steps >= old steps
@@ -206,7 +211,7 @@ fn dominates(
       <= weights[node]
 
     if spare < 0 { return false }
-    steps += 1
+    spend(edit steps, 1)
     if other != rival and not graph.are_neighbors(rival, other) { spare -= weights[other] }
   }
 

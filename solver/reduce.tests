@@ -3,7 +3,7 @@ import ./model { Problem, ring, small_problem }
 import ./selection { greedy, weight_of }
 
 fn reduced(weights: [Int], conflicts: [(Int, Int)]) -> Reduced {
-  var steps = 0
+  var steps: Size = 0
   reduce(Graph.new(weights.size, conflicts), weights.map(weight => Weight(weight)), edit steps)
 }
 
@@ -43,7 +43,7 @@ test "a tree is reduced to nothing" (seed: Int) {
 
 test "a hub with many leaves takes a few passes" {
   graph = Graph.new(2001, List.filled_by(2000, i => (0, i + 1)))
-  var weights = List.filled(2001, Weight(1)), steps = 0
+  var weights = List.filled(2001, Weight(1)), steps: Size = 0
   weights[0] = 1999
   expect reduce(graph, weights, edit steps).gain == 2000 and steps < 3 * graph.entry_count
 }

@@ -36,7 +36,7 @@ pub fn improve(edit parts: List<Progress>, max_steps: Size, max_bytes: Size) -> 
 
 // Each unsolved piece gets the same number of passes over its graph, except that a small piece is
 // quicker to search than to anneal for long, so it gets at most one for each of its nodes.
-fn anneal_in_turn(edit parts: List<Progress>, max_steps: Size, edit steps: Int) {
+fn anneal_in_turn(edit parts: List<Progress>, max_steps: Size, edit steps: Size) {
   claim pieces_of(parts) == pieces_of(old parts)
 
   entries = unsolved_entries(parts)

@@ -10,7 +10,7 @@ import ./selection { Weight, is_live_selection, live_nodes, weight_of }
 
 // The work done so far, and the count at which branching stops. `room` is the bytes of memory that
 // are left for nested branches.
-pub data Meter { steps: Int = 0, deadline: Int, room: Int, depth: Depth = 0 }
+pub data Meter { steps: Size = 0, deadline: Int, room: Int, depth: Depth = 0 }
 
 // Branches nest by recursion, and this many fit on the stack.
 const max_nesting = 1000
@@ -54,7 +54,7 @@ pub spec fn Breakdown.is_of(self, graph: Graph) -> Bool {
 // `chosen` is none if the search found nothing that it was asked for.
 type Outcome { chosen: List<Size>?, bound: Int }
 
-pub fn break_down(graph: Graph, take weights: List<Weight>, edit steps: Int) -> Breakdown {
+pub fn break_down(graph: Graph, take weights: List<Weight>, edit steps: Size) -> Breakdown {
   proved require weights.size == graph.size()
   claim result.weights == old weights and result.is_of(graph)
   claim best(graph, old weights) <= result.gain + sum_of_bests(result.parts)

@@ -1,6 +1,7 @@
 // The nodes that wait to be examined. Those with few neighbors come out first, so that a hub is
 // examined once after all its dangling neighbors, and not once after each.
 import ./graph { Graph }
+import ./work { spend }
 
 // A node's bucket is the number of bits in its degree, and those before `lowest` are empty.
 pub type Worklist { buckets: List<List<Size>>, lowest: Size, states: List<State> }
@@ -30,7 +31,7 @@ pub fn Worklist.add_lightened(edit self, graph: Graph, node: Size) {
   @states[node] = :lightened
 }
 
-pub fn Worklist.next(edit self, graph: Graph, edit steps: Int) -> Size? {
+pub fn Worklist.next(edit self, graph: Graph, edit steps: Size) -> Size? {
   // Only counted work can lengthen the list.
   claim steps >= old steps
   claim if result is not none and steps == old steps { @size() < (old self).size() }
@@ -38,7 +39,7 @@ pub fn Worklist.next(edit self, graph: Graph, edit steps: Int) -> Size? {
   node = try @pop()
   if replace(edit @states[node], :idle) == :lightened {
     for neighbor in graph.neighbors(node) { @add(graph, neighbor) }
-    steps += graph.degree(node)
+    spend(edit steps, graph.degree(node))
   }
 
   node
