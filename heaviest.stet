@@ -5,6 +5,7 @@
 
 pub module
 
+must only panic explicitly
 must terminate
 
 import ./solver/best { best, no_list_beats_best, sum_at }
@@ -14,8 +15,9 @@ import ./solver/record {
 }
 import ./solver/reduce
 import ./solver/schedule { improve }
-import ./solver/search { Breakdown, break_down }
-import ./solver/selection { Weight, completed, is_ascending }
+import ./solver/search { Breakdown, break_down, parts_add_up }
+import ./solver/selection { Weight, completed, is_ascending, is_problem, weight_of }
+import ./solver/work { too_many_steps }
 
 pub type Reduction = reduce.Reduction
 pub type Rule = reduce.Rule
@@ -61,6 +63,7 @@ InputError is Shown {
 pub fn solve(weights: [Int], conflicts: [(Int, Int)], budget: Budget = Budget {}) -> Answer
     fails InputError {
   claim terminates
+  claim never panics except [too_many_steps, "deep recursion"]
   claim succeeds
     == (are_pairs_of_nodes(conflicts, weights.size) and positive_total(weights) <= Int.max_value())
   claim if succeeds { is_selection(result.chosen, weights.size, conflicts) }
@@ -123,7 +126,7 @@ pub fn solve(weights: [Int], conflicts: [(Int, Int)], budget: Budget = Budget {}
 
   chosen = completed(graph, worths, breakdown.selection(graph))
   prove sum_at(worths, chosen) == total(weights, chosen)
-  prove breakdown.parts.sum(part => part.weight) >= 0
+  proof parts_add_up(breakdown.parts)
   prove gains(worthless_nodes(weights)) == 0
 
   reductions = worthless_nodes(weights) + breakdown.reductions
@@ -131,7 +134,7 @@ pub fn solve(weights: [Int], conflicts: [(Int, Int)], budget: Budget = Budget {}
   proof a_true_record_keeps_best(graph, worths, reductions)
 
   Answer {
-    weight: chosen.sum(node => weights[node]),
+    weight: weight_of(worths, chosen),
     chosen,
     upper_bound: breakdown.bound(),
     reductions,
@@ -159,13 +162,14 @@ fn check_input(weights: [Int], conflicts: [(Int, Int)]) fails InputError {
 fn worths_of(weights: [Int]) -> List<Weight> {
   claim result.size == weights.size
   claim every node, weight in weights { result[node] == max(weight, 0) }
+  claim result.sum() == positive_total(weights)
 
   weights.map(weight => Weight(max(weight, 0)))
 }
 
 // The budget doesn't count this work.
 fn first_breakdown(graph: Graph, worths: [Weight]) -> Breakdown {
-  proved require worths.size == graph.size()
+  proved require is_problem(graph, worths)
   claim result.weights == worths and result.is_of(graph)
 
   var uncounted_steps: Size = 0

@@ -1,9 +1,10 @@
 // Improves a selection by simulated annealing. A heavier first selection lets the search cut more
 // branches, and it's most of what can be done for a piece that's too large to search.
 import random
-import ./best { is_conflict_free }
+import ./best { compare, is_conflict_free, part_of_a_sum, shares, sum_at }
 import ./graph { Graph }
-import ./selection { Weight, is_live_selection, nodes_where }
+import ./selection { Weight, is_live_selection, is_problem, nodes_where }
+import ./sums { changing_an_item }
 import ./work { spend }
 
 // A swap that loses this share of the incoming node's weight is accepted about a third of the time
@@ -13,16 +14,29 @@ const first_temperature = 0.3
 // `costs` has the total weight of each node's chosen neighbors.
 type Trial { is_chosen: List<Bool>, costs: List<Int> }
 
+spec fn Trial.is_of(self, graph: Graph, weights: [Weight]) -> Bool {
+  is_problem(graph, weights)
+    and @is_chosen.size == graph.size()
+    and @costs.size == graph.size()
+    and every node in 0..graph.size() { @costs[node] == cost(graph, weights, @is_chosen, node) }
+}
+
+spec fn cost(graph: Graph, weights: [Weight], is_chosen: [Bool], node: Size) -> Int {
+  opaque
+
+  sum_at(shares(weights, is_chosen), graph.neighbor_list(node))
+}
+
 // Sweeps over the nodes for about `allowance` steps, and may swap each in for its chosen neighbors.
 // Returns a conflict-free selection, which is usually heavier than `start`.
 pub fn anneal(
   graph: Graph,
   weights: [Weight],
   start: [Size],
-  allowance: Int,
+  allowance: Size,
   edit steps: Size,
 ) -> List<Size> {
-  proved require weights.size == graph.size() and every weight in weights { weight > 0 }
+  proved require is_problem(graph, weights) and every weight in weights { weight > 0 }
   proved require is_live_selection(graph, weights, start)
   claim is_live_selection(graph, weights, result)
 
@@ -31,9 +45,11 @@ pub fn anneal(
     costs: List.filled(graph.size(), 0),
   }
 
+  prove every node in 0..graph.size() { cost(graph, weights, trial.is_chosen, node) == 0 }
+
   deadline = steps + allowance
   for done, node in start {
-    invariant trial.is_chosen.size == graph.size()
+    invariant trial.is_of(graph, weights)
     invariant every i in 0..graph.size() { trial.is_chosen[i] == start[..done].has(i) }
 
     trial.flip(graph, weights, node, edit steps)
@@ -42,15 +58,18 @@ pub fn anneal(
   // The seed is fixed, so that the same problem always gets the same answer.
   var rng = random.new(0)
   while steps < deadline {
-    invariant is_conflict_free(graph, trial.is_chosen)
+    invariant trial.is_of(graph, weights) and is_conflict_free(graph, trial.is_chosen)
     decreases deadline - steps
 
     temperature = first_temperature * F64(deadline - steps) / F64(allowance)
     spec swept_from = steps
     for node, weight in weights {
-      invariant is_conflict_free(graph, trial.is_chosen) and steps >= swept_from
+      invariant trial.is_of(graph, weights)
+        and is_conflict_free(graph, trial.is_chosen)
+        and steps >= swept_from
 
       if trial.is_chosen[node] { continue }
+      proof cost_fits(graph, weights, trial.is_chosen, node)
       loss = trial.costs[node] - weight
       if is_accepted(loss, temperature * F64(weight), edit rng) {
         trial.swap_in(graph, weights, node, edit steps)
@@ -72,11 +91,14 @@ fn Trial.swap_in(edit self, graph: Graph, weights: [Weight], node: Size, edit st
   proved require is_conflict_free(graph, @is_chosen)
     and node < graph.size()
     and not @is_chosen[node]
-  claim is_conflict_free(graph, @is_chosen)
+  proved require @is_of(graph, weights)
+  claim @is_of(graph, weights) and is_conflict_free(graph, @is_chosen)
   claim steps >= old steps
 
   for seen, neighbor in graph.neighbors(node) {
-    invariant is_conflict_free(graph, @is_chosen) and not @is_chosen[node]
+    invariant @is_of(graph, weights)
+      and is_conflict_free(graph, @is_chosen)
+      and not @is_chosen[node]
     invariant every other in graph.neighbors(node)[..seen] { not @is_chosen[other] }
 
     if @is_chosen[neighbor] { @flip(graph, weights, neighbor, edit steps) }
@@ -86,8 +108,59 @@ fn Trial.swap_in(edit self, graph: Graph, weights: [Weight], node: Size, edit st
 }
 
 fn Trial.flip(edit self, graph: Graph, weights: [Weight], node: Size, edit steps: Size) {
+  proved require @is_of(graph, weights) and node < graph.size()
+  claim @is_of(graph, weights) and steps >= old steps
+  claim @is_chosen == (old @is_chosen).with_item_at(node, not (old @is_chosen)[node])
+
   @is_chosen[node] = not @is_chosen[node]
   change = if @is_chosen[node] { Int(weights[node]) } else { -weights[node] }
-  for neighbor in graph.neighbors(node) { @costs[neighbor] += change }
+  prove every other in 0..graph.size() {
+    cost(graph, weights, @is_chosen, other)
+      == (old @costs)[other] + if graph.has_edge(node, other) { change } else { 0 }
+  } by {
+    flipping(graph, weights, old @is_chosen, node, other)
+  }
+
+  for seen, neighbor in graph.neighbors(node) {
+    invariant @costs.size == graph.size()
+    invariant every other in 0..graph.size() {
+      @costs[other]
+        == (old @costs)[other] + if graph.neighbors(node)[..seen].has(other) { change } else { 0 }
+    }
+
+    proof cost_fits(graph, weights, @is_chosen, neighbor)
+    @costs[neighbor] += change
+  }
+
   spend(edit steps, graph.degree(node))
+}
+
+proof fn cost_fits(graph: Graph, weights: [Weight], is_chosen: [Bool], node: Size) {
+  require is_problem(graph, weights)
+  claim 0 <= cost(graph, weights, is_chosen, node) <= Int.max_value()
+
+  part_of_a_sum(shares(weights, is_chosen), graph.neighbor_list(node))
+  compare(shares(weights, is_chosen), weights)
+}
+
+// A flip only changes the costs of the node's neighbors.
+proof fn flipping(graph: Graph, weights: [Weight], before: [Bool], node: Size, other: Size) {
+  require weights.size == graph.size(), before.size == graph.size(), node < graph.size()
+  claim cost(graph, weights, before.with_item_at(node, not before[node]), other)
+    == cost(graph, weights, before, other)
+      + if not graph.has_edge(node, other) {
+        0
+      } else if before[node] {
+        -weights[node]
+      } else {
+        weights[node]
+      }
+
+  after = before.with_item_at(node, not before[node])
+  changing_an_item(
+    shares(weights, before),
+    shares(weights, after),
+    graph.neighbor_list(other),
+    node,
+  )
 }

@@ -2,7 +2,7 @@ import ./model { Problem, random_problem, small_problem }
 import ./selection { greedy }
 
 // Returns the greedy selection, and what annealing makes of it.
-fn before_and_after(problem: Problem, allowance: Int) -> (List<Size>, List<Size>) {
+fn before_and_after(problem: Problem, allowance: Size) -> (List<Size>, List<Size>) {
   graph = Graph.new(problem.weights.size, problem.conflicts)
   weights = problem.weights.map(weight => Weight(weight))
   start = greedy(graph, weights)

@@ -2,7 +2,7 @@
 //
 // A selection is written as `picks`, with a flag for each node.
 import ./graph { Graph }
-import ./selection { Weight, is_ascending }
+import ./selection { Weight, is_distinct }
 
 pub spec fn is_conflict_free(graph: Graph, picks: [Bool]) -> Bool {
   picks.size == graph.size() and every a in 0..picks.size {
@@ -211,7 +211,7 @@ pub proof fn branching(
 // The same as `none_beats_best`, for a selection that's written as a list of nodes.
 pub proof fn no_list_beats_best(graph: Graph, weights: [Weight], nodes: [Size]) {
   require weights.size == graph.size(),
-    is_ascending(nodes),
+    is_distinct(nodes),
     every node in nodes { node < graph.size() }
   require every a in nodes {
     every b in nodes { not graph.has_edge(a, b) }
@@ -225,8 +225,8 @@ pub proof fn no_list_beats_best(graph: Graph, weights: [Weight], nodes: [Size]) 
   prove sum_at(weights, nodes) == sum_at(shares(weights, picks), nodes)
 }
 
-proof fn part_of_a_sum(xs: [Int], nodes: [Size]) {
-  require is_ascending(nodes), every node in nodes { node < xs.size }, every x in xs { x >= 0 }
+pub proof fn part_of_a_sum(xs: [Int], nodes: [Size]) {
+  require is_distinct(nodes), every node in nodes { node < xs.size }, every x in xs { x >= 0 }
   decreases nodes.size
   claim sum_at(xs, nodes) <= xs.sum()
 

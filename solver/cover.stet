@@ -5,13 +5,14 @@
 // weight is 0, the amounts add up to a bound.
 import ./best { best, is_clique, lightening_a_clique, nothing_is_left }
 import ./graph { Graph }
-import ./selection { Weight, is_distinct, lighten, live_nodes }
+import ./selection { Weight, is_distinct, is_problem, lighten, live_nodes }
 import ./work { spend }
 
 // Returns a total that no conflict-free selection exceeds, and adds the work done to `steps`.
 pub fn cover_bound(graph: Graph, weights: [Weight], edit steps: Size) -> Int {
-  proved require weights.size == graph.size()
+  proved require is_problem(graph, weights)
   claim best(graph, weights) <= result
+  claim 0 <= result <= weights.sum()
 
   var uncovered = copy weights, bound = 0
   var clique = List<Size>(), amounts = List<Weight>()
@@ -23,9 +24,11 @@ pub fn cover_bound(graph: Graph, weights: [Weight], edit steps: Size) -> Int {
     invariant uncovered.size == weights.size
       and best(graph, weights) <= bound + best(graph, uncovered)
     invariant every i in 0..uncovered.size { uncovered[i] == 0 or order[done..].has(i) }
+    invariant 0 <= bound <= weights.sum() - uncovered.sum()
 
     while uncovered[node] > 0 {
       invariant every i in 0..uncovered.size { uncovered[i] == 0 or order[done..].has(i) }
+      invariant 0 <= bound <= weights.sum() - uncovered.sum()
       decreases uncovered[node]
 
       grow_clique(graph, uncovered, node, edit clique, edit steps)
@@ -49,10 +52,9 @@ fn grow_clique(
   edit clique: List<Size>,
   edit steps: Size,
 ) {
+  proved require weights.size == graph.size() and first < weights.size and weights[first] > 0
   claim is_clique(graph, clique) and is_distinct(clique) and clique.has(first)
-  claim every member in clique {
-    member == first or (member < weights.size and weights[member] > 0)
-  }
+  claim every member in clique { member < weights.size and weights[member] > 0 }
 
   clique.clear()
   clique.push(first)
@@ -69,6 +71,7 @@ fn grow_clique(
 // The clique's least weight would waste nothing, but may finish only one node, which takes cubic
 // time on a large clique. So this picks the least amount that finishes a quarter of the nodes.
 fn amount_to_cover(weights: [Weight], clique: [Size], edit scratch: List<Weight>) -> Weight {
+  proved require clique.size > 0 and every member in clique { member < weights.size }
   claim any member in clique { weights[member] == result }
 
   scratch.clear()

@@ -1,10 +1,12 @@
 // An undirected graph whose nodes are numbered from 0.
+import ./best { part_of_a_sum, sum_at }
 import ./selection { is_ascending }
 
 // Each node's neighbors are in ascending order, with no repeats.
-pub type Graph { lists: List<List<Size>>, pub readonly entry_count: Int }
+pub type Graph { lists: List<List<Size>>, pub readonly entry_count: Size }
   claim is_undirected(@lists)
   claim every list in @lists { is_ascending(list) }
+  claim @entry_count == @entries().sum()
 
 spec fn is_undirected(lists: [List<Size>]) -> Bool {
   opaque
@@ -19,6 +21,9 @@ pub spec fn Graph.neighbor_list(self, node: Size) -> [Size] {
   if node < @lists.size { @lists[node] } else { [] }
 }
 
+// What one pass over the graph looks at for each node: the node, and its end of each edge.
+pub spec fn Graph.entries(self) -> [Int] { @lists.map(list => 1 + list.size) }
+
 pub proof fn edge_goes_both_ways(graph: Graph, a: Size, b: Size) {
   about graph.has_edge(a, b)
   claim if graph.has_edge(a, b) { a != b and b < graph.size() and graph.has_edge(b, a) }
@@ -27,7 +32,9 @@ pub proof fn edge_goes_both_ways(graph: Graph, a: Size, b: Size) {
 // Builds a graph from pairs of different nodes, which may be repeated or turned around.
 pub fn Graph.new(size: Size, edges: [(Int, Int)]) -> Graph {
   proved require every (a, b) in edges { 0 <= a < size and 0 <= b < size and a != b }
+  proved require size <= Size.max_items()
   claim result.size() == size
+  claim result.entry_count <= size + 2 * edges.size
   claim every a in 0..size {
     every b in 0..size {
       result.has_edge(a, b) == (edges.has((a, b)) or edges.has((b, a)))
@@ -37,6 +44,7 @@ pub fn Graph.new(size: Size, edges: [(Int, Int)]) -> Graph {
   var lists = List.filled(size, List<Size>())
   for done, (a, b) in edges {
     invariant lists.size == size and holds_edges(lists, edges[..done])
+    invariant lists.sum(each => 1 + each.size) == size + 2 * done
 
     lists[a].push(b)
     lists[b].push(a)
@@ -45,6 +53,7 @@ pub fn Graph.new(size: Size, edges: [(Int, Int)]) -> Graph {
   for done, edit list in lists {
     invariant lists.size == size and holds_edges(lists, edges)
     invariant every i in 0..done { is_ascending(lists[i]) }
+    invariant lists.sum(each => 1 + each.size) <= size + 2 * edges.size
 
     list.sort()
     list.dedup()
@@ -60,19 +69,29 @@ spec fn holds_edges(lists: [List<Size>], edges: [(Int, Int)]) -> Bool {
 }
 
 // Counts the nodes and both ends of each edge, which is what one pass over the graph looks at.
-fn entry_count(lists: [List<Size>]) -> Int { lists.sum(list => 1 + list.size) }
+fn entry_count(lists: [List<Size>]) -> Size {
+  proved require lists.sum(list => 1 + list.size) <= Size.largest()
+
+  lists.sum(list => 1 + list.size)
+}
 
 pub fn Graph.size(self) -> Size { @lists.size }
 
 pub fn Graph.neighbors(self, node: Size) -> [Size] {
+  proved require node < @size()
   claim is_ascending(result)
 
   @lists[node]
 }
 
-pub fn Graph.degree(self, node: Size) -> Size { @lists[node].size }
+pub fn Graph.degree(self, node: Size) -> Size {
+  proved require node < @size()
+
+  @lists[node].size
+}
 
 pub fn Graph.are_neighbors(self, a: Size, b: Size) -> Bool {
+  proved require a < @size()
   claim if result { @has_edge(a, b) }
 
   list = @neighbors(a)
@@ -85,20 +104,24 @@ pub fn Graph.are_neighbors(self, a: Size, b: Size) -> Bool {
 // that one list serves all of a graph's pieces.
 pub fn Graph.among(self, nodes: [Size], places: [Size]) -> Graph {
   proved require every place, node in nodes { node < places.size and places[node] == place }
-  proved require is_ascending(nodes)
+  proved require is_ascending(nodes) and places.size == @size()
   claim result.size() == nodes.size
+  claim result.entry_count <= sum_at(@entries(), nodes)
   claim every i in 0..nodes.size {
     every j in 0..nodes.size { result.has_edge(i, j) == @has_edge(nodes[i], nodes[j]) }
   }
 
+  proof part_of_a_sum(@entries(), nodes)
+
   var lists = List<List<Size>>(), list = List<Size>()
   for done, node in nodes {
     invariant lists.size == done
+    invariant lists.sum(each => 1 + each.size) <= sum_at(@entries(), nodes[..done])
     invariant every i in 0..done { lists_places(lists[i], nodes, @lists[nodes[i]]) }
 
     list.clear()
     for seen, neighbor in @neighbors(node) {
-      invariant lists_places(list, nodes, @lists[node][..seen])
+      invariant lists_places(list, nodes, @lists[node][..seen]) and list.size <= seen
 
       place = places[neighbor]
       if place < nodes.size and nodes[place] == neighbor {

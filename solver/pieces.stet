@@ -1,6 +1,6 @@
 // Splits a problem into connected pieces, which can be solved one at a time.
 import ./best {
-  best, best_picks, compare_apart_from, none_beats_best, nothing_is_left, shares, sum_at,
+  best, best_picks, compare, compare_apart_from, none_beats_best, nothing_is_left, shares, sum_at,
 }
 import ./graph { Graph }
 import ./selection { Weight, is_ascending, is_live_selection }
@@ -48,10 +48,12 @@ pub spec fn are_pieces_of(graph: Graph, weights: [Weight], pieces: [Piece]) -> B
 pub fn split(graph: Graph, weights: [Weight], edit steps: Size) -> List<Piece> {
   proved require weights.size == graph.size()
   claim are_pieces_of(graph, weights, result)
+  claim result.sum(piece => piece.graph.entry_count) <= graph.entry_count
   claim best(graph, weights) <= result.sum(piece => piece.best_total())
 
   var pieces = List<Piece>(), unplaced = copy weights
   var places = List.filled(graph.size(), Size(0))
+  proof compare(live_entries(graph, unplaced), graph.entries())
   for first in 0..graph.size() {
     invariant every i in 0..weights.size {
       unplaced[i] == 0 or (i >= first and unplaced[i] == weights[i])
@@ -69,6 +71,8 @@ pub fn split(graph: Graph, weights: [Weight], edit steps: Size) -> List<Piece> {
     }
 
     invariant pieces.sum(piece => piece.weights.sum()) + unplaced.sum() == weights.sum()
+    invariant pieces.sum(piece => piece.graph.entry_count) + live_entries(graph, unplaced).sum()
+      <= graph.entry_count
 
     if unplaced[first] == 0 { continue }
     spec before = unplaced
@@ -83,6 +87,12 @@ pub fn split(graph: Graph, weights: [Weight], edit steps: Size) -> List<Piece> {
 
     proof setting_a_piece_apart(graph, before, unplaced, piece)
     proof clearing_positions(before, unplaced, piece.nodes)
+    proof clearing_positions(
+      live_entries(graph, before),
+      live_entries(graph, unplaced),
+      piece.nodes,
+    )
+    prove sum_at(live_entries(graph, before), piece.nodes) == sum_at(graph.entries(), piece.nodes)
     prove piece.weights.sum() == sum_at(before, piece.nodes)
     prove piece.is_part_of(graph, weights)
     prove every other in pieces {
@@ -105,7 +115,7 @@ fn remove_connected(
   first: Size,
   edit steps: Size,
 ) -> List<Size> {
-  proved require first < weights.size and weights[first] > 0
+  proved require weights.size == graph.size() and first < weights.size and weights[first] > 0
   claim is_ascending(result) and result.has(first)
   claim weights.size == old weights.size
   claim is_cut_off(graph, weights, result)
@@ -149,6 +159,18 @@ fn remove_connected(
   }
 
   nodes
+}
+
+spec fn live_entries(graph: Graph, weights: [Weight]) -> [Int] {
+  opaque
+
+  claim result.size == graph.size()
+  claim every i in 0..result.size {
+    result[i] == if (weights.get(i) else 0) > 0 { graph.entries()[i] } else { 0 }
+  }
+
+  range_list(0, graph.size())
+    .map(i => if (weights.get(i) else 0) > 0 { graph.entries()[i] } else { 0 })
 }
 
 // Whether these nodes are gone, and so are all their neighbors.

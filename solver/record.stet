@@ -9,6 +9,10 @@ import ./sums { raising_items }
 
 // Whether each reduction fits the weights that the earlier ones left.
 pub spec fn is_true_record(graph: Graph, weights: [Weight], reductions: [Reduction]) -> Bool {
+  claim if result {
+    every reduction in reductions { reduction.node < graph.size() }
+  }
+
   if weights.size != graph.size() { return false }
   last = reductions.last() else return true
   earlier = reductions[..reductions.size - 1]

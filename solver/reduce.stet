@@ -2,14 +2,15 @@
 //
 // No rule changes the edges. Each only lowers weights, and a node whose weight reaches 0 is gone.
 import ./best { best, is_clique, sum_at }
-import ./exchange { weight_beside }
+import ./exchange { are_live_neighbors, weight_beside }
 import ./graph { Graph }
 import ./record {
   a_true_record_keeps_best, applied, fits, gains, is_true_record, live_neighbors, replayed,
   undoing_restores_gains, undone,
 }
 import ./selection {
-  Weight, a_selection_fits, first_fit, fitted, is_ascending, is_live_selection, lighten,
+  Weight, a_selection_fits, first_fit, fitted, is_ascending, is_live_selection, is_problem, lighten,
+  weight_of,
 }
 import ./sums { more_positions }
 import ./worklist { Worklist }
@@ -48,7 +49,8 @@ const max_passes = 50
 
 // Applies the rules until none fits, and adds the work done to `steps`.
 pub fn reduce(graph: Graph, take weights: List<Weight>, edit steps: Size) -> Reduced {
-  proved require weights.size == graph.size()
+  proved require is_problem(graph, weights)
+  claim result.gain >= 0 and result.gain + result.weights.sum() <= (old weights).sum()
   claim result.weights.size == graph.size()
   claim result.is_record_of(graph, old weights)
   claim result.gain + best(graph, result.weights) == best(graph, old weights)
@@ -62,6 +64,7 @@ pub fn reduce(graph: Graph, take weights: List<Weight>, edit steps: Size) -> Red
   deadline = steps + max_passes * graph.entry_count
   while steps < deadline and worklist.next(graph, edit steps) is some(node) {
     invariant reduced.is_record_of(graph, old weights)
+    invariant reduced.gain >= 0 and reduced.gain + reduced.weights.sum() <= (old weights).sum()
     decreases (deadline - steps, worklist.size())
 
     if reduced.weights[node] == 0 { continue }
@@ -94,6 +97,8 @@ pub fn reduce(graph: Graph, take weights: List<Weight>, edit steps: Size) -> Red
 // Extends a selection from what the reductions left to one from the whole graph, which weighs
 // their gain more.
 pub fn undo(graph: Graph, reductions: [Reduction], take chosen: List<Size>) -> List<Size> {
+  proved require every node in chosen { node < graph.size() }
+  proved require every reduction in reductions { reduction.node < graph.size() }
   claim every weights: List<Weight> {
     if is_true_record(graph, weights, reductions)
         and is_live_selection(graph, replayed(graph, weights, reductions), old chosen) {
@@ -118,7 +123,7 @@ pub fn undo(graph: Graph, reductions: [Reduction], take chosen: List<Size>) -> L
 }
 
 fn find_live_neighbors(graph: Graph, weights: [Weight], node: Size, edit around: List<Size>) {
-  proved require weights.size == graph.size()
+  proved require weights.size == graph.size() and node < graph.size()
   claim around == live_neighbors(graph, weights, node)
 
   around.clear()
@@ -135,19 +140,20 @@ fn folding_rule(
   around: [Size],
   edit steps: Size,
 ) -> Rule? {
-  proved require weights.size == graph.size() and node < weights.size and weights[node] > 0
+  proved require is_problem(graph, weights) and node < weights.size and weights[node] > 0
   proved require around == live_neighbors(graph, weights, node)
   claim steps >= old steps
   claim if result is some(rule) {
     fits(graph, weights, Reduction { rule, node, gain: weights[node] })
   }
 
-  if around.sum(neighbor => weights[neighbor]) <= weights[node] { return :outweighs }
+  if weight_of(weights, around) <= weights[node] { return :outweighs }
   if around.size == 1 { return :dangling }
   if all_conflict(graph, around, edit steps) { :clique } else { none }
 }
 
 fn all_conflict(graph: Graph, nodes: [Size], edit steps: Size) -> Bool {
+  proved require every node in nodes { node < graph.size() }
   claim steps >= old steps
   claim if result { is_clique(graph, nodes) }
 
@@ -173,7 +179,7 @@ fn find_dominated(
   deadline: Int,
   edit steps: Size,
 ) -> Size? {
-  proved require is_ascending(around)
+  proved require are_live_neighbors(graph, weights, node, around)
   claim steps >= old steps
   claim if result is some(rival) {
     around.has(rival) and weight_beside(graph, weights, around, rival) <= weights[node]
@@ -197,7 +203,7 @@ fn dominates(
   rival: Size,
   edit steps: Size,
 ) -> Bool {
-  proved require is_ascending(around)
+  proved require are_live_neighbors(graph, weights, node, around) and rival < weights.size
   claim steps >= old steps
   claim if result {
     weight_beside(graph, weights, around, rival) <= weights[node]
@@ -219,7 +225,8 @@ fn dominates(
 }
 
 fn Reduced.fold(edit self, rule: Rule, node: Size, around: [Size]) {
-  proved require is_ascending(around)
+  proved require is_ascending(around) and every other in around { other < @weights.size }
+  proved require node < @weights.size and 0 <= @gain <= Int.max_value() - @weights.sum()
 
   gain = @weights[node]
   @weights[node] = 0
@@ -229,6 +236,8 @@ fn Reduced.fold(edit self, rule: Rule, node: Size, around: [Size]) {
 }
 
 fn Reduced.drop(edit self, node: Size, winner: Size) {
+  proved require node < @weights.size
+
   @weights[node] = 0
   @reductions.push(Reduction { rule: :dominated(winner), node, gain: 0 })
 }

@@ -1,6 +1,6 @@
 // Shares a budget among the pieces of the whole problem.
 import ./anneal { anneal }
-import ./search { Meter, Progress, pieces_of }
+import ./search { Meter, Progress, entries_of, parts_add_up, pieces_of }
 import ./selection { greedy }
 
 // These limits are in passes over a piece's graph. They keep a generous budget from being spent on
@@ -10,6 +10,7 @@ const max_annealing_passes = 1000
 
 // Improves the pieces, which come smallest first, and returns the steps that it took.
 pub fn improve(edit parts: List<Progress>, max_steps: Size, max_bytes: Size) -> Int {
+  proved require entries_of(parts) <= Size.largest()
   claim pieces_of(parts) == pieces_of(old parts)
 
   for edit part in parts { part.offer(greedy(part.piece.graph, part.piece.weights)) }
@@ -37,6 +38,7 @@ pub fn improve(edit parts: List<Progress>, max_steps: Size, max_bytes: Size) -> 
 // Each unsolved piece gets the same number of passes over its graph, except that a small piece is
 // quicker to search than to anneal for long, so it gets at most one for each of its nodes.
 fn anneal_in_turn(edit parts: List<Progress>, max_steps: Size, edit steps: Size) {
+  proved require entries_of(parts) <= Size.largest()
   claim pieces_of(parts) == pieces_of(old parts)
 
   entries = unsolved_entries(parts)
@@ -44,6 +46,7 @@ fn anneal_in_turn(edit parts: List<Progress>, max_steps: Size, edit steps: Size)
   for edit part in parts {
     if part.is_solved() { continue }
     passes = min(max_steps / entries, min(part.piece.graph.size(), max_annealing_passes))
+    prove part.piece.graph.entry_count <= entries and passes * entries <= max_steps
     allowance = passes * part.piece.graph.entry_count
     part.offer(anneal(part.piece.graph, part.piece.weights, part.chosen, allowance, edit steps))
   }
@@ -56,7 +59,9 @@ fn branch_in_turn(edit parts: List<Progress>, max_steps: Size, edit meter: Meter
   claim pieces_of(parts) == pieces_of(old parts)
 
   var waiting = count_unsolved(parts)
-  for edit part in parts {
+  for done, edit part in parts {
+    invariant waiting >= parts[done..].count(each => not each.is_solved())
+
     if part.is_solved() { continue }
     meter.deadline = meter.steps + (max_steps - meter.steps).ceil_div(waiting)
     part.branch(0, edit meter)
@@ -66,6 +71,20 @@ fn branch_in_turn(edit parts: List<Progress>, max_steps: Size, edit meter: Meter
 
 fn count_unsolved(parts: [Progress]) -> Int { parts.count(part => not part.is_solved()) }
 
-fn unsolved_entries(parts: [Progress]) -> Int {
-  parts.sum(part => if part.is_solved() { 0 } else { part.piece.graph.entry_count })
+fn unsolved_entries(parts: [Progress]) -> Size {
+  proved require entries_of(parts) <= Size.largest()
+  claim every part in parts { part.is_solved() or part.piece.graph.entry_count <= result }
+
+  proof parts_add_up(parts)
+  var entries: Size = 0
+  for done, part in parts {
+    invariant entries + parts[done..].sum(each => each.piece.graph.entry_count) <= entries_of(parts)
+    invariant every each in parts[..done] {
+      each.is_solved() or each.piece.graph.entry_count <= entries
+    }
+
+    if not part.is_solved() { entries += part.piece.graph.entry_count }
+  }
+
+  entries
 }

@@ -1,16 +1,16 @@
 // Branch and bound. Each branch is reduced and split again, and can be cut short at any point,
 // since a piece always holds a selection and a bound that are sound.
-import ./best { best, branching, sum_at }
+import ./best { best, branching, compare, compare_except, no_list_beats_best, sum_at }
 import ./cover { cover_bound }
 import ./graph { Graph }
 import ./pieces { Piece, adding_a_piece, are_apart, are_pieces_of, split }
 import ./record { gains, is_true_record, replayed }
 import ./reduce { Reduction, reduce, undo }
-import ./selection { Weight, is_live_selection, live_nodes, weight_of }
+import ./selection { Weight, is_live_selection, is_problem, live_nodes, weight_of }
 
 // The work done so far, and the count at which branching stops. `room` is the bytes of memory that
 // are left for nested branches.
-pub data Meter { steps: Size = 0, deadline: Int, room: Int, depth: Depth = 0 }
+pub data Meter { steps: Size = 0, deadline: Int, room: Size, depth: Depth = 0 }
 
 // Branches nest by recursion, and this many fit on the stack.
 const max_nesting = 1000
@@ -24,6 +24,8 @@ pub type Progress {
   pub readonly weight: Int = 0,
   pub readonly bound: Int,
 }
+  claim is_problem(@piece.graph, @piece.weights)
+  claim 0 <= @weight <= @bound <= @piece.weights.sum()
   claim @piece.weights.size > 0 and every weight in @piece.weights { weight > 0 }
   claim is_live_selection(@piece.graph, @piece.weights, @chosen)
   claim @weight == sum_at(@piece.weights, @chosen)
@@ -33,6 +35,38 @@ pub spec fn pieces_of(parts: [Progress]) -> [Piece] { parts.map(part => part.pie
 
 pub spec fn sum_of_bests(parts: [Progress]) -> Int {
   pieces_of(parts).sum(piece => piece.best_total())
+}
+
+pub spec fn entries_of(parts: [Progress]) -> Int {
+  pieces_of(parts).sum(piece => piece.graph.entry_count)
+}
+
+pub spec fn sum_of_bounds(parts: [Progress]) -> Int { parts.sum(part => part.bound) }
+
+pub spec fn sum_of_weights(parts: [Progress]) -> Int { parts.sum(part => part.weight) }
+
+// What holds of each part holds of their sums.
+pub proof fn parts_add_up(parts: [Progress]) {
+  decreases parts.size
+  claim 0 <= sum_of_weights(parts) <= sum_of_bounds(parts)
+  claim sum_of_bests(parts)
+    <= sum_of_bounds(parts)
+    <= pieces_of(parts).sum(piece => piece.weights.sum())
+  claim entries_of(parts) == parts.sum(part => part.piece.graph.entry_count)
+
+  if parts.last() is some(last) {
+    earlier = parts[..parts.size - 1]
+    parts_add_up(earlier)
+    prove pieces_of(parts) == pieces_of(earlier) + [last.piece]
+  }
+}
+
+proof fn leaves_room_for(parts: [Progress], at: Int) {
+  require 0 <= at < parts.size
+  claim 0 <= sum_of_weights(parts[..at]) <= sum_of_bounds(parts) - parts[at].bound
+
+  parts_add_up(parts[..at])
+  parts_add_up(parts[at + 1..])
 }
 
 // A problem that has been reduced, and then split into pieces. `weights` are those it began with.
@@ -45,7 +79,10 @@ pub data Breakdown {
 
 // Whether the pieces are just what the reductions leave.
 pub spec fn Breakdown.is_of(self, graph: Graph) -> Bool {
-  is_true_record(graph, @weights, @reductions)
+  is_problem(graph, @weights)
+    and 0 <= @gain <= @weights.sum() - pieces_of(@parts).sum(piece => piece.weights.sum())
+    and entries_of(@parts) <= graph.entry_count
+    and is_true_record(graph, @weights, @reductions)
     and @gain == gains(@reductions)
     and are_pieces_of(graph, replayed(graph, @weights, @reductions), pieces_of(@parts))
     and best(graph, @weights) <= @gain + sum_of_bests(@parts)
@@ -55,7 +92,7 @@ pub spec fn Breakdown.is_of(self, graph: Graph) -> Bool {
 type Outcome { chosen: List<Size>?, bound: Int }
 
 pub fn break_down(graph: Graph, take weights: List<Weight>, edit steps: Size) -> Breakdown {
-  proved require weights.size == graph.size()
+  proved require is_problem(graph, weights)
   claim result.weights == old weights and result.is_of(graph)
   claim best(graph, old weights) <= result.gain + sum_of_bests(result.parts)
 
@@ -66,6 +103,7 @@ pub fn break_down(graph: Graph, take weights: List<Weight>, edit steps: Size) ->
   for done, piece in take pieces {
     invariant pieces_of(parts) == all_pieces[..done]
 
+    prove piece.weights.sum() <= all_pieces.sum(each => each.weights.sum())
     parts.push(Progress { bound: cover_bound(piece.graph, piece.weights, edit steps), piece })
   }
 
@@ -78,22 +116,33 @@ pub fn break_down(graph: Graph, take weights: List<Weight>, edit steps: Size) ->
 }
 
 pub fn Breakdown.bound(self) -> Int {
+  proved require 0 <= @gain <= Int.max_value() - pieces_of(@parts).sum(piece => piece.weights.sum())
+  claim result == @gain + sum_of_bounds(@parts)
   claim result >= @gain + sum_of_bests(@parts)
 
-  @gain + @parts.sum(part => part.bound)
+  proof parts_add_up(@parts)
+  var bound = @gain
+  for done, part in @parts {
+    invariant bound == @gain + sum_of_bounds(@parts[..done])
+
+    proof parts_add_up(@parts[done + 1..])
+    bound += part.bound
+  }
+
+  bound
 }
 
 // Joins the pieces' selections, and undoes the reductions.
 pub fn Breakdown.selection(self, graph: Graph) -> List<Size> {
   proved require @is_of(graph)
   claim is_live_selection(graph, @weights, result)
-  claim sum_at(@weights, result) >= @gain + @parts.sum(part => part.weight)
+  claim sum_at(@weights, result) >= @gain + sum_of_weights(@parts)
 
   spec left = replayed(graph, @weights, @reductions)
   var chosen = List<Size>()
   for done, part in @parts {
     invariant is_live_selection(graph, left, chosen)
-    invariant sum_at(left, chosen) == @parts[..done].sum(each => each.weight)
+    invariant sum_at(left, chosen) == sum_of_weights(@parts[..done])
     invariant every later in done..@parts.size {
       are_apart(graph, chosen, @parts[later].piece.nodes)
     }
@@ -128,6 +177,7 @@ pub fn Progress.offer(edit self, take chosen: List<Size>) {
   claim @weight == max(old @weight, sum_at(@piece.weights, old chosen))
 
   weight = weight_of(@piece.weights, chosen)
+  proof no_list_beats_best(@piece.graph, @piece.weights, chosen)
   if weight > @weight {
     @chosen = chosen
     @weight = weight
@@ -139,7 +189,7 @@ pub fn Progress.offer(edit self, take chosen: List<Size>) {
 pub fn Progress.branch(edit self, floor: Int, edit meter: Meter) {
   decreases 2 * (max_nesting - meter.depth)
   claim terminates
-  claim identical(@piece, old @piece)
+  claim identical(@piece, old @piece) and @bound <= old @bound and @weight >= old @weight
   claim meter.has_same_limits(old meter)
 
   if @bound <= max(floor, @weight) or not meter.enter(@piece.graph) { return }
@@ -150,15 +200,19 @@ pub fn Progress.branch(edit self, floor: Int, edit meter: Meter) {
   var rest = copy @piece.weights, bound = 0
   for node in pivots(@piece) {
     invariant @piece.best_total() <= max(bound, best(@piece.graph, rest))
+    invariant @bound == old @bound and @weight >= old @weight
     invariant @piece == old @piece and meter.has_same_limits(entered)
     invariant rest.size == @piece.weights.size
       and every i in 0..rest.size { rest[i] <= @piece.weights[i] }
 
     if not meter.has_steps() { break }
     weight = rest[node]
+    proof compare(rest, @piece.weights)
 
     kept_weights = after_keeping(@piece.graph, rest, node)
     proof branching(@piece.graph, rest, kept_weights, rest.with_item_at(node, 0), node)
+
+    proof compare_except(kept_weights, rest, node)
 
     // allow(deep-input): `meter.enter` refuses to nest deeper than `max_nesting`.
     kept = search(@piece.graph, kept_weights, max(floor, @weight) - weight, edit meter)
@@ -168,8 +222,11 @@ pub fn Progress.branch(edit self, floor: Int, edit meter: Meter) {
   }
 
   if meter.has_steps() {
+    proof compare(rest, @piece.weights)
+    proof no_list_beats_best(@piece.graph, @piece.weights, @chosen)
     dropped = search(@piece.graph, rest, max(floor, @weight), edit meter)
     if dropped.chosen is some(others) { @offer(others) }
+    proof no_list_beats_best(@piece.graph, @piece.weights, @chosen)
     @bound = min(@bound, max(bound, dropped.bound))
   }
 
@@ -179,7 +236,8 @@ pub fn Progress.branch(edit self, floor: Int, edit meter: Meter) {
 // Looks for a selection that weighs more than `floor`.
 fn search(graph: Graph, take weights: List<Weight>, floor: Int, edit meter: Meter) -> Outcome {
   decreases 2 * (max_nesting - meter.depth) + 1
-  proved require weights.size == graph.size()
+  proved require is_problem(graph, weights) and weights.sum() - floor <= Int.max_value()
+  claim 0 <= result.bound <= (old weights).sum()
   claim best(graph, old weights) <= result.bound
   claim if result.chosen is some(chosen) { is_live_selection(graph, old weights, chosen) }
   claim meter.has_same_limits(old meter)
@@ -191,9 +249,14 @@ fn search(graph: Graph, take weights: List<Weight>, floor: Int, edit meter: Mete
   var breakdown = break_down(graph, weights, edit meter.steps)
   var bound = breakdown.bound(), weight = breakdown.gain
   spec start = breakdown
-  for edit part in breakdown.parts {
-    invariant bound == breakdown.gain + breakdown.parts.sum(each => each.bound)
+  proof parts_add_up(breakdown.parts)
+  for done, edit part in breakdown.parts {
+    invariant weight == breakdown.gain + sum_of_weights(breakdown.parts[..done])
+    invariant bound <= (old weights).sum()
+    invariant bound == breakdown.gain + sum_of_bounds(breakdown.parts)
     invariant pieces_of(breakdown.parts) == pieces_of(start.parts)
+
+    proof leaves_room_for(breakdown.parts, done)
 
     // This piece has to make up whatever the others can't, even at their best.
     others = bound - part.bound
@@ -202,12 +265,15 @@ fn search(graph: Graph, take weights: List<Weight>, floor: Int, edit meter: Mete
     weight += part.weight
   }
 
+  proof parts_add_up(breakdown.parts)
+  prove breakdown.is_of(graph)
   Outcome { chosen: if weight > floor { breakdown.selection(graph) } else { none }, bound }
 }
 
 // Returns the nodes to branch on: heavy ones with many neighbors, since they do most to the bound.
 // A dense piece gets several, as dropping just one would leave a copy that's hardly any smaller.
 fn pivots(piece: Piece) -> List<Size> {
+  proved require piece.weights.size > 0
   claim every node in result { node < piece.weights.size }
 
   var nodes = live_nodes(piece.weights)
@@ -218,6 +284,7 @@ fn pivots(piece: Piece) -> List<Size> {
 
 // Returns the weights that are left once a node is kept, which removes it and its neighbors.
 fn after_keeping(graph: Graph, weights: [Weight], node: Size) -> List<Weight> {
+  proved require weights.size == graph.size() and node < graph.size()
   claim result.size == weights.size
   claim every i in 0..weights.size {
     result[i] == if i == node or graph.has_edge(node, i) { 0 } else { weights[i] }
@@ -253,6 +320,8 @@ fn Meter.enter(edit self, graph: Graph) -> Bool {
 }
 
 fn Meter.leave(edit self, graph: Graph) {
+  proved require @depth > 0 and @room + branch_bytes(graph) <= Size.largest()
+
   @room += branch_bytes(graph)
   @depth -= 1
 }

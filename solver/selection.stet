@@ -1,5 +1,5 @@
 // Builds conflict-free selections.
-import ./best { sum_at }
+import ./best { compare_except, part_of_a_sum, sum_at }
 import ./graph { Graph }
 import ./sums { more_positions }
 
@@ -7,9 +7,16 @@ import ./sums { more_positions }
 // others are called live.
 pub type Weight = Int where it >= 0
 
+// Whether each node has a weight, and they add up to an Int. Every total and bound is at most that
+// sum, so none can overflow.
+pub spec fn is_problem(graph: Graph, weights: [Weight]) -> Bool {
+  weights.size == graph.size() and weights.sum() <= Int.max_value()
+}
+
 // Goes through the candidates in order, and chooses each one that has no chosen neighbor yet.
 // Returns the chosen nodes in ascending order.
 pub fn first_fit(graph: Graph, candidates: [Size]) -> List<Size> {
+  proved require every node in candidates { node < graph.size() }
   claim is_ascending(result)
   claim every node in result { node < graph.size() and candidates.has(node) }
   claim every a in result {
@@ -70,6 +77,7 @@ pub fn completed(graph: Graph, weights: [Weight], chosen: [Size]) -> List<Size> 
 
 // Favors the nodes that weigh the most for the number of nodes that they rule out.
 pub fn greedy(graph: Graph, weights: [Weight]) -> List<Size> {
+  proved require weights.size == graph.size()
   claim is_live_selection(graph, weights, result)
 
   var order = live_nodes(weights)
@@ -79,10 +87,17 @@ pub fn greedy(graph: Graph, weights: [Weight]) -> List<Size> {
 
 // Takes `amount` off each node's weight, and removes those that have no more than that.
 pub fn lighten(edit weights: List<Weight>, nodes: [Size], amount: Weight) {
-  proved require is_distinct(nodes)
+  proved require is_distinct(nodes) and every node in nodes { node < weights.size }
   claim weights.size == old weights.size
   claim every i, weight in old weights {
     weights[i] == if nodes.has(i) { max(weight - amount, 0) } else { weight }
+  }
+
+  claim weights.sum() <= (old weights).sum()
+  claim every node in nodes {
+    weights.sum() <= (old weights).sum() - min((old weights)[node], amount)
+  } by {
+    compare_except(weights, old weights, node)
   }
 
   for node in nodes { weights[node] = max(weights[node] - amount, 0) }
@@ -92,9 +107,16 @@ pub fn live_nodes(weights: [Weight]) -> List<Size> {
   nodes_where(weights.size, node => weights[node] > 0)
 }
 
-pub fn weight_of(weights: [Weight], nodes: [Size]) -> Int { nodes.sum(node => weights[node]) }
+pub fn weight_of(weights: [Weight], nodes: [Size]) -> Int {
+  proved require is_distinct(nodes) and every node in nodes { node < weights.size }
+  proved require weights.sum() <= Int.max_value()
+  claim result == sum_at(weights, nodes)
 
-pub fn nodes_where(size: Size, is_wanted: pure fn(Size) -> Bool) -> List<Size> {
+  proof part_of_a_sum(weights, nodes)
+  nodes.sum(node => weights[node])
+}
+
+pub inline fn nodes_where(size: Size, is_wanted: pure fn(Size) -> Bool) -> List<Size> {
   claim is_ascending(result)
   claim every node in result { node < size and is_wanted(node) }
   claim every node in 0..size {

@@ -46,3 +46,13 @@ pub proof fn clearing_positions(before: [Int], after: [Int], nodes: [Size]) {
     prove after == before
   }
 }
+
+pub proof fn changing_an_item(before: [Int], after: [Int], nodes: [Size], at: Size) {
+  require is_distinct(nodes), after.size == before.size, at < before.size
+  require every i in 0..before.size { i == at or after[i] == before[i] }
+  decreases nodes.size
+  claim sum_at(after, nodes)
+    == sum_at(before, nodes) + if nodes.has(at) { after[at] - before[at] } else { 0 }
+
+  if nodes.size > 0 { changing_an_item(before, after, nodes[..nodes.size - 1], at) }
+}

@@ -5,6 +5,9 @@ import ./work { spend }
 
 // A node's bucket is the number of bits in its degree, and those before `lowest` are empty.
 pub type Worklist { buckets: List<List<Size>>, lowest: Size, states: List<State> }
+  claim every bucket in @buckets {
+    every node in bucket { node < @states.size }
+  }
 
 type State = idle | waiting | lightened
 
@@ -16,6 +19,8 @@ pub fn Worklist.new(graph: Graph) -> Worklist {
 
 // Adds a node, unless it's waiting already.
 pub fn Worklist.add(edit self, graph: Graph, node: Size) {
+  proved require @states.size == graph.size() and node < graph.size()
+
   if @states[node] != :idle { return }
   @states[node] = :waiting
   bucket = 64 - Int(u64(graph.degree(node)).leading_zeros())
@@ -27,11 +32,16 @@ pub fn Worklist.add(edit self, graph: Graph, node: Size) {
 // Adds a node whose weight has fallen. A rule may now fit its neighbors, so they're added when it
 // comes out.
 pub fn Worklist.add_lightened(edit self, graph: Graph, node: Size) {
+  proved require @states.size == graph.size() and node < graph.size()
+
   @add(graph, node)
   @states[node] = :lightened
 }
 
 pub fn Worklist.next(edit self, graph: Graph, edit steps: Size) -> Size? {
+  proved require @states.size == graph.size()
+  claim if result is some(node) { node < graph.size() }
+
   // Only counted work can lengthen the list.
   claim steps >= old steps
   claim if result is not none and steps == old steps { @size() < (old self).size() }
