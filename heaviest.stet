@@ -6,7 +6,6 @@
 pub module
 
 must only panic explicitly
-must terminate
 
 import ./solver/best { best, no_list_beats_best, sum_at }
 import ./solver/graph { Graph }

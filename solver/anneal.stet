@@ -62,11 +62,8 @@ pub fn anneal(
     decreases deadline - steps
 
     temperature = first_temperature * F64(deadline - steps) / F64(allowance)
-    spec swept_from = steps
     for node, weight in weights {
-      invariant trial.is_of(graph, weights)
-        and is_conflict_free(graph, trial.is_chosen)
-        and steps >= swept_from
+      invariant trial.is_of(graph, weights) and is_conflict_free(graph, trial.is_chosen)
 
       if trial.is_chosen[node] { continue }
       proof cost_fits(graph, weights, trial.is_chosen, node)
@@ -109,7 +106,8 @@ fn Trial.swap_in(edit self, graph: Graph, weights: [Weight], node: Size, edit st
 
 fn Trial.flip(edit self, graph: Graph, weights: [Weight], node: Size, edit steps: Size) {
   proved require @is_of(graph, weights) and node < graph.size()
-  claim @is_of(graph, weights) and steps >= old steps
+  claim @is_of(graph, weights)
+  claim steps == old steps + graph.degree(node)
   claim @is_chosen == (old @is_chosen).with_item_at(node, not (old @is_chosen)[node])
 
   @is_chosen[node] = not @is_chosen[node]

@@ -8,6 +8,8 @@ import ./graph { Graph }
 import ./selection { Weight, is_distinct, is_problem, lighten, live_nodes }
 import ./work { spend }
 
+type LiveWeight = Int where it > 0
+
 // Returns a total that no conflict-free selection exceeds, and adds the work done to `steps`.
 pub fn cover_bound(graph: Graph, weights: [Weight], edit steps: Size) -> Int {
   proved require is_problem(graph, weights)
@@ -15,7 +17,7 @@ pub fn cover_bound(graph: Graph, weights: [Weight], edit steps: Size) -> Int {
   claim 0 <= result <= weights.sum()
 
   var uncovered = copy weights, bound = 0
-  var clique = List<Size>(), amounts = List<Weight>()
+  var clique = List<Size>(), amounts = List<LiveWeight>()
 
   // A node with few neighbors has few cliques to choose from, so it goes first.
   var order = live_nodes(weights)
@@ -29,7 +31,7 @@ pub fn cover_bound(graph: Graph, weights: [Weight], edit steps: Size) -> Int {
     while uncovered[node] > 0 {
       invariant every i in 0..uncovered.size { uncovered[i] == 0 or order[done..].has(i) }
       invariant 0 <= bound <= weights.sum() - uncovered.sum()
-      decreases uncovered[node]
+      decreases Int.max_value() - bound
 
       grow_clique(graph, uncovered, node, edit clique, edit steps)
       amount = amount_to_cover(uncovered, clique, edit amounts)
@@ -70,8 +72,13 @@ fn grow_clique(
 
 // The clique's least weight would waste nothing, but may finish only one node, which takes cubic
 // time on a large clique. So this picks the least amount that finishes a quarter of the nodes.
-fn amount_to_cover(weights: [Weight], clique: [Size], edit scratch: List<Weight>) -> Weight {
-  proved require clique.size > 0 and every member in clique { member < weights.size }
+fn amount_to_cover(
+  weights: [Weight],
+  clique: [Size],
+  edit scratch: List<LiveWeight>,
+) -> LiveWeight {
+  proved require clique.size > 0
+    and every member in clique { member < weights.size and weights[member] > 0 }
   claim any member in clique { weights[member] == result }
 
   scratch.clear()

@@ -130,12 +130,10 @@ fn remove_connected(
     invariant are_removed(nodes, old weights, weights)
 
     invariant visited <= nodes.size and is_cut_off(graph, weights, nodes[..visited])
-    decreases weights.sum() + nodes.size - visited
+    decreases Size.largest() - visited
 
     node = nodes[visited]
-    spec waiting = weights.sum() + nodes.size
     for seen, neighbor in graph.neighbors(node) {
-      invariant weights.sum() + nodes.size <= waiting
       invariant are_removed(nodes, old weights, weights)
       invariant visited < nodes.size
         and nodes[visited] == node

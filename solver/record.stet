@@ -47,17 +47,21 @@ pub spec fn applied(graph: Graph, weights: [Weight], reduction: Reduction) -> [W
       }
   }
 
-  range_list(0, weights.size).map(
-    i => Weight(
-      if i == reduction.node {
-        0
-      } else if graph.has_edge(reduction.node, i) {
-        max(weights[i] - max(reduction.gain, 0), 0)
-      } else {
-        weights[i]
-      }
-    )
-  )
+  left = lightened(weights, graph.neighbor_list(reduction.node), max(reduction.gain, 0))
+  if reduction.node < left.size { left.with_item_at(reduction.node, 0) } else { left }
+}
+
+spec fn lightened(weights: [Weight], nodes: [Size], amount: Int) -> [Weight] {
+  require amount >= 0, every node in nodes { node < weights.size }
+  claim result.size == weights.size
+  claim every i in 0..weights.size {
+    result[i]
+      == if any node in nodes { node == i } { max(weights[i] - amount, 0) } else { weights[i] }
+  }
+
+  last = nodes.last() else return weights
+  lightened(weights, nodes[..nodes.size - 1], amount)
+    .with_item_at(last, max(weights[last] - amount, 0))
 }
 
 // Whether a reduction is what its rule says. This is the table in README.md.

@@ -65,11 +65,11 @@ pub fn reduce(graph: Graph, take weights: List<Weight>, edit steps: Size) -> Red
   while steps < deadline and worklist.next(graph, edit steps) is some(node) {
     invariant reduced.is_record_of(graph, old weights)
     invariant reduced.gain >= 0 and reduced.gain + reduced.weights.sum() <= (old weights).sum()
-    decreases (deadline - steps, worklist.size())
+    decreases deadline - steps
 
     if reduced.weights[node] == 0 { continue }
     find_live_neighbors(graph, reduced.weights, node, edit around)
-    spend(edit steps, 1 + graph.degree(node))
+    spend(edit steps, graph.degree(node))
     spec before = reduced
 
     if folding_rule(graph, reduced.weights, node, around, edit steps) is some(rule) {

@@ -22,14 +22,14 @@ pub fn improve(edit parts: List<Progress>, max_steps: Size, max_bytes: Size) -> 
 
   var unsolved = count_unsolved(parts)
   while unsolved > 0 and meter.steps < max_steps {
-    invariant unsolved == count_unsolved(parts) and pieces_of(parts) == pieces_of(old parts)
+    invariant pieces_of(parts) == pieces_of(old parts)
     decreases unsolved
 
     branch_in_turn(edit parts, max_steps, edit meter)
 
     // If that solved a piece, the steps that it didn't need give the rest another try.
     before = replace(edit unsolved, count_unsolved(parts))
-    if unsolved == before { break }
+    if unsolved >= before { break }
   }
 
   meter.steps
@@ -55,21 +55,20 @@ fn anneal_in_turn(edit parts: List<Progress>, max_steps: Size, edit steps: Size)
 // Each unsolved piece gets an equal share of the steps that are left, so that a hard piece can't
 // starve an easy one.
 fn branch_in_turn(edit parts: List<Progress>, max_steps: Size, edit meter: Meter) {
-  claim count_unsolved(parts) <= count_unsolved(old parts)
   claim pieces_of(parts) == pieces_of(old parts)
 
-  var waiting = count_unsolved(parts)
+  var waiting: Size = count_unsolved(parts)
   for done, edit part in parts {
     invariant waiting >= parts[done..].count(each => not each.is_solved())
 
     if part.is_solved() { continue }
     meter.deadline = meter.steps + (max_steps - meter.steps).ceil_div(waiting)
-    part.branch(0, edit meter)
+    part.branch(0, 0, edit meter)
     waiting -= 1
   }
 }
 
-fn count_unsolved(parts: [Progress]) -> Int { parts.count(part => not part.is_solved()) }
+fn count_unsolved(parts: [Progress]) -> Size { parts.count(part => not part.is_solved()) }
 
 fn unsolved_entries(parts: [Progress]) -> Size {
   proved require entries_of(parts) <= Size.largest()

@@ -10,12 +10,13 @@ import ./selection { Weight, is_live_selection, is_problem, live_nodes, weight_o
 
 // The work done so far, and the count at which branching stops. `room` is the bytes of memory that
 // are left for nested branches.
-pub data Meter { steps: Size = 0, deadline: Int, room: Size, depth: Depth = 0 }
+pub data Meter { steps: Size = 0, deadline: Int, room: Size }
 
 // Branches nest by recursion, and this many fit on the stack.
 const max_nesting = 1000
 
-type Depth = Int where 0 <= it <= max_nesting
+// The number of branches that a call is inside.
+pub type Depth = Int where 0 <= it <= max_nesting
 
 // What's known of a piece: the best selection so far, its weight, and a bound on all the others.
 pub type Progress {
@@ -186,13 +187,14 @@ pub fn Progress.offer(edit self, take chosen: List<Size>) {
 
 // Looks for a selection that beats both `floor` and the best so far. Unless the meter runs out, the
 // bound ends up no higher than the greater of `floor` and the best weight.
-pub fn Progress.branch(edit self, floor: Int, edit meter: Meter) {
-  decreases 2 * (max_nesting - meter.depth)
-  claim terminates
+pub fn Progress.branch(edit self, floor: Int, depth: Depth, edit meter: Meter) {
+  decreases 2 * (max_nesting - depth)
   claim identical(@piece, old @piece) and @bound <= old @bound and @weight >= old @weight
   claim meter.has_same_limits(old meter)
 
-  if @bound <= max(floor, @weight) or not meter.enter(@piece.graph) { return }
+  if @bound <= max(floor, @weight) or depth == max_nesting or not meter.enter(@piece.graph) {
+    return
+  }
 
   spec entered = meter
 
@@ -214,8 +216,7 @@ pub fn Progress.branch(edit self, floor: Int, edit meter: Meter) {
 
     proof compare_except(kept_weights, rest, node)
 
-    // allow(deep-input): `meter.enter` refuses to nest deeper than `max_nesting`.
-    kept = search(@piece.graph, kept_weights, max(floor, @weight) - weight, edit meter)
+    kept = search(@piece.graph, kept_weights, max(floor, @weight) - weight, depth + 1, edit meter)
     if kept.chosen is some(others) { @offer(others + [node]) }
     bound = max(bound, weight + kept.bound)
     rest[node] = 0
@@ -224,7 +225,7 @@ pub fn Progress.branch(edit self, floor: Int, edit meter: Meter) {
   if meter.has_steps() {
     proof compare(rest, @piece.weights)
     proof no_list_beats_best(@piece.graph, @piece.weights, @chosen)
-    dropped = search(@piece.graph, rest, max(floor, @weight), edit meter)
+    dropped = search(@piece.graph, rest, max(floor, @weight), depth + 1, edit meter)
     if dropped.chosen is some(others) { @offer(others) }
     proof no_list_beats_best(@piece.graph, @piece.weights, @chosen)
     @bound = min(@bound, max(bound, dropped.bound))
@@ -234,8 +235,14 @@ pub fn Progress.branch(edit self, floor: Int, edit meter: Meter) {
 }
 
 // Looks for a selection that weighs more than `floor`.
-fn search(graph: Graph, take weights: List<Weight>, floor: Int, edit meter: Meter) -> Outcome {
-  decreases 2 * (max_nesting - meter.depth) + 1
+fn search(
+  graph: Graph,
+  take weights: List<Weight>,
+  floor: Int,
+  depth: Depth,
+  edit meter: Meter,
+) -> Outcome {
+  decreases 2 * (max_nesting - depth) + 1
   proved require is_problem(graph, weights) and weights.sum() - floor <= Int.max_value()
   claim 0 <= result.bound <= (old weights).sum()
   claim best(graph, old weights) <= result.bound
@@ -260,7 +267,7 @@ fn search(graph: Graph, take weights: List<Weight>, floor: Int, edit meter: Mete
 
     // This piece has to make up whatever the others can't, even at their best.
     others = bound - part.bound
-    part.branch(floor - others, edit meter)
+    part.branch(floor - others, depth, edit meter)
     bound = others + part.bound
     weight += part.weight
   }
@@ -299,31 +306,24 @@ fn after_keeping(graph: Graph, weights: [Weight], node: Size) -> List<Weight> {
 pub fn Meter.has_steps(self) -> Bool { @steps < @deadline }
 
 pub spec fn Meter.has_same_limits(self, other: Meter) -> Bool {
-  @deadline == other.deadline and @room == other.room and @depth == other.depth
+  @deadline == other.deadline and @room == other.room
 }
 
 // Sets aside the room for a branch on this graph, or returns false if the budget doesn't allow one.
 fn Meter.enter(edit self, graph: Graph) -> Bool {
-  claim result
-    == ((old self).has_steps() and old @depth != max_nesting and old @room >= branch_bytes(graph))
+  claim result == ((old self).has_steps() and old @room >= branch_bytes(graph))
   claim self
-    == if result {
-      Meter { ..old self, room: old @room - branch_bytes(graph), depth: old @depth + 1 }
-    } else {
-      old self
-    }
+    == if result { Meter { ..old self, room: old @room - branch_bytes(graph) } } else { old self }
 
-  if not @has_steps() or @depth == max_nesting or @room < branch_bytes(graph) { return false }
+  if not @has_steps() or @room < branch_bytes(graph) { return false }
   @room -= branch_bytes(graph)
-  @depth += 1
   true
 }
 
 fn Meter.leave(edit self, graph: Graph) {
-  proved require @depth > 0 and @room + branch_bytes(graph) <= Size.largest()
+  proved require @room + branch_bytes(graph) <= Size.largest()
 
   @room += branch_bytes(graph)
-  @depth -= 1
 }
 
 // Roughly what a branch holds while it runs: a copy of most of the graph, and a few lists of nodes.

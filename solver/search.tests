@@ -2,9 +2,9 @@ import ./model { Problem, random_problem, ring, small_problem }
 
 const plenty = 1 << 40
 
-fn searched(problem: Problem, floor: Int, edit meter: Meter) -> Outcome {
+fn searched(problem: Problem, floor: Int, edit meter: Meter, depth: Depth = 0) -> Outcome {
   graph = Graph.new(problem.weights.size, problem.conflicts)
-  search(graph, problem.weights.map(weight => Weight(weight)), floor, edit meter)
+  search(graph, problem.weights.map(weight => Weight(weight)), floor, depth, edit meter)
 }
 
 test "with enough budget, it finds the best total and meets it with its bound" (seed: Int) {
@@ -15,7 +15,7 @@ test "with enough budget, it finds the best total and meets it with its bound" (
     and problem.is_conflict_free(chosen)
     and problem.total(chosen) == outcome.bound
   expect outcome.bound == problem.best_total()
-  expect meter.room == plenty and meter.depth == 0
+  expect meter.room == plenty
 }
 
 test "a selection is found only if it beats the floor" {
@@ -37,23 +37,15 @@ test "a search that's cut short still has a sound bound" {
 }
 
 test "it doesn't branch without steps, memory or stack" {
-  var meter = each(
-    Meter { deadline: 0, room: plenty },
-    Meter { deadline: plenty, room: 0 },
-    Meter { deadline: plenty, room: plenty, depth: max_nesting },
-  )
-
-  expect searched(Problem { weights: [1, 1, 1, 1, 1], conflicts: ring(5) }, -1, edit meter).bound
-    == 3
+  (deadline, room, depth) = each((0, plenty, 0), (plenty, 0, 0), (plenty, plenty, max_nesting))
+  var meter = Meter { deadline, room }
+  problem = Problem { weights: [1, 1, 1, 1, 1], conflicts: ring(5) }
+  expect searched(problem, -1, edit meter, depth).bound == 3
 }
 
-test "nested branches share the room and the nesting limit, and give them back" {
+test "nested branches share the room, and give it back" {
   graph = Graph.new(5, ring(5))
-  start = each(
-    Meter { deadline: plenty, room: 3 * branch_bytes(graph) - 1 },
-    Meter { deadline: plenty, room: plenty, depth: max_nesting - 2 },
-  )
-
+  start = Meter { deadline: plenty, room: 3 * branch_bytes(graph) - 1 }
   var meter = copy start
   expect meter.enter(graph)
   expect meter.enter(graph)
@@ -72,13 +64,9 @@ test "with room or stack for one branch, it solves only what needs no second one
     conflicts: ring(5) + ring(5).map(((a, b)) => (a + 5, b + 5)),
   }
 
-  start = each(
-    Meter { deadline: plenty, room: branch_bytes(Graph.new(24, hard.conflicts)) },
-    Meter { deadline: plenty, room: plenty, depth: max_nesting - 1 },
-  )
-
-  var meter = copy start
-  expect searched(easy, -1, edit meter).bound == easy.best_total()
-  expect searched(hard, -1, edit meter).bound > hard.best_total()
-  expect meter.room == start.room and meter.depth == start.depth
+  (room, depth) = each((branch_bytes(Graph.new(24, hard.conflicts)), 0), (plenty, max_nesting - 1))
+  var meter = Meter { deadline: plenty, room }
+  expect searched(easy, -1, edit meter, depth).bound == easy.best_total()
+  expect searched(hard, -1, edit meter, depth).bound > hard.best_total()
+  expect meter.room == room
 }

@@ -11,8 +11,6 @@ pub type Worklist { buckets: List<List<Size>>, lowest: Size, states: List<State>
 
 type State = idle | waiting | lightened
 
-pub spec fn Worklist.size(self) -> Int { @buckets.sum(bucket => bucket.size) }
-
 pub fn Worklist.new(graph: Graph) -> Worklist {
   Worklist { buckets: [], lowest: 0, states: List.filled(graph.size(), State.idle) }
 }
@@ -42,11 +40,10 @@ pub fn Worklist.next(edit self, graph: Graph, edit steps: Size) -> Size? {
   proved require @states.size == graph.size()
   claim if result is some(node) { node < graph.size() }
 
-  // Only counted work can lengthen the list.
-  claim steps >= old steps
-  claim if result is not none and steps == old steps { @size() < (old self).size() }
+  claim steps >= old steps + if result is none { 0 } else { 1 }
 
   node = try @pop()
+  spend(edit steps, 1)
   if replace(edit @states[node], :idle) == :lightened {
     for neighbor in graph.neighbors(node) { @add(graph, neighbor) }
     spend(edit steps, graph.degree(node))
