@@ -1,11 +1,12 @@
 // Improves a selection by simulated annealing. A heavier first selection lets the search cut more
 // branches, and it's most of what can be done for a piece that's too large to search.
+import cost
 import random
 import ./best { compare, is_conflict_free, part_of_a_sum, shares, sum_at }
 import ./graph { Graph }
 import ./selection { Weight, is_live_selection, is_problem, nodes_where }
 import ./sums { changing_an_item }
-import ./work { spend }
+import ./work { cost_per_step, spend }
 
 // A swap that loses this share of the incoming node's weight is accepted about a third of the time
 // in the first sweep. The share then falls evenly toward 0.
@@ -18,10 +19,12 @@ spec fn Trial.is_of(self, graph: Graph, weights: [Weight]) -> Bool {
   is_problem(graph, weights)
     and @is_chosen.size == graph.size()
     and @costs.size == graph.size()
-    and every node in 0..graph.size() { @costs[node] == cost(graph, weights, @is_chosen, node) }
+    and every node in 0..graph.size() {
+      @costs[node] == true_cost(graph, weights, @is_chosen, node)
+    }
 }
 
-spec fn cost(graph: Graph, weights: [Weight], is_chosen: [Bool], node: Size) -> Int {
+spec fn true_cost(graph: Graph, weights: [Weight], is_chosen: [Bool], node: Size) -> Int {
   opaque
 
   sum_at(shares(weights, is_chosen), graph.neighbor_list(node))
@@ -39,13 +42,14 @@ pub fn anneal(
   proved require is_problem(graph, weights) and every weight in weights { weight > 0 }
   proved require is_live_selection(graph, weights, start)
   claim is_live_selection(graph, weights, result)
+  claim cost.steps() <= cost_per_step * (steps - old steps + graph.size() + start.size + 1)
 
   var trial = Trial {
     is_chosen: List.filled(graph.size(), false),
     costs: List.filled(graph.size(), 0),
   }
 
-  prove every node in 0..graph.size() { cost(graph, weights, trial.is_chosen, node) == 0 }
+  prove every node in 0..graph.size() { true_cost(graph, weights, trial.is_chosen, node) == 0 }
 
   deadline = steps + allowance
   for done, node in start {
@@ -91,6 +95,7 @@ fn Trial.swap_in(edit self, graph: Graph, weights: [Weight], node: Size, edit st
   proved require @is_of(graph, weights)
   claim @is_of(graph, weights) and is_conflict_free(graph, @is_chosen)
   claim steps >= old steps
+  claim cost.steps() <= 3 * (steps - old steps)
 
   for seen, neighbor in graph.neighbors(node) {
     invariant @is_of(graph, weights)
@@ -108,12 +113,13 @@ fn Trial.flip(edit self, graph: Graph, weights: [Weight], node: Size, edit steps
   proved require @is_of(graph, weights) and node < graph.size()
   claim @is_of(graph, weights)
   claim steps == old steps + graph.degree(node)
+  claim cost.steps() <= graph.degree(node)
   claim @is_chosen == (old @is_chosen).with_item_at(node, not (old @is_chosen)[node])
 
   @is_chosen[node] = not @is_chosen[node]
   change = if @is_chosen[node] { Int(weights[node]) } else { -weights[node] }
   prove every other in 0..graph.size() {
-    cost(graph, weights, @is_chosen, other)
+    true_cost(graph, weights, @is_chosen, other)
       == (old @costs)[other] + if graph.has_edge(node, other) { change } else { 0 }
   } by {
     flipping(graph, weights, old @is_chosen, node, other)
@@ -135,7 +141,7 @@ fn Trial.flip(edit self, graph: Graph, weights: [Weight], node: Size, edit steps
 
 proof fn cost_fits(graph: Graph, weights: [Weight], is_chosen: [Bool], node: Size) {
   require is_problem(graph, weights)
-  claim 0 <= cost(graph, weights, is_chosen, node) <= Int.max_value()
+  claim 0 <= true_cost(graph, weights, is_chosen, node) <= Int.max_value()
 
   part_of_a_sum(shares(weights, is_chosen), graph.neighbor_list(node))
   compare(shares(weights, is_chosen), weights)
@@ -144,8 +150,8 @@ proof fn cost_fits(graph: Graph, weights: [Weight], is_chosen: [Bool], node: Siz
 // A flip only changes the costs of the node's neighbors.
 proof fn flipping(graph: Graph, weights: [Weight], before: [Bool], node: Size, other: Size) {
   require weights.size == graph.size(), before.size == graph.size(), node < graph.size()
-  claim cost(graph, weights, before.with_item_at(node, not before[node]), other)
-    == cost(graph, weights, before, other)
+  claim true_cost(graph, weights, before.with_item_at(node, not before[node]), other)
+    == true_cost(graph, weights, before, other)
       + if not graph.has_edge(node, other) {
         0
       } else if before[node] {

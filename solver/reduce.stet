@@ -1,6 +1,7 @@
 // Shrinks a problem by rules that keep its best total, and undoes them on a selection.
 //
 // No rule changes the edges. Each only lowers weights, and a node whose weight reaches 0 is gone.
+import cost
 import ./best { best, is_clique, sum_at }
 import ./exchange { are_live_neighbors, weight_beside }
 import ./graph { Graph }
@@ -14,7 +15,7 @@ import ./selection {
 }
 import ./sums { more_positions }
 import ./worklist { Worklist }
-import ./work { spend }
+import ./work { cost_per_step, spend }
 
 // Why a node could be settled. Weights and neighbors are those that earlier reductions left.
 pub type Rule =
@@ -51,6 +52,7 @@ const max_passes = 50
 pub fn reduce(graph: Graph, take weights: List<Weight>, edit steps: Size) -> Reduced {
   proved require is_problem(graph, weights)
   claim result.gain >= 0 and result.gain + result.weights.sum() <= (old weights).sum()
+  claim cost.steps() <= cost_per_step * (steps - old steps + graph.size() + 1)
   claim result.weights.size == graph.size()
   claim result.is_record_of(graph, old weights)
   claim result.gain + best(graph, result.weights) == best(graph, old weights)
@@ -125,6 +127,7 @@ pub fn undo(graph: Graph, reductions: [Reduction], take chosen: List<Size>) -> L
 fn find_live_neighbors(graph: Graph, weights: [Weight], node: Size, edit around: List<Size>) {
   proved require weights.size == graph.size() and node < graph.size()
   claim around == live_neighbors(graph, weights, node)
+  claim cost.steps() <= 5 * graph.degree(node) + 5 and around.size <= graph.degree(node)
 
   around.clear()
   for neighbor in graph.neighbors(node) {
@@ -143,6 +146,7 @@ fn folding_rule(
   proved require is_problem(graph, weights) and node < weights.size and weights[node] > 0
   proved require around == live_neighbors(graph, weights, node)
   claim steps >= old steps
+  claim cost.steps() <= 100 * (steps - old steps + around.size)
   claim if result is some(rule) {
     fits(graph, weights, Reduction { rule, node, gain: weights[node] })
   }
@@ -155,6 +159,7 @@ fn folding_rule(
 fn all_conflict(graph: Graph, nodes: [Size], edit steps: Size) -> Bool {
   proved require every node in nodes { node < graph.size() }
   claim steps >= old steps
+  claim cost.steps() <= 100 * (steps - old steps) + nodes.size
   claim if result { is_clique(graph, nodes) }
 
   for i, node in nodes {
@@ -181,6 +186,7 @@ fn find_dominated(
 ) -> Size? {
   proved require are_live_neighbors(graph, weights, node, around)
   claim steps >= old steps
+  claim cost.steps() <= 100 * (steps - old steps + around.size)
   claim if result is some(rival) {
     around.has(rival) and weight_beside(graph, weights, around, rival) <= weights[node]
   }
@@ -205,6 +211,7 @@ fn dominates(
 ) -> Bool {
   proved require are_live_neighbors(graph, weights, node, around) and rival < weights.size
   claim steps >= old steps
+  claim cost.steps() <= 100 * (steps - old steps) + 1
   claim if result {
     weight_beside(graph, weights, around, rival) <= weights[node]
   }
@@ -227,6 +234,15 @@ fn dominates(
 fn Reduced.fold(edit self, rule: Rule, node: Size, around: [Size]) {
   proved require is_ascending(around) and every other in around { other < @weights.size }
   proved require node < @weights.size and 0 <= @gain <= Int.max_value() - @weights.sum()
+  spec node_weight = old @weights[node]
+  claim @reductions == old @reductions + [Reduction { rule, node, gain: node_weight }]
+  claim @gain == old @gain + node_weight and @weights.sum() <= (old @weights).sum() - node_weight
+  claim @weights.size == old @weights.size and every i, weight in old @weights {
+    @weights[i]
+      == if i == node { 0 } else if around.has(i) { max(weight - node_weight, 0) } else { weight }
+  }
+
+  claim cost.steps() <= around.size + 10
 
   gain = @weights[node]
   @weights[node] = 0

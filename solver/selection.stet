@@ -1,4 +1,5 @@
 // Builds conflict-free selections.
+import cost
 import ./best { compare_except, part_of_a_sum, sum_at }
 import ./graph { Graph }
 import ./sums { more_positions }
@@ -88,6 +89,7 @@ pub fn greedy(graph: Graph, weights: [Weight]) -> List<Size> {
 // Takes `amount` off each node's weight, and removes those that have no more than that.
 pub fn lighten(edit weights: List<Weight>, nodes: [Size], amount: Weight) {
   proved require is_distinct(nodes) and every node in nodes { node < weights.size }
+  claim cost.steps() <= nodes.size
   claim weights.size == old weights.size
   claim every i, weight in old weights {
     weights[i] == if nodes.has(i) { max(weight - amount, 0) } else { weight }
@@ -117,6 +119,7 @@ pub fn weight_of(weights: [Weight], nodes: [Size]) -> Int {
 }
 
 pub inline fn nodes_where(size: Size, is_wanted: pure fn(Size) -> Bool) -> List<Size> {
+  claim result.size <= size
   claim is_ascending(result)
   claim every node in result { node < size and is_wanted(node) }
   claim every node in 0..size {
