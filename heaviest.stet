@@ -13,8 +13,9 @@ import ./solver/record {
   a_true_record_keeps_best, after_worthless, gains, is_true_record, keeps_best,
 }
 import ./solver/reduce
+import ./solver/room { branch_bytes, fewer_bytes, is_roomy, live_count, nested_bytes }
 import ./solver/schedule { improve }
-import ./solver/search { Breakdown, break_down, parts_add_up }
+import ./solver/search { Breakdown, break_down, parts_add_up, pieces_need_less }
 import ./solver/selection { Weight, completed, is_ascending, is_problem, weight_of }
 import ./solver/work { too_many_steps }
 
@@ -92,6 +93,12 @@ pub fn solve(weights: [Int], conflicts: [(Int, Int)], budget: Budget = Budget {}
     }
   }
 
+  // If the branches can't run short of memory or stack, it only stops short of the optimum when its
+  // steps are spent.
+  claim if succeeds and has_room_for(weights.size, conflicts.size, budget) {
+    result.is_optimal() or result.steps >= budget.steps
+  }
+
   spec graph_of_input = Graph.new(weights.size, conflicts)
 
   // Each listed reduction fits its rule, and replaying the list keeps the best total at each step.
@@ -114,6 +121,8 @@ pub fn solve(weights: [Int], conflicts: [(Int, Int)], budget: Budget = Budget {}
   worths = worths_of(weights)
 
   var breakdown = first_breakdown(graph, worths)
+  proof room_for_the_whole(graph, worths, conflicts.size, budget)
+  proof pieces_need_less(graph, breakdown, 0, budget.bytes)
   steps = improve(edit breakdown.parts, budget.steps, budget.bytes)
 
   prove every rival: List<Size> {
@@ -126,6 +135,7 @@ pub fn solve(weights: [Int], conflicts: [(Int, Int)], budget: Budget = Budget {}
   chosen = completed(graph, worths, breakdown.selection(graph))
   prove sum_at(worths, chosen) == total(weights, chosen)
   proof parts_add_up(breakdown.parts)
+  proof no_list_beats_best(graph, worths, chosen)
   prove gains(worthless_nodes(weights)) == 0
 
   reductions = worthless_nodes(weights) + breakdown.reductions
@@ -197,6 +207,18 @@ fn worthless_nodes(weights: [Int]) -> List<Reduction> {
   reductions
 }
 
+proof fn room_for_the_whole(graph: Graph, worths: [Weight], conflict_count: Int, budget: Budget) {
+  require worths.size == graph.size(), graph.entry_count <= graph.size() + 2 * conflict_count
+  claim if has_room_for(graph.size(), conflict_count, budget) {
+    is_roomy(graph, live_count(worths), 0, budget.bytes)
+  }
+
+  most_bytes = 88 * graph.size() + 16 * conflict_count
+  prove 0 <= live_count(worths) <= graph.size()
+  fewer_bytes(live_count(worths), branch_bytes(graph), graph.size(), most_bytes)
+  prove nested_bytes(graph.size(), most_bytes) == graph.size() * most_bytes
+}
+
 // The claims on `solve` are written in these terms.
 
 pub spec fn are_pairs_of_nodes(conflicts: [(Int, Int)], node_count: Int) -> Bool {
@@ -204,6 +226,10 @@ pub spec fn are_pairs_of_nodes(conflicts: [(Int, Int)], node_count: Int) -> Bool
 }
 
 pub spec fn positive_total(weights: [Int]) -> Int { weights.sum(weight => max(weight, 0)) }
+
+pub spec fn has_room_for(node_count: Int, conflict_count: Int, budget: Budget) -> Bool {
+  node_count <= 1000 and budget.bytes >= node_count * (88 * node_count + 16 * conflict_count)
+}
 
 pub spec fn do_conflict(conflicts: [(Int, Int)], a: Size, b: Size) -> Bool {
   conflicts.has((a, b)) or conflicts.has((b, a))

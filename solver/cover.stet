@@ -16,6 +16,7 @@ pub fn cover_bound(graph: Graph, weights: [Weight], edit steps: Size) -> Int {
   proved require is_problem(graph, weights)
   claim best(graph, weights) <= result
   claim 0 <= result <= weights.sum()
+  claim steps >= old steps
 
   // A node with few neighbors has few cliques to choose from, so it goes first.
   var order = live_nodes(weights)
@@ -28,6 +29,7 @@ fn cover_in_order(graph: Graph, weights: [Weight], order: [Size], edit steps: Si
   proved require every node, weight in weights { weight == 0 or order.has(node) }
   claim best(graph, weights) <= result
   claim 0 <= result <= weights.sum()
+  claim steps >= old steps
   claim cost.steps() <= cost_per_step * (steps - old steps) + graph.size() + order.size + 10
 
   var uncovered = copy weights, bound = 0

@@ -27,6 +27,14 @@ pub spec fn Piece.is_part_of(self, graph: Graph, weights: [Weight]) -> Bool {
     }
 }
 
+// Whether it has only some of a problem's live nodes, and no more entries.
+pub spec fn Piece.is_smaller(self, graph: Graph, weights: [Weight]) -> Bool {
+  @nodes.size == @graph.size()
+    and is_ascending(@nodes)
+    and @graph.entry_count <= graph.entry_count
+    and every node in @nodes { node < weights.size and weights[node] > 0 }
+}
+
 // Whether two lists have no node in common, and no conflict between them.
 pub spec fn are_apart(graph: Graph, these: [Size], those: [Size]) -> Bool {
   every a in these {
@@ -49,6 +57,7 @@ pub spec fn are_pieces_of(graph: Graph, weights: [Weight], pieces: [Piece]) -> B
 pub fn split(graph: Graph, weights: [Weight], edit steps: Size) -> List<Piece> {
   proved require weights.size == graph.size()
   claim are_pieces_of(graph, weights, result)
+  claim steps >= old steps
   claim result.sum(piece => piece.graph.entry_count) <= graph.entry_count
   claim best(graph, weights) <= result.sum(piece => piece.best_total())
 
@@ -120,6 +129,7 @@ fn remove_connected(
   claim is_ascending(result) and result.has(first)
   claim weights.size == old weights.size
   claim is_cut_off(graph, weights, result)
+  claim steps >= old steps
   claim cost.steps() <= 2100 * (steps - old steps)
   claim every node in result { node < weights.size and (old weights)[node] > 0 }
   claim every node, weight in weights {

@@ -23,6 +23,7 @@ pub spec fn is_true_record(graph: Graph, weights: [Weight], reductions: [Reducti
 pub spec fn replayed(graph: Graph, weights: [Weight], reductions: [Reduction]) -> [Weight] {
   require weights.size == graph.size()
   claim result.size == weights.size
+  claim every i in 0..weights.size { result[i] <= weights[i] }
 
   last = reductions.last() else return weights
   applied(graph, replayed(graph, weights, reductions[..reductions.size - 1]), last)

@@ -53,6 +53,7 @@ pub fn reduce(graph: Graph, take weights: List<Weight>, edit steps: Size) -> Red
   proved require is_problem(graph, weights)
   claim result.gain >= 0 and result.gain + result.weights.sum() <= (old weights).sum()
   claim cost.steps() <= cost_per_step * (steps - old steps + graph.size() + 1)
+  claim steps >= old steps
   claim result.weights.size == graph.size()
   claim result.is_record_of(graph, old weights)
   claim result.gain + best(graph, result.weights) == best(graph, old weights)
@@ -67,6 +68,10 @@ pub fn reduce(graph: Graph, take weights: List<Weight>, edit steps: Size) -> Red
   while steps < deadline and worklist.next(graph, edit steps) is some(node) {
     invariant reduced.is_record_of(graph, old weights)
     invariant reduced.gain >= 0 and reduced.gain + reduced.weights.sum() <= (old weights).sum()
+
+    // The prover finds this by itself, but slowly.
+    invariant steps >= old steps
+      and cost.steps() <= cost_per_step * (steps - old steps + graph.size())
     decreases deadline - steps
 
     if reduced.weights[node] == 0 { continue }

@@ -1,6 +1,6 @@
 // Shares a budget among the pieces of the whole problem.
 import ./anneal { anneal }
-import ./search { Meter, Progress, entries_of, parts_add_up, pieces_of }
+import ./search { Meter, Progress, are_roomy, entries_of, parts_add_up, pieces_of }
 import ./selection { greedy }
 
 // These limits are in passes over a piece's graph. They keep a generous budget from being spent on
@@ -12,6 +12,7 @@ const max_annealing_passes = 1000
 pub fn improve(edit parts: List<Progress>, max_steps: Size, max_bytes: Size) -> Int {
   proved require entries_of(parts) <= Size.largest()
   claim pieces_of(parts) == pieces_of(old parts)
+  claim if are_roomy(old parts, 0, max_bytes) { count_unsolved(parts) == 0 or result >= max_steps }
 
   for edit part in parts { part.offer(greedy(part.piece.graph, part.piece.weights)) }
 
@@ -23,6 +24,7 @@ pub fn improve(edit parts: List<Progress>, max_steps: Size, max_bytes: Size) -> 
   var unsolved = count_unsolved(parts)
   while unsolved > 0 and meter.steps < max_steps {
     invariant pieces_of(parts) == pieces_of(old parts)
+    invariant unsolved == count_unsolved(parts) and meter.room == max_bytes
     decreases unsolved
 
     branch_in_turn(edit parts, max_steps, edit meter)
@@ -55,12 +57,26 @@ fn anneal_in_turn(edit parts: List<Progress>, max_steps: Size, edit steps: Size)
 // Each unsolved piece gets an equal share of the steps that are left, so that a hard piece can't
 // starve an easy one.
 fn branch_in_turn(edit parts: List<Progress>, max_steps: Size, edit meter: Meter) {
-  claim pieces_of(parts) == pieces_of(old parts)
+  claim pieces_of(parts) == pieces_of(old parts) and meter.room == old meter.room
+
+  // The last piece gets all the steps that are left, so it's either solved or spends them.
+  spec has_room = are_roomy(old parts, 0, old meter.room)
+  claim if has_room and count_unsolved(parts) >= count_unsolved(old parts) > 0 {
+    meter.steps >= max_steps
+  }
 
   var waiting: Size = count_unsolved(parts)
   for done, edit part in parts {
-    invariant waiting >= parts[done..].count(each => not each.is_solved())
+    invariant pieces_of(parts) == pieces_of(old parts) and meter.room == old meter.room
+    invariant waiting == parts[done..].count(each => not each.is_solved())
+    invariant count_unsolved(parts) <= count_unsolved(old parts)
+    invariant if has_room
+        and waiting == 0
+        and count_unsolved(parts) >= count_unsolved(old parts) > 0 {
+      meter.steps >= max_steps
+    }
 
+    prove part.piece == pieces_of(old parts)[done]
     if part.is_solved() { continue }
     meter.deadline = meter.steps + (max_steps - meter.steps).ceil_div(waiting)
     part.branch(0, 0, edit meter)

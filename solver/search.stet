@@ -6,17 +6,16 @@ import ./graph { Graph }
 import ./pieces { Piece, adding_a_piece, are_apart, are_pieces_of, split }
 import ./record { gains, is_true_record, replayed }
 import ./reduce { Reduction, reduce, undo }
+import ./room {
+  Depth, branch_bytes, in_a_piece, is_roomy, live_count, max_nesting, one_level_down,
+  without_a_node,
+}
 import ./selection { Weight, is_live_selection, is_problem, live_nodes, weight_of }
+import ./sums { raising_items }
 
 // The work done so far, and the count at which branching stops. `room` is the bytes of memory that
 // are left for nested branches.
 pub data Meter { steps: Size = 0, deadline: Int, room: Size }
-
-// Branches nest by recursion, and this many fit on the stack.
-const max_nesting = 1000
-
-// The number of branches that a call is inside.
-pub type Depth = Int where 0 <= it <= max_nesting
 
 // What's known of a piece: the best selection so far, its weight, and a bound on all the others.
 pub type Progress {
@@ -53,6 +52,10 @@ pub proof fn parts_add_up(parts: [Progress]) {
   claim sum_of_bests(parts)
     <= sum_of_bounds(parts)
     <= pieces_of(parts).sum(piece => piece.weights.sum())
+  claim if parts.count(part => not part.is_solved()) == 0 {
+    sum_of_weights(parts) == sum_of_bounds(parts)
+  }
+
   claim entries_of(parts) == parts.sum(part => part.piece.graph.entry_count)
 
   if parts.last() is some(last) {
@@ -89,12 +92,33 @@ pub spec fn Breakdown.is_of(self, graph: Graph) -> Bool {
     and best(graph, @weights) <= @gain + sum_of_bests(@parts)
 }
 
+pub spec fn are_roomy(parts: [Progress], depth: Int, room: Int) -> Bool {
+  every piece in pieces_of(parts) { is_roomy(piece.graph, piece.graph.size(), depth, room) }
+}
+
+pub proof fn pieces_need_less(graph: Graph, breakdown: Breakdown, depth: Int, room: Int) {
+  require breakdown.is_of(graph)
+  claim if is_roomy(graph, live_count(breakdown.weights), depth, room) {
+    are_roomy(breakdown.parts, depth, room)
+  }
+
+  prove every piece in pieces_of(breakdown.parts) {
+    if is_roomy(graph, live_count(breakdown.weights), depth, room) {
+      is_roomy(piece.graph, piece.graph.size(), depth, room)
+    }
+  } by {
+    prove piece.graph.entry_count <= entries_of(breakdown.parts)
+    in_a_piece(graph, breakdown.weights, piece, depth, room)
+  }
+}
+
 // `chosen` is none if the search found nothing that it was asked for.
 type Outcome { chosen: List<Size>?, bound: Int }
 
 pub fn break_down(graph: Graph, take weights: List<Weight>, edit steps: Size) -> Breakdown {
   proved require is_problem(graph, weights)
   claim result.weights == old weights and result.is_of(graph)
+  claim steps >= old steps
   claim best(graph, old weights) <= result.gain + sum_of_bests(result.parts)
 
   reduced = reduce(graph, weights, edit steps)
@@ -190,8 +214,12 @@ pub fn Progress.offer(edit self, take chosen: List<Size>) {
 pub fn Progress.branch(edit self, floor: Int, depth: Depth, edit meter: Meter) {
   decreases 2 * (max_nesting - depth)
   claim identical(@piece, old @piece) and @bound <= old @bound and @weight >= old @weight
-  claim meter.has_same_limits(old meter)
+  spec has_room = is_roomy(old @piece.graph, (old @piece.graph).size(), depth, old meter.room)
+  claim meter.is_later_than(old meter)
+  claim if has_room and meter.has_steps() { @bound <= max(floor, @weight) }
+  claim if not (old meter).has_steps() { meter == old meter }
 
+  proof one_level_down(@piece.graph, @piece.graph.size(), depth, meter.room)
   if @bound <= max(floor, @weight) or depth == max_nesting or not meter.enter(@piece.graph) {
     return
   }
@@ -200,10 +228,13 @@ pub fn Progress.branch(edit self, floor: Int, depth: Depth, edit meter: Meter) {
 
   // Each pivot is first kept, and then dropped for the branches that follow.
   var rest = copy @piece.weights, bound = 0
-  for node in pivots(@piece) {
+  nodes = pivots(@piece)
+  for done, node in nodes {
+    invariant done == 0 or rest.get(nodes[0]) == 0
+    invariant if has_room and meter.has_steps() { bound <= max(floor, @weight) }
     invariant @piece.best_total() <= max(bound, best(@piece.graph, rest))
     invariant @bound == old @bound and @weight >= old @weight
-    invariant @piece == old @piece and meter.has_same_limits(entered)
+    invariant @piece == old @piece and meter.is_later_than(entered)
     invariant rest.size == @piece.weights.size
       and every i in 0..rest.size { rest[i] <= @piece.weights[i] }
 
@@ -216,8 +247,14 @@ pub fn Progress.branch(edit self, floor: Int, depth: Depth, edit meter: Meter) {
 
     proof compare_except(kept_weights, rest, node)
 
+    proof without_a_node(@piece.graph, kept_weights, node, depth + 1, meter.room)
+    spec kept_from = kept_weights
     kept = search(@piece.graph, kept_weights, max(floor, @weight) - weight, depth + 1, edit meter)
-    if kept.chosen is some(others) { @offer(others + [node]) }
+    if kept.chosen is some(others) {
+      proof raising_items(kept_from, @piece.weights, others, node)
+      @offer(others + [node])
+    }
+
     bound = max(bound, weight + kept.bound)
     rest[node] = 0
   }
@@ -225,8 +262,14 @@ pub fn Progress.branch(edit self, floor: Int, depth: Depth, edit meter: Meter) {
   if meter.has_steps() {
     proof compare(rest, @piece.weights)
     proof no_list_beats_best(@piece.graph, @piece.weights, @chosen)
+    proof without_a_node(@piece.graph, rest, nodes[0], depth + 1, meter.room)
+    spec dropped_from = rest
     dropped = search(@piece.graph, rest, max(floor, @weight), depth + 1, edit meter)
-    if dropped.chosen is some(others) { @offer(others) }
+    if dropped.chosen is some(others) {
+      proof raising_items(dropped_from, @piece.weights, others, 0)
+      @offer(others)
+    }
+
     proof no_list_beats_best(@piece.graph, @piece.weights, @chosen)
     @bound = min(@bound, max(bound, dropped.bound))
   }
@@ -247,7 +290,13 @@ fn search(
   claim 0 <= result.bound <= (old weights).sum()
   claim best(graph, old weights) <= result.bound
   claim if result.chosen is some(chosen) { is_live_selection(graph, old weights, chosen) }
-  claim meter.has_same_limits(old meter)
+  claim meter.is_later_than(old meter)
+
+  // Unless the meter runs out, it finds the best selection or shows that none beats the floor.
+  spec has_room = is_roomy(graph, live_count(old weights), depth, old meter.room)
+  claim if has_room and meter.has_steps() and result.bound > floor {
+    result.chosen is some(chosen) and result.bound <= sum_at(old weights, chosen)
+  }
 
   // Many branches can be cut before the work of reducing and splitting them.
   quick_bound = cover_bound(graph, weights, edit meter.steps)
@@ -256,13 +305,19 @@ fn search(
   var breakdown = break_down(graph, weights, edit meter.steps)
   var bound = breakdown.bound(), weight = breakdown.gain
   spec start = breakdown
+  proof pieces_need_less(graph, breakdown, depth, meter.room)
   proof parts_add_up(breakdown.parts)
   for done, edit part in breakdown.parts {
     invariant weight == breakdown.gain + sum_of_weights(breakdown.parts[..done])
     invariant bound <= (old weights).sum()
     invariant bound == breakdown.gain + sum_of_bounds(breakdown.parts)
     invariant pieces_of(breakdown.parts) == pieces_of(start.parts)
+    invariant meter.is_later_than(old meter)
+    invariant if has_room and meter.has_steps() and bound > floor {
+      sum_of_weights(breakdown.parts[..done]) == sum_of_bounds(breakdown.parts[..done])
+    }
 
+    prove part.piece == pieces_of(start.parts)[done]
     proof leaves_room_for(breakdown.parts, done)
 
     // This piece has to make up whatever the others can't, even at their best.
@@ -281,9 +336,11 @@ fn search(
 // A dense piece gets several, as dropping just one would leave a copy that's hardly any smaller.
 fn pivots(piece: Piece) -> List<Size> {
   proved require piece.weights.size > 0
-  claim every node in result { node < piece.weights.size }
+  proved require every weight in piece.weights { weight > 0 }
+  claim result.size > 0 and every node in result { node < piece.weights.size }
 
   var nodes = live_nodes(piece.weights)
+  prove nodes.has(0)
   nodes.sort_by(node => -F64(piece.weights[node]) * F64(piece.graph.degree(node)))
   nodes.truncate(1 + piece.graph.entry_count / piece.graph.size() / 16)
   nodes
@@ -305,8 +362,8 @@ fn after_keeping(graph: Graph, weights: [Weight], node: Size) -> List<Weight> {
 
 pub fn Meter.has_steps(self) -> Bool { @steps < @deadline }
 
-pub spec fn Meter.has_same_limits(self, other: Meter) -> Bool {
-  @deadline == other.deadline and @room == other.room
+pub spec fn Meter.is_later_than(self, other: Meter) -> Bool {
+  @steps >= other.steps and @deadline == other.deadline and @room == other.room
 }
 
 // Sets aside the room for a branch on this graph, or returns false if the budget doesn't allow one.
@@ -325,6 +382,3 @@ fn Meter.leave(edit self, graph: Graph) {
 
   @room += branch_bytes(graph)
 }
-
-// Roughly what a branch holds while it runs: a copy of most of the graph, and a few lists of nodes.
-fn branch_bytes(graph: Graph) -> Int { 8 * graph.entry_count + 80 * graph.size() }
