@@ -129,14 +129,10 @@ pub fn solve(weights: [Int], conflicts: [(Int, Int)], budget: Budget = Budget {}
     if is_selection(rival, weights.size, conflicts) { total(weights, rival) <= best(graph, worths) }
   } by {
     no_list_beats_best(graph, worths, rival)
-    prove total(weights, rival) <= sum_at(worths, rival)
   }
 
   chosen = completed(graph, worths, breakdown.selection(graph))
-  prove sum_at(worths, chosen) == total(weights, chosen)
   proof parts_add_up(breakdown.parts)
-  proof no_list_beats_best(graph, worths, chosen)
-  prove gains(worthless_nodes(weights)) == 0
 
   reductions = worthless_nodes(weights) + breakdown.reductions
   proof after_worthless(graph, worths, worthless_nodes(weights), breakdown.reductions)
@@ -212,11 +208,6 @@ proof fn room_for_the_whole(graph: Graph, worths: [Weight], conflict_count: Int,
   claim if has_room_for(graph.size(), conflict_count, budget) {
     is_roomy(graph, live_count(worths), 0, budget.bytes)
   }
-
-  most_bytes = 88 * graph.size() + 16 * conflict_count
-  prove 0 <= live_count(worths) <= graph.size()
-  fewer_bytes(live_count(worths), branch_bytes(graph), graph.size(), most_bytes)
-  prove nested_bytes(graph.size(), most_bytes) == graph.size() * most_bytes
 }
 
 // The claims on `solve` are written in these terms.

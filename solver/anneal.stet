@@ -49,8 +49,6 @@ pub fn anneal(
     costs: List.filled(graph.size(), 0),
   }
 
-  prove every node in 0..graph.size() { true_cost(graph, weights, trial.is_chosen, node) == 0 }
-
   deadline = steps + allowance
   for done, node in start {
     invariant trial.is_of(graph, weights)
@@ -67,8 +65,6 @@ pub fn anneal(
 
     temperature = first_temperature * F64(deadline - steps) / F64(allowance)
     for node, weight in weights {
-      invariant trial.is_of(graph, weights) and is_conflict_free(graph, trial.is_chosen)
-
       if trial.is_chosen[node] { continue }
       proof cost_fits(graph, weights, trial.is_chosen, node)
       loss = trial.costs[node] - weight
@@ -126,7 +122,6 @@ fn Trial.flip(edit self, graph: Graph, weights: [Weight], node: Size, edit steps
   }
 
   for seen, neighbor in graph.neighbors(node) {
-    invariant @costs.size == graph.size()
     invariant every other in 0..graph.size() {
       @costs[other]
         == (old @costs)[other] + if graph.neighbors(node)[..seen].has(other) { change } else { 0 }

@@ -37,8 +37,6 @@ fn cover_in_order(graph: Graph, weights: [Weight], order: [Size], edit steps: Si
   for done, node in order {
     invariant uncovered.size == weights.size
       and best(graph, weights) <= bound + best(graph, uncovered)
-    invariant every i in 0..uncovered.size { uncovered[i] == 0 or order[done..].has(i) }
-    invariant 0 <= bound <= weights.sum() - uncovered.sum()
 
     while uncovered[node] > 0 {
       invariant every i in 0..uncovered.size { uncovered[i] == 0 or order[done..].has(i) }

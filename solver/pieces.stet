@@ -251,7 +251,4 @@ pub proof fn adding_a_piece(
   claim is_live_selection(graph, weights, earlier + piece.in_whole(chosen))
   claim sum_at(weights, earlier + piece.in_whole(chosen))
     == sum_at(weights, earlier) + sum_at(piece.weights, chosen)
-
-  prove is_live_selection(graph, weights, piece.in_whole(chosen))
-  prove sum_at(weights, piece.in_whole(chosen)) == sum_at(piece.weights, chosen)
 }

@@ -156,11 +156,8 @@ pub proof fn after_worthless(
 
   if others.size > 0 {
     after_worthless(graph, weights, worthless, others[..others.size - 1])
-    prove (worthless + others)[..worthless.size + others.size - 1]
-      == worthless + others[..others.size - 1]
   } else if worthless.last() is some(last) {
     after_worthless(graph, weights, worthless[..worthless.size - 1], others)
-    prove applied(graph, weights, last) == weights
   }
 }
 
@@ -176,7 +173,6 @@ pub spec fn undone_once(graph: Graph, reduction: Reduction, chosen: [Size]) -> [
   if reduction.gain > 0 { with_fitted(graph, chosen, reduction.node) } else { chosen }
 }
 
-// A chosen neighbor gets the folded weight back. If there's none, the node itself brings it.
 proof fn undoing_once(graph: Graph, before: [Weight], reduction: Reduction, chosen: [Size]) {
   require fits(graph, before, reduction)
   require is_live_selection(graph, applied(graph, before, reduction), chosen)
@@ -184,6 +180,7 @@ proof fn undoing_once(graph: Graph, before: [Weight], reduction: Reduction, chos
   claim sum_at(before, undone_once(graph, reduction, chosen))
     >= reduction.gain + sum_at(applied(graph, before, reduction), chosen)
 
+  // A chosen neighbor gets the folded weight back. If there's none, the node itself brings it.
   after = applied(graph, before, reduction)
   if chosen.first_where(other => graph.has_edge(reduction.node, other)) is some(neighbor) {
     raising_items(after, before, chosen, neighbor)

@@ -168,8 +168,6 @@ fn all_conflict(graph: Graph, nodes: [Size], edit steps: Size) -> Bool {
   claim if result { is_clique(graph, nodes) }
 
   for i, node in nodes {
-    invariant is_clique(graph, nodes[..i])
-
     for j, earlier in nodes[..i] {
       invariant every other in nodes[..j] { graph.has_edge(node, other) }
 

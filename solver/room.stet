@@ -42,11 +42,6 @@ pub proof fn one_level_down(graph: Graph, live: Int, depth: Int, room: Int) {
       and branch_bytes(graph) <= room
       and is_roomy(graph, live - 1, depth + 1, room - branch_bytes(graph))
   }
-
-  prove nested_bytes(live, branch_bytes(graph))
-    == nested_bytes(live - 1, branch_bytes(graph)) + branch_bytes(graph)
-
-  fewer_bytes(0, 0, live - 1, branch_bytes(graph))
 }
 
 pub proof fn without_a_node(graph: Graph, weights: [Weight], node: Size, depth: Int, room: Int) {
@@ -54,9 +49,6 @@ pub proof fn without_a_node(graph: Graph, weights: [Weight], node: Size, depth: 
   claim if is_roomy(graph, weights.size - 1, depth, room) {
     is_roomy(graph, live_count(weights), depth, room)
   }
-
-  compare_except(live_flags(weights), weights.map(_ => 1), node)
-  fewer_bytes(live_count(weights), branch_bytes(graph), weights.size - 1, branch_bytes(graph))
 }
 
 pub proof fn in_a_piece(graph: Graph, weights: [Weight], piece: Piece, depth: Int, room: Int) {
@@ -67,11 +59,4 @@ pub proof fn in_a_piece(graph: Graph, weights: [Weight], piece: Piece, depth: In
 
   part_of_a_sum(live_flags(weights), piece.nodes)
   prove sum_at(live_flags(weights), piece.nodes) == piece.nodes.size
-  prove live_count(weights) <= graph.size()
-  fewer_bytes(
-    piece.graph.size(),
-    branch_bytes(piece.graph),
-    live_count(weights),
-    branch_bytes(graph),
-  )
 }

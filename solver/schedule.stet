@@ -90,7 +90,6 @@ fn unsolved_entries(parts: [Progress]) -> Size {
   proved require entries_of(parts) <= Size.largest()
   claim every part in parts { part.is_solved() or part.piece.graph.entry_count <= result }
 
-  proof parts_add_up(parts)
   var entries: Size = 0
   for done, part in parts {
     invariant entries + parts[done..].sum(each => each.piece.graph.entry_count) <= entries_of(parts)

@@ -61,16 +61,12 @@ pub proof fn parts_add_up(parts: [Progress]) {
   if parts.last() is some(last) {
     earlier = parts[..parts.size - 1]
     parts_add_up(earlier)
-    prove pieces_of(parts) == pieces_of(earlier) + [last.piece]
   }
 }
 
 proof fn leaves_room_for(parts: [Progress], at: Int) {
   require 0 <= at < parts.size
   claim 0 <= sum_of_weights(parts[..at]) <= sum_of_bounds(parts) - parts[at].bound
-
-  parts_add_up(parts[..at])
-  parts_add_up(parts[at + 1..])
 }
 
 // A problem that has been reduced, and then split into pieces. `weights` are those it began with.
@@ -107,7 +103,6 @@ pub proof fn pieces_need_less(graph: Graph, breakdown: Breakdown, depth: Int, ro
       is_roomy(piece.graph, piece.graph.size(), depth, room)
     }
   } by {
-    prove piece.graph.entry_count <= entries_of(breakdown.parts)
     in_a_piece(graph, breakdown.weights, piece, depth, room)
   }
 }
@@ -150,7 +145,6 @@ pub fn Breakdown.bound(self) -> Int {
   for done, part in @parts {
     invariant bound == @gain + sum_of_bounds(@parts[..done])
 
-    proof parts_add_up(@parts[done + 1..])
     bound += part.bound
   }
 
@@ -166,7 +160,6 @@ pub fn Breakdown.selection(self, graph: Graph) -> List<Size> {
   spec left = replayed(graph, @weights, @reductions)
   var chosen = List<Size>()
   for done, part in @parts {
-    invariant is_live_selection(graph, left, chosen)
     invariant sum_at(left, chosen) == sum_of_weights(@parts[..done])
     invariant every later in done..@parts.size {
       are_apart(graph, chosen, @parts[later].piece.nodes)
@@ -180,14 +173,7 @@ pub fn Breakdown.selection(self, graph: Graph) -> List<Size> {
       chosen.push(part.piece.nodes[node])
     }
 
-    prove chosen == earlier + part.piece.in_whole(part.chosen)
     proof adding_a_piece(graph, left, earlier, part.piece, part.chosen)
-    prove every later in done + 1..@parts.size {
-      are_apart(graph, chosen, @parts[later].piece.nodes)
-    } by {
-      prove pieces_of(@parts)[later] == @parts[later].piece
-      prove are_apart(graph, part.piece.nodes, @parts[later].piece.nodes)
-    }
   }
 
   undo(graph, @reductions, chosen)
@@ -233,14 +219,12 @@ pub fn Progress.branch(edit self, floor: Int, depth: Depth, edit meter: Meter) {
     invariant done == 0 or rest.get(nodes[0]) == 0
     invariant if has_room and meter.has_steps() { bound <= max(floor, @weight) }
     invariant @piece.best_total() <= max(bound, best(@piece.graph, rest))
-    invariant @bound == old @bound and @weight >= old @weight
     invariant @piece == old @piece and meter.is_later_than(entered)
     invariant rest.size == @piece.weights.size
       and every i in 0..rest.size { rest[i] <= @piece.weights[i] }
 
     if not meter.has_steps() { break }
     weight = rest[node]
-    proof compare(rest, @piece.weights)
 
     kept_weights = after_keeping(@piece.graph, rest, node)
     proof branching(@piece.graph, rest, kept_weights, rest.with_item_at(node, 0), node)
@@ -260,8 +244,6 @@ pub fn Progress.branch(edit self, floor: Int, depth: Depth, edit meter: Meter) {
   }
 
   if meter.has_steps() {
-    proof compare(rest, @piece.weights)
-    proof no_list_beats_best(@piece.graph, @piece.weights, @chosen)
     proof without_a_node(@piece.graph, rest, nodes[0], depth + 1, meter.room)
     spec dropped_from = rest
     dropped = search(@piece.graph, rest, max(floor, @weight), depth + 1, edit meter)
@@ -328,7 +310,6 @@ fn search(
   }
 
   proof parts_add_up(breakdown.parts)
-  prove breakdown.is_of(graph)
   Outcome { chosen: if weight > floor { breakdown.selection(graph) } else { none }, bound }
 }
 
@@ -340,7 +321,6 @@ fn pivots(piece: Piece) -> List<Size> {
   claim result.size > 0 and every node in result { node < piece.weights.size }
 
   var nodes = live_nodes(piece.weights)
-  prove nodes.has(0)
   nodes.sort_by(node => -F64(piece.weights[node]) * F64(piece.graph.degree(node)))
   nodes.truncate(1 + piece.graph.entry_count / piece.graph.size() / 16)
   nodes

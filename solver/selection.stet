@@ -33,10 +33,6 @@ pub fn first_fit(graph: Graph, candidates: [Size]) -> List<Size> {
   var is_chosen = List.filled(graph.size(), false)
   for done, node in candidates {
     invariant every a in 0..graph.size() {
-      if is_chosen[a] { candidates.has(a) }
-    }
-
-    invariant every a in 0..graph.size() {
       every b in 0..graph.size() {
         if is_chosen[a] and is_chosen[b] { not graph.has_edge(a, b) }
       }
@@ -98,8 +94,6 @@ pub fn lighten(edit weights: List<Weight>, nodes: [Size], amount: Weight) {
   claim weights.sum() <= (old weights).sum()
   claim every node in nodes {
     weights.sum() <= (old weights).sum() - min((old weights)[node], amount)
-  } by {
-    compare_except(weights, old weights, node)
   }
 
   for node in nodes { weights[node] = max(weights[node] - amount, 0) }
@@ -172,7 +166,6 @@ proof fn a_selection_is_kept(graph: Graph, weights: [Weight], nodes: [Size], oth
 
   if others.size > 0 {
     a_selection_is_kept(graph, weights, nodes, others[..others.size - 1])
-    prove (nodes + others)[..nodes.size + others.size - 1] == nodes + others[..others.size - 1]
   } else {
     a_selection_fits(graph, weights, nodes)
   }

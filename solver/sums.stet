@@ -24,8 +24,6 @@ pub proof fn more_positions(xs: [Int], few: [Size], many: [Size]) {
     earlier = few[..few.size - 1]
     cleared = xs.with_item_at(last, 0)
     more_positions(cleared, earlier, many)
-    raising_items(cleared, xs, many, last)
-    prove sum_at(cleared, earlier) == sum_at(xs, earlier)
   }
 }
 
@@ -42,8 +40,6 @@ pub proof fn clearing_positions(before: [Int], after: [Int], nodes: [Size]) {
 
   if nodes.last() is some(last) {
     clearing_positions(before, after.with_item_at(last, before[last]), nodes[..nodes.size - 1])
-  } else {
-    prove after == before
   }
 }
 
