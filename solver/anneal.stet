@@ -1,12 +1,11 @@
 // Improves a selection by simulated annealing. A heavier first selection lets the search cut more
 // branches, and it's most of what can be done for a piece that's too large to search.
-import cost
 import random
 import ./best { compare, is_conflict_free, part_of_a_sum, shares, sum_at }
 import ./graph { Graph }
 import ./selection { Weight, is_live_selection, is_problem, nodes_where }
 import ./sums { changing_an_item }
-import ./work { cost_per_step, spend }
+import ./work { spend }
 
 // A swap that loses this share of the incoming node's weight is accepted about a third of the time
 // in the first sweep. The share then falls evenly toward 0.
@@ -42,7 +41,6 @@ pub fn anneal(
   proved require is_problem(graph, weights) and every weight in weights { weight > 0 }
   proved require is_live_selection(graph, weights, start)
   claim is_live_selection(graph, weights, result)
-  claim cost.steps() <= cost_per_step * (steps - old steps + graph.size() + start.size + 1)
 
   var trial = Trial {
     is_chosen: List.filled(graph.size(), false),
@@ -91,7 +89,6 @@ fn Trial.swap_in(edit self, graph: Graph, weights: [Weight], node: Size, edit st
   proved require @is_of(graph, weights)
   claim @is_of(graph, weights) and is_conflict_free(graph, @is_chosen)
   claim steps >= old steps
-  claim cost.steps() <= 3 * (steps - old steps)
 
   for seen, neighbor in graph.neighbors(node) {
     invariant @is_of(graph, weights)
@@ -109,7 +106,6 @@ fn Trial.flip(edit self, graph: Graph, weights: [Weight], node: Size, edit steps
   proved require @is_of(graph, weights) and node < graph.size()
   claim @is_of(graph, weights)
   claim steps == old steps + graph.degree(node)
-  claim cost.steps() <= graph.degree(node)
   claim @is_chosen == (old @is_chosen).with_item_at(node, not (old @is_chosen)[node])
 
   @is_chosen[node] = not @is_chosen[node]

@@ -24,3 +24,10 @@ test "it beats the greedy selection of a larger graph" {
 test "it ends on a graph with no nodes" {
   expect before_and_after(Problem { weights: [], conflicts: [] }, 10).1.is_empty()
 }
+
+test "a sweep takes a step for itself, each node, and each neighbor of a node that flips" {
+  // Node 0 is chosen at the start, and then swapped for the heavier node 1.
+  var steps: Size = 0
+  chosen = anneal(Graph.new(2, [(0, 1)]), [1, 100], [0], 2, edit steps)
+  expect chosen == [1] and steps == (1 + 2) + 3
+}

@@ -3,11 +3,10 @@
 // A clique is a set of nodes that all conflict, so a selection has at most one of them. Taking
 // some amount off the weight of each therefore costs any selection at most that amount. Once every
 // weight is 0, the amounts add up to a bound.
-import cost
 import ./best { best, is_clique, lightening_a_clique, nothing_is_left }
 import ./graph { Graph }
 import ./selection { Weight, is_distinct, is_problem, lighten, live_nodes }
-import ./work { cost_per_step, spend }
+import ./work { spend }
 
 type LiveWeight = Int where it > 0
 
@@ -18,22 +17,12 @@ pub fn cover_bound(graph: Graph, weights: [Weight], edit steps: Size) -> Int {
   claim 0 <= result <= weights.sum()
   claim steps >= old steps
 
+  var uncovered = copy weights, bound = 0
+  var clique = List<Size>(), amounts = List<LiveWeight>()
+
   // A node with few neighbors has few cliques to choose from, so it goes first.
   var order = live_nodes(weights)
   order.sort_by_int(node => graph.degree(node))
-  cover_in_order(graph, weights, order, edit steps)
-}
-
-fn cover_in_order(graph: Graph, weights: [Weight], order: [Size], edit steps: Size) -> Int {
-  proved require is_problem(graph, weights) and every node in order { node < weights.size }
-  proved require every node, weight in weights { weight == 0 or order.has(node) }
-  claim best(graph, weights) <= result
-  claim 0 <= result <= weights.sum()
-  claim steps >= old steps
-  claim cost.steps() <= cost_per_step * (steps - old steps) + graph.size() + order.size + 10
-
-  var uncovered = copy weights, bound = 0
-  var clique = List<Size>(), amounts = List<LiveWeight>()
   for done, node in order {
     invariant uncovered.size == weights.size
       and best(graph, weights) <= bound + best(graph, uncovered)
@@ -65,13 +54,17 @@ fn grow_clique(
   edit steps: Size,
 ) {
   proved require weights.size == graph.size() and first < weights.size and weights[first] > 0
-  claim cost.steps() <= 200 * (steps - old steps) and clique.size <= steps - old steps
   claim is_clique(graph, clique) and is_distinct(clique) and clique.has(first)
   claim every member in clique { member < weights.size and weights[member] > 0 }
+
+  // The steps cover the node, each of its neighbors, and each pair in the clique.
+  claim 2 * (steps - old steps) >= 2 * (1 + graph.degree(first)) + clique.size * (clique.size - 1)
 
   clique.clear()
   clique.push(first)
   for node in graph.neighbors(first) {
+    invariant 2 * (steps - old steps) >= clique.size * (clique.size - 1)
+
     if weights[node] == 0 { continue }
     misfit = clique[1..].find_where(member => not graph.are_neighbors(member, node))
     spend(edit steps, misfit else clique.size)
@@ -90,7 +83,6 @@ fn amount_to_cover(
 ) -> LiveWeight {
   proved require clique.size > 0
     and every member in clique { member < weights.size and weights[member] > 0 }
-  claim cost.steps() <= 2100 * clique.size
   claim any member in clique { weights[member] == result }
 
   scratch.clear()

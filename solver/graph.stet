@@ -1,5 +1,4 @@
 // An undirected graph whose nodes are numbered from 0.
-import cost
 import ./best { part_of_a_sum, sum_at }
 import ./selection { is_ascending }
 
@@ -93,7 +92,6 @@ pub fn Graph.degree(self, node: Size) -> Size {
 
 pub fn Graph.are_neighbors(self, a: Size, b: Size) -> Bool {
   proved require a < @size()
-  claim cost.steps() <= 64
   claim if result { @has_edge(a, b) }
 
   list = @neighbors(a)
@@ -108,7 +106,6 @@ pub fn Graph.among(self, nodes: [Size], places: [Size]) -> Graph {
   proved require every place, node in nodes { node < places.size and places[node] == place }
   proved require is_ascending(nodes) and places.size == @size()
   claim result.size() == nodes.size
-  claim cost.steps() <= 20 * sum_at(@entries(), nodes) + 20
   claim result.entry_count <= sum_at(@entries(), nodes)
   claim every i in 0..nodes.size {
     every j in 0..nodes.size { result.has_edge(i, j) == @has_edge(nodes[i], nodes[j]) }

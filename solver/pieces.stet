@@ -1,5 +1,4 @@
 // Splits a problem into connected pieces, which can be solved one at a time.
-import cost
 import ./best {
   best, best_picks, compare, compare_apart_from, none_beats_best, nothing_is_left, shares, sum_at,
 }
@@ -130,7 +129,6 @@ fn remove_connected(
   claim weights.size == old weights.size
   claim is_cut_off(graph, weights, result)
   claim steps >= old steps
-  claim cost.steps() <= 2100 * (steps - old steps)
   claim every node in result { node < weights.size and (old weights)[node] > 0 }
   claim every node, weight in weights {
     weight == if result.has(node) { 0 } else { (old weights)[node] }

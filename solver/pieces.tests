@@ -25,3 +25,9 @@ test "the pieces' best totals add up to the whole's" (seed: Int) {
   pieces = pieces_of(problem.weights, problem.conflicts)
   expect pieces.sum(piece => piece.problem().best_total()) == problem.best_total()
 }
+
+test "splitting takes a step for each live node, and each of its neighbors" {
+  var steps: Size = 0
+  _ = split(Graph.new(5, [(0, 2), (2, 1), (1, 3), (3, 4)]), [1, 2, 3, 0, 5], edit steps)
+  expect steps == 4 + (1 + 2 + 2 + 1)
+}

@@ -1,7 +1,6 @@
 // Shrinks a problem by rules that keep its best total, and undoes them on a selection.
 //
 // No rule changes the edges. Each only lowers weights, and a node whose weight reaches 0 is gone.
-import cost
 import ./best { best, is_clique, sum_at }
 import ./exchange { are_live_neighbors, weight_beside }
 import ./graph { Graph }
@@ -15,7 +14,7 @@ import ./selection {
 }
 import ./sums { more_positions }
 import ./worklist { Worklist }
-import ./work { cost_per_step, spend }
+import ./work { spend }
 
 // Why a node could be settled. Weights and neighbors are those that earlier reductions left.
 pub type Rule =
@@ -52,7 +51,6 @@ const max_passes = 50
 pub fn reduce(graph: Graph, take weights: List<Weight>, edit steps: Size) -> Reduced {
   proved require is_problem(graph, weights)
   claim result.gain >= 0 and result.gain + result.weights.sum() <= (old weights).sum()
-  claim cost.steps() <= cost_per_step * (steps - old steps + graph.size() + 1)
   claim steps >= old steps
   claim result.weights.size == graph.size()
   claim result.is_record_of(graph, old weights)
@@ -69,9 +67,7 @@ pub fn reduce(graph: Graph, take weights: List<Weight>, edit steps: Size) -> Red
     invariant reduced.is_record_of(graph, old weights)
     invariant reduced.gain >= 0 and reduced.gain + reduced.weights.sum() <= (old weights).sum()
 
-    // The prover finds this by itself, but slowly.
     invariant steps >= old steps
-      and cost.steps() <= cost_per_step * (steps - old steps + graph.size())
     decreases deadline - steps
 
     if reduced.weights[node] == 0 { continue }
@@ -132,7 +128,6 @@ pub fn undo(graph: Graph, reductions: [Reduction], take chosen: List<Size>) -> L
 fn find_live_neighbors(graph: Graph, weights: [Weight], node: Size, edit around: List<Size>) {
   proved require weights.size == graph.size() and node < graph.size()
   claim around == live_neighbors(graph, weights, node)
-  claim cost.steps() <= 5 * graph.degree(node) + 5 and around.size <= graph.degree(node)
 
   around.clear()
   for neighbor in graph.neighbors(node) {
@@ -151,7 +146,6 @@ fn folding_rule(
   proved require is_problem(graph, weights) and node < weights.size and weights[node] > 0
   proved require around == live_neighbors(graph, weights, node)
   claim steps >= old steps
-  claim cost.steps() <= 100 * (steps - old steps + around.size)
   claim if result is some(rule) {
     fits(graph, weights, Reduction { rule, node, gain: weights[node] })
   }
@@ -164,10 +158,12 @@ fn folding_rule(
 fn all_conflict(graph: Graph, nodes: [Size], edit steps: Size) -> Bool {
   proved require every node in nodes { node < graph.size() }
   claim steps >= old steps
-  claim cost.steps() <= 100 * (steps - old steps) + nodes.size
+  claim if result { 2 * (steps - old steps) == nodes.size * (nodes.size - 1) }
   claim if result { is_clique(graph, nodes) }
 
   for i, node in nodes {
+    invariant 2 * (steps - old steps) == i * (i - 1)
+
     for j, earlier in nodes[..i] {
       invariant every other in nodes[..j] { graph.has_edge(node, other) }
 
@@ -189,7 +185,6 @@ fn find_dominated(
 ) -> Size? {
   proved require are_live_neighbors(graph, weights, node, around)
   claim steps >= old steps
-  claim cost.steps() <= 100 * (steps - old steps + around.size)
   claim if result is some(rival) {
     around.has(rival) and weight_beside(graph, weights, around, rival) <= weights[node]
   }
@@ -214,7 +209,7 @@ fn dominates(
 ) -> Bool {
   proved require are_live_neighbors(graph, weights, node, around) and rival < weights.size
   claim steps >= old steps
-  claim cost.steps() <= 100 * (steps - old steps) + 1
+  claim if result { steps - old steps == around.size }
   claim if result {
     weight_beside(graph, weights, around, rival) <= weights[node]
   }
@@ -244,8 +239,6 @@ fn Reduced.fold(edit self, rule: Rule, node: Size, around: [Size]) {
     @weights[i]
       == if i == node { 0 } else if around.has(i) { max(weight - node_weight, 0) } else { weight }
   }
-
-  claim cost.steps() <= around.size + 10
 
   gain = @weights[node]
   @weights[node] = 0

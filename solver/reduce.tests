@@ -65,3 +65,16 @@ test "undoing adds the gain to a selection of what's left" (seed: Int) {
   expect problem.is_conflict_free(whole)
   expect problem.total(whole) >= result.gain + weight_of(result.weights, part)
 }
+
+test "reducing takes a step for each look at a node, a neighbor or a pair" {
+  // Each node of the ring has 2 neighbors and 1 pair of them, and is compared with both. Those
+  // comparisons give up after 2 looks and after 1.
+  var steps: Size = 0
+  _ = reduce(Graph.new(5, ring(5)), [1, 1, 1, 1, 1], edit steps)
+  expect steps == 5 * (1 + 2 + 1 + 2 + 1)
+
+  // Node 0 removes node 1, which then wakes its one neighbor. Both are found to be gone.
+  steps = 0
+  _ = reduce(Graph.new(2, [(0, 1)]), [1, 1], edit steps)
+  expect steps == (1 + 1) + (1 + 1) + 1
+}

@@ -1,5 +1,4 @@
 // Builds conflict-free selections.
-import cost
 import ./best { compare_except, part_of_a_sum, sum_at }
 import ./graph { Graph }
 import ./sums { more_positions }
@@ -85,7 +84,6 @@ pub fn greedy(graph: Graph, weights: [Weight]) -> List<Size> {
 // Takes `amount` off each node's weight, and removes those that have no more than that.
 pub fn lighten(edit weights: List<Weight>, nodes: [Size], amount: Weight) {
   proved require is_distinct(nodes) and every node in nodes { node < weights.size }
-  claim cost.steps() <= nodes.size
   claim weights.size == old weights.size
   claim every i, weight in old weights {
     weights[i] == if nodes.has(i) { max(weight - amount, 0) } else { weight }

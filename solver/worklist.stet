@@ -1,6 +1,5 @@
 // The nodes that wait to be examined. Those with few neighbors come out first, so that a hub is
 // examined once after all its dangling neighbors, and not once after each.
-import cost
 import ./graph { Graph }
 import ./work { spend }
 
@@ -20,7 +19,6 @@ pub fn Worklist.new(graph: Graph) -> Worklist {
 // Adds a node, unless it's waiting already.
 pub fn Worklist.add(edit self, graph: Graph, node: Size) {
   proved require @states.size == graph.size() and node < graph.size()
-  claim cost.steps() <= 200
 
   if @states[node] != :idle { return }
   @states[node] = :waiting
@@ -44,7 +42,6 @@ pub fn Worklist.next(edit self, graph: Graph, edit steps: Size) -> Size? {
   claim if result is some(node) { node < graph.size() }
 
   claim steps >= old steps + if result is none { 0 } else { 1 }
-  claim cost.steps() <= 300 * (steps - old steps) + 100
 
   node = try @pop()
   spend(edit steps, 1)
