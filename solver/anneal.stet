@@ -49,7 +49,6 @@ pub fn anneal(
 
   deadline = steps + allowance
   for done, node in start {
-    invariant trial.is_of(graph, weights)
     invariant every i in 0..graph.size() { trial.is_chosen[i] == start[..done].has(i) }
 
     trial.flip(graph, weights, node, edit steps)

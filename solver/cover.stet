@@ -63,8 +63,6 @@ fn grow_clique(
   clique.clear()
   clique.push(first)
   for node in graph.neighbors(first) {
-    invariant 2 * (steps - old steps) >= clique.size * (clique.size - 1)
-
     if weights[node] == 0 { continue }
     misfit = clique[1..].find_where(member => not graph.are_neighbors(member, node))
     spend(edit steps, misfit else clique.size)

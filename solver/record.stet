@@ -180,11 +180,12 @@ proof fn undoing_once(graph: Graph, before: [Weight], reduction: Reduction, chos
   claim sum_at(before, undone_once(graph, reduction, chosen))
     >= reduction.gain + sum_at(applied(graph, before, reduction), chosen)
 
-  // A chosen neighbor gets the folded weight back. If there's none, the node itself brings it.
   after = applied(graph, before, reduction)
   if chosen.first_where(other => graph.has_edge(reduction.node, other)) is some(neighbor) {
+    // A chosen neighbor gets the folded weight back.
     raising_items(after, before, chosen, neighbor)
   } else {
+    // Otherwise the node itself is added, and brings it.
     raising_items(after, before, chosen, reduction.node)
   }
 }

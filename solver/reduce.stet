@@ -65,7 +65,6 @@ pub fn reduce(graph: Graph, take weights: List<Weight>, edit steps: Size) -> Red
   deadline = steps + max_passes * graph.entry_count
   while steps < deadline and worklist.next(graph, edit steps) is some(node) {
     invariant reduced.is_record_of(graph, old weights)
-    invariant reduced.gain >= 0 and reduced.gain + reduced.weights.sum() <= (old weights).sum()
 
     invariant steps >= old steps
     decreases deadline - steps

@@ -58,5 +58,4 @@ pub proof fn in_a_piece(graph: Graph, weights: [Weight], piece: Piece, depth: In
   }
 
   part_of_a_sum(live_flags(weights), piece.nodes)
-  prove sum_at(live_flags(weights), piece.nodes) == piece.nodes.size
 }

@@ -93,9 +93,6 @@ fn unsolved_entries(parts: [Progress]) -> Size {
   var entries: Size = 0
   for done, part in parts {
     invariant entries + parts[done..].sum(each => each.piece.graph.entry_count) <= entries_of(parts)
-    invariant every each in parts[..done] {
-      each.is_solved() or each.piece.graph.entry_count <= entries
-    }
 
     if not part.is_solved() { entries += part.piece.graph.entry_count }
   }

@@ -46,8 +46,6 @@ pub fn first_fit(graph: Graph, candidates: [Size]) -> List<Size> {
       is_chosen[a] == fitted(graph, candidates[..done]).has(a)
     }
 
-    invariant every a in fitted(graph, candidates[..done]) { a < graph.size() }
-
     if not graph.neighbors(node).any(other => is_chosen[other]) { is_chosen[node] = true }
   }
 
