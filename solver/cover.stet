@@ -57,8 +57,8 @@ fn grow_clique(
   claim is_clique(graph, clique) and is_distinct(clique) and clique.has(first)
   claim every member in clique { member < weights.size and weights[member] > 0 }
 
-  // The steps cover the node, each of its neighbors, and each pair in the clique.
-  claim 2 * (steps - old steps) >= 2 * (1 + graph.degree(first)) + clique.size * (clique.size - 1)
+  // The steps cover each neighbor, and each pair in the clique.
+  claim 2 * (steps - old steps) >= 2 * graph.degree(first) + clique.size * (clique.size - 1)
 
   clique.clear()
   clique.push(first)
@@ -69,7 +69,7 @@ fn grow_clique(
     if misfit is none { clique.push(node) }
   }
 
-  spend(edit steps, 1 + graph.degree(first))
+  spend(edit steps, graph.degree(first))
 }
 
 // The clique's least weight would waste nothing, but may finish only one node, which takes cubic

@@ -24,10 +24,10 @@ test "the bound lies between the best total and the sum of all weights" (seed: I
   expect problem.best_total() <= bound_of(problem) <= problem.weights.sum()
 }
 
-test "growing a clique takes a step for each node that it looks at, and each pair that it tries" {
+test "growing a clique takes a step for each neighbor that it looks at, and each pair that it tries" {
   size = each(1, 2, 30)
   graph = Graph.new(size, random_problem(1, size, 1.0, 1, 1).conflicts)
   var clique = List<Size>(), steps: Size = 0
   grow_clique(graph, List.filled(size, Weight(1)), 0, edit clique, edit steps)
-  expect clique.size == size and steps == size + size * (size - 1) / 2
+  expect clique.size == size and steps == size - 1 + size * (size - 1) / 2
 }

@@ -1,7 +1,7 @@
 #!/bin/sh
 # Checks the budget against the compiler's count of the work that a whole call does, which is the
 # same on every run. On each kind of graph, a budget has to buy at most `limit` units for each step.
-# Each limit is about 30% above what was measured.
+# Each limit is about 25% above what was measured.
 set -eu
 steps=300000
 failed=0
