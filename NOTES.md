@@ -16,9 +16,10 @@
 5. The answer's weight is the exact sum of its nodes, and it's called optimal only when that meets
    the bound.
 6. The search stops when its budget is spent, and given enough budget it finds the optimum.
+7. A node whose weight is 0 or less is never chosen.
+8. The list of reductions has all those made before branching, in order, and each fits its rule.
 
 ## Other rules that a user would notice
-- A node whose weight is 0 or less is never chosen.
 - Conflicts may be repeated, turned around or given in any order, and the answer is the same.
 - Among equally heavy selections, which one is returned isn't promised, but the same call always
   returns the same one. A larger budget may return another, and on a graph that it can't finish, even

@@ -64,20 +64,44 @@ Reducing the graph and finding a first selection and bound are free, so even 0 s
 | 1,000,000 nodes, 3,000,000 random conflicts | 12 s | 83% of the bound |
 
 ## What's proved
-These hold for every graph and every budget, whenever `solve` returns.
+These hold for every graph and every budget.
 - No two chosen nodes conflict.
-- Every rejected node of positive weight has a chosen neighbor.
+- Every rejected node of positive weight has a chosen neighbor, and no node of weight 0 or less is
+  chosen.
 - The weight is the exact sum of the chosen nodes' weights.
 - No conflict-free selection weighs more than the upper bound, or than an answer that's called
   optimal.
-- Reducing never changes the best attainable total: the gains, plus the best total of what's left,
-  equal the best total of the whole.
-- Input is refused for the three reasons above, and for no others.
+- Each listed reduction fits its rule in the table above, and the list has every one that the search
+  started from.
+- Replaying that list never changes the best attainable total: after each entry, the gains so far
+  plus the best total of what's left equal the best total of the whole.
+- Undoing the reductions restores their gains, so the answer weighs at least their sum.
+- An answer is optimal or reports that all its steps were spent, if there's room to branch. That's
+  proved for up to 1,000 nodes, when `bytes` is at least nodes × (88 × nodes + 16 × conflicts). The
+  default covers 1,000 nodes with 11,000 conflicts.
+- Input is refused when one of the three reasons above applies, and at no other time.
+- `solve` always ends, with no index out of range and no sum that overflows.
+
+Three things can still make it panic: running out of memory, running out of stack, and a count of
+more than 2^56 steps, which would take decades. That count is checked at run time, and is the one
+call of `panic` that `stet add` reports. Branches are proved to nest at most 1,000 deep, but not that
+this fits on your stack.
+
+Your project repeats the proofs that rule out the other panics. So on a new machine, `stet add` and
+the first `stet prove` take about a minute together.
 
 ## What's only tested
-- Given enough budget, the answer is optimal, which includes that undoing the reductions restores
-  their gain. This is compared with trying every selection of small graphs.
-- The list of reductions is a true record: replaying it keeps the best total at each step.
-- The search ends soon after its steps are spent, and doesn't branch without room in memory.
-- No index is out of range and no sum overflows. Those that aren't proved are checked at run time.
-- The results in the table above, which come from test/large.stet.
+- Enough steps do reach the optimum. This is compared with trying every selection of small graphs.
+- Reducing goes on until no rule fits, short of its limit on passes.
+- The search ends soon after its steps are spent.
+- The steps are a fair count of the work. Each part's count is checked on a small graph, and
+  test/work.sh compares a whole call with the compiler's own measure. It's only proved that some
+  of the inner loops count what they look at.
+- Nested branches keep to the budget's bytes. It's proved that a branch gives back the room that it
+  sets aside, but that room is an estimate, which test/memory.stet compares with real memory.
+- A refusal names the right reason and the right conflict.
+- The order, direction and repetition of conflicts make no difference, and a hard piece doesn't
+  starve an easy one.
+- The results in the table of graphs, but not the times, are checked by test/large.stet.
+- A program that adds the package is told of no unproved guard or loop, and can prove and run it.
+  slow/importer.sh checks that. The gate doesn't run it, so run it after changing a claim or a loop.
