@@ -177,6 +177,34 @@ test "a fold into a clique of any size is listed as one" {
     == [Reduction { rule: :clique, node: 0, gain: 5 }]
 }
 
+// Each node conflicts with all the others but one. No rule fits, and finding that out takes more
+// passes over the graph than reducing is allowed.
+fn crowd(size: Size) -> Problem {
+  clique = random_problem(0, size, 1.0, 10, 10)
+  Problem { ..clique, conflicts: clique.conflicts.filter(((a, b)) => a / 2 != b / 2) }
+}
+
+test "a node that outweighs its neighbors is settled, however dense the rest is" {
+  // Node 200 leaves only nodes 0, 198 and 199.
+  var problem = crowd(200)
+  problem.weights.push(1970)
+  for node in 1..198 { problem.conflicts.push((200, node)) }
+
+  answer = solve(problem.weights, problem.conflicts, Budget { steps: 0 })
+  expect answer.chosen == [198, 199, 200] and answer.is_optimal()
+  expect answer.reductions[0] == Reduction { rule: :outweighs, node: 200, gain: 1970 }
+}
+
+test "a dangling node is folded away, however dense the rest is" {
+  // All but one of node 200's neighbors are worthless.
+  var problem = crowd(200)
+  problem.weights.extend([3] + List.filled(200, 0))
+  problem.conflicts.extend([(200, 0)] + List.filled_by(200, i => (200, 201 + i)))
+
+  answer = solve(problem.weights, problem.conflicts, Budget { steps: 0 })
+  expect answer.reductions.has(Reduction { rule: :dangling, node: 200, gain: 3 })
+}
+
 test "the search stops soon after its budget is spent" {
   problem = random_problem(1, 100, 0.1, 50, 100)
   steps = each(0, 1, 20_000)
