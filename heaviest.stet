@@ -10,7 +10,8 @@ must only panic explicitly
 import ./solver/best { best, no_list_beats_best, sum_at }
 import ./solver/graph { Graph }
 import ./solver/record {
-  a_true_record_keeps_best, after_worthless, gains, is_true_record, keeps_best,
+  a_true_record_keeps_best, after_worthless, gains, has_no_easy_node, is_true_record, keeps_best,
+  replayed,
 }
 import ./solver/reduce
 import ./solver/room { branch_bytes, fewer_bytes, is_roomy, live_count, nested_bytes }
@@ -105,6 +106,14 @@ pub fn solve(weights: [Int], conflicts: [(Int, Int)], budget: Budget = Budget {}
   claim if succeeds {
     is_true_record(graph_of_input, worths_of(weights), result.reductions)
       and keeps_best(graph_of_input, worths_of(weights), result.reductions)
+  }
+
+  // No node that outweighs its neighbors, or that dangles from one, is left to the search.
+  claim if succeeds {
+    has_no_easy_node(
+      graph_of_input,
+      replayed(graph_of_input, worths_of(weights), result.reductions),
+    )
   }
 
   // The answer has all the weight that the reductions secured.

@@ -83,6 +83,17 @@ pub spec fn fits(graph: Graph, weights: [Weight], reduction: Reduction) -> Bool 
   }
 }
 
+// Whether no live node is left that outweighs its neighbors, or that dangles from one.
+pub spec fn has_no_easy_node(graph: Graph, weights: [Weight]) -> Bool {
+  every node in 0..weights.size { not is_easy(graph, weights, node) }
+}
+
+pub spec fn is_easy(graph: Graph, weights: [Weight], node: Size) -> Bool {
+  weight = weights.get(node) else 0
+  around = live_neighbors(graph, weights, node)
+  weight > 0 and (around.size <= 1 or sum_at(weights, around) <= weight)
+}
+
 pub spec fn can_replace(graph: Graph, weights: [Weight], winner: Size, node: Size) -> Bool {
   winner < weights.size
     and live_neighbors(graph, weights, winner).has(node)
