@@ -18,6 +18,7 @@
 6. The search stops when its budget is spent, and given enough budget it finds the optimum.
 7. A node whose weight is 0 or less is never chosen.
 8. The list of reductions has all those made before branching, in order, and each fits its rule.
+9. No node that outweighs its neighbors, or that dangles from one, is left to the search.
 
 ## Other rules that a user would notice
 - Conflicts may be repeated, turned around or given in any order, and the answer is the same.
@@ -28,5 +29,6 @@
 - It may also stop with steps to spare and no optimal answer, if its branches would need more than
   the budget's bytes, or would nest more than 1,000 deep.
 - Pieces share the budget, smallest first, so a hard piece doesn't keep an easy one from being solved.
-- Reducing stops after about 50 passes over the graph, so on a very dense graph the list may lack
-  reductions that would fit. The search handles those nodes instead.
+- Looking for `:clique` and `:dominated` reductions stops after about 50 passes over the graph, so the
+  list may lack some that would fit, mostly where nodes have hundreds of neighbors. The search
+  handles those nodes instead.

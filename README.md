@@ -73,7 +73,8 @@ These hold for every graph and every budget.
   optimal.
 - Each listed reduction fits its rule in the table above, and the list has every one that the search
   started from.
-- Replaying that list never changes the best attainable total: after each entry, the gains so far
+- What that list leaves has no node that outweighs its neighbors, and none that dangles.
+- Replaying the list never changes the best attainable total: after each entry, the gains so far
   plus the best total of what's left equal the best total of the whole.
 - Undoing the reductions restores their gains, so the answer weighs at least their sum.
 - An answer is optimal or reports that all its steps were spent, if there's room to branch. That's
@@ -92,7 +93,8 @@ the first `stet prove` take about a minute together.
 
 ## What's only tested
 - Enough steps do reach the optimum. This is compared with trying every selection of small graphs.
-- Reducing goes on until no rule fits, short of its limit on passes.
+- Reducing leaves nothing that `:clique` or `:dominated` fits, unless it reaches its limit of about
+  50 passes over the graph.
 - The search ends soon after its steps are spent.
 - The steps are a fair count of the work. Each part's count is checked on a small graph, and
   test/work.sh compares a whole call with the compiler's own measure. It's only proved that some

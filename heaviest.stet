@@ -185,9 +185,12 @@ fn worths_of(weights: [Int]) -> List<Weight> {
 fn first_breakdown(graph: Graph, worths: [Weight]) -> Breakdown {
   proved require is_problem(graph, worths)
   claim result.weights == worths and result.is_of(graph)
+  claim has_no_easy_node(graph, replayed(graph, worths, result.reductions))
 
   var uncounted_steps: Size = 0
-  break_down(graph, worths, edit uncounted_steps)
+  var reduced = reduce.reduce(graph, worths, edit uncounted_steps)
+  reduced.settle_easy_nodes(graph, proof_only(worths))
+  break_down(graph, proof_only(worths), reduced, edit uncounted_steps)
 }
 
 fn worthless_nodes(weights: [Int]) -> List<Reduction> {

@@ -5,14 +5,15 @@ import ./best { best, is_clique, sum_at }
 import ./exchange { are_live_neighbors, weight_beside }
 import ./graph { Graph }
 import ./record {
-  a_true_record_keeps_best, applied, fits, gains, is_true_record, live_neighbors, replayed,
-  undoing_restores_gains, undone,
+  a_true_record_keeps_best, applied, fits, gains, has_no_easy_node, is_easy, is_true_record,
+  live_neighbors, replayed, undoing_restores_gains, undone,
 }
 import ./selection {
   Weight, a_selection_fits, first_fit, fitted, is_ascending, is_live_selection, is_problem, lighten,
   weight_of,
 }
 import ./sums { more_positions }
+import ./tally { Tally, reading_a_tally }
 import ./worklist { Worklist }
 import ./work { spend }
 
@@ -37,20 +38,20 @@ pub data Reduction { rule: Rule, node: Size, gain: Int }
 // What's left of a problem, and the reductions that led there, in order. `gain` is their sum.
 pub data Reduced { weights: List<Weight>, reductions: List<Reduction>, gain: Int }
 
-spec fn Reduced.is_record_of(self, graph: Graph, weights: [Weight]) -> Bool {
+pub spec fn Reduced.is_record_of(self, graph: Graph, weights: [Weight]) -> Bool {
   is_true_record(graph, weights, @reductions)
     and @weights == replayed(graph, weights, @reductions)
     and @gain == gains(@reductions)
+    and 0 <= @gain <= weights.sum() - @weights.sum()
 }
 
 // Reducing usually takes a few passes over the graph, but can take cubic time on a dense one. It
-// stops after this many passes' worth of steps, and leaves the rest to the search.
+// stops after this many passes' worth of steps, even if some rules still fit.
 const max_passes = 50
 
-// Applies the rules until none fits, and adds the work done to `steps`.
+// Applies the rules until none fits or its passes are spent, and adds the work done to `steps`.
 pub fn reduce(graph: Graph, take weights: List<Weight>, edit steps: Size) -> Reduced {
   proved require is_problem(graph, weights)
-  claim result.gain >= 0 and result.gain + result.weights.sum() <= (old weights).sum()
   claim steps >= old steps
   claim result.weights.size == graph.size()
   claim result.is_record_of(graph, old weights)
@@ -94,6 +95,55 @@ pub fn reduce(graph: Graph, take weights: List<Weight>, edit steps: Size) -> Red
 
   proof a_true_record_keeps_best(graph, old weights, reduced.reductions)
   reduced
+}
+
+// Settles every node that outweighs its neighbors or dangles, which `reduce` may have had no passes
+// left for. This needs no limit: a node's neighbors are only visited when its weight has fallen,
+// and between two such visits a node of at least half its degree has gone. So m edges take at most
+// about m * sqrt(m) steps, and usually a pass or two.
+pub fn Reduced.settle_easy_nodes(edit self, graph: Graph, start: ProofOnly<List<Weight>>) {
+  proved require is_problem(graph, start) and @is_record_of(graph, start)
+  claim @is_record_of(graph, start) and has_no_easy_node(graph, @weights)
+
+  var tally = Tally.new(graph, @weights), worklist = Worklist.new(graph), around = List<Size>()
+  for node in 0..graph.size() {
+    invariant worklist.is_waiting.size == graph.size()
+      and every i in 0..node { worklist.is_waiting[i] or not tally.finds_easy(i) }
+
+    if tally.finds_easy(node) { worklist.add(graph, node) }
+  }
+
+  while worklist.pop() is some(node) {
+    invariant @is_record_of(graph, start)
+      and tally.is_of(graph)
+      and worklist.is_waiting.size == graph.size()
+    invariant every i in 0..graph.size() { @weights[i] <= tally.weights[i] }
+    invariant every i in 0..graph.size() {
+      worklist.is_waiting[i] or (@weights[i] == tally.weights[i] and not tally.finds_easy(i))
+    }
+
+    decreases (@weights.sum(), tally.weights.sum(), worklist.length())
+
+    if @weights[node] < tally.weights[node] {
+      tally.lower(graph, node, @weights[node])
+      worklist.add_all(graph, graph.neighbors(node))
+    }
+
+    if not tally.finds_easy(node) { continue }
+    proof reading_a_tally(graph, tally, @weights, node)
+    find_live_neighbors(graph, @weights, node, edit around)
+    spec before = self
+    rule: Rule = if weight_of(@weights, around) <= @weights[node] { :outweighs } else { :dangling }
+    @fold(rule, node, around)
+    prove @weights
+      == applied(graph, before.weights, Reduction { rule, node, gain: before.weights[node] })
+    worklist.add(graph, node)
+    worklist.add_all(graph, around)
+  }
+
+  prove every node in 0..graph.size() { not is_easy(graph, @weights, node) } by {
+    reading_a_tally(graph, tally, @weights, node)
+  }
 }
 
 // Extends a selection from what the reductions left to one from the whole graph, which weighs

@@ -26,7 +26,7 @@ pub spec fn nested_bytes(levels: Int, each: Int) -> Int {
 
 pub spec fn live_count(weights: [Weight]) -> Int { live_flags(weights).sum() }
 
-spec fn live_flags(weights: [Weight]) -> [Int] {
+pub spec fn live_flags(weights: [Weight]) -> [Int] {
   weights.map(weight => if weight > 0 { 1 } else { 0 })
 }
 

@@ -4,8 +4,8 @@ import ./best { best, branching, compare, compare_except, no_list_beats_best, su
 import ./cover { cover_bound }
 import ./graph { Graph }
 import ./pieces { Piece, adding_a_piece, are_apart, are_pieces_of, split }
-import ./record { gains, is_true_record, replayed }
-import ./reduce { Reduction, reduce, undo }
+import ./record { a_true_record_keeps_best, gains, is_true_record, replayed }
+import ./reduce { Reduced, Reduction, reduce, undo }
 import ./room {
   Depth, branch_bytes, in_a_piece, is_roomy, live_count, max_nesting, one_level_down,
   without_a_node,
@@ -110,13 +110,21 @@ pub proof fn pieces_need_less(graph: Graph, breakdown: Breakdown, depth: Int, ro
 // `chosen` is none if the search found nothing that it was asked for.
 type Outcome { chosen: List<Size>?, bound: Int }
 
-pub fn break_down(graph: Graph, take weights: List<Weight>, edit steps: Size) -> Breakdown {
-  proved require is_problem(graph, weights)
-  claim result.weights == old weights and result.is_of(graph)
+// Splits what the reductions left of `weights`, and bounds each piece.
+pub fn break_down(
+  graph: Graph,
+  weights: ProofOnly<List<Weight>>,
+  take reduced: Reduced,
+  edit steps: Size,
+) -> Breakdown {
+  proved require is_problem(graph, weights) and reduced.is_record_of(graph, weights)
+  claim result.weights == weights
+    and result.is_of(graph)
+    and result.reductions == old reduced.reductions
   claim steps >= old steps
-  claim best(graph, old weights) <= result.gain + sum_of_bests(result.parts)
+  claim best(graph, weights) <= result.gain + sum_of_bests(result.parts)
 
-  reduced = reduce(graph, weights, edit steps)
+  proof a_true_record_keeps_best(graph, weights, reduced.reductions)
   var parts = List<Progress>()
   pieces = split(graph, reduced.weights, edit steps)
   spec all_pieces = pieces
@@ -127,12 +135,7 @@ pub fn break_down(graph: Graph, take weights: List<Weight>, edit steps: Size) ->
     parts.push(Progress { bound: cover_bound(piece.graph, piece.weights, edit steps), piece })
   }
 
-  Breakdown {
-    weights: proof_only(old weights),
-    reductions: reduced.reductions,
-    gain: reduced.gain,
-    parts,
-  }
+  Breakdown { weights, reductions: reduced.reductions, gain: reduced.gain, parts }
 }
 
 pub fn Breakdown.bound(self) -> Int {
@@ -284,7 +287,8 @@ fn search(
   quick_bound = cover_bound(graph, weights, edit meter.steps)
   if quick_bound <= floor { return Outcome { chosen: none, bound: quick_bound } }
 
-  var breakdown = break_down(graph, weights, edit meter.steps)
+  reduced = reduce(graph, weights, edit meter.steps)
+  var breakdown = break_down(graph, proof_only(old weights), reduced, edit meter.steps)
   var bound = breakdown.bound(), weight = breakdown.gain
   spec start = breakdown
   proof pieces_need_less(graph, breakdown, depth, meter.room)
