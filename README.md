@@ -80,7 +80,8 @@ These hold for every graph and every budget.
 - An answer is optimal or reports that all its steps were spent, if there's room to branch. That's
   proved for up to 1,000 nodes, when `bytes` is at least nodes × (88 × nodes + 16 × conflicts). The
   default covers 1,000 nodes with 11,000 conflicts.
-- Input is refused when one of the three reasons above applies, and at no other time.
+- Input is refused when one of the three reasons above applies, and at no other time. The refusal
+  names a reason that does apply, and a conflict that has that fault.
 - `solve` always ends, with no index out of range and no sum that overflows.
 
 Three things can still make it panic: running out of memory, running out of stack, and a count of
@@ -101,7 +102,6 @@ the first `stet prove` take about a minute together.
   of the inner loops count what they look at.
 - Nested branches keep to the budget's bytes. It's proved that a branch gives back the room that it
   sets aside, but that room is an estimate, which test/memory.stet compares with real memory.
-- A refusal names the right reason and the right conflict.
 - The order, direction and repetition of conflicts make no difference, and a hard piece doesn't
   starve an easy one.
 - The results in the table of graphs, but not the times, are checked by test/large.stet.

@@ -67,6 +67,7 @@ pub fn solve(weights: [Int], conflicts: [(Int, Int)], budget: Budget = Budget {}
   claim never panics except [too_many_steps, "deep recursion"]
   claim succeeds
     == (are_pairs_of_nodes(conflicts, weights.size) and positive_total(weights) <= Int.max_value())
+  claim if fails error { is_fault_of(error, weights, conflicts) }
   claim if succeeds { is_selection(result.chosen, weights.size, conflicts) }
   claim if succeeds { result.weight == total(weights, result.chosen) }
 
@@ -159,6 +160,7 @@ pub fn solve(weights: [Int], conflicts: [(Int, Int)], budget: Budget = Budget {}
 fn check_input(weights: [Int], conflicts: [(Int, Int)]) fails InputError {
   claim succeeds
     == (are_pairs_of_nodes(conflicts, weights.size) and positive_total(weights) <= Int.max_value())
+  claim if fails error { is_fault_of(error, weights, conflicts) }
 
   for at, (a, b) in conflicts {
     if not (0 <= a < weights.size and 0 <= b < weights.size) { fail :unknown_node(at) }
@@ -229,6 +231,16 @@ pub spec fn are_pairs_of_nodes(conflicts: [(Int, Int)], node_count: Int) -> Bool
 }
 
 pub spec fn positive_total(weights: [Int]) -> Int { weights.sum(weight => max(weight, 0)) }
+
+// Whether the input really has the fault that an error names.
+pub spec fn is_fault_of(error: InputError, weights: [Int], conflicts: [(Int, Int)]) -> Bool {
+  match error {
+    :unknown_node(at) =>
+      conflicts.get(at) is some((a, b)) and (min(a, b) < 0 or max(a, b) >= weights.size)
+    :self_conflict(at) => conflicts.get(at) is some((a, b)) and a == b
+    :too_heavy => positive_total(weights) > Int.max_value()
+  }
+}
 
 pub spec fn has_room_for(node_count: Int, conflict_count: Int, budget: Budget) -> Bool {
   node_count <= 1000 and budget.bytes >= node_count * (88 * node_count + 16 * conflict_count)
