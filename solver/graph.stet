@@ -92,7 +92,7 @@ pub fn Graph.degree(self, node: Size) -> Size {
 
 pub fn Graph.are_neighbors(self, a: Size, b: Size) -> Bool {
   proved require a < @size()
-  claim if result { @has_edge(a, b) }
+  claim result == @has_edge(a, b)
 
   list = @neighbors(a)
   at = list.partition_point(node => node < b)
