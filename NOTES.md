@@ -7,6 +7,9 @@
   the same call always gives the same answer.
 - **Which reductions are "the reductions it used"?** Those made on the whole graph, before any
   branching. One made inside a branch is only safe given that branch's guess, so it isn't listed.
+- **Should a caller be able to let branches nest more than 1,000 deep?** The limit protects the stack,
+  and no budget lifts it. So test/deep.stet's graph of 5,001 nodes is never called optimal, though one
+  of 4,996 is in a second. The alternative is a third field in Budget, at the caller's own risk.
 
 ## Rules that must always hold
 1. No two chosen nodes conflict.
@@ -15,7 +18,8 @@
 4. No conflict-free selection weighs more than the upper bound, however small the budget.
 5. The answer's weight is the exact sum of its nodes, and it's called optimal only when that meets
    the bound.
-6. The search stops when its budget is spent, and given enough budget it finds the optimum.
+6. The search stops when its budget is spent, and given enough budget it finds the optimum, unless
+   its branches would nest more than 1,000 deep.
 7. A node whose weight is 0 or less is never chosen.
 8. The list of reductions has all those made before branching, in order, and each fits its rule.
 9. No node that outweighs its neighbors, or that dangles from one, is left to the search.

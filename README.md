@@ -53,6 +53,8 @@ neighbors. Any node that this leaves with no weight is gone, and has no entry of
 `steps` limits the search's work, and is 100 million by default, which takes a second or two on most
 graphs. `bytes` roughly limits the memory that nested branches hold, and is 256 MiB by default.
 Reducing the graph and finding a first selection and bound are free, so even 0 steps gives an answer.
+Branches nest at most 1,000 deep on any budget, which can leave a piece of more than 1,000 nodes
+unfinished with steps to spare.
 
 | Graph, on the default budget | Time | Result |
 |-|-|-|
@@ -87,13 +89,14 @@ These hold for every graph and every budget.
 Three things can still make it panic: running out of memory, running out of stack, and a count of
 more than 2^56 steps, which would take decades. That count is checked at run time, and is the one
 call of `panic` that `stet add` reports. Branches are proved to nest at most 1,000 deep, but not that
-this fits on your stack.
+this fits on your stack. Measured by hand, it fits in 512 KiB and not in 256.
 
 Your project repeats the proofs that rule out the other panics. So on a new machine, `stet add` and
 the first `stet prove` take about a minute together.
 
 ## What's only tested
-- Enough steps do reach the optimum. This is compared with trying every selection of small graphs.
+- Enough steps do reach the optimum, if there's room to branch. This is compared with trying every
+  selection of small graphs, and test/deep.stet tries each side of the limit on nesting.
 - Reducing leaves nothing that `:clique` or `:dominated` fits, unless it reaches its limit of about
   50 passes over the graph.
 - The search ends soon after its steps are spent.
