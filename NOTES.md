@@ -10,6 +10,11 @@
 - **Should a caller be able to let branches nest more than 1,000 deep?** The limit protects the stack,
   and no budget lifts it. So test/deep.stet's graph of 5,001 nodes is never called optimal, though one
   of 4,996 is in a second. The alternative is a third field in Budget, at the caller's own risk.
+- **May weights add up to more than an Int, if the best total fits?** Two conflicting nodes of 2^62
+  each are refused as `:too_heavy`, since a bound might overflow. The alternative is to add in 128 bits.
+- **Must a larger budget never give a lighter answer?** It can, on a graph that it doesn't finish: by
+  0.8% on one of 2,000 nodes, since annealing is paced by the budget. The alternative is to anneal in
+  runs of doubling length and keep the best, which would use about half of its steps on the short ones.
 
 ## Rules that must always hold
 1. No two chosen nodes conflict.
@@ -29,10 +34,12 @@
 - Among equally heavy selections, which one is returned isn't promised, but the same call always
   returns the same one. A larger budget may return another, and on a graph that it can't finish, even
   a slightly lighter one.
-- The search may pass its budget by the work of one branch, since a branch isn't stopped halfway.
+- The search may pass its budget by the work of one branch, since a branch isn't stopped halfway. On
+  a dense piece, that can be 50 or so passes over it.
 - It may also stop with steps to spare and no optimal answer, if its branches would need more than
   the budget's bytes, or would nest more than 1,000 deep.
-- Pieces share the budget, smallest first, so a hard piece doesn't keep an easy one from being solved.
+- Unsolved pieces get equal shares of the steps that are left, smallest first. So a hard piece can't
+  take an easy one's share, but many hard ones can make that share too small to solve it.
 - Looking for `:clique` and `:dominated` reductions stops after about 50 passes over the graph, so the
   list may lack some that would fit, mostly where nodes have hundreds of neighbors. The search
   handles those nodes instead.

@@ -99,14 +99,15 @@ the first `stet prove` take about a minute together.
   selection of small graphs, and test/deep.stet tries each side of the limit on nesting.
 - Reducing leaves nothing that `:clique` or `:dominated` fits, unless it reaches its limit of about
   50 passes over the graph.
+- Settling the nodes that outweigh or dangle is quick, which is tried on a hub with 200,000 leaves.
 - The search ends soon after its steps are spent.
 - The steps are a fair count of the work. Each part's count is checked on a small graph, and
   test/work.sh compares a whole call with the compiler's own measure. It's only proved that some
   of the inner loops count what they look at.
 - Nested branches keep to the budget's bytes. It's proved that a branch gives back the room that it
   sets aside, but that room is an estimate, which test/memory.stet compares with real memory.
-- The order, direction and repetition of conflicts make no difference, and a hard piece doesn't
-  starve an easy one.
+- The order, direction and repetition of conflicts make no difference, and a hard piece leaves an
+  easy one its share of the steps.
 - The results in the table of graphs, but not the times, are checked by test/large.stet.
 - A program that adds the package is told of no unproved guard or loop, and can prove and run it.
   slow/importer.sh checks that. The gate doesn't run it, so run it after changing a claim or a loop.
