@@ -43,3 +43,5 @@
 - Looking for `:clique` and `:dominated` reductions stops after about 50 passes over the graph, so the
   list may lack some that would fit, mostly where nodes have hundreds of neighbors. The search
   handles those nodes instead.
+- Settling the nodes that outweigh or dangle has no such limit. It usually takes a pass or two, and on
+  a graph that's built to be slow, about m × √m steps for m conflicts.

@@ -191,7 +191,7 @@ fn first_breakdown(graph: Graph, worths: [Weight]) -> Breakdown {
 
   var uncounted_steps: Size = 0
   var reduced = reduce.reduce(graph, worths, edit uncounted_steps)
-  reduced.settle_easy_nodes(graph, proof_only(worths))
+  reduced.settle_easy_nodes(graph, proof_only(worths), edit uncounted_steps)
   break_down(graph, proof_only(worths), reduced, edit uncounted_steps)
 }
 

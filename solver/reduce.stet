@@ -101,7 +101,12 @@ pub fn reduce(graph: Graph, take weights: List<Weight>, edit steps: Size) -> Red
 // left for. This needs no limit: a node's neighbors are only visited when its weight has fallen,
 // and between two such visits a node of at least half its degree has gone. So m edges take at most
 // about m * sqrt(m) steps, and usually a pass or two.
-pub fn Reduced.settle_easy_nodes(edit self, graph: Graph, start: ProofOnly<List<Weight>>) {
+pub fn Reduced.settle_easy_nodes(
+  edit self,
+  graph: Graph,
+  start: ProofOnly<List<Weight>>,
+  edit steps: Size,
+) {
   proved require is_problem(graph, start) and @is_record_of(graph, start)
   claim @is_record_of(graph, start) and has_no_easy_node(graph, @weights)
 
@@ -122,23 +127,33 @@ pub fn Reduced.settle_easy_nodes(edit self, graph: Graph, start: ProofOnly<List<
       worklist.is_waiting[i] or (@weights[i] == tally.weights[i] and not tally.finds_easy(i))
     }
 
-    decreases (@weights.sum(), tally.weights.sum(), worklist.length())
+    decreases Size.largest() - steps
 
+    spec work_left = (@weights.sum(), tally.weights.sum(), worklist.length())
+    spend(edit steps, 1)
     if @weights[node] < tally.weights[node] {
       tally.lower(graph, node, @weights[node])
       worklist.add_all(graph, graph.neighbors(node))
+      spend(edit steps, graph.degree(node))
     }
 
-    if not tally.finds_easy(node) { continue }
-    proof reading_a_tally(graph, tally, @weights, node)
-    find_live_neighbors(graph, @weights, node, edit around)
-    spec before = self
-    rule: Rule = if weight_of(@weights, around) <= @weights[node] { :outweighs } else { :dangling }
-    @fold(rule, node, around)
-    prove @weights
-      == applied(graph, before.weights, Reduction { rule, node, gain: before.weights[node] })
-    worklist.add(graph, node)
-    worklist.add_all(graph, around)
+    if tally.finds_easy(node) {
+      proof reading_a_tally(graph, tally, @weights, node)
+      find_live_neighbors(graph, @weights, node, edit around)
+      spend(edit steps, graph.degree(node))
+      spec before = self
+      outweighs = weight_of(@weights, around) <= @weights[node]
+      rule: Rule = if outweighs { :outweighs } else { :dangling }
+      @fold(rule, node, around)
+      prove @weights
+        == applied(graph, before.weights, Reduction { rule, node, gain: before.weights[node] })
+      worklist.add(graph, node)
+      worklist.add_all(graph, around)
+    }
+
+    // `pop` lowers the work that's left, and the rest of the body doesn't raise it. That's why the
+    // loop ends, but `stet add` can only follow the simpler reason above.
+    prove (@weights.sum(), tally.weights.sum(), worklist.length()) <= work_left
   }
 
   prove every node in 0..graph.size() { not is_easy(graph, @weights, node) } by {

@@ -80,16 +80,18 @@ test "reducing takes a step for each look at a node, a neighbor or a pair" {
 }
 
 // What settling the easy nodes makes of a problem that `reduce` had no passes for.
-fn settled(problem: Problem) -> Reduced {
+fn settled(problem: Problem, edit steps: Size) -> Reduced {
   weights = problem.weights.map(weight => Weight(weight))
   var result = Reduced { weights, reductions: [], gain: 0 }
-  result.settle_easy_nodes(Graph.new(weights.size, problem.conflicts), proof_only(weights))
+  graph = Graph.new(weights.size, problem.conflicts)
+  result.settle_easy_nodes(graph, proof_only(weights), edit steps)
   result
 }
 
 test "settling the easy nodes keeps the best total, and leaves none" (seed: Int) {
   problem = small_problem(seed)
-  result = settled(problem)
+  var steps: Size = 0
+  result = settled(problem, edit steps)
   rest = Problem { ..problem, weights: result.weights.map(weight => Int(weight)) }
   expect result.gain + rest.best_total() == problem.best_total()
   for node, weight in rest.weights {
@@ -98,17 +100,20 @@ test "settling the easy nodes keeps the best total, and leaves none" (seed: Int)
 }
 
 test "a node is settled once a fold has made its neighbor light enough" {
-  result = settled(Problem { weights: [5, 3, 3, 4, 4, 2], conflicts: ring(5) + [(4, 5)] })
+  problem = Problem { weights: [5, 3, 3, 4, 4, 2], conflicts: ring(5) + [(4, 5)] }
+  var steps: Size = 0
+  result = settled(problem, edit steps)
   expect result.reductions[..2] == [
     Reduction { rule: :dangling, node: 5, gain: 2 },
     Reduction { rule: :outweighs, node: 0, gain: 5 },
   ]
 }
 
-// This would pass its time limit if each fold led to a visit of all the hub's neighbors.
-test "settling a hub's many leaves doesn't take quadratic time" {
+test "settling a hub's many leaves takes a few passes" {
   leaves = 200_000
   weights = [leaves + 1] + List.filled(leaves, 1)
   conflicts = List.filled_by(leaves, i => (0, i + 1))
-  expect settled(Problem { weights, conflicts }).gain == leaves + 1
+  var steps: Size = 0
+  expect settled(Problem { weights, conflicts }, edit steps).gain == leaves + 1
+  expect leaves <= steps < 3 * (weights.size + 2 * conflicts.size)
 }

@@ -68,14 +68,7 @@ pub fn Tally.lower(edit self, graph: Graph, node: Size, weight: Weight) {
   loss = @weights[node] - weight
   gone = if weight == 0 { 1 } else { 0 }
   @weights[node] = weight
-  prove every other in 0..graph.size() {
-    0
-        <= live_around(graph, @weights, other)
-        == (old @counts)[other] - if graph.has_edge(node, other) { gone } else { 0 }
-      and 0
-        <= weight_around(graph, @weights, other)
-        == (old @totals)[other] - if graph.has_edge(node, other) { loss } else { 0 }
-  } by {
+  prove every other in 0..graph.size() { is_lowered(graph, old @weights, node, weight, other) } by {
     lowering(graph, old @weights, node, weight, other)
   }
 
@@ -94,21 +87,31 @@ pub fn Tally.lower(edit self, graph: Graph, node: Size, weight: Weight) {
   }
 }
 
-// Lowering a node's weight only changes its neighbors' sums.
+// Whether lowering a node's weight changes the sums around `other` by just what the node loses.
+spec fn is_lowered(
+  graph: Graph,
+  before: [Weight],
+  node: Size,
+  weight: Weight,
+  other: Size,
+) -> Bool {
+  require node < before.size
+
+  after = before.with_item_at(node, weight)
+  loss = if graph.has_edge(node, other) { before[node] - weight } else { 0 }
+  gone = if graph.has_edge(node, other) and weight == 0 { 1 } else { 0 }
+  0 <= live_around(graph, after, other) == live_around(graph, before, other) - gone
+    and 0 <= weight_around(graph, after, other) == weight_around(graph, before, other) - loss
+}
+
 proof fn lowering(graph: Graph, before: [Weight], node: Size, weight: Weight, other: Size) {
   require before.size == graph.size(), node < before.size, weight < before[node]
+  claim is_lowered(graph, before, node, weight, other)
 
-  spec after = before.with_item_at(node, weight)
-  claim 0
-    <= live_around(graph, after, other)
-    == live_around(graph, before, other)
-      - if graph.has_edge(node, other) and weight == 0 { 1 } else { 0 }
-  claim 0
-    <= weight_around(graph, after, other)
-    == weight_around(graph, before, other)
-      - if graph.has_edge(node, other) { before[node] - weight } else { 0 }
-
+  after = before.with_item_at(node, weight)
   changing_an_item(before, after, graph.neighbor_list(other), node)
+
+  // A count is a sum of flags, so the same goes for it.
   changing_an_item(live_flags(before), live_flags(after), graph.neighbor_list(other), node)
 }
 
