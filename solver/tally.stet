@@ -109,6 +109,8 @@ proof fn lowering(graph: Graph, before: [Weight], node: Size, weight: Weight, ot
   claim is_lowered(graph, before, node, weight, other)
 
   after = before.with_item_at(node, weight)
+
+  // Only one item of the sum changes, and only if the node is among those summed.
   changing_an_item(before, after, graph.neighbor_list(other), node)
 
   // A count is a sum of flags, so the same goes for it.
