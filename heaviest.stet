@@ -9,6 +9,10 @@ must only panic explicitly
 
 import ./solver/best { best, no_list_beats_best, sum_at }
 import ./solver/graph { Graph }
+import ./solver/open {
+  are_nodes, flags_of, open_flags, open_graph, open_worths, required_total, required_weights,
+  with_required,
+}
 import ./solver/record {
   a_true_record_keeps_best, after_worthless, gains, has_no_easy_node, is_true_record, keeps_best,
   replayed,
@@ -17,7 +21,7 @@ import ./solver/reduce
 import ./solver/room { branch_bytes, fewer_bytes, is_roomy, live_count, nested_bytes }
 import ./solver/schedule { improve }
 import ./solver/search { Breakdown, break_down, parts_add_up, pieces_need_less }
-import ./solver/selection { Weight, completed, is_ascending, is_problem, weight_of }
+import ./solver/selection { Weight, completed, is_ascending, is_problem, nodes_where, weight_of }
 import ./solver/work { too_many_steps }
 
 pub type Reduction = reduce.Reduction
@@ -36,9 +40,9 @@ pub data Answer {
   chosen: List<Size>,
   // The sum of the chosen nodes' weights.
   weight: Int,
-  // No conflict-free selection weighs more than this.
+  // No conflict-free selection that obeys the required and forbidden lists weighs more than this.
   upper_bound: Int,
-  // Those made before any branching, in order.
+  // Those made on the open nodes before any branching, in order.
   reductions: List<Reduction>,
   // The steps that the search took.
   steps: Int,
@@ -47,48 +51,67 @@ pub data Answer {
 // If this is false, the answer may still be the best, but the search hasn't shown that it is.
 pub fn Answer.is_optimal(self) -> Bool { @weight == @upper_bound }
 
-// A case's number is the position of the conflict that's at fault.
-pub type InputError = unknown_node(Size) | self_conflict(Size) | too_heavy
+pub type InputError =
+  // These two have the position of the conflict that's at fault.
+  | unknown_node(Size)
+  | self_conflict(Size)
+  | too_heavy
+  // These have the nodes that are at fault.
+  | unknown_required(Int)
+  | unknown_forbidden(Int)
+  | required_and_forbidden(Size)
+  | required_conflict(Size, Size)
 
 InputError is Shown {
   fn text(self) -> Text {
     match self {
       :unknown_node(at) => "conflict {at} names a node that has no weight"
       :self_conflict(at) => "conflict {at} is between a node and itself"
-      :too_heavy => "the positive weights add up to more than an Int can hold"
+      :too_heavy => "the positive weights add up to more than an Int can hold, or the required negative ones to less"
+      :unknown_required(node) => "required node {node} doesn't exist"
+      :unknown_forbidden(node) => "forbidden node {node} doesn't exist"
+      :required_and_forbidden(node) => "node {node} is both required and forbidden"
+      :required_conflict(a, b) => "required nodes {a} and {b} conflict"
     }
   }
 }
 
 // Node i weighs `weights[i]`, and each conflict is a pair of nodes that can't both be chosen.
-pub fn solve(weights: [Int], conflicts: [(Int, Int)], budget: Budget = Budget {}) -> Answer
-    fails InputError {
+// The `required` nodes are always chosen, and the `forbidden` ones never are.
+pub fn solve(
+  weights: [Int],
+  conflicts: [(Int, Int)],
+  budget: Budget = Budget {},
+  required: [Int] = [],
+  forbidden: [Int] = [],
+) -> Answer fails InputError {
   claim terminates
   claim never panics except [too_many_steps, "deep recursion"]
-  claim succeeds
-    == (are_pairs_of_nodes(conflicts, weights.size) and positive_total(weights) <= Int.max_value())
-  claim if fails error { is_fault_of(error, weights, conflicts) }
+  claim succeeds == is_valid_input(weights, conflicts, required, forbidden)
+  claim if fails error { is_fault_of(error, weights, conflicts, required, forbidden) }
+  claim if succeeds { obeys(result.chosen, required, forbidden) }
   claim if succeeds { is_selection(result.chosen, weights.size, conflicts) }
   claim if succeeds { result.weight == total(weights, result.chosen) }
 
-  // Every rejected node of positive weight has a chosen neighbor.
+  // Every rejected node of positive weight that isn't forbidden has a chosen neighbor.
   claim if succeeds {
     every node, weight in weights {
       weight <= 0
+        or forbidden.has(node)
         or result.chosen.has(node)
         or any other in result.chosen { do_conflict(conflicts, node, other) }
     }
   }
 
-  // A node of no positive weight is never chosen.
+  // A node of no positive weight is never chosen, unless it's required.
   claim if succeeds {
-    every node in result.chosen { weights[node] > 0 }
+    every node in result.chosen { weights[node] > 0 or required.has(node) }
   }
 
-  // No selection beats the bound, and so none beats an answer that's called optimal.
+  // No selection that obeys the lists beats the bound, or an answer that's called optimal.
   claim if succeeds {
     every rival: List<Size> {
-      if is_selection(rival, weights.size, conflicts) {
+      if is_selection(rival, weights.size, conflicts) and obeys(rival, required, forbidden) {
         total(weights, rival) <= result.upper_bound
           and (not result.is_optimal() or total(weights, rival) <= total(weights, result.chosen))
       }
@@ -101,66 +124,65 @@ pub fn solve(weights: [Int], conflicts: [(Int, Int)], budget: Budget = Budget {}
     result.is_optimal() or result.steps >= budget.steps
   }
 
-  spec graph_of_input = Graph.new(weights.size, conflicts)
+  spec open_nodes = open_flags(weights.size, conflicts, required, forbidden)
+  spec graph_of_input = open_graph(conflicts, open_nodes)
+  spec worths_of_input = open_worths(weights, open_nodes)
 
   // Each listed reduction fits its rule, and replaying the list keeps the best total at each step.
   claim if succeeds {
-    is_true_record(graph_of_input, worths_of(weights), result.reductions)
-      and keeps_best(graph_of_input, worths_of(weights), result.reductions)
+    is_true_record(graph_of_input, worths_of_input, result.reductions)
+      and keeps_best(graph_of_input, worths_of_input, result.reductions)
   }
 
   // No node that outweighs its neighbors, or that dangles from one, is left to the search.
   claim if succeeds {
-    has_no_easy_node(
-      graph_of_input,
-      replayed(graph_of_input, worths_of(weights), result.reductions),
-    )
+    has_no_easy_node(graph_of_input, replayed(graph_of_input, worths_of_input, result.reductions))
   }
 
-  // The answer has all the weight that the reductions secured.
-  claim if succeeds { result.weight >= gains(result.reductions) }
+  // The answer has all the weight that the reductions secured, beside that of the required nodes.
+  claim if succeeds {
+    result.weight >= required_weights(weights, required).sum() + gains(result.reductions)
+  }
 
   // The list is whole: it has every reduction that the search started from.
   claim if succeeds {
     result.reductions
-      == worthless_nodes(weights) + first_breakdown(graph_of_input, worths_of(weights)).reductions
+      == worthless_nodes(weights, open_nodes)
+        + first_breakdown(graph_of_input, worths_of_input).reductions
   }
 
-  check_input(weights, conflicts)
-  graph = Graph.new(weights.size, conflicts)
-  worths = worths_of(weights)
+  check_input(weights, conflicts, required, forbidden)
+  open = open_flags(weights.size, conflicts, required, forbidden)
+  graph = open_graph(conflicts, open)
+  worths = open_worths(weights, open)
 
   var breakdown = first_breakdown(graph, worths)
   proof room_for_the_whole(graph, worths, conflicts.size, budget)
   proof pieces_need_less(graph, breakdown, 0, budget.bytes)
   steps = improve(edit breakdown.parts, budget.steps, budget.bytes)
 
-  prove every rival: List<Size> {
-    if is_selection(rival, weights.size, conflicts) { total(weights, rival) <= best(graph, worths) }
-  } by {
-    no_list_beats_best(graph, worths, rival)
-  }
-
   chosen = completed(graph, worths, breakdown.selection(graph))
   proof parts_add_up(breakdown.parts)
 
-  reductions = worthless_nodes(weights) + breakdown.reductions
-  proof after_worthless(graph, worths, worthless_nodes(weights), breakdown.reductions)
+  reductions = worthless_nodes(weights, open) + breakdown.reductions
+  proof after_worthless(graph, worths, worthless_nodes(weights, open), breakdown.reductions)
   proof a_true_record_keeps_best(graph, worths, reductions)
 
+  is_required = flags_of(weights.size, required)
+  required_weight = required_total(weights, is_required)
   Answer {
-    weight: weight_of(worths, chosen),
-    chosen,
-    upper_bound: breakdown.bound(),
+    chosen: with_required(chosen, is_required),
+    weight: required_weight + weight_of(worths, chosen),
+    upper_bound: required_weight + breakdown.bound(),
     reductions,
     steps,
   }
 }
 
-fn check_input(weights: [Int], conflicts: [(Int, Int)]) fails InputError {
-  claim succeeds
-    == (are_pairs_of_nodes(conflicts, weights.size) and positive_total(weights) <= Int.max_value())
-  claim if fails error { is_fault_of(error, weights, conflicts) }
+fn check_input(weights: [Int], conflicts: [(Int, Int)], required: [Int], forbidden: [Int])
+    fails InputError {
+  claim succeeds == is_valid_input(weights, conflicts, required, forbidden)
+  claim if fails error { is_fault_of(error, weights, conflicts, required, forbidden) }
 
   for at, (a, b) in conflicts {
     if not (0 <= a < weights.size and 0 <= b < weights.size) { fail :unknown_node(at) }
@@ -172,15 +194,29 @@ fn check_input(weights: [Int], conflicts: [(Int, Int)]) fails InputError {
   // Every total and bound is at most this sum, so none can overflow if it doesn't.
   var sum = 0
   for weight in weights { sum = sum.checked_add(max(weight, 0)) else fail :too_heavy }
+
+  if first_unknown(required, weights.size) is some(node) { fail :unknown_required(node) }
+  if first_unknown(forbidden, weights.size) is some(node) { fail :unknown_forbidden(node) }
+  if required.is_empty() { return }
+
+  is_required = flags_of(weights.size, required)
+  for node in forbidden {
+    if is_required[node] { fail :required_and_forbidden(node) }
+  }
+
+  for (a, b) in conflicts {
+    if is_required[a] and is_required[b] { fail :required_conflict(min(a, b), max(a, b)) }
+  }
+
+  // No total or bound is below this sum, since only a required node's negative weight counts.
+  var debt = 0
+  for node, weight in weights {
+    if is_required[node] { debt = debt.checked_add(min(weight, 0)) else fail :too_heavy }
+  }
 }
 
-// The solver treats a node of no positive weight as gone.
-fn worths_of(weights: [Int]) -> List<Weight> {
-  claim result.size == weights.size
-  claim every node, weight in weights { result[node] == max(weight, 0) }
-  claim result.sum() == positive_total(weights)
-
-  weights.map(weight => Weight(max(weight, 0)))
+fn first_unknown(nodes: [Int], node_count: Size) -> Int? {
+  nodes.first_where(node => not (0 <= node < node_count))
 }
 
 // The budget doesn't count this work.
@@ -195,21 +231,23 @@ fn first_breakdown(graph: Graph, worths: [Weight]) -> Breakdown {
   break_down(graph, proof_only(worths), reduced, edit uncounted_steps)
 }
 
-fn worthless_nodes(weights: [Int]) -> List<Reduction> {
+fn worthless_nodes(weights: [Int], open: [Bool]) -> List<Reduction> {
+  proved require open.size == weights.size
   claim every each in result {
     each.rule == :worthless
       and each.gain == 0
       and each.node < weights.size
       and weights[each.node] <= 0
+      and open[each.node]
   }
 
   claim every node, weight in weights {
-    if weight <= 0 { result.has(Reduction { rule: :worthless, node, gain: 0 }) }
+    if weight <= 0 and open[node] { result.has(Reduction { rule: :worthless, node, gain: 0 }) }
   }
 
   var reductions = List<Reduction>()
   for node, weight in weights {
-    if weight <= 0 {
+    if weight <= 0 and open[node] {
       reductions.push(Reduction { rule: :worthless, node, gain: 0 })
     }
   }
@@ -226,19 +264,47 @@ proof fn room_for_the_whole(graph: Graph, worths: [Weight], conflict_count: Int,
 
 // The claims on `solve` are written in these terms.
 
+pub spec fn is_valid_input(
+  weights: [Int],
+  conflicts: [(Int, Int)],
+  required: [Int],
+  forbidden: [Int],
+) -> Bool {
+  are_pairs_of_nodes(conflicts, weights.size)
+    and positive_total(weights) <= Int.max_value()
+    and are_nodes(required, weights.size)
+    and are_nodes(forbidden, weights.size)
+    and (every node in forbidden { not required.has(node) })
+    and (every (a, b) in conflicts { not (required.has(a) and required.has(b)) })
+    and negative_total(required_weights(weights, required)) >= Int.min_value()
+}
+
 pub spec fn are_pairs_of_nodes(conflicts: [(Int, Int)], node_count: Int) -> Bool {
   every (a, b) in conflicts { 0 <= a < node_count and 0 <= b < node_count and a != b }
 }
 
 pub spec fn positive_total(weights: [Int]) -> Int { weights.sum(weight => max(weight, 0)) }
 
+pub spec fn negative_total(weights: [Int]) -> Int { weights.sum(weight => min(weight, 0)) }
+
 // Whether the input really has the fault that an error names.
-pub spec fn is_fault_of(error: InputError, weights: [Int], conflicts: [(Int, Int)]) -> Bool {
+pub spec fn is_fault_of(
+  error: InputError,
+  weights: [Int],
+  conflicts: [(Int, Int)],
+  required: [Int],
+  forbidden: [Int],
+) -> Bool {
   match error {
     :unknown_node(at) =>
       conflicts.get(at) is some((a, b)) and (min(a, b) < 0 or max(a, b) >= weights.size)
     :self_conflict(at) => conflicts.get(at) is some((a, b)) and a == b
     :too_heavy => positive_total(weights) > Int.max_value()
+      or negative_total(required_weights(weights, required)) < Int.min_value()
+    :unknown_required(node) => required.has(node) and not (0 <= node < weights.size)
+    :unknown_forbidden(node) => forbidden.has(node) and not (0 <= node < weights.size)
+    :required_and_forbidden(node) => required.has(node) and forbidden.has(node)
+    :required_conflict(a, b) => required.has(a) and required.has(b) and do_conflict(conflicts, a, b)
   }
 }
 
@@ -255,6 +321,12 @@ pub spec fn is_selection(nodes: [Size], node_count: Int, conflicts: [(Int, Int)]
   is_ascending(nodes) and (every node in nodes { node < node_count }) and every a in nodes {
     every b in nodes { not do_conflict(conflicts, a, b) }
   }
+}
+
+pub spec fn obeys(nodes: [Size], required: [Int], forbidden: [Int]) -> Bool {
+  (every wanted in required {
+    any node in nodes { node == wanted }
+  }) and every node in nodes { not forbidden.has(node) }
 }
 
 pub spec fn total(weights: [Int], nodes: [Size]) -> Int {

@@ -1,13 +1,15 @@
 import random
-import ./solver/model { Problem, random_problem, ring, small_problem }
+import ./solver/model { Lists, Problem, random_lists, random_problem, ring, small_problem }
 
 // Solves a problem, and checks the rules that don't need its best total.
-fn checked(problem: Problem, budget: Budget = Budget {}) -> Answer {
-  answer = solve(problem.weights, problem.conflicts, budget)
+fn checked(problem: Problem, budget: Budget = Budget {}, lists: Lists = Lists {}) -> Answer {
+  answer = solve(problem.weights, problem.conflicts, budget, lists.required, lists.forbidden)
   expect answer.chosen.is_sorted() and problem.is_conflict_free(answer.chosen)
   expect answer.weight == problem.total(answer.chosen) and answer.weight <= answer.upper_bound
   for node, weight in problem.weights {
-    if weight <= 0 {
+    if lists.required.has(node) {
+      expect answer.chosen.has(node)
+    } else if weight <= 0 or lists.forbidden.has(node) {
       expect not answer.chosen.has(node)
     } else {
       expect not problem.is_conflict_free(answer.chosen + [node])
@@ -15,6 +17,16 @@ fn checked(problem: Problem, budget: Budget = Budget {}) -> Answer {
   }
 
   answer
+}
+
+// A small problem in which about one node in ten has a negative weight.
+fn mixed_problem(seed: Int) -> Problem {
+  var problem = small_problem(seed), rng = random.new(seed)
+  for edit weight in problem.weights {
+    if rng.chance(0.1) { weight = -weight }
+  }
+
+  problem
 }
 
 // Puts two problems side by side, with no conflict between them.
@@ -83,11 +95,7 @@ test "on any budget, the best total is between the weight and the bound" (
   steps: u8,
   bytes: u16,
 ) {
-  var problem = small_problem(seed), rng = random.new(seed)
-  for edit weight in problem.weights {
-    if rng.chance(0.1) { weight = -weight }
-  }
-
+  problem = mixed_problem(seed)
   answer = checked(problem, Budget { steps: 4 * Int(steps), bytes })
   expect answer.weight <= problem.best_total() <= answer.upper_bound
 }
@@ -156,11 +164,7 @@ fn check_reductions(problem: Problem, reductions: [Reduction]) {
 }
 
 test "each listed reduction fits its rule, and none fits what they leave" (seed: Int) {
-  var problem = small_problem(seed), rng = random.new(seed)
-  for edit weight in problem.weights {
-    if rng.chance(0.1) { weight = -weight }
-  }
-
+  problem = mixed_problem(seed)
   check_reductions(problem, solve(problem.weights, problem.conflicts).reductions)
 }
 
@@ -238,4 +242,93 @@ test "steps that one piece doesn't need go to another" {
 test "a generous budget isn't spent on a large piece that one branch solves" {
   answer = solve(List.filled(1001, 1), ring(1001), Budget { steps: 1 << 56, bytes: 1 << 56 })
   expect answer.weight == 500 and answer.is_optimal() and answer.steps < 30_000
+}
+
+const path = Problem { weights: [4, 6, 4, 3], conflicts: [(0, 1), (1, 2), (2, 3)] }
+
+test "a required node is chosen, and a forbidden one isn't" {
+  answer = checked(path, lists: each(Lists { required: [0] }, Lists { forbidden: [1] }))
+  expect answer.chosen == [0, 2] and answer.weight == 8 and answer.is_optimal()
+
+  last = solve(path.weights, path.conflicts, forbidden: [0, 1, 2])
+  expect last.chosen == [3] and last.weight == 3 and last.is_optimal()
+}
+
+test "a required node's weight counts even if it's negative, and only open nodes are reduced" {
+  answer = solve([-5, 9, 2], [(0, 1)], required: [0])
+  expect answer.chosen == [0, 2] and answer.weight == -3 and answer.upper_bound == -3
+  expect answer.reductions == [Reduction { rule: :outweighs, node: 2, gain: 2 }]
+}
+
+test "lists that can't be obeyed are refused" {
+  Problem { weights, conflicts } = path
+  expect solve(weights, conflicts, required: [2, 1]) fails :required_conflict(1, 2)
+  expect solve(weights, conflicts, required: [0], forbidden: [0]) fails :required_and_forbidden(0)
+  expect solve(weights, conflicts, required: [0, 4]) fails :unknown_required(4)
+  expect solve(weights, conflicts, forbidden: [-1]) fails :unknown_forbidden(-1)
+  expect solve([Int.min_value(), -1], [], required: [0, 1]) fails :too_heavy
+  expect solve([Int.min_value(), 5, -1], [], required: [0, 1, 2]) fails :too_heavy
+}
+
+test "forbidding a node doesn't excuse its faults" {
+  expect solve([Int.max_value(), 1], [], forbidden: [0]) fails :too_heavy
+  expect solve([1, 1], [(1, 1)], forbidden: [1]) fails :self_conflict(0)
+}
+
+test "a refusal's message names the nodes" {
+  expect "{InputError.unknown_required(4)}" == "required node 4 doesn't exist"
+  expect "{InputError.unknown_forbidden(-1)}" == "forbidden node -1 doesn't exist"
+  expect "{InputError.required_and_forbidden(0)}" == "node 0 is both required and forbidden"
+  expect "{InputError.required_conflict(1, 2)}" == "required nodes 1 and 2 conflict"
+}
+
+test "required weights may add up to the least Int, and a repeat counts once" {
+  lowest = solve([Int.min_value() + 1, -1, -1], [], required: [0, 1, 0])
+  expect lowest.weight == Int.min_value() and lowest.is_optimal()
+  expect solve([Int.min_value(), Int.max_value()], [], required: [0]).weight == -1
+}
+
+test "the bound and the optimum are those of the selections that obey the lists" (
+  seed: Int,
+  steps: u8,
+) {
+  problem = mixed_problem(seed)
+  lists = random_lists(problem, seed)
+  best = problem.best_obeying(lists)
+  hurried = checked(problem, Budget { steps }, lists)
+  expect hurried.weight <= best <= hurried.upper_bound
+
+  answer = checked(problem, lists: lists)
+  expect answer.weight == best and answer.is_optimal()
+}
+
+test "the order and repetition of the lists make no difference" (seed: Int) {
+  problem = mixed_problem(seed)
+  lists = random_lists(problem, seed)
+  repeated = Lists {
+    required: lists.required.reversed() + lists.required,
+    forbidden: lists.forbidden.reversed() + lists.forbidden,
+  }
+
+  expect checked(problem, lists: repeated) == checked(problem, lists: lists)
+}
+
+test "the reductions are those of the open nodes alone, under the caller's numbers" (seed: Int) {
+  problem = random_problem(seed, 30, 0.1, -2, 20)
+  lists = random_lists(problem, seed)
+  open = List.filled_by(30, node => node).filter(node => problem.is_open(node, lists))
+  alone = solve(
+    open.map(node => problem.weights[node]),
+    problem.conflicts.filter_map(((a, b)) => (Int(try open.find(a)), Int(try open.find(b)))),
+  )
+
+  expect checked(problem, lists: lists).reductions == alone.reductions.map(reduction => Reduction {
+    rule: if reduction.rule is :dominated(winner) {
+      :dominated(open[winner])
+    } else {
+      reduction.rule
+    },
+    node: open[reduction.node],
+    gain: reduction.gain,
+  })
 }

@@ -69,3 +69,52 @@ pub fn Problem.settle(edit self, node: Size, gain: Int) {
   for rival in @rivals(node) { @weights[rival] -= gain }
   @weights[node] = 0
 }
+
+// What a caller asks of a selection, beside the problem itself.
+pub data Lists { required: List<Int> = [], forbidden: List<Int> = [] }
+
+// Lists that a caller may give for this problem, out of order and with repeats.
+pub fn random_lists(problem: Problem, seed: Int) -> Lists {
+  var rng = random.new(seed ^ 1), lists = Lists {}
+  if problem.weights.is_empty() { return lists }
+  for _ in 0..rng.below(4) {
+    node = rng.below(problem.weights.size)
+    if not problem.has_neighbor_in(node, lists.required) { lists.required.push(node) }
+  }
+
+  for _ in 0..rng.below(4) {
+    node = rng.below(problem.weights.size)
+    if not lists.required.has(node) { lists.forbidden.push(node) }
+  }
+
+  lists
+}
+
+pub fn Problem.has_neighbor_in(self, node: Size, others: [Int]) -> Bool {
+  others.any(other => @do_conflict(node, other))
+}
+
+pub fn Problem.is_open(self, node: Size, lists: Lists) -> Bool {
+  not lists.required.has(node)
+    and not lists.forbidden.has(node)
+    and not @has_neighbor_in(node, lists.required)
+}
+
+// Tries every selection that obeys the lists, whatever its nodes weigh.
+pub fn Problem.best_obeying(self, lists: Lists) -> Int {
+  best_obeying_from(self, lists, 0, []) else panic("no selection obeys the lists")
+}
+
+fn best_obeying_from(problem: Problem, lists: Lists, node: Size, chosen: [Int]) -> Int? {
+  if node == problem.weights.size { return chosen.sum(each => problem.weights[each]) }
+  var totals = List<Int?>()
+  if not lists.required.has(node) {
+    totals.push(best_obeying_from(problem, lists, node + 1, chosen))
+  }
+
+  if not lists.forbidden.has(node) and not problem.has_neighbor_in(node, chosen) {
+    totals.push(best_obeying_from(problem, lists, node + 1, chosen + [node]))
+  }
+
+  totals.filter_map(total => total).max()
+}
