@@ -1,33 +1,15 @@
 // Improves a selection by simulated annealing. A heavier first selection lets the search cut more
 // branches, and it's most of what can be done for a piece that's too large to search.
 import random
-import ./best { compare, is_conflict_free, part_of_a_sum, shares, sum_at }
+import ./best { is_conflict_free }
 import ./graph { Graph }
-import ./selection { Weight, is_live_selection, is_problem, nodes_where }
-import ./sums { changing_an_item }
+import ./selection { Weight, is_live_selection, is_problem }
+import ./trial { Trial, cost_fits }
 import ./work { spend }
 
 // A swap that loses this share of the incoming node's weight is accepted about a third of the time
 // in the first sweep. The share then falls evenly toward 0.
 const first_temperature = 0.3
-
-// `costs` has the total weight of each node's chosen neighbors.
-type Trial { is_chosen: List<Bool>, costs: List<Int> }
-
-spec fn Trial.is_of(self, graph: Graph, weights: [Weight]) -> Bool {
-  is_problem(graph, weights)
-    and @is_chosen.size == graph.size()
-    and @costs.size == graph.size()
-    and every node in 0..graph.size() {
-      @costs[node] == true_cost(graph, weights, @is_chosen, node)
-    }
-}
-
-spec fn true_cost(graph: Graph, weights: [Weight], is_chosen: [Bool], node: Size) -> Int {
-  opaque
-
-  sum_at(shares(weights, is_chosen), graph.neighbor_list(node))
-}
 
 // Sweeps over the nodes for about `allowance` steps, and may swap each in for its chosen neighbors.
 // Returns a conflict-free selection, which is usually heavier than `start`.
@@ -42,17 +24,8 @@ pub fn anneal(
   proved require is_live_selection(graph, weights, start)
   claim is_live_selection(graph, weights, result)
 
-  var trial = Trial {
-    is_chosen: List.filled(graph.size(), false),
-    costs: List.filled(graph.size(), 0),
-  }
-
   deadline = steps + allowance
-  for done, node in start {
-    invariant every i in 0..graph.size() { trial.is_chosen[i] == start[..done].has(i) }
-
-    trial.flip(graph, weights, node, edit steps)
-  }
+  var trial = Trial.new(graph, weights, start, edit steps)
 
   // The seed is fixed, so that the same problem always gets the same answer.
   var rng = random.new(0)
@@ -73,88 +46,10 @@ pub fn anneal(
     spend(edit steps, 1 + graph.size())
   }
 
-  nodes_where(graph.size(), node => trial.is_chosen[node])
+  trial.chosen()
 }
 
 // Most losses are so large that they aren't worth drawing a number for.
 fn is_accepted(loss: Int, scale: F64, edit rng: random.Rng) -> Bool {
   loss <= 0 or (F64(loss) < 10.0 * scale and rng.float() < (-F64(loss) / scale).exp())
-}
-
-fn Trial.swap_in(edit self, graph: Graph, weights: [Weight], node: Size, edit steps: Size) {
-  proved require is_conflict_free(graph, @is_chosen)
-    and node < graph.size()
-    and not @is_chosen[node]
-  proved require @is_of(graph, weights)
-  claim @is_of(graph, weights) and is_conflict_free(graph, @is_chosen)
-  claim steps >= old steps
-
-  for seen, neighbor in graph.neighbors(node) {
-    invariant @is_of(graph, weights)
-      and is_conflict_free(graph, @is_chosen)
-      and not @is_chosen[node]
-    invariant every other in graph.neighbors(node)[..seen] { not @is_chosen[other] }
-
-    if @is_chosen[neighbor] { @flip(graph, weights, neighbor, edit steps) }
-  }
-
-  @flip(graph, weights, node, edit steps)
-}
-
-fn Trial.flip(edit self, graph: Graph, weights: [Weight], node: Size, edit steps: Size) {
-  proved require @is_of(graph, weights) and node < graph.size()
-  claim @is_of(graph, weights)
-  claim steps == old steps + graph.degree(node)
-  claim @is_chosen == (old @is_chosen).with_item_at(node, not (old @is_chosen)[node])
-
-  @is_chosen[node] = not @is_chosen[node]
-  change = if @is_chosen[node] { Int(weights[node]) } else { -weights[node] }
-  prove every other in 0..graph.size() {
-    true_cost(graph, weights, @is_chosen, other)
-      == (old @costs)[other] + if graph.has_edge(node, other) { change } else { 0 }
-  } by {
-    flipping(graph, weights, old @is_chosen, node, other)
-  }
-
-  for seen, neighbor in graph.neighbors(node) {
-    invariant every other in 0..graph.size() {
-      @costs[other]
-        == (old @costs)[other] + if graph.neighbors(node)[..seen].has(other) { change } else { 0 }
-    }
-
-    proof cost_fits(graph, weights, @is_chosen, neighbor)
-    @costs[neighbor] += change
-  }
-
-  spend(edit steps, graph.degree(node))
-}
-
-proof fn cost_fits(graph: Graph, weights: [Weight], is_chosen: [Bool], node: Size) {
-  require is_problem(graph, weights)
-  claim 0 <= true_cost(graph, weights, is_chosen, node) <= Int.max_value()
-
-  part_of_a_sum(shares(weights, is_chosen), graph.neighbor_list(node))
-  compare(shares(weights, is_chosen), weights)
-}
-
-// A flip only changes the costs of the node's neighbors.
-proof fn flipping(graph: Graph, weights: [Weight], before: [Bool], node: Size, other: Size) {
-  require weights.size == graph.size(), before.size == graph.size(), node < graph.size()
-  claim true_cost(graph, weights, before.with_item_at(node, not before[node]), other)
-    == true_cost(graph, weights, before, other)
-      + if not graph.has_edge(node, other) {
-        0
-      } else if before[node] {
-        -weights[node]
-      } else {
-        weights[node]
-      }
-
-  after = before.with_item_at(node, not before[node])
-  changing_an_item(
-    shares(weights, before),
-    shares(weights, after),
-    graph.neighbor_list(other),
-    node,
-  )
 }
