@@ -8,6 +8,8 @@ pub module
 must only panic explicitly
 
 import ./solver/best { best, no_list_beats_best, sum_at }
+import ./solver/carry { carry_over }
+import ./solver/changes { changes_between }
 import ./solver/graph { Graph }
 import ./solver/open {
   are_nodes, flags_of, open_flags, open_graph, open_worths, required_total, required_weights,
@@ -24,6 +26,7 @@ import ./solver/search { Breakdown, break_down, parts_add_up, pieces_need_less }
 import ./solver/selection { Weight, completed, is_ascending, is_problem, nodes_where, weight_of }
 import ./solver/work { too_many_steps }
 
+pub type Change = changes.Change
 pub type Reduction = reduce.Reduction
 pub type Rule = reduce.Rule
 
@@ -46,6 +49,11 @@ pub data Answer {
   reductions: List<Reduction>,
   // The steps that the search took.
   steps: Int,
+  // The required nodes, and what could be kept of the previous selection, in ascending order. This
+  // and `changes` are empty if there was no previous selection.
+  carried_over: List<Size> = [],
+  // How `chosen` differs from `carried_over`, in order of each change's lowest node.
+  changes: List<Change> = [],
 }
 
 // If this is false, the answer may still be the best, but the search hasn't shown that it is.
@@ -59,6 +67,7 @@ pub type InputError =
   // These have the nodes that are at fault.
   | unknown_required(Int)
   | unknown_forbidden(Int)
+  | unknown_previous(Int)
   | required_and_forbidden(Size)
   | required_conflict(Size, Size)
 
@@ -70,6 +79,7 @@ InputError is Shown {
       :too_heavy => "the positive weights add up to more than an Int can hold, or the required negative ones to less"
       :unknown_required(node) => "required node {node} doesn't exist"
       :unknown_forbidden(node) => "forbidden node {node} doesn't exist"
+      :unknown_previous(node) => "previous node {node} doesn't exist"
       :required_and_forbidden(node) => "node {node} is both required and forbidden"
       :required_conflict(a, b) => "required nodes {a} and {b} conflict"
     }
@@ -77,18 +87,23 @@ InputError is Shown {
 }
 
 // Node i weighs `weights[i]`, and each conflict is a pair of nodes that can't both be chosen.
-// The `required` nodes are always chosen, and the `forbidden` ones never are.
+// The `required` nodes are always chosen, and the `forbidden` ones never are. `previous` is an
+// earlier selection, which may be stale.
 pub fn solve(
   weights: [Int],
   conflicts: [(Int, Int)],
   budget: Budget = Budget {},
   required: [Int] = [],
   forbidden: [Int] = [],
+  previous: [Int] = [],
 ) -> Answer fails InputError {
   claim terminates
   claim never panics except [too_many_steps, "deep recursion"]
-  claim succeeds == is_valid_input(weights, conflicts, required, forbidden)
-  claim if fails error { is_fault_of(error, weights, conflicts, required, forbidden) }
+  claim succeeds == is_valid_input(weights, conflicts, required, forbidden, previous)
+  claim if fails error {
+    is_fault_of(error, weights, conflicts, required, forbidden, previous)
+  }
+
   claim if succeeds { obeys(result.chosen, required, forbidden) }
   claim if succeeds { is_selection(result.chosen, weights.size, conflicts) }
   claim if succeeds { result.weight == total(weights, result.chosen) }
@@ -151,10 +166,12 @@ pub fn solve(
         + first_breakdown(graph_of_input, worths_of_input).reductions
   }
 
-  check_input(weights, conflicts, required, forbidden)
+  check_input(weights, conflicts, required, forbidden, previous)
   open = open_flags(weights.size, conflicts, required, forbidden)
   graph = open_graph(conflicts, open)
   worths = open_worths(weights, open)
+
+  carried = if previous.is_empty() { none } else { carry_over(graph, worths, previous) }
 
   var breakdown = first_breakdown(graph, worths)
   proof room_for_the_whole(graph, worths, conflicts.size, budget)
@@ -176,13 +193,26 @@ pub fn solve(
     upper_bound: required_weight + breakdown.bound(),
     reductions,
     steps,
+    carried_over: if carried is some(nodes) { with_required(nodes, is_required) } else { [] },
+    changes: if carried is some(nodes) {
+      changes_between(graph, worths, nodes, chosen)
+    } else {
+      []
+    },
   }
 }
 
-fn check_input(weights: [Int], conflicts: [(Int, Int)], required: [Int], forbidden: [Int])
-    fails InputError {
-  claim succeeds == is_valid_input(weights, conflicts, required, forbidden)
-  claim if fails error { is_fault_of(error, weights, conflicts, required, forbidden) }
+fn check_input(
+  weights: [Int],
+  conflicts: [(Int, Int)],
+  required: [Int],
+  forbidden: [Int],
+  previous: [Int],
+) fails InputError {
+  claim succeeds == is_valid_input(weights, conflicts, required, forbidden, previous)
+  claim if fails error {
+    is_fault_of(error, weights, conflicts, required, forbidden, previous)
+  }
 
   for at, (a, b) in conflicts {
     if not (0 <= a < weights.size and 0 <= b < weights.size) { fail :unknown_node(at) }
@@ -197,6 +227,7 @@ fn check_input(weights: [Int], conflicts: [(Int, Int)], required: [Int], forbidd
 
   if first_unknown(required, weights.size) is some(node) { fail :unknown_required(node) }
   if first_unknown(forbidden, weights.size) is some(node) { fail :unknown_forbidden(node) }
+  if first_unknown(previous, weights.size) is some(node) { fail :unknown_previous(node) }
   if required.is_empty() { return }
 
   is_required = flags_of(weights.size, required)
@@ -269,11 +300,13 @@ pub spec fn is_valid_input(
   conflicts: [(Int, Int)],
   required: [Int],
   forbidden: [Int],
+  previous: [Int],
 ) -> Bool {
   are_pairs_of_nodes(conflicts, weights.size)
     and positive_total(weights) <= Int.max_value()
     and are_nodes(required, weights.size)
     and are_nodes(forbidden, weights.size)
+    and are_nodes(previous, weights.size)
     and (every node in forbidden { not required.has(node) })
     and (every (a, b) in conflicts { not (required.has(a) and required.has(b)) })
     and negative_total(required_weights(weights, required)) >= Int.min_value()
@@ -294,6 +327,7 @@ pub spec fn is_fault_of(
   conflicts: [(Int, Int)],
   required: [Int],
   forbidden: [Int],
+  previous: [Int],
 ) -> Bool {
   match error {
     :unknown_node(at) =>
@@ -303,6 +337,7 @@ pub spec fn is_fault_of(
       or negative_total(required_weights(weights, required)) < Int.min_value()
     :unknown_required(node) => required.has(node) and not (0 <= node < weights.size)
     :unknown_forbidden(node) => forbidden.has(node) and not (0 <= node < weights.size)
+    :unknown_previous(node) => previous.has(node) and not (0 <= node < weights.size)
     :required_and_forbidden(node) => required.has(node) and forbidden.has(node)
     :required_conflict(a, b) => required.has(a) and required.has(b) and do_conflict(conflicts, a, b)
   }

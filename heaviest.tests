@@ -1,9 +1,13 @@
 import random
-import ./solver/model { Lists, Problem, random_lists, random_problem, ring, small_problem }
+import ./solver/model {
+  Lists, Problem, random_lists, random_problem, ring, small_problem, with_random_previous,
+}
 
 // Solves a problem, and checks the rules that don't need its best total.
 fn checked(problem: Problem, budget: Budget = Budget {}, lists: Lists = Lists {}) -> Answer {
-  answer = solve(problem.weights, problem.conflicts, budget, lists.required, lists.forbidden)
+  answer = solve(
+    problem.weights, problem.conflicts, budget, lists.required, lists.forbidden, lists.previous,
+  )
   expect answer.chosen.is_sorted() and problem.is_conflict_free(answer.chosen)
   expect answer.weight == problem.total(answer.chosen) and answer.weight <= answer.upper_bound
   for node, weight in problem.weights {
@@ -16,7 +20,23 @@ fn checked(problem: Problem, budget: Budget = Budget {}, lists: Lists = Lists {}
     }
   }
 
+  if lists.previous.is_empty() {
+    expect answer.carried_over.is_empty() and answer.changes.is_empty()
+  } else {
+    check_changes(problem, lists, answer)
+  }
+
   answer
+}
+
+fn check_changes(problem: Problem, lists: Lists, answer: Answer) {
+  carried = problem.carried_over(lists)
+  expect answer.carried_over == carried
+  expect answer.changes == problem.moved_groups(carried, answer.chosen).map(group => {
+    added = group.filter(node => answer.chosen.has(node))
+    dropped = group.filter(node => carried.has(node))
+    Change { added, dropped, gain: problem.total(added) - problem.total(dropped) }
+  })
 }
 
 // A small problem in which about one node in ten has a negative weight.
@@ -266,6 +286,7 @@ test "lists that can't be obeyed are refused" {
   expect solve(weights, conflicts, required: [0], forbidden: [0]) fails :required_and_forbidden(0)
   expect solve(weights, conflicts, required: [0, 4]) fails :unknown_required(4)
   expect solve(weights, conflicts, forbidden: [-1]) fails :unknown_forbidden(-1)
+  expect solve(weights, conflicts, previous: [4]) fails :unknown_previous(4)
   expect solve([Int.min_value(), -1], [], required: [0, 1]) fails :too_heavy
   expect solve([Int.min_value(), 5, -1], [], required: [0, 1, 2]) fails :too_heavy
 }
@@ -278,6 +299,7 @@ test "forbidding a node doesn't excuse its faults" {
 test "a refusal's message names the nodes" {
   expect "{InputError.unknown_required(4)}" == "required node 4 doesn't exist"
   expect "{InputError.unknown_forbidden(-1)}" == "forbidden node -1 doesn't exist"
+  expect "{InputError.unknown_previous(4)}" == "previous node 4 doesn't exist"
   expect "{InputError.required_and_forbidden(0)}" == "node 0 is both required and forbidden"
   expect "{InputError.required_conflict(1, 2)}" == "required nodes 1 and 2 conflict"
 }
@@ -293,7 +315,8 @@ test "the bound and the optimum are those of the selections that obey the lists"
   steps: u8,
 ) {
   problem = mixed_problem(seed)
-  lists = random_lists(problem, seed)
+  pins = random_lists(problem, seed)
+  lists = each(pins, with_random_previous(problem, pins, seed))
   best = problem.best_obeying(lists)
   hurried = checked(problem, Budget { steps }, lists)
   expect hurried.weight <= best <= hurried.upper_bound
@@ -304,10 +327,11 @@ test "the bound and the optimum are those of the selections that obey the lists"
 
 test "the order and repetition of the lists make no difference" (seed: Int) {
   problem = mixed_problem(seed)
-  lists = random_lists(problem, seed)
+  lists = with_random_previous(problem, random_lists(problem, seed), seed)
   repeated = Lists {
     required: lists.required.reversed() + lists.required,
     forbidden: lists.forbidden.reversed() + lists.forbidden,
+    previous: lists.previous.reversed() + lists.previous,
   }
 
   expect checked(problem, lists: repeated) == checked(problem, lists: lists)
@@ -331,4 +355,30 @@ test "the reductions are those of the open nodes alone, under the caller's numbe
     node: open[reduction.node],
     gain: reduction.gain,
   })
+}
+
+test "a stale selection is carried over heaviest first, and the changes are listed" {
+  answer = solve([5, 7, 5, 0, 3, 2], [(0, 1), (1, 2)], forbidden: [4], previous: [4, 3, 2, 1, 0, 0])
+  expect answer.carried_over == [1]
+  expect answer.chosen == [0, 2, 5] and answer.weight == 12 and answer.is_optimal()
+  expect answer.changes == [
+    Change { added: [0, 2], dropped: [1], gain: 3 },
+    Change { added: [5], dropped: [], gain: 2 },
+  ]
+}
+
+test "of two previous nodes that tie and conflict, the lower is carried over" {
+  expect solve([3, 3], [(0, 1)], previous: [1, 0]).carried_over == [0]
+}
+
+test "a previous selection counts as given, even if only the required nodes are carried over" {
+  answer = solve(path.weights, path.conflicts, required: [0], previous: [1])
+  expect answer.carried_over == [0]
+  expect answer.changes == [Change { added: [2], dropped: [], gain: 4 }]
+}
+
+test "an answer can be passed back as it is" {
+  first = solve(path.weights, path.conflicts)
+  second = solve(path.weights, path.conflicts, previous: first.chosen)
+  expect second.carried_over == first.chosen and second.changes.is_empty()
 }

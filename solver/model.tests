@@ -71,7 +71,7 @@ pub fn Problem.settle(edit self, node: Size, gain: Int) {
 }
 
 // What a caller asks of a selection, beside the problem itself.
-pub data Lists { required: List<Int> = [], forbidden: List<Int> = [] }
+pub data Lists { required: List<Int> = [], forbidden: List<Int> = [], previous: List<Int> = [] }
 
 // Lists that a caller may give for this problem, out of order and with repeats.
 pub fn random_lists(problem: Problem, seed: Int) -> Lists {
@@ -117,4 +117,36 @@ fn best_obeying_from(problem: Problem, lists: Lists, node: Size, chosen: [Int]) 
   }
 
   totals.filter_map(total => total).max()
+}
+
+// The same lists, and a previous selection that may have conflicts, repeats and any kind of node.
+pub fn with_random_previous(problem: Problem, lists: Lists, seed: Int) -> Lists {
+  var rng = random.new(seed ^ 2)
+  size = problem.weights.size
+  Lists { ..lists, previous: List.filled_by(rng.below(2 * size + 1), _ => rng.below(size)) }
+}
+
+pub fn Problem.carried_over(self, lists: Lists) -> List<Size> {
+  var kept = copy lists.required
+  for node in lists.previous.sorted_by(node => (-@weights[node], node)) {
+    if @is_open(node, lists) and @weights[node] > 0 and not @has_neighbor_in(node, kept) {
+      kept.push(node)
+    }
+  }
+
+  @nodes().filter(node => kept.has(node))
+}
+
+pub fn Problem.nodes(self) -> List<Size> { List.filled_by(@weights.size, node => node) }
+
+// The nodes that are in just one of two selections, in groups that conflicts connect.
+pub fn Problem.moved_groups(self, before: [Size], after: [Size]) -> List<List<Size>> {
+  var groups = List<List<Size>>()
+  for node in @nodes().filter(node => before.has(node) != after.has(node)) {
+    touched = groups.filter(group => group.any(other => @do_conflict(node, other)))
+    groups.retain(group => not touched.has(group))
+    groups.push((touched.flat_map(group => group) + [node]).sorted())
+  }
+
+  groups.sorted()
 }

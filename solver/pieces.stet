@@ -118,7 +118,7 @@ pub fn split(graph: Graph, weights: [Weight], edit steps: Size) -> List<Piece> {
 }
 
 // Removes `first` and the live nodes that it's connected to, and returns them in order.
-fn remove_connected(
+pub fn remove_connected(
   graph: Graph,
   edit weights: List<Weight>,
   first: Size,
