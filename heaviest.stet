@@ -24,6 +24,7 @@ import ./solver/room { branch_bytes, fewer_bytes, is_roomy, live_count, nested_b
 import ./solver/schedule { improve }
 import ./solver/search { Breakdown, break_down, parts_add_up, pieces_need_less }
 import ./solver/selection { Weight, completed, is_ascending, is_problem, nodes_where, weight_of }
+import ./solver/steady { steadied }
 import ./solver/work { too_many_steps }
 
 pub type Change = changes.Change
@@ -88,7 +89,8 @@ InputError is Shown {
 
 // Node i weighs `weights[i]`, and each conflict is a pair of nodes that can't both be chosen.
 // The `required` nodes are always chosen, and the `forbidden` ones never are. `previous` is an
-// earlier selection, which may be stale.
+// earlier selection, which may be stale. The answer only moves away from it where that gains
+// weight.
 pub fn solve(
   weights: [Int],
   conflicts: [(Int, Int)],
@@ -178,7 +180,8 @@ pub fn solve(
   proof pieces_need_less(graph, breakdown, 0, budget.bytes)
   steps = improve(edit breakdown.parts, budget.steps, budget.bytes)
 
-  chosen = completed(graph, worths, breakdown.selection(graph))
+  var chosen = completed(graph, worths, breakdown.selection(graph))
+  if carried is some(nodes) { chosen = steadied(graph, worths, nodes, chosen) }
   proof parts_add_up(breakdown.parts)
 
   reductions = worthless_nodes(weights, open) + breakdown.reductions

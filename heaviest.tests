@@ -31,7 +31,7 @@ fn checked(problem: Problem, budget: Budget = Budget {}, lists: Lists = Lists {}
 
 fn check_changes(problem: Problem, lists: Lists, answer: Answer) {
   carried = problem.carried_over(lists)
-  expect answer.carried_over == carried
+  expect answer.carried_over == carried and problem.moves_only_for_gain(carried, answer.chosen)
   expect answer.changes == problem.moved_groups(carried, answer.chosen).map(group => {
     added = group.filter(node => answer.chosen.has(node))
     dropped = group.filter(node => carried.has(node))
@@ -381,4 +381,25 @@ test "an answer can be passed back as it is" {
   first = solve(path.weights, path.conflicts)
   second = solve(path.weights, path.conflicts, previous: first.chosen)
   expect second.carried_over == first.chosen and second.changes.is_empty()
+}
+
+test "of two equally good answers, the previous one stays" {
+  problem = Problem { weights: [2, 4, 2, 1, 5], conflicts: [(0, 1), (1, 2), (3, 4)] }
+  kept: List<Size> = each([0, 2], [1])
+  answer = checked(problem, lists: Lists { previous: (kept + [3]).map(node => Int(node)) })
+  expect answer.chosen == kept + [4] and answer.weight == 9 and answer.is_optimal()
+  expect answer.changes == [Change { added: [4], dropped: [3], gain: 4 }]
+}
+
+test "each best selection of a ring comes back unchanged" {
+  first = each(0..5)
+  previous = [first, (first + 2) % 5]
+  answer = solve([3, 3, 3, 3, 3], ring(5), each(Budget { steps: 0 }, Budget {}), previous: previous)
+  expect answer.chosen == previous.sorted() and answer.changes.is_empty()
+}
+
+test "a change that gains drops no node for nothing" {
+  answer = solve([3, 3, 3, 3, 7], ring(5), each(Budget { steps: 0 }, Budget {}), previous: [0, 2])
+  expect answer.chosen == [2, 4] and answer.weight == 10
+  expect answer.changes == [Change { added: [4], dropped: [0], gain: 4 }]
 }

@@ -150,3 +150,15 @@ pub fn Problem.moved_groups(self, before: [Size], after: [Size]) -> List<List<Si
 
   groups.sorted()
 }
+
+// Whether every change gains, and every dropped node weighs less than its chosen neighbors.
+pub fn Problem.moves_only_for_gain(self, before: [Size], after: [Size]) -> Bool {
+  @moved_groups(before, after).all(
+    group => @total(group.filter(node => after.has(node)))
+      > @total(group.filter(node => before.has(node)))
+  )
+    and before.all(
+      node => after.has(node)
+        or @weights[node] < @total(after.filter(other => @do_conflict(node, other)))
+    )
+}
