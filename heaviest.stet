@@ -8,7 +8,7 @@ pub module
 must only panic explicitly
 
 import ./solver/best { best, no_list_beats_best, sum_at }
-import ./solver/carry { carry_over }
+import ./solver/carry { carry_over, with_swaps }
 import ./solver/changes { changes_between }
 import ./solver/graph { Graph }
 import ./solver/open {
@@ -181,7 +181,12 @@ pub fn solve(
   steps = improve(edit breakdown.parts, budget.steps, budget.bytes)
 
   var chosen = completed(graph, worths, breakdown.selection(graph))
-  if carried is some(nodes) { chosen = steadied(graph, worths, nodes, chosen) }
+  if carried is some(nodes) {
+    start = with_swaps(graph, worths, nodes)
+    if weight_of(worths, start) >= weight_of(worths, chosen) { chosen = start }
+    chosen = steadied(graph, worths, nodes, chosen)
+  }
+
   proof parts_add_up(breakdown.parts)
 
   reductions = worthless_nodes(weights, open) + breakdown.reductions

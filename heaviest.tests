@@ -32,6 +32,11 @@ fn checked(problem: Problem, budget: Budget = Budget {}, lists: Lists = Lists {}
 fn check_changes(problem: Problem, lists: Lists, answer: Answer) {
   carried = problem.carried_over(lists)
   expect answer.carried_over == carried and problem.moves_only_for_gain(carried, answer.chosen)
+  for node in problem.nodes().filter(node => problem.is_open(node, lists)) {
+    others = carried.filter(other => other != node and not problem.do_conflict(node, other))
+    expect answer.weight >= problem.total(others + [node])
+  }
+
   expect answer.changes == problem.moved_groups(carried, answer.chosen).map(group => {
     added = group.filter(node => answer.chosen.has(node))
     dropped = group.filter(node => carried.has(node))
@@ -402,4 +407,23 @@ test "a change that gains drops no node for nothing" {
   answer = solve([3, 3, 3, 3, 7], ring(5), each(Budget { steps: 0 }, Budget {}), previous: [0, 2])
   expect answer.chosen == [2, 4] and answer.weight == 10
   expect answer.changes == [Change { added: [4], dropped: [0], gain: 4 }]
+}
+
+test "with no steps, a new node is swapped in if it outweighs the chosen ones beside it" {
+  var problem = random_problem(each(0..3), 60, 0.1, 50, 100)
+  first = solve(problem.weights, problem.conflicts)
+  problem.weights.push(problem.total(first.chosen.filter(node => node < 40)) + 1)
+  for node in 0..40 { problem.conflicts.push((60, node)) }
+
+  lists = Lists { previous: first.chosen.map(node => Int(node)) }
+  expect checked(problem, Budget { steps: 0 }, lists).weight > first.weight
+}
+
+test "an answer that's passed back after an edit keeps the rules, on any budget" (seed: Int) {
+  var problem = random_problem(seed, 30, 0.2, 1, 6), rng = random.new(seed)
+  previous = solve(problem.weights, problem.conflicts).chosen.map(node => Int(node))
+  for _ in 0..2 { problem.weights[rng.below(30)] = rng.between(-1, 20) }
+
+  steps = [0, 500, 5_000][rng.below(3)]
+  _ = checked(problem, Budget { steps }, Lists { ..random_lists(problem, seed), previous })
 }
