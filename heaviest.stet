@@ -8,7 +8,7 @@ pub module
 must only panic explicitly
 
 import ./solver/best { best, no_list_beats_best, sum_at }
-import ./solver/carry { carry_over, with_swaps }
+import ./solver/carry { carry_over, start_from, with_swaps }
 import ./solver/changes { changes_between }
 import ./solver/graph { Graph }
 import ./solver/open {
@@ -176,13 +176,14 @@ pub fn solve(
   carried = if previous.is_empty() { none } else { carry_over(graph, worths, previous) }
 
   var breakdown = first_breakdown(graph, worths)
+  start = if carried is some(nodes) { with_swaps(graph, worths, nodes) } else { [] }
+  if carried is not none { start_from(edit breakdown, graph, worths, start) }
   proof room_for_the_whole(graph, worths, conflicts.size, budget)
   proof pieces_need_less(graph, breakdown, 0, budget.bytes)
   steps = improve(edit breakdown.parts, budget.steps, budget.bytes)
 
   var chosen = completed(graph, worths, breakdown.selection(graph))
   if carried is some(nodes) {
-    start = with_swaps(graph, worths, nodes)
     if weight_of(worths, start) >= weight_of(worths, chosen) { chosen = start }
     chosen = steadied(graph, worths, nodes, chosen)
   }

@@ -427,3 +427,10 @@ test "an answer that's passed back after an edit keeps the rules, on any budget"
   steps = [0, 500, 5_000][rng.below(3)]
   _ = checked(problem, Budget { steps }, Lists { ..random_lists(problem, seed), previous })
 }
+
+test "a search that starts from the optimum needs fewer steps to prove it" {
+  problem = random_problem(each(0..3), 50, 0.15, 50, 100)
+  first = solve(problem.weights, problem.conflicts)
+  second = solve(problem.weights, problem.conflicts, previous: first.chosen)
+  expect second.is_optimal() and second.chosen == first.chosen and second.steps < first.steps
+}

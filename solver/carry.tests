@@ -1,3 +1,8 @@
+import ./model { Problem, random_problem, ring }
+import ./reduce { reduce }
+import ./search { break_down }
+import ./selection { weight_of }
+
 test "the swap that gains most goes first" {
   // Swapping node 1 in would gain 4, and would then keep out node 2, which gains 5.
   graph = Graph.new(4, [(0, 1), (1, 2), (2, 3)])
@@ -6,4 +11,29 @@ test "the swap that gains most goes first" {
 
 test "a swap that only ties isn't made" {
   expect with_swaps(Graph.new(2, [(0, 1)]), [4, 4], [1]) == [1]
+}
+
+// What the search would answer if it never improved on the pieces that `start` gives it.
+fn starting_weight(problem: Problem, start: [Size]) -> Int {
+  graph = Graph.new(problem.weights.size, problem.conflicts)
+  weights = problem.weights.map(weight => Weight(weight))
+  var steps: Size = 0
+  reduced = reduce(graph, weights, edit steps)
+  var breakdown = break_down(graph, proof_only(weights), reduced, edit steps)
+  start_from(edit breakdown, graph, weights, start)
+  weight_of(weights, breakdown.selection(graph))
+}
+
+test "the pieces start with all of a selection's weight, whatever the reductions removed" (
+  seed: Int,
+) {
+  problem = random_problem(seed, 20, 0.2, 1, 4)
+  start = first_fit(Graph.new(20, problem.conflicts), problem.nodes())
+  expect starting_weight(problem, start) >= problem.total(start)
+}
+
+test "a dominated node hands its place to the one that dominates it" {
+  // Node 5 is a twin of node 0, so one of them is dropped.
+  problem = Problem { weights: List.filled(6, 3), conflicts: ring(5) + [(5, 0), (5, 1), (5, 4)] }
+  expect starting_weight(problem, [each(0, 5), 2]) == 6
 }
