@@ -180,7 +180,7 @@ pub fn solve(
   if carried is not none { start_from(edit breakdown, graph, worths, start) }
   proof room_for_the_whole(graph, worths, conflicts.size, budget)
   proof pieces_need_less(graph, breakdown, 0, budget.bytes)
-  steps = improve(edit breakdown.parts, budget.steps, budget.bytes)
+  steps = improve(edit breakdown.parts, budget.steps, budget.bytes, is_warm: carried is not none)
 
   var chosen = completed(graph, worths, breakdown.selection(graph))
   if carried is some(nodes) {

@@ -434,3 +434,19 @@ test "a search that starts from the optimum needs fewer steps to prove it" {
   second = solve(problem.weights, problem.conflicts, previous: first.chosen)
   expect second.is_optimal() and second.chosen == first.chosen and second.steps < first.steps
 }
+
+test "a short search improves on the answer of a longer one, where it can in places" {
+  // A ring in which each node conflicts with a few of those that are near it.
+  var rng = random.new(each(0..3)), conflicts = List<(Int, Int)>()
+  weights = List.filled_by(600, _ => rng.between(50, 100))
+  for node in 0..600 {
+    for _ in 0..4 { conflicts.push((node, (node + rng.between(1, 12)) % 600)) }
+  }
+
+  var answer = solve(weights, conflicts, Budget { steps: 200_000, bytes: 0 })
+  for _ in 0..2 {
+    next = solve(weights, conflicts, Budget { steps: 50_000, bytes: 0 }, previous: answer.chosen)
+    expect next.weight > answer.weight
+    answer = next
+  }
+}

@@ -2,14 +2,16 @@
 import ./anneal { anneal }
 import ./search { Meter, Progress, are_roomy, entries_of, parts_add_up, pieces_of }
 import ./selection { greedy }
+import ./steady { with_gaining_changes }
 
 // These limits are in passes over a piece's graph. They keep a generous budget from being spent on
 // annealing a large piece that a few branches would solve.
 const trial_passes = 10
 const max_annealing_passes = 1000
 
-// Improves the pieces, which come smallest first, and returns the steps that it took.
-pub fn improve(edit parts: List<Progress>, max_steps: Size, max_bytes: Size) -> Int {
+// Improves the pieces, which come smallest first, and returns the steps that it took. `is_warm`
+// says that they start from a previous selection.
+pub fn improve(edit parts: List<Progress>, max_steps: Size, max_bytes: Size, is_warm: Bool) -> Int {
   proved require entries_of(parts) <= Size.largest()
   claim pieces_of(parts) == pieces_of(old parts)
   claim if are_roomy(old parts, 0, max_bytes) { count_unsolved(parts) == 0 or result >= max_steps }
@@ -19,7 +21,7 @@ pub fn improve(edit parts: List<Progress>, max_steps: Size, max_bytes: Size) -> 
   var meter = Meter { deadline: 0, room: max_bytes }
   trial_steps = trial_passes * unsolved_entries(parts)
   if trial_steps <= max_steps / 10 { branch_in_turn(edit parts, trial_steps, edit meter) }
-  anneal_in_turn(edit parts, max(max_steps - meter.steps, 0) / 2, edit meter.steps)
+  anneal_in_turn(edit parts, max(max_steps - meter.steps, 0) / 2, is_warm, edit meter.steps)
 
   var unsolved = count_unsolved(parts)
   while unsolved > 0 and meter.steps < max_steps {
@@ -39,7 +41,7 @@ pub fn improve(edit parts: List<Progress>, max_steps: Size, max_bytes: Size) -> 
 
 // Each unsolved piece gets the same number of passes over its graph, except that a small piece is
 // quicker to search than to anneal for long, so it gets at most one for each of its nodes.
-fn anneal_in_turn(edit parts: List<Progress>, max_steps: Size, edit steps: Size) {
+fn anneal_in_turn(edit parts: List<Progress>, max_steps: Size, is_warm: Bool, edit steps: Size) {
   proved require entries_of(parts) <= Size.largest()
   claim pieces_of(parts) == pieces_of(old parts)
 
@@ -50,7 +52,14 @@ fn anneal_in_turn(edit parts: List<Progress>, max_steps: Size, edit steps: Size)
     passes = min(max_steps / entries, min(part.piece.graph.size(), max_annealing_passes))
     prove part.piece.graph.entry_count <= entries and passes * entries <= max_steps
     allowance = passes * part.piece.graph.entry_count
-    part.offer(anneal(part.piece.graph, part.piece.weights, part.chosen, allowance, edit steps))
+    var annealed = anneal(part.piece.graph, part.piece.weights, part.chosen, allowance, edit steps)
+
+    // Annealing seldom beats a previous selection as a whole, but it often does in places.
+    if is_warm {
+      annealed = with_gaining_changes(part.piece.graph, part.piece.weights, part.chosen, annealed)
+    }
+
+    part.offer(annealed)
   }
 }
 

@@ -56,7 +56,7 @@ fn with_nodes_put_back(
 }
 
 // Makes just those of the changes from `before` to `after` that gain weight.
-fn with_gaining_changes(
+pub fn with_gaining_changes(
   graph: Graph,
   weights: [Weight],
   before: [Size],
