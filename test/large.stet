@@ -1,5 +1,5 @@
 // Solves large problems of several shapes, checks each answer, and prints how it went.
-import heaviest { Answer }
+import heaviest { Answer, Budget }
 import random
 
 data Problem { weights: List<Int>, conflicts: List<(Int, Int)> }
@@ -68,11 +68,14 @@ fn labels(count: Size, side: Size) -> Problem {
   with_weights(count, conflicts)
 }
 
-fn keeps_the_rules(problem: Problem, answer: Answer) -> Bool {
+fn keeps_the_rules(problem: Problem, answer: Answer, forbidden: [Int] = []) -> Bool {
   var is_chosen = List.filled(problem.weights.size, false)
   for node in answer.chosen { is_chosen[node] = true }
 
+  if forbidden.any(node => is_chosen[node]) { return false }
+
   var is_explained = copy is_chosen
+  for node in forbidden { is_explained[node] = true }
   for (a, b) in problem.conflicts {
     if is_chosen[a] and is_chosen[b] { return false }
     if is_chosen[a] { is_explained[b] = true }
@@ -98,6 +101,70 @@ fn run(name: Str, problem: Problem, least_percent: Int) {
   }
 }
 
+// Solves an edited problem from a previous selection, and checks that every change gains.
+fn run_again(
+  name: Str,
+  problem: Problem,
+  budget: Budget,
+  previous: [Int],
+  required: [Int] = [],
+  forbidden: [Int] = [],
+) -> Answer {
+  start = Clock.monotonic()
+  answer = heaviest.solve(problem.weights, problem.conflicts, budget, required, forbidden, previous)
+  elapsed = Clock.monotonic() - start
+  Console.print(
+    "{name}: {answer.weight} of at most {answer.upper_bound}, {answer.changes.size} changes, {elapsed.ms()} ms"
+  )
+
+  if not keeps_the_rules(problem, answer, forbidden)
+      or not Set.of(answer.chosen.map(node => Int(node))).has_all(Set.of(required)) {
+    panic("{name}: the answer breaks a rule")
+  }
+
+  gain = answer.weight - answer.carried_over.sum(node => problem.weights[node])
+  if answer.changes.any(change => change.gain <= 0)
+      or answer.changes.sum(change => change.gain) != gain {
+    panic("{name}: the changes don't all gain, or don't add up")
+  }
+
+  answer
+}
+
+fn edit_a_crowded_map() {
+  var map = labels(4_000, 480)
+  first = heaviest.solve(map.weights, map.conflicts)
+  if first.is_optimal() { panic("the map is no longer too crowded to finish") }
+
+  hidden = List.filled_by(4_000, node => node).filter(node => not first.chosen.has(node))[0]
+  without = run_again("a hidden label withdrawn", map, Budget {}, first.chosen, forbidden: [hidden])
+  if without.carried_over != first.chosen { panic("withdrawing a hidden label lost a shown one") }
+
+  rivals = List.filled_by(40, i => 100 * i)
+  map.weights.push(
+    50 + rivals.filter(node => first.chosen.has(node)).sum(node => map.weights[node])
+  )
+  for node in rivals { map.conflicts.push((4_000, node)) }
+  added = run_again("a heavy label added", map, Budget { steps: 0 }, first.chosen)
+  if added.weight < first.weight + 50 { panic("the new label wasn't swapped in") }
+}
+
+// Requires and forbids some of the first answer's nodes, and then starts from the stalest
+// selection.
+fn edit_at_size(name: Str, problem: Problem) {
+  budget = Budget { steps: 0 }
+  chosen = heaviest.solve(problem.weights, problem.conflicts, budget).chosen
+  required = chosen.filter(node => node % 10 == 1)
+  forbidden = chosen.filter(node => node % 10 == 2)
+  _ = run_again("{name}, edited", problem, budget, chosen, required, forbidden)
+  _ = run_again(
+    "{name}, from every node",
+    problem,
+    budget,
+    List.filled_by(problem.weights.size, node => node),
+  )
+}
+
 fn main() {
   run("tree of 1,000,000", tree(1_000_000), 100)
   run("star of 1,000,000", star(1_000_000), 100)
@@ -116,4 +183,9 @@ fn main() {
   run("300 nodes, 600 edges", scattered(300, 600), 100)
   run("1,000 nodes, 1,000,000 edges", scattered(1_000, 1_000_000), 20)
   run("1,000,000 nodes, 3,000,000 edges", scattered(1_000_000, 3_000_000), 83)
+
+  edit_a_crowded_map()
+  edit_at_size("star of 1,000,000", star(1_000_000))
+  edit_at_size("ring of 1,000,001", rings(1, 1_000_001))
+  edit_at_size("100,000 packed labels", labels(100_000, 2_000))
 }
