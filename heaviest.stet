@@ -5,15 +5,20 @@
 
 pub module
 
+part proofs/heaviest
+
 must only panic explicitly
 
-import ./solver/best { best, no_list_beats_best, sum_at }
-import ./solver/carry { carry_over, start_from, with_swaps }
-import ./solver/changes { changes_between }
+import ./solver/best { best, compare, no_list_beats_best, sum_at }
+import ./solver/blend { drops_only_lighter, each_change_gains }
+import ./solver/carry {
+  carry_over, goes_before, is_carried_over, matches_any_swap, start_from, with_swaps,
+}
+import ./solver/changes { are_changes, changes_between, is_change }
 import ./solver/graph { Graph }
 import ./solver/open {
-  are_nodes, flags_of, open_flags, open_graph, open_worths, required_total, required_weights,
-  with_required,
+  is_open, is_with_required, negative_total, open_flags, open_graph, open_worths, required_total,
+  required_weights, with_required,
 }
 import ./solver/record {
   a_true_record_keeps_best, after_worthless, gains, has_no_easy_node, is_true_record, keeps_best,
@@ -23,8 +28,13 @@ import ./solver/reduce
 import ./solver/room { branch_bytes, fewer_bytes, is_roomy, live_count, nested_bytes }
 import ./solver/schedule { improve }
 import ./solver/search { Breakdown, break_down, parts_add_up, pieces_need_less }
-import ./solver/selection { Weight, completed, is_ascending, is_problem, nodes_where, weight_of }
+import ./solver/selection {
+  Weight, are_nodes, completed, flags_of, is_ascending, is_complete, is_live_selection, is_problem,
+  weight_of,
+}
 import ./solver/steady { steadied }
+import ./solver/sums { all_of_a_sum }
+import ./solver/trial { weight_against }
 import ./solver/work { too_many_steps }
 
 pub type Change = changes.Change
@@ -112,12 +122,7 @@ pub fn solve(
 
   // Every rejected node of positive weight that isn't forbidden has a chosen neighbor.
   claim if succeeds {
-    every node, weight in weights {
-      weight <= 0
-        or forbidden.has(node)
-        or result.chosen.has(node)
-        or any other in result.chosen { do_conflict(conflicts, node, other) }
-    }
+    explains_each_rejection(weights, conflicts, forbidden, result.chosen)
   }
 
   // A node of no positive weight is never chosen, unless it's required.
@@ -168,47 +173,166 @@ pub fn solve(
         + first_breakdown(graph_of_input, worths_of_input).reductions
   }
 
+  // The previous selection is carried over by its rule, and the changes from it are all listed.
+  claim if succeeds {
+    if previous.is_empty() {
+      result.carried_over.is_empty() and result.changes.is_empty()
+    } else {
+      is_selection(result.carried_over, weights.size, conflicts)
+        and is_what_carries_over(
+          weights, conflicts, required, forbidden, previous, result.carried_over,
+        )
+        and are_changes(graph_of_input, weights, result.carried_over, result.chosen, result.changes)
+    }
+  }
+
+  // Nothing moves for nothing.
+  claim if succeeds and not previous.is_empty() {
+    (every change in result.changes { change.gain > 0 })
+      and drops_only_lighter(graph_of_input, weights, result.carried_over, result.chosen)
+      and result.weight >= total(weights, result.carried_over)
+  }
+
+  // The answer weighs as much as swapping any one open node into the carried-over selection would.
+  claim if succeeds and not previous.is_empty() {
+    every node, weight in weights {
+      if is_open(conflicts, required, forbidden, node) and not result.carried_over.has(node) {
+        result.weight
+          >= total(weights, result.carried_over)
+            + weight
+            - weight_against(graph_of_input, weights, result.carried_over, node)
+      }
+    }
+  }
+
   check_input(weights, conflicts, required, forbidden, previous)
   open = open_flags(weights.size, conflicts, required, forbidden)
   graph = open_graph(conflicts, open)
   worths = open_worths(weights, open)
+  prove is_narrowed(weights, conflicts, required, forbidden, graph, worths)
+  proof room_for_the_whole(graph, worths, conflicts.size, budget)
+  proof totals_fit(weights, conflicts, required, forbidden, graph, worths)
 
-  carried = if previous.is_empty() { none } else { carry_over(graph, worths, previous) }
+  var answer = if previous.is_empty() {
+    search_open(graph, worths, budget, none)
+  } else {
+    search_again(graph, worths, budget, previous)
+  }
+
+  spec open_answer = answer
+
+  required_weight = required_total(weights, required)
+  answer.weight += required_weight
+  answer.upper_bound += required_weight
+  answer.chosen = with_required(weights.size, answer.chosen, required)
+  proof adding_the_required(
+    weights, conflicts, required, forbidden, graph, worths, open_answer.chosen, answer.chosen,
+  )
+  prove every rival: List<Size> {
+    if is_selection(rival, weights.size, conflicts) and obeys(rival, required, forbidden) {
+      total(weights, rival) <= answer.upper_bound
+    }
+  } by {
+    no_rival_beats_best(weights, conflicts, required, forbidden, graph, worths, rival)
+  }
+
+  answer.reductions = worthless_nodes(weights, open) + answer.reductions
+  proof after_worthless(graph, worths, worthless_nodes(weights, open), open_answer.reductions)
+  proof a_true_record_keeps_best(graph, worths, answer.reductions)
+
+  if not previous.is_empty() {
+    answer.carried_over = with_required(weights.size, answer.carried_over, required)
+    proof adding_the_required(
+      weights, conflicts, required, forbidden, graph, worths, open_answer.carried_over,
+      answer.carried_over,
+    )
+    proof carrying_the_required(
+      weights, conflicts, required, forbidden, previous, graph, worths, open_answer.carried_over,
+      answer.carried_over,
+    )
+    proof changing_beside_the_required(
+      weights, conflicts, required, forbidden, graph, worths, open_answer, answer.carried_over,
+      answer.chosen,
+    )
+  }
+
+  answer
+}
+
+// Answers for the open nodes alone, and builds on `start` if there is one.
+fn search_open(graph: Graph, worths: [Weight], budget: Budget, start: [Size]?) -> Answer {
+  proved require is_problem(graph, worths)
+  proved require if start is some(nodes) { is_live_selection(graph, worths, nodes) }
+  claim is_open_answer(graph, worths, budget, result)
+  claim result.reductions == first_breakdown(graph, worths).reductions
+  claim result.carried_over.is_empty() and result.changes.is_empty()
 
   var breakdown = first_breakdown(graph, worths)
-  start = if carried is some(nodes) { with_swaps(graph, worths, nodes) } else { [] }
-  if carried is not none { start_from(edit breakdown, graph, worths, start) }
-  proof room_for_the_whole(graph, worths, conflicts.size, budget)
+  if start is some(nodes) { start_from(edit breakdown, graph, worths, nodes) }
   proof pieces_need_less(graph, breakdown, 0, budget.bytes)
-  steps = improve(edit breakdown.parts, budget.steps, budget.bytes, is_warm: carried is not none)
+  steps = improve(edit breakdown.parts, budget.steps, budget.bytes, is_warm: start is not none)
 
-  var chosen = completed(graph, worths, breakdown.selection(graph))
-  if carried is some(nodes) {
-    if weight_of(worths, start) >= weight_of(worths, chosen) { chosen = start }
-    chosen = steadied(graph, worths, nodes, chosen)
-  }
-
+  chosen = completed(graph, worths, breakdown.selection(graph))
   proof parts_add_up(breakdown.parts)
+  proof no_list_beats_best(graph, worths, chosen)
 
-  reductions = worthless_nodes(weights, open) + breakdown.reductions
-  proof after_worthless(graph, worths, worthless_nodes(weights, open), breakdown.reductions)
-  proof a_true_record_keeps_best(graph, worths, reductions)
-
-  is_required = flags_of(weights.size, required)
-  required_weight = required_total(weights, is_required)
   Answer {
-    chosen: with_required(chosen, is_required),
-    weight: required_weight + weight_of(worths, chosen),
-    upper_bound: required_weight + breakdown.bound(),
-    reductions,
+    weight: weight_of(worths, chosen),
+    chosen,
+    upper_bound: breakdown.bound(),
+    reductions: breakdown.reductions,
     steps,
-    carried_over: if carried is some(nodes) { with_required(nodes, is_required) } else { [] },
-    changes: if carried is some(nodes) {
-      changes_between(graph, worths, nodes, chosen)
-    } else {
-      []
-    },
   }
+}
+
+// Answers for the open nodes alone, and only moves away from `previous` where that gains weight.
+fn search_again(graph: Graph, worths: [Weight], budget: Budget, previous: [Int]) -> Answer {
+  proved require is_problem(graph, worths) and are_nodes(previous, graph.size())
+  claim is_open_answer(graph, worths, budget, result) and is_steady(graph, worths, result)
+  claim result.reductions == first_breakdown(graph, worths).reductions
+  claim is_carried_over(graph, worths, previous, result.carried_over)
+
+  carried_over = carry_over(graph, worths, previous)
+  start = with_swaps(graph, worths, carried_over)
+  found = search_open(graph, worths, budget, start)
+
+  // On a tie, the one that has moved less goes on.
+  heavier = if found.weight > weight_of(worths, start) { found.chosen } else { start }
+  chosen = steadied(graph, worths, carried_over, heavier)
+  changes = changes_between(graph, worths, carried_over, chosen)
+  proof no_list_beats_best(graph, worths, chosen)
+  prove every change in changes { change.gain > 0 } by {
+    each_change_gains(graph, worths, carried_over, chosen, change)
+  }
+
+  Answer { ..found, weight: weight_of(worths, chosen), chosen, carried_over, changes }
+}
+
+spec fn is_open_answer(graph: Graph, worths: [Weight], budget: Budget, answer: Answer) -> Bool {
+  is_ascending(answer.chosen)
+    and is_live_selection(graph, worths, answer.chosen)
+    and is_complete(graph, worths, answer.chosen)
+    and answer.weight == sum_at(worths, answer.chosen)
+    and 0
+      <= gains(answer.reductions)
+      <= answer.weight
+      <= best(graph, worths)
+      <= answer.upper_bound
+      <= worths.sum()
+    and is_true_record(graph, worths, answer.reductions)
+    and has_no_easy_node(graph, replayed(graph, worths, answer.reductions))
+    and if is_roomy(graph, live_count(worths), 0, budget.bytes) {
+      answer.weight == answer.upper_bound or answer.steps >= budget.steps
+    }
+}
+
+spec fn is_steady(graph: Graph, worths: [Weight], answer: Answer) -> Bool {
+  is_ascending(answer.carried_over)
+    and is_live_selection(graph, worths, answer.carried_over)
+    and are_changes(graph, worths, answer.carried_over, answer.chosen, answer.changes)
+    and (every change in answer.changes { change.gain > 0 })
+    and drops_only_lighter(graph, worths, answer.carried_over, answer.chosen)
+    and matches_any_swap(graph, worths, answer.carried_over, answer.weight)
 }
 
 fn check_input(
@@ -230,6 +354,8 @@ fn check_input(
     if a == b { fail :self_conflict(at) }
   }
 
+  prove are_pairs_of_nodes(conflicts, weights.size)
+
   // Every total and bound is at most this sum, so none can overflow if it doesn't.
   var sum = 0
   for weight in weights { sum = sum.checked_add(max(weight, 0)) else fail :too_heavy }
@@ -249,13 +375,23 @@ fn check_input(
   }
 
   // No total or bound is below this sum, since only a required node's negative weight counts.
+  spec pinned = required_weights(weights, required)
   var debt = 0
   for node, weight in weights {
+    invariant debt == negative_total(pinned[..node])
+
+    prove negative_total(pinned) <= negative_total(pinned[..node + 1])
     if is_required[node] { debt = debt.checked_add(min(weight, 0)) else fail :too_heavy }
   }
 }
 
 fn first_unknown(nodes: [Int], node_count: Size) -> Int? {
+  claim if result is some(node) {
+    nodes.has(node) and not (0 <= node < node_count)
+  } else {
+    are_nodes(nodes, node_count)
+  }
+
   nodes.first_where(node => not (0 <= node < node_count))
 }
 
@@ -327,8 +463,6 @@ pub spec fn are_pairs_of_nodes(conflicts: [(Int, Int)], node_count: Int) -> Bool
 
 pub spec fn positive_total(weights: [Int]) -> Int { weights.sum(weight => max(weight, 0)) }
 
-pub spec fn negative_total(weights: [Int]) -> Int { weights.sum(weight => min(weight, 0)) }
-
 // Whether the input really has the fault that an error names.
 pub spec fn is_fault_of(
   error: InputError,
@@ -371,6 +505,42 @@ pub spec fn obeys(nodes: [Size], required: [Int], forbidden: [Int]) -> Bool {
   (every wanted in required {
     any node in nodes { node == wanted }
   }) and every node in nodes { not forbidden.has(node) }
+}
+
+pub spec fn explains_each_rejection(
+  weights: [Int],
+  conflicts: [(Int, Int)],
+  forbidden: [Int],
+  chosen: [Size],
+) -> Bool {
+  every node, weight in weights {
+    weight <= 0
+      or forbidden.has(node)
+      or chosen.has(node)
+      or any other in chosen { do_conflict(conflicts, node, other) }
+  }
+}
+
+// Whether these are the required nodes, and each previous one that's open, has positive weight and
+// conflicts with none that was kept before it.
+pub spec fn is_what_carries_over(
+  weights: [Int],
+  conflicts: [(Int, Int)],
+  required: [Int],
+  forbidden: [Int],
+  previous: [Int],
+  kept: [Size],
+) -> Bool {
+  every node, weight in weights {
+    kept.has(node)
+      == (required.has(node)
+        or (previous.has(node)
+          and is_open(conflicts, required, forbidden, node)
+          and weight > 0
+          and not any other in kept {
+            do_conflict(conflicts, node, other) and goes_before(weights, other, node)
+          }))
+  }
 }
 
 pub spec fn total(weights: [Int], nodes: [Size]) -> Int {

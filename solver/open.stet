@@ -1,7 +1,8 @@
 // Narrows a problem to its open nodes, which are those that the caller's lists leave undecided.
 // They keep their numbers, and every other node is left with no weight and no conflicts.
+import ./best { compare }
 import ./graph { Graph }
-import ./selection { Weight, nodes_where }
+import ./selection { Weight, are_nodes, flags_of, is_ascending, nodes_where, set_flags }
 
 // Whether a node is in neither list, and has no required neighbor.
 pub spec fn is_open(
@@ -13,20 +14,6 @@ pub spec fn is_open(
   not required.has(node) and not forbidden.has(node) and every (a, b) in conflicts {
     not (a == node and required.has(b)) and not (b == node and required.has(a))
   }
-}
-
-pub spec fn are_nodes(nodes: [Int], node_count: Int) -> Bool {
-  every node in nodes { 0 <= node < node_count }
-}
-
-// Says for each node whether it's in the list.
-pub fn flags_of(size: Size, nodes: [Int]) -> List<Bool> {
-  proved require are_nodes(nodes, size) and size <= Size.max_items()
-  claim result.size == size and every node in 0..size { result[node] == nodes.has(node) }
-
-  var flags = List.filled(size, false)
-  for node in nodes { flags[node] = true }
-  flags
 }
 
 // Says for each node whether it's open.
@@ -99,22 +86,52 @@ pub spec fn required_weights(weights: [Int], required: [Int]) -> [Int] {
     .map(node => if required.has(node) { weights.get(node) else 0 } else { 0 })
 }
 
-pub fn required_total(weights: [Int], is_required: [Bool]) -> Int {
-  proved require is_required.size == weights.size
+pub spec fn negative_total(weights: [Int]) -> Int { weights.sum(weight => min(weight, 0)) }
 
+pub fn required_total(weights: [Int], required: [Int]) -> Int {
+  proved require are_nodes(required, weights.size)
+    and weights.sum(weight => max(weight, 0)) <= Int.max_value()
+  proved require negative_total(required_weights(weights, required)) >= Int.min_value()
+  claim result == required_weights(weights, required).sum()
+
+  spec pinned = required_weights(weights, required)
+  is_required = flags_of(weights.size, required)
   var total = 0
   for node, weight in weights {
+    invariant total == pinned[..node].sum()
+
+    proof a_running_total_fits(weights, pinned, node + 1)
     if is_required[node] { total += weight }
   }
 
   total
 }
 
-// Adds the required nodes to a selection of open ones. Returns them all in ascending order.
-pub fn with_required(nodes: [Size], is_required: [Bool]) -> List<Size> {
-  proved require every node in nodes { node < is_required.size }
+proof fn a_running_total_fits(weights: [Int], pinned: [Int], count: Int) {
+  require pinned.size == weights.size, 0 <= count <= weights.size
+  require every i in 0..weights.size { pinned[i] <= max(weights[i], 0) }
+  claim negative_total(pinned) <= pinned[..count].sum() <= weights.sum(weight => max(weight, 0))
 
-  var is_chosen = copy is_required
-  for node in nodes { is_chosen[node] = true }
+  prove negative_total(pinned) <= negative_total(pinned[..count]) <= pinned[..count].sum()
+
+  compare(pinned[..count], weights[..count].map(weight => max(weight, 0)))
+  prove weights[..count].sum(weight => max(weight, 0)) <= weights.sum(weight => max(weight, 0))
+}
+
+// Whether `all` has just these nodes and the required ones, in ascending order.
+pub spec fn is_with_required(nodes: [Size], required: [Int], all: [Size]) -> Bool {
+  is_ascending(all)
+    and every node: Size { all.has(node) == (nodes.has(node) or required.has(node)) }
+}
+
+// Adds the required nodes to a selection of open ones.
+pub fn with_required(size: Size, take nodes: List<Size>, required: [Int]) -> List<Size> {
+  proved require is_ascending(nodes) and every node in nodes { node < size }
+  proved require are_nodes(required, size) and size <= Size.max_items()
+  claim is_with_required(old nodes, required, result)
+
+  if required.is_empty() { return nodes }
+  var is_chosen = flags_of(size, required)
+  set_flags(edit is_chosen, nodes, true)
   nodes_where(is_chosen.size, node => is_chosen[node])
 }

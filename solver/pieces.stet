@@ -127,7 +127,7 @@ pub fn remove_connected(
   proved require weights.size == graph.size() and first < weights.size and weights[first] > 0
   claim is_ascending(result) and result.has(first)
   claim weights.size == old weights.size
-  claim is_cut_off(graph, weights, result)
+  claim is_cut_off(graph, weights, result) and is_connected(graph, result)
   claim steps >= old steps
   claim every node in result { node < weights.size and (old weights)[node] > 0 }
   claim every node, weight in weights {
@@ -137,14 +137,14 @@ pub fn remove_connected(
   var nodes: List<Size> = [first], visited = 0
   weights[first] = 0
   while visited < nodes.size {
-    invariant are_removed(nodes, old weights, weights)
+    invariant are_removed(nodes, old weights, weights) and is_connected(graph, nodes)
 
     invariant visited <= nodes.size and is_cut_off(graph, weights, nodes[..visited])
     decreases Size.largest() - visited
 
     node = nodes[visited]
     for seen, neighbor in graph.neighbors(node) {
-      invariant are_removed(nodes, old weights, weights)
+      invariant are_removed(nodes, old weights, weights) and is_connected(graph, nodes)
       invariant visited < nodes.size
         and nodes[visited] == node
         and is_cut_off(graph, weights, nodes[..visited])
@@ -152,6 +152,7 @@ pub fn remove_connected(
 
       if weights[neighbor] == 0 { continue }
       weights[neighbor] = 0
+      proof still_connected(graph, nodes, nodes + [neighbor])
       nodes.push(neighbor)
     }
 
@@ -159,7 +160,9 @@ pub fn remove_connected(
     visited += 1
   }
 
+  spec unsorted = nodes
   nodes.sort()
+  proof still_connected(graph, unsorted, nodes)
   prove every j in 0..nodes.size {
     every i in 0..j { nodes[i] != nodes[j] }
   } by {
@@ -167,6 +170,47 @@ pub fn remove_connected(
   }
 
   nodes
+}
+
+// Whether these nodes can't be put on two sides without a conflict between the sides.
+pub spec fn is_connected(graph: Graph, nodes: [Size]) -> Bool {
+  opaque
+
+  every sides: List<Bool> {
+    if is_uncut(graph, nodes, sides) {
+      every a in nodes {
+        every b in nodes { sides.get(a) == sides.get(b) }
+      }
+    }
+  }
+}
+
+pub spec fn is_uncut(graph: Graph, nodes: [Size], sides: [Bool]) -> Bool {
+  every a in nodes {
+    every b in nodes {
+      if graph.has_edge(a, b) { sides.get(a) == sides.get(b) }
+    }
+  }
+}
+
+// Nodes stay connected when they're reordered, or joined by their neighbors.
+pub proof fn still_connected(graph: Graph, few: [Size], many: [Size]) {
+  require is_connected(graph, few), every a in few { many.has(a) }
+  require every b in many {
+    any a in few { a == b or graph.has_edge(a, b) }
+  }
+
+  claim is_connected(graph, many)
+
+  prove every sides: List<Bool> {
+    if is_uncut(graph, many, sides) {
+      every a in many {
+        every b in many { sides.get(a) == sides.get(b) }
+      }
+    }
+  } by {
+    prove is_uncut(graph, few, sides)
+  }
 }
 
 spec fn live_entries(graph: Graph, weights: [Weight]) -> [Int] {
@@ -182,7 +226,7 @@ spec fn live_entries(graph: Graph, weights: [Weight]) -> [Int] {
 }
 
 // Whether these nodes are gone, and so are all their neighbors.
-spec fn is_cut_off(graph: Graph, weights: [Weight], nodes: [Size]) -> Bool {
+pub spec fn is_cut_off(graph: Graph, weights: [Weight], nodes: [Size]) -> Bool {
   every node in nodes {
     every other in 0..weights.size {
       if other == node or graph.has_edge(node, other) { weights[other] == 0 }

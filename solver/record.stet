@@ -13,6 +13,12 @@ pub spec fn is_true_record(graph: Graph, weights: [Weight], reductions: [Reducti
     every reduction in reductions { reduction.node < graph.size() }
   }
 
+  claim if result {
+    every reduction in reductions {
+      if reduction.rule is :dominated(winner) { graph.has_edge(winner, reduction.node) }
+    }
+  }
+
   if weights.size != graph.size() { return false }
   last = reductions.last() else return true
   earlier = reductions[..reductions.size - 1]

@@ -56,10 +56,8 @@ pub fn first_fit(graph: Graph, candidates: [Size]) -> List<Size> {
 pub fn completed(graph: Graph, weights: [Weight], chosen: [Size]) -> List<Size> {
   proved require weights.size == graph.size() and is_live_selection(graph, weights, chosen)
   claim is_ascending(result) and is_live_selection(graph, weights, result)
-  claim every node, weight in weights {
-    weight == 0 or result.has(node) or any other in result { graph.has_edge(node, other) }
-  }
-
+  claim is_complete(graph, weights, result)
+  claim every node in chosen { result.has(node) }
   claim sum_at(weights, chosen) <= sum_at(weights, result)
 
   others = live_nodes(weights)
@@ -124,6 +122,30 @@ pub inline fn nodes_where(size: Size, is_wanted: pure fn(Size) -> Bool) -> List<
   nodes
 }
 
+pub spec fn are_nodes(nodes: [Int], node_count: Int) -> Bool {
+  every node in nodes { 0 <= node < node_count }
+}
+
+// Says for each node whether it's in the list.
+pub fn flags_of(size: Size, nodes: [Int]) -> List<Bool> {
+  proved require are_nodes(nodes, size) and size <= Size.max_items()
+  claim result.size == size and every node in 0..size { result[node] == nodes.has(node) }
+
+  var flags = List.filled(size, false)
+  for node in nodes { flags[node] = true }
+  flags
+}
+
+pub fn set_flags(edit flags: List<Bool>, nodes: [Size], flag: Bool) {
+  proved require every node in nodes { node < flags.size }
+  claim flags.size == old flags.size
+  claim every node, was in old flags {
+    flags[node] == if nodes.has(node) { flag } else { was }
+  }
+
+  for node in nodes { flags[node] = flag }
+}
+
 // Whether these are live nodes, each listed once, of which no two conflict.
 pub spec fn is_live_selection(graph: Graph, weights: [Weight], nodes: [Size]) -> Bool {
   is_distinct(nodes)
@@ -135,6 +157,8 @@ pub spec fn is_live_selection(graph: Graph, weights: [Weight], nodes: [Size]) ->
 
 // The nodes that `first_fit` chooses, in the order that it does.
 pub spec fn fitted(graph: Graph, candidates: [Size]) -> [Size] {
+  claim every node in result { candidates.has(node) }
+
   last = candidates.last() else return []
   with_fitted(graph, fitted(graph, candidates[..candidates.size - 1]), last)
 }
@@ -164,6 +188,26 @@ proof fn a_selection_is_kept(graph: Graph, weights: [Weight], nodes: [Size], oth
     a_selection_is_kept(graph, weights, nodes, others[..others.size - 1])
   } else {
     a_selection_fits(graph, weights, nodes)
+  }
+}
+
+// A candidate is only left out for a neighbor that came before it.
+pub proof fn earlier_ones_fit_first(graph: Graph, candidates: [Size], at: Int) {
+  require 0 <= at < candidates.size
+  decreases candidates.size
+  claim any i in 0..=at {
+    fitted(graph, candidates).has(candidates[i])
+      and (candidates[i] == candidates[at] or graph.has_edge(candidates[at], candidates[i]))
+  }
+
+  earlier = candidates[..candidates.size - 1]
+  if at < earlier.size { earlier_ones_fit_first(graph, earlier, at) }
+}
+
+// Whether every live node is chosen, or has a chosen neighbor.
+pub spec fn is_complete(graph: Graph, weights: [Weight], chosen: [Size]) -> Bool {
+  every node, weight in weights {
+    weight == 0 or chosen.has(node) or any other in chosen { graph.has_edge(node, other) }
   }
 }
 

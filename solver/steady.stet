@@ -1,10 +1,17 @@
 // Takes back the moves that gain nothing, since a search has no reason to prefer the nodes that
 // were carried over to others that are just as good.
-import ./changes { changes_between }
+import ./best { is_conflict_free, sum_at, value }
+import ./blend {
+  a_blend_is_a_selection, a_blend_is_no_lighter, a_blend_only_gains, drops_only_lighter,
+  filling_gaps, only_gains,
+}
+import ./changes { changes_between, nodes_of }
 import ./graph { Graph }
-import ./open { flags_of }
-import ./selection { Weight, completed, is_live_selection, is_problem, nodes_where }
-import ./trial { Trial }
+import ./selection {
+  Weight, completed, flags_of, set_flags, is_ascending, is_complete, is_live_selection, is_problem,
+  nodes_where,
+}
+import ./trial { Trial, keeping_neighbors, reading_a_trial }
 import ./work { spend }
 import ./worklist { Worklist }
 
@@ -15,9 +22,16 @@ pub fn steadied(graph: Graph, weights: [Weight], carried: [Size], found: [Size])
   proved require is_problem(graph, weights)
   proved require is_live_selection(graph, weights, carried)
     and is_live_selection(graph, weights, found)
+  claim is_ascending(result) and is_live_selection(graph, weights, result)
+  claim is_complete(graph, weights, result) and sum_at(weights, result) >= sum_at(weights, found)
+  claim only_gains(graph, weights, carried, result)
+  claim drops_only_lighter(graph, weights, carried, result)
 
   restored = with_nodes_put_back(graph, weights, carried, found)
-  completed(graph, weights, with_gaining_changes(graph, weights, carried, restored))
+  kept = with_gaining_changes(graph, weights, carried, restored)
+  filled = completed(graph, weights, kept)
+  proof filling_gaps(graph, weights, carried, kept, filled)
+  filled
 }
 
 // Swaps each carried node back in if it weighs as much as its chosen neighbors. No node is swapped
@@ -31,12 +45,26 @@ fn with_nodes_put_back(
   proved require is_problem(graph, weights)
   proved require is_live_selection(graph, weights, carried)
     and is_live_selection(graph, weights, found)
+  claim is_live_selection(graph, weights, result)
+    and sum_at(weights, result) >= sum_at(weights, found)
+  claim drops_only_lighter(graph, weights, carried, result)
 
   is_carried = flags_of(graph.size(), carried)
   var uncounted_steps: Size = 0
   var trial = Trial.new(graph, weights, found, edit uncounted_steps), worklist = Worklist.new(graph)
+  proof reading_a_trial(graph, weights, trial, found)
   worklist.add_all(graph, carried)
   while worklist.pop() is some(node) {
+    invariant trial.is_of(graph, weights) and is_conflict_free(graph, trial.is_chosen)
+    invariant value(weights, trial.is_chosen) >= sum_at(weights, found)
+    invariant worklist.is_waiting.size == graph.size() and every i in 0..graph.size() {
+      if trial.is_chosen[i] {
+        weights[i] > 0
+      } else {
+        not is_carried[i] or worklist.is_waiting[i] or trial.costs[i] > weights[i]
+      }
+    }
+
     decreases Size.largest() - uncounted_steps
 
     spend(edit uncounted_steps, 1)
@@ -45,14 +73,30 @@ fn with_nodes_put_back(
     }
 
     // The nodes that this one displaces may have been keeping others out.
-    for neighbor in graph.neighbors(node) {
+    spec waiting = worklist.is_waiting
+    for seen, neighbor in graph.neighbors(node) {
+      invariant worklist.is_waiting.size == graph.size() and every i in 0..graph.size() {
+        worklist.is_waiting[i]
+          or (not waiting[i] and every other in graph.neighbors(node)[..seen] {
+            not (trial.is_chosen[other] and graph.has_edge(other, i))
+          })
+      }
+
       if trial.is_chosen[neighbor] { worklist.add_all(graph, graph.neighbors(neighbor)) }
     }
 
+    spec before = trial
     trial.swap_in(graph, weights, node, edit uncounted_steps)
+    prove every i in 0..graph.size() {
+      if not worklist.is_waiting[i] { trial.costs[i] >= before.costs[i] }
+    } by {
+      keeping_neighbors(graph, weights, before.is_chosen, trial.is_chosen, i)
+    }
   }
 
-  trial.chosen()
+  chosen = trial.chosen()
+  proof reading_a_trial(graph, weights, trial, chosen)
+  chosen
 }
 
 // Makes just those of the changes from `before` to `after` that gain weight.
@@ -65,13 +109,35 @@ pub fn with_gaining_changes(
   proved require is_problem(graph, weights)
   proved require is_live_selection(graph, weights, before)
     and is_live_selection(graph, weights, after)
-
-  var is_chosen = flags_of(graph.size(), before)
-  for change in changes_between(graph, weights, before, after) {
-    if change.gain <= 0 { continue }
-    for node in change.added { is_chosen[node] = true }
-    for node in change.dropped { is_chosen[node] = false }
+  claim is_live_selection(graph, weights, result)
+    and sum_at(weights, result) >= sum_at(weights, after)
+  claim only_gains(graph, weights, before, result)
+  claim if drops_only_lighter(graph, weights, before, after) {
+    drops_only_lighter(graph, weights, before, result)
   }
 
-  nodes_where(graph.size(), node => is_chosen[node])
+  var is_chosen = flags_of(graph.size(), before)
+  changes = changes_between(graph, weights, before, after)
+  for done, change in changes {
+    invariant is_chosen.size == graph.size() and every node in 0..graph.size() {
+      if before.has(node) == after.has(node) { is_chosen[node] == before.has(node) }
+    }
+
+    invariant every at, each in changes {
+      every node in nodes_of(each) {
+        is_chosen[node]
+          == if at < done and each.gain > 0 { after.has(node) } else { before.has(node) }
+      }
+    }
+
+    if change.gain <= 0 { continue }
+    set_flags(edit is_chosen, change.added, true)
+    set_flags(edit is_chosen, change.dropped, false)
+  }
+
+  kept = nodes_where(is_chosen.size, node => is_chosen[node])
+  proof a_blend_is_a_selection(graph, weights, before, after, changes, kept)
+  proof a_blend_is_no_lighter(graph, weights, before, after, changes, kept)
+  proof a_blend_only_gains(graph, weights, before, after, changes, kept)
+  kept
 }

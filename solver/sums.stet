@@ -1,6 +1,6 @@
 // Facts about sums over some of a list's positions. Nothing here is compiled.
-import ./best { sum_at }
-import ./selection { is_distinct }
+import ./best { shares, sum_at, value }
+import ./selection { Weight, is_distinct }
 
 // Raising the items raises a sum by at least what one of its positions gains.
 pub proof fn raising_items(low: [Int], high: [Int], nodes: [Size], at: Size) {
@@ -51,4 +51,23 @@ pub proof fn changing_an_item(before: [Int], after: [Int], nodes: [Size], at: Si
     == sum_at(before, nodes) + if nodes.has(at) { after[at] - before[at] } else { 0 }
 
   if nodes.size > 0 { changing_an_item(before, after, nodes[..nodes.size - 1], at) }
+}
+
+// Summing over every position that isn't 0 gives the whole sum.
+pub proof fn all_of_a_sum(xs: [Int], nodes: [Size]) {
+  require is_distinct(nodes), every node in nodes { node < xs.size }
+  require every i in 0..xs.size { xs[i] == 0 or nodes.has(i) }
+  claim sum_at(xs, nodes) == xs.sum()
+
+  clearing_positions(xs, xs.map(_ => 0), nodes)
+}
+
+// A selection weighs the same, whether it's written as flags or as a list.
+pub proof fn flags_or_list(weights: [Weight], picks: [Bool], nodes: [Size]) {
+  require picks.size == weights.size, is_distinct(nodes), every node in nodes { node < picks.size }
+  require every i in 0..picks.size { picks[i] == nodes.has(i) }
+  claim value(weights, picks) == sum_at(weights, nodes)
+
+  all_of_a_sum(shares(weights, picks), nodes)
+  prove sum_at(shares(weights, picks), nodes) == sum_at(weights, nodes)
 }

@@ -1,0 +1,212 @@
+// Shows that what holds of an answer for the open nodes holds of the caller's, once the required
+// nodes are added. Nothing here is compiled.
+part of heaviest
+
+// Whether `graph` and `worths` are the problem of the open nodes.
+spec fn is_narrowed(
+  weights: [Int],
+  conflicts: [(Int, Int)],
+  required: [Int],
+  forbidden: [Int],
+  graph: Graph,
+  worths: [Weight],
+) -> Bool {
+  is_valid_input(weights, conflicts, required, forbidden, [])
+    and graph.size() == weights.size
+    and worths.size == weights.size
+    and (every node, weight in weights {
+      worths[node] == if is_open(conflicts, required, forbidden, node) { max(weight, 0) } else { 0 }
+    })
+    and every a in 0..weights.size {
+      every b in 0..weights.size {
+        graph.has_edge(a, b)
+          == (is_open(conflicts, required, forbidden, a)
+            and is_open(conflicts, required, forbidden, b)
+            and do_conflict(conflicts, a, b))
+      }
+    }
+}
+
+proof fn totals_fit(
+  weights: [Int],
+  conflicts: [(Int, Int)],
+  required: [Int],
+  forbidden: [Int],
+  graph: Graph,
+  worths: [Weight],
+) {
+  require is_narrowed(weights, conflicts, required, forbidden, graph, worths)
+  claim required_weights(weights, required).sum() + worths.sum() <= Int.max_value()
+
+  pinned = required_weights(weights, required)
+  both = range_list(0, weights.size).map(i => (pinned.get(i) else 0) + (worths.get(i) else 0))
+  compare(both, weights.map(weight => max(weight, 0)))
+  prove both.sum() == pinned.sum() + worths.sum()
+}
+
+proof fn no_rival_beats_best(
+  weights: [Int],
+  conflicts: [(Int, Int)],
+  required: [Int],
+  forbidden: [Int],
+  graph: Graph,
+  worths: [Weight],
+  rival: [Size],
+) {
+  require is_narrowed(weights, conflicts, required, forbidden, graph, worths)
+  require is_selection(rival, weights.size, conflicts), obeys(rival, required, forbidden)
+  claim total(weights, rival) <= required_weights(weights, required).sum() + best(graph, worths)
+
+  pinned = required_weights(weights, required)
+  prove every node in rival {
+    required.has(node) or is_open(conflicts, required, forbidden, node)
+  }
+
+  prove every node in rival { weights[node] <= pinned[node] + worths[node] }
+  prove total(weights, rival) <= sum_at(pinned, rival) + sum_at(worths, rival)
+  all_of_a_sum(pinned, rival)
+  no_list_beats_best(graph, worths, rival)
+}
+
+proof fn adding_the_required(
+  weights: [Int],
+  conflicts: [(Int, Int)],
+  required: [Int],
+  forbidden: [Int],
+  graph: Graph,
+  worths: [Weight],
+  nodes: [Size],
+  all: [Size],
+) {
+  require is_narrowed(weights, conflicts, required, forbidden, graph, worths)
+  require is_live_selection(graph, worths, nodes), is_with_required(nodes, required, all)
+  claim is_selection(all, weights.size, conflicts) and obeys(all, required, forbidden)
+  claim every node in all { weights[node] > 0 or required.has(node) }
+  claim total(weights, all) == required_weights(weights, required).sum() + sum_at(worths, nodes)
+  claim if is_complete(graph, worths, nodes) {
+    explains_each_rejection(weights, conflicts, forbidden, all)
+  }
+
+  pinned = required_weights(weights, required)
+  prove every node in nodes { is_open(conflicts, required, forbidden, node) }
+  prove every node in all { node < weights.size }
+  prove every wanted in required { all.has(wanted) }
+  prove every node in all { weights[node] == pinned[node] + worths[node] }
+  prove total(weights, all) == sum_at(pinned, all) + sum_at(worths, all)
+  all_of_a_sum(pinned, all)
+  won = range_list(0, weights.size).map(i => if nodes.has(i) { worths.get(i) else 0 } else { 0 })
+  all_of_a_sum(won, all)
+  all_of_a_sum(won, nodes)
+  prove sum_at(won, all) == sum_at(worths, all)
+  prove sum_at(won, nodes) == sum_at(worths, nodes)
+}
+
+proof fn carrying_the_required(
+  weights: [Int],
+  conflicts: [(Int, Int)],
+  required: [Int],
+  forbidden: [Int],
+  previous: [Int],
+  graph: Graph,
+  worths: [Weight],
+  nodes: [Size],
+  all: [Size],
+) {
+  require is_narrowed(weights, conflicts, required, forbidden, graph, worths)
+  require is_live_selection(graph, worths, nodes), is_with_required(nodes, required, all)
+  require is_carried_over(graph, worths, previous, nodes)
+  claim is_what_carries_over(weights, conflicts, required, forbidden, previous, all)
+
+  prove every node in nodes {
+    is_open(conflicts, required, forbidden, node) and worths[node] == weights[node]
+  }
+
+  prove every node in 0..weights.size {
+    if worths[node] > 0 {
+      every other in all {
+        (do_conflict(conflicts, node, other) and goes_before(weights, other, node))
+          == (nodes.has(other) and graph.has_edge(node, other) and goes_before(worths, other, node))
+      }
+    }
+  }
+}
+
+// The required nodes are in both selections, and are no open node's neighbors.
+proof fn changing_beside_the_required(
+  weights: [Int],
+  conflicts: [(Int, Int)],
+  required: [Int],
+  forbidden: [Int],
+  graph: Graph,
+  worths: [Weight],
+  open_answer: Answer,
+  before: [Size],
+  after: [Size],
+) {
+  require is_narrowed(weights, conflicts, required, forbidden, graph, worths)
+  require is_live_selection(graph, worths, open_answer.chosen),
+    is_steady(graph, worths, open_answer)
+  require is_with_required(open_answer.carried_over, required, before)
+  require is_with_required(open_answer.chosen, required, after)
+  claim are_changes(graph, weights, before, after, open_answer.changes)
+  claim drops_only_lighter(graph, weights, before, after)
+  claim every node in 0..weights.size {
+    weight_against(graph, weights, before, node)
+      == weight_against(graph, worths, open_answer.carried_over, node)
+  }
+
+  prove every node in 0..weights.size {
+    weight_against(graph, weights, before, node)
+        == weight_against(graph, worths, open_answer.carried_over, node)
+      and weight_against(graph, weights, after, node)
+        == weight_against(graph, worths, open_answer.chosen, node)
+  } by {
+    no_required_neighbor(
+      weights, conflicts, required, forbidden, graph, worths, open_answer.carried_over, before,
+      node,
+    )
+    no_required_neighbor(
+      weights, conflicts, required, forbidden, graph, worths, open_answer.chosen, after, node,
+    )
+  }
+
+  prove every node in 0..weights.size {
+    if open_answer.carried_over.has(node) or open_answer.chosen.has(node) {
+      not required.has(node) and worths[node] == weights[node]
+    }
+  }
+
+  prove every change in open_answer.changes {
+    is_change(graph, weights, before, after, change)
+  } by {
+    prove is_change(graph, worths, open_answer.carried_over, open_answer.chosen, change)
+    prove sum_at(weights, change.added) == sum_at(worths, change.added)
+    prove sum_at(weights, change.dropped) == sum_at(worths, change.dropped)
+  }
+}
+
+proof fn no_required_neighbor(
+  weights: [Int],
+  conflicts: [(Int, Int)],
+  required: [Int],
+  forbidden: [Int],
+  graph: Graph,
+  worths: [Weight],
+  nodes: [Size],
+  all: [Size],
+  node: Size,
+) {
+  require is_narrowed(weights, conflicts, required, forbidden, graph, worths), node < weights.size
+  require is_live_selection(graph, worths, nodes), is_with_required(nodes, required, all)
+  claim weight_against(graph, weights, all, node) == weight_against(graph, worths, nodes, node)
+
+  prove every other in graph.neighbor_list(node) {
+    other < weights.size and not required.has(other)
+  }
+
+  sum_same(
+    graph.neighbor_list(node),
+    other => if all.has(other) { weights.get(other) else 0 } else { 0 },
+    other => if nodes.has(other) { worths.get(other) else 0 } else { 0 },
+  )
+}

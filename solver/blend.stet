@@ -1,0 +1,355 @@
+// Shows what comes of making just the changes that gain weight. Nothing here is compiled.
+import ./best { compare, compare_except, sum_at }
+import ./changes { Change, are_changes, is_change, nodes_of }
+import ./graph { Graph }
+import ./pieces { is_uncut }
+import ./selection { Weight, is_distinct, is_live_selection }
+import ./sums { all_of_a_sum, clearing_positions }
+import ./trial { weight_against }
+
+// Whether each node that's dropped weighs less than its chosen neighbors together.
+pub spec fn drops_only_lighter(
+  graph: Graph,
+  weights: [Int],
+  before: [Size],
+  after: [Size],
+) -> Bool {
+  every node in before {
+    after.has(node) or (weights.get(node) else 0) < weight_against(graph, weights, after, node)
+  }
+}
+
+// Whether any changes that are picked out gain weight together, and so each does alone.
+pub spec fn only_gains(graph: Graph, weights: [Weight], before: [Size], after: [Size]) -> Bool {
+  opaque
+
+  every picks: List<Bool> {
+    if are_whole_changes(graph, before, after, picks) { do_gain(weights, before, after, picks) }
+  }
+}
+
+// Whether the picks split no change.
+spec fn are_whole_changes(graph: Graph, before: [Size], after: [Size], picks: [Bool]) -> Bool {
+  picks.size == graph.size() and every a in 0..picks.size {
+    every b in 0..picks.size {
+      if graph.has_edge(a, b) and before.has(a) != after.has(a) and before.has(b) != after.has(b) {
+        picks[a] == picks[b]
+      }
+    }
+  }
+}
+
+spec fn do_gain(weights: [Weight], before: [Size], after: [Size], picks: [Bool]) -> Bool {
+  gain = picked(differences(weights, before, after), picks).sum()
+  gain >= 0 and every node in 0..picks.size {
+    if picks[node] and before.has(node) != after.has(node) { gain > 0 }
+  }
+}
+
+// What each node adds to `after`, less what it adds to `before`.
+spec fn differences(weights: [Weight], before: [Size], after: [Size]) -> [Int] {
+  opaque
+
+  claim result.size == weights.size
+  claim every i in 0..weights.size {
+    result[i] == share(weights, after, i) - share(weights, before, i)
+  }
+
+  range_list(0, weights.size).map(i => share(weights, after, i) - share(weights, before, i))
+}
+
+spec fn share(weights: [Weight], nodes: [Size], node: Int) -> Int {
+  if 0 <= node < weights.size and nodes.has(node) { weights[node] } else { 0 }
+}
+
+spec fn picked(xs: [Int], picks: [Bool]) -> [Int] {
+  opaque
+
+  claim result.size == xs.size
+  claim every i in 0..xs.size {
+    result[i] == if picks.get(i) == true { xs[i] } else { 0 }
+  }
+
+  range_list(0, xs.size).map(i => if picks.get(i) == true { xs.get(i) else 0 } else { 0 })
+}
+
+// Whether `kept` is `before` with just the gaining changes made.
+pub spec fn is_blend(
+  graph: Graph,
+  weights: [Weight],
+  before: [Size],
+  after: [Size],
+  changes: [Change],
+  kept: [Size],
+) -> Bool {
+  weights.size == graph.size()
+    and is_live_selection(graph, weights, before)
+    and is_live_selection(graph, weights, after)
+    and are_changes(graph, weights, before, after, changes)
+    and is_distinct(kept)
+    and (every node in kept { node < graph.size() })
+    and (every node in 0..graph.size() {
+      if before.has(node) == after.has(node) { kept.has(node) == before.has(node) }
+    })
+    and every change in changes {
+      every node in nodes_of(change) {
+        kept.has(node) == if change.gain > 0 { after.has(node) } else { before.has(node) }
+      }
+    }
+}
+
+pub proof fn a_blend_is_a_selection(
+  graph: Graph,
+  weights: [Weight],
+  before: [Size],
+  after: [Size],
+  changes: [Change],
+  kept: [Size],
+) {
+  require is_blend(graph, weights, before, after, changes, kept)
+  claim is_live_selection(graph, weights, kept)
+  claim if drops_only_lighter(graph, weights, before, after) {
+    drops_only_lighter(graph, weights, before, kept)
+  }
+
+  // Two neighbors that differ are in the same change, so both move or neither does.
+  prove every a in before {
+    every b in after {
+      if graph.has_edge(a, b) { kept.has(a) != kept.has(b) }
+    }
+  } by {
+    prove a < graph.size() and b < graph.size()
+    prove if graph.has_edge(a, b) { not after.has(a) and not before.has(b) }
+  }
+
+  prove every node in kept { before.has(node) or after.has(node) }
+  prove every node in before {
+    if not kept.has(node) {
+      not after.has(node)
+        and weight_against(graph, weights, after, node)
+          <= weight_against(graph, weights, kept, node)
+    }
+  } by {
+    more_neighbors(graph, weights, after, kept, node)
+  }
+}
+
+proof fn more_neighbors(graph: Graph, weights: [Weight], few: [Size], many: [Size], node: Size) {
+  require every other in few {
+    if graph.has_edge(node, other) { many.has(other) }
+  }
+
+  claim weight_against(graph, weights, few, node) <= weight_against(graph, weights, many, node)
+}
+
+pub proof fn a_blend_is_no_lighter(
+  graph: Graph,
+  weights: [Weight],
+  before: [Size],
+  after: [Size],
+  changes: [Change],
+  kept: [Size],
+) {
+  require is_blend(graph, weights, before, after, changes, kept)
+  claim sum_at(weights, kept) >= sum_at(weights, after)
+
+  xs = differences(weights, after, kept)
+  prove every change in changes { sum_at(xs, nodes_of(change)) >= 0 } by {
+    summing_a_change(
+      graph,
+      weights,
+      before,
+      after,
+      change,
+      xs,
+      if change.gain > 0 { 0 } else { -1 },
+    )
+  }
+
+  changes_add_up(graph, weights, before, after, changes, xs)
+  differences_add_up(weights, after, kept)
+}
+
+pub proof fn a_blend_only_gains(
+  graph: Graph,
+  weights: [Weight],
+  before: [Size],
+  after: [Size],
+  changes: [Change],
+  kept: [Size],
+) {
+  require is_blend(graph, weights, before, after, changes, kept)
+  claim only_gains(graph, weights, before, kept)
+
+  prove every picks: List<Bool> {
+    if are_whole_changes(graph, before, kept, picks) { do_gain(weights, before, kept, picks) }
+  } by {
+    xs = picked(differences(weights, before, kept), picks)
+    prove every change in changes {
+      sum_at(xs, nodes_of(change))
+        == if change.gain > 0 and picks[nodes_of(change)[0]] { change.gain } else { 0 }
+    } by {
+      prove if change.gain > 0 { is_uncut(graph, nodes_of(change), picks) }
+      prove if change.gain > 0 {
+        every node in nodes_of(change) { picks[node] == picks[nodes_of(change)[0]] }
+      }
+
+      summing_a_change(
+        graph,
+        weights,
+        before,
+        after,
+        change,
+        xs,
+        if change.gain > 0 and picks[nodes_of(change)[0]] { 1 } else { 0 },
+      )
+    }
+
+    changes_add_up(graph, weights, before, after, changes, xs)
+    prove every change in changes {
+      every node in nodes_of(change) {
+        if picks[node] and change.gain > 0 { xs.sum() > 0 }
+      }
+    } by {
+      prove if change.gain > 0 { is_uncut(graph, nodes_of(change), picks) }
+    }
+  }
+}
+
+// A dropped node has a chosen neighbor, so filling the gaps only adds nodes that are new.
+pub proof fn filling_gaps(
+  graph: Graph,
+  weights: [Weight],
+  before: [Size],
+  kept: [Size],
+  filled: [Size],
+) {
+  require weights.size == graph.size(), is_live_selection(graph, weights, filled)
+  require every node in kept { filled.has(node) }
+  require only_gains(graph, weights, before, kept), drops_only_lighter(graph, weights, before, kept)
+  claim only_gains(graph, weights, before, filled)
+    and drops_only_lighter(graph, weights, before, filled)
+
+  prove every node in before { filled.has(node) == kept.has(node) } by {
+    if filled.has(node) { more_neighbors(graph, weights, kept, [], node) }
+    prove weight_against(graph, weights, [], node) == 0
+  }
+
+  prove every node in before {
+    weight_against(graph, weights, kept, node) <= weight_against(graph, weights, filled, node)
+  } by {
+    more_neighbors(graph, weights, kept, filled, node)
+  }
+
+  prove every picks: List<Bool> {
+    if are_whole_changes(graph, before, filled, picks) { do_gain(weights, before, filled, picks) }
+  } by {
+    low = picked(differences(weights, before, kept), picks)
+    high = picked(differences(weights, before, filled), picks)
+    prove are_whole_changes(graph, before, kept, picks)
+    prove do_gain(weights, before, kept, picks)
+    compare(low, high)
+    prove every node in 0..picks.size { low.sum() - low[node] <= high.sum() - high[node] } by {
+      compare_except(low, high, node)
+    }
+  }
+}
+
+pub proof fn each_change_gains(
+  graph: Graph,
+  weights: [Weight],
+  before: [Size],
+  after: [Size],
+  change: Change,
+) {
+  require weights.size == graph.size(), only_gains(graph, weights, before, after)
+  require is_change(graph, weights, before, after, change)
+  claim change.gain > 0
+
+  picks = range_list(0, graph.size()).map(node => nodes_of(change).has(node))
+  xs = picked(differences(weights, before, after), picks)
+  prove are_whole_changes(graph, before, after, picks)
+  prove do_gain(weights, before, after, picks)
+  prove picks[nodes_of(change)[0]]
+  summing_a_change(graph, weights, before, after, change, xs, 1)
+  all_of_a_sum(xs, nodes_of(change))
+}
+
+// Over a change's nodes, the differences add up to its gain.
+proof fn summing_a_change(
+  graph: Graph,
+  weights: [Weight],
+  before: [Size],
+  after: [Size],
+  change: Change,
+  xs: [Int],
+  sign: Int,
+) {
+  require weights.size == graph.size(), xs.size == graph.size(), -1 <= sign <= 1
+  require is_change(graph, weights, before, after, change)
+  require every node in nodes_of(change) {
+    xs[node] == sign * (share(weights, after, node) - share(weights, before, node))
+  }
+
+  claim sum_at(xs, nodes_of(change)) == sign * change.gain by { cases sign }
+
+  prove sum_at(xs, change.added) == sign * sum_at(weights, change.added) by { cases sign }
+  prove sum_at(xs, change.dropped) == -sign * sum_at(weights, change.dropped) by { cases sign }
+}
+
+// A list that's 0 outside the changes adds up to what it has in each of them.
+proof fn changes_add_up(
+  graph: Graph,
+  weights: [Weight],
+  before: [Size],
+  after: [Size],
+  changes: [Change],
+  xs: [Int],
+) {
+  require xs.size == graph.size()
+  require every change in changes {
+    is_change(graph, weights, before, after, change) and sum_at(xs, nodes_of(change)) >= 0
+  }
+
+  require every j in 0..changes.size {
+    every i in 0..j {
+      every node in nodes_of(changes[i]) { not nodes_of(changes[j]).has(node) }
+    }
+  }
+
+  require every i in 0..xs.size {
+    xs[i] == 0 or any change in changes { nodes_of(change).has(i) }
+  }
+
+  decreases changes.size
+  claim xs.sum() >= 0 and every change in changes { xs.sum() >= sum_at(xs, nodes_of(change)) }
+
+  if changes.last() is some(last) {
+    earlier = changes[..changes.size - 1]
+    cleared =
+      range_list(0, xs.size).map(i => if nodes_of(last).has(i) { 0 } else { xs.get(i) else 0 })
+    clearing_positions(xs, cleared, nodes_of(last))
+    prove every change in earlier {
+      sum_at(cleared, nodes_of(change)) == sum_at(xs, nodes_of(change))
+    } by {
+      sum_same(nodes_of(change), node => cleared.get(node) else 0, node => xs.get(node) else 0)
+    }
+
+    changes_add_up(graph, weights, before, after, earlier, cleared)
+  }
+}
+
+proof fn differences_add_up(weights: [Weight], before: [Size], after: [Size]) {
+  require is_distinct(before), every node in before { node < weights.size }
+  require is_distinct(after), every node in after { node < weights.size }
+  claim differences(weights, before, after).sum()
+    == sum_at(weights, after) - sum_at(weights, before)
+
+  lost = range_list(0, weights.size).map(i => share(weights, before, i))
+  won = range_list(0, weights.size).map(i => share(weights, after, i))
+  all_of_a_sum(lost, before)
+  all_of_a_sum(won, after)
+  prove sum_at(lost, before) == sum_at(weights, before)
+  prove sum_at(won, after) == sum_at(weights, after)
+  prove differences(weights, before, after).sum() == won.sum() - lost.sum()
+}
