@@ -209,7 +209,6 @@ pub fn solve(
   open = open_flags(weights.size, conflicts, required, forbidden)
   graph = open_graph(conflicts, open)
   worths = open_worths(weights, open)
-  prove is_narrowed(weights, conflicts, required, forbidden, graph, worths)
   proof room_for_the_whole(graph, worths, conflicts.size, budget)
   proof totals_fit(weights, conflicts, required, forbidden, graph, worths)
 
@@ -353,8 +352,6 @@ fn check_input(
     // Such a node could be neither chosen nor kept out by a chosen neighbor.
     if a == b { fail :self_conflict(at) }
   }
-
-  prove are_pairs_of_nodes(conflicts, weights.size)
 
   // Every total and bound is at most this sum, so none can overflow if it doesn't.
   var sum = 0

@@ -58,12 +58,8 @@ proof fn no_rival_beats_best(
   claim total(weights, rival) <= required_weights(weights, required).sum() + best(graph, worths)
 
   pinned = required_weights(weights, required)
-  prove every node in rival {
-    required.has(node) or is_open(conflicts, required, forbidden, node)
-  }
 
   prove every node in rival { weights[node] <= pinned[node] + worths[node] }
-  prove total(weights, rival) <= sum_at(pinned, rival) + sum_at(worths, rival)
   all_of_a_sum(pinned, rival)
   no_list_beats_best(graph, worths, rival)
 }
@@ -116,10 +112,6 @@ proof fn carrying_the_required(
   require is_live_selection(graph, worths, nodes), is_with_required(nodes, required, all)
   require is_carried_over(graph, worths, previous, nodes)
   claim is_what_carries_over(weights, conflicts, required, forbidden, previous, all)
-
-  prove every node in nodes {
-    is_open(conflicts, required, forbidden, node) and worths[node] == weights[node]
-  }
 
   prove every node in 0..weights.size {
     if worths[node] > 0 {
@@ -180,7 +172,6 @@ proof fn changing_beside_the_required(
     is_change(graph, weights, before, after, change)
   } by {
     prove is_change(graph, worths, open_answer.carried_over, open_answer.chosen, change)
-    prove sum_at(weights, change.added) == sum_at(worths, change.added)
     prove sum_at(weights, change.dropped) == sum_at(worths, change.dropped)
   }
 }
@@ -203,10 +194,4 @@ proof fn no_required_neighbor(
   prove every other in graph.neighbor_list(node) {
     other < weights.size and not required.has(other)
   }
-
-  sum_same(
-    graph.neighbor_list(node),
-    other => if all.has(other) { weights.get(other) else 0 } else { 0 },
-    other => if nodes.has(other) { worths.get(other) else 0 } else { 0 },
-  )
 }

@@ -24,7 +24,9 @@ pub spec fn only_gains(graph: Graph, weights: [Weight], before: [Size], after: [
   opaque
 
   every picks: List<Bool> {
-    if are_whole_changes(graph, before, after, picks) { do_gain(weights, before, after, picks) }
+    if are_whole_changes(graph, before, after, picks) {
+      do_gain(graph, weights, before, after, picks)
+    }
   }
 }
 
@@ -39,27 +41,33 @@ spec fn are_whole_changes(graph: Graph, before: [Size], after: [Size], picks: [B
   }
 }
 
-spec fn do_gain(weights: [Weight], before: [Size], after: [Size], picks: [Bool]) -> Bool {
-  gain = picked(differences(weights, before, after), picks).sum()
+spec fn do_gain(
+  graph: Graph,
+  weights: [Weight],
+  before: [Size],
+  after: [Size],
+  picks: [Bool],
+) -> Bool {
+  gain = picked(differences(graph, weights, before, after), picks).sum()
   gain >= 0 and every node in 0..picks.size {
     if picks[node] and before.has(node) != after.has(node) { gain > 0 }
   }
 }
 
 // What each node adds to `after`, less what it adds to `before`.
-spec fn differences(weights: [Weight], before: [Size], after: [Size]) -> [Int] {
+spec fn differences(graph: Graph, weights: [Weight], before: [Size], after: [Size]) -> [Int] {
   opaque
 
-  claim result.size == weights.size
-  claim every i in 0..weights.size {
+  claim result.size == graph.size()
+  claim every i in 0..result.size {
     result[i] == share(weights, after, i) - share(weights, before, i)
   }
 
-  range_list(0, weights.size).map(i => share(weights, after, i) - share(weights, before, i))
+  range_list(0, graph.size()).map(i => share(weights, after, i) - share(weights, before, i))
 }
 
-spec fn share(weights: [Weight], nodes: [Size], node: Int) -> Int {
-  if 0 <= node < weights.size and nodes.has(node) { weights[node] } else { 0 }
+spec fn share(weights: [Weight], nodes: [Size], node: Size) -> Int {
+  if nodes.has(node) { weights.get(node) else 0 } else { 0 }
 }
 
 spec fn picked(xs: [Int], picks: [Bool]) -> [Int] {
@@ -129,17 +137,7 @@ pub proof fn a_blend_is_a_selection(
         and weight_against(graph, weights, after, node)
           <= weight_against(graph, weights, kept, node)
     }
-  } by {
-    more_neighbors(graph, weights, after, kept, node)
   }
-}
-
-proof fn more_neighbors(graph: Graph, weights: [Weight], few: [Size], many: [Size], node: Size) {
-  require every other in few {
-    if graph.has_edge(node, other) { many.has(other) }
-  }
-
-  claim weight_against(graph, weights, few, node) <= weight_against(graph, weights, many, node)
 }
 
 pub proof fn a_blend_is_no_lighter(
@@ -153,7 +151,7 @@ pub proof fn a_blend_is_no_lighter(
   require is_blend(graph, weights, before, after, changes, kept)
   claim sum_at(weights, kept) >= sum_at(weights, after)
 
-  xs = differences(weights, after, kept)
+  xs = differences(graph, weights, after, kept)
   prove every change in changes { sum_at(xs, nodes_of(change)) >= 0 } by {
     summing_a_change(
       graph,
@@ -167,7 +165,7 @@ pub proof fn a_blend_is_no_lighter(
   }
 
   changes_add_up(graph, weights, before, after, changes, xs)
-  differences_add_up(weights, after, kept)
+  differences_add_up(graph, weights, after, kept)
 }
 
 pub proof fn a_blend_only_gains(
@@ -182,9 +180,11 @@ pub proof fn a_blend_only_gains(
   claim only_gains(graph, weights, before, kept)
 
   prove every picks: List<Bool> {
-    if are_whole_changes(graph, before, kept, picks) { do_gain(weights, before, kept, picks) }
+    if are_whole_changes(graph, before, kept, picks) {
+      do_gain(graph, weights, before, kept, picks)
+    }
   } by {
-    xs = picked(differences(weights, before, kept), picks)
+    xs = picked(differences(graph, weights, before, kept), picks)
     prove every change in changes {
       sum_at(xs, nodes_of(change))
         == if change.gain > 0 and picks[nodes_of(change)[0]] { change.gain } else { 0 }
@@ -230,24 +230,16 @@ pub proof fn filling_gaps(
   claim only_gains(graph, weights, before, filled)
     and drops_only_lighter(graph, weights, before, filled)
 
-  prove every node in before { filled.has(node) == kept.has(node) } by {
-    if filled.has(node) { more_neighbors(graph, weights, kept, [], node) }
-    prove weight_against(graph, weights, [], node) == 0
-  }
-
-  prove every node in before {
-    weight_against(graph, weights, kept, node) <= weight_against(graph, weights, filled, node)
-  } by {
-    more_neighbors(graph, weights, kept, filled, node)
-  }
+  prove every node in before { filled.has(node) == kept.has(node) }
 
   prove every picks: List<Bool> {
-    if are_whole_changes(graph, before, filled, picks) { do_gain(weights, before, filled, picks) }
+    if are_whole_changes(graph, before, filled, picks) {
+      do_gain(graph, weights, before, filled, picks)
+    }
   } by {
-    low = picked(differences(weights, before, kept), picks)
-    high = picked(differences(weights, before, filled), picks)
+    low = picked(differences(graph, weights, before, kept), picks)
+    high = picked(differences(graph, weights, before, filled), picks)
     prove are_whole_changes(graph, before, kept, picks)
-    prove do_gain(weights, before, kept, picks)
     compare(low, high)
     prove every node in 0..picks.size { low.sum() - low[node] <= high.sum() - high[node] } by {
       compare_except(low, high, node)
@@ -267,9 +259,8 @@ pub proof fn each_change_gains(
   claim change.gain > 0
 
   picks = range_list(0, graph.size()).map(node => nodes_of(change).has(node))
-  xs = picked(differences(weights, before, after), picks)
+  xs = picked(differences(graph, weights, before, after), picks)
   prove are_whole_changes(graph, before, after, picks)
-  prove do_gain(weights, before, after, picks)
   prove picks[nodes_of(change)[0]]
   summing_a_change(graph, weights, before, after, change, xs, 1)
   all_of_a_sum(xs, nodes_of(change))
@@ -291,10 +282,10 @@ proof fn summing_a_change(
     xs[node] == sign * (share(weights, after, node) - share(weights, before, node))
   }
 
-  claim sum_at(xs, nodes_of(change)) == sign * change.gain by { cases sign }
+  claim sum_at(xs, nodes_of(change)) == sign * change.gain
 
-  prove sum_at(xs, change.added) == sign * sum_at(weights, change.added) by { cases sign }
-  prove sum_at(xs, change.dropped) == -sign * sum_at(weights, change.dropped) by { cases sign }
+  prove sum_at(xs, change.added) == sign * sum_at(weights, change.added)
+  prove sum_at(xs, change.dropped) == -sign * sum_at(weights, change.dropped)
 }
 
 // A list that's 0 outside the changes adds up to what it has in each of them.
@@ -331,25 +322,22 @@ proof fn changes_add_up(
     clearing_positions(xs, cleared, nodes_of(last))
     prove every change in earlier {
       sum_at(cleared, nodes_of(change)) == sum_at(xs, nodes_of(change))
-    } by {
-      sum_same(nodes_of(change), node => cleared.get(node) else 0, node => xs.get(node) else 0)
     }
 
     changes_add_up(graph, weights, before, after, earlier, cleared)
   }
 }
 
-proof fn differences_add_up(weights: [Weight], before: [Size], after: [Size]) {
-  require is_distinct(before), every node in before { node < weights.size }
-  require is_distinct(after), every node in after { node < weights.size }
-  claim differences(weights, before, after).sum()
+proof fn differences_add_up(graph: Graph, weights: [Weight], before: [Size], after: [Size]) {
+  require is_distinct(before), every node in before { node < graph.size() }
+  require is_distinct(after), every node in after { node < graph.size() }
+  claim differences(graph, weights, before, after).sum()
     == sum_at(weights, after) - sum_at(weights, before)
 
-  lost = range_list(0, weights.size).map(i => share(weights, before, i))
-  won = range_list(0, weights.size).map(i => share(weights, after, i))
+  lost = range_list(0, graph.size()).map(i => share(weights, before, i))
+  won = range_list(0, graph.size()).map(i => share(weights, after, i))
   all_of_a_sum(lost, before)
   all_of_a_sum(won, after)
   prove sum_at(lost, before) == sum_at(weights, before)
   prove sum_at(won, after) == sum_at(weights, after)
-  prove differences(weights, before, after).sum() == won.sum() - lost.sum()
 }

@@ -9,7 +9,7 @@ import ./selection {
   Weight, are_nodes, flags_of, earlier_ones_fit_first, first_fit, is_ascending, is_distinct,
   is_live_selection, is_problem, live_nodes, nodes_where,
 }
-import ./trial { Trial, cost_fits, reading_a_trial, weight_against }
+import ./trial { Trial, reading_a_trial, weight_against }
 
 pub spec fn goes_before(weights: [Int], a: Size, b: Size) -> Bool {
   (weights.get(a) else 0) > (weights.get(b) else 0) or (weights.get(a) == weights.get(b) and a < b)
@@ -41,9 +41,6 @@ pub fn carry_over(graph: Graph, weights: [Weight], previous: [Int]) -> List<Size
 
   // The sort is stable, so the lower number goes first on a tie.
   order.sort_by_int(node => -weights[node])
-  prove every j in 0..order.size {
-    every i in 0..j { goes_before(weights, order[i], order[j]) }
-  }
 
   kept = first_fit(graph, order)
   prove every at, node in order {
@@ -78,7 +75,6 @@ pub fn with_swaps(graph: Graph, weights: [Weight], carried: [Size]) -> List<Size
   spec first = trial
   order = best_swaps_first(graph, weights, trial)
   for done, node in order {
-    invariant trial.is_of(graph, weights) and is_conflict_free(graph, trial.is_chosen)
     invariant every i in 0..graph.size() {
       if trial.is_chosen[i] {
         weights[i] > 0 and (first.is_chosen[i] or order[..done].has(i))
@@ -116,10 +112,6 @@ fn best_swaps_first(graph: Graph, weights: [Weight], trial: Trial) -> List<Size>
       or weight <= trial.costs[node]
       or (result.size > 0
         and weight - trial.costs[node] <= weights[result[0]] - trial.costs[result[0]])
-  }
-
-  prove every node in 0..graph.size() { trial.costs[node] >= 0 } by {
-    cost_fits(graph, weights, trial.is_chosen, node)
   }
 
   var order = live_nodes(weights).filter(node => not trial.is_chosen[node])
@@ -168,8 +160,6 @@ fn without_dominated(
   var uncounted_steps: Size = 0
   var trial = Trial.new(graph, weights, start, edit uncounted_steps)
   for reduction in reductions {
-    invariant trial.is_of(graph, weights) and is_conflict_free(graph, trial.is_chosen)
-
     if reduction.rule is :dominated(winner) and trial.is_chosen[reduction.node] {
       trial.swap_in(graph, weights, winner, edit uncounted_steps)
     }

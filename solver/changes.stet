@@ -95,18 +95,19 @@ pub fn changes_between(
       }
     }
 
+    // The changes so far are true ones.
     invariant every change in changes { is_change(graph, weights, before, after, change) }
     invariant every change in changes {
       is_cut_off(graph, unplaced, nodes_of(change))
         and any node in nodes_of(change) { node < first }
     }
 
+    // Each began at the lowest node that was left, so they're in order.
     invariant every j in 0..changes.size {
       every i in 0..j { comes_before(changes[i], changes[j]) }
     }
 
     if unplaced[first] == 0 { continue }
-    spec earlier = unplaced
     nodes = remove_connected(graph, edit unplaced, first, edit uncounted_steps)
     added = those_flagged(nodes, is_chosen)
     dropped = those_flagged(nodes, was_chosen)

@@ -1,6 +1,5 @@
 // Narrows a problem to its open nodes, which are those that the caller's lists leave undecided.
 // They keep their numbers, and every other node is left with no weight and no conflicts.
-import ./best { compare }
 import ./graph { Graph }
 import ./selection { Weight, are_nodes, flags_of, is_ascending, nodes_where, set_flags }
 
@@ -111,11 +110,6 @@ proof fn a_running_total_fits(weights: [Int], pinned: [Int], count: Int) {
   require pinned.size == weights.size, 0 <= count <= weights.size
   require every i in 0..weights.size { pinned[i] <= max(weights[i], 0) }
   claim negative_total(pinned) <= pinned[..count].sum() <= weights.sum(weight => max(weight, 0))
-
-  prove negative_total(pinned) <= negative_total(pinned[..count]) <= pinned[..count].sum()
-
-  compare(pinned[..count], weights[..count].map(weight => max(weight, 0)))
-  prove weights[..count].sum(weight => max(weight, 0)) <= weights.sum(weight => max(weight, 0))
 }
 
 // Whether `all` has just these nodes and the required ones, in ascending order.

@@ -201,16 +201,6 @@ pub proof fn still_connected(graph: Graph, few: [Size], many: [Size]) {
   }
 
   claim is_connected(graph, many)
-
-  prove every sides: List<Bool> {
-    if is_uncut(graph, many, sides) {
-      every a in many {
-        every b in many { sides.get(a) == sides.get(b) }
-      }
-    }
-  } by {
-    prove is_uncut(graph, few, sides)
-  }
 }
 
 spec fn live_entries(graph: Graph, weights: [Weight]) -> [Int] {

@@ -1,6 +1,6 @@
 // Takes back the moves that gain nothing, since a search has no reason to prefer the nodes that
 // were carried over to others that are just as good.
-import ./best { is_conflict_free, sum_at, value }
+import ./best { sum_at, value }
 import ./blend {
   a_blend_is_a_selection, a_blend_is_no_lighter, a_blend_only_gains, drops_only_lighter,
   filling_gaps, only_gains,
@@ -55,7 +55,6 @@ fn with_nodes_put_back(
   proof reading_a_trial(graph, weights, trial, found)
   worklist.add_all(graph, carried)
   while worklist.pop() is some(node) {
-    invariant trial.is_of(graph, weights) and is_conflict_free(graph, trial.is_chosen)
     invariant value(weights, trial.is_chosen) >= sum_at(weights, found)
     invariant worklist.is_waiting.size == graph.size() and every i in 0..graph.size() {
       if trial.is_chosen[i] {

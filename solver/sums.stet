@@ -69,5 +69,4 @@ pub proof fn flags_or_list(weights: [Weight], picks: [Bool], nodes: [Size]) {
   claim value(weights, picks) == sum_at(weights, nodes)
 
   all_of_a_sum(shares(weights, picks), nodes)
-  prove sum_at(shares(weights, picks), nodes) == sum_at(weights, nodes)
 }

@@ -49,15 +49,6 @@ pub proof fn reading_a_trial(graph: Graph, weights: [Weight], trial: Trial, node
   claim trial.holds(graph, weights, nodes)
 
   flags_or_list(weights, trial.is_chosen, nodes)
-  prove every node in 0..graph.size() {
-    true_cost(graph, weights, trial.is_chosen, node) == weight_against(graph, weights, nodes, node)
-  } by {
-    sum_same(
-      graph.neighbor_list(node),
-      other => shares(weights, trial.is_chosen).get(other) else 0,
-      other => if nodes.has(other) { weights.get(other) else 0 } else { 0 },
-    )
-  }
 }
 
 pub fn Trial.new(graph: Graph, weights: [Weight], start: [Size], edit steps: Size) -> Trial {
@@ -103,9 +94,6 @@ pub fn Trial.swap_in(edit self, graph: Graph, weights: [Weight], node: Size, edi
     == value(weights, old @is_chosen) + weights[node] - (old @costs)[node]
 
   for seen, neighbor in graph.neighbors(node) {
-    invariant @is_of(graph, weights)
-      and is_conflict_free(graph, @is_chosen)
-      and not @is_chosen[node]
     invariant every i in 0..graph.size() {
       @is_chosen[i] == ((old @is_chosen)[i] and not graph.neighbors(node)[..seen].has(i))
     }
