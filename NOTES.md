@@ -29,8 +29,8 @@ None.
 - Among equally heavy selections, which one is returned isn't promised, but the same call always
   returns the same one. A larger budget may return another, and on a graph that it can't finish, even
   a slightly lighter one, unless the last answer is passed back as the previous selection.
-- The budget counts work and not time. Carrying a previous selection over, and taking back the changes
-  that gain nothing, aren't counted.
+- Solving again may move nodes far from the edit, or with no edit at all, if the last answer wasn't
+  optimal and the move gains weight. At 0 steps it can too.
 - A previous selection counts as given even if none of it is carried over. Each chosen node that isn't
   required is then a change of its own.
 - Forbidden nodes still count toward the positive weights that have to fit in an Int, and their

@@ -25,15 +25,50 @@ fn main() {
 
 demo/main.stet settles a small auction, and explains each reduction.
 
+## Solving again after an edit
+`solve` takes three optional lists of nodes. Order and repeats make no difference, and an empty list
+counts as none.
+
+```stet
+conflicts = [(0, 1), (1, 2), (3, 4)]
+first = heaviest.solve([2, 4, 2, 6, 5], conflicts, required: [1])
+Console.print("{first.chosen}")  // [1, 3]
+
+// Node 3 loses most of its weight, and node 1 is no longer required.
+second = heaviest.solve([2, 4, 2, 1, 5], conflicts, previous: first.chosen)
+Console.print("{second.chosen}")  // [1, 4]. Nodes 0 and 2 would only tie with node 1, so it stays.
+for change in second.changes {
+  Console.print("{change.added} for {change.dropped} gains {change.gain}")  // [4] for [3] gains 4
+}
+```
+
+| List | Its nodes |
+|-|-|
+| `required` | are always chosen, and their weights count even if they're 0 or less. So the weight and the bound may be negative |
+| `forbidden` | are never chosen, and need no chosen neighbor |
+| `previous` | are an earlier selection for the search to build on. It may be stale, and may have conflicts |
+
+A node is *open* if it's neither required nor forbidden, and has no required neighbor.
+
+The previous selection is first *carried over*. That begins with the required nodes, and goes through
+the previous ones, heaviest first and lower number first on a tie. It keeps each that's open, has
+positive weight and conflicts with nothing kept so far.
+
+A *change* is a group of nodes that are in just one of the answer and the carried-over selection,
+and that are connected by conflicts among themselves. Every change gains weight, on any budget. So
+if more budget must never give a lighter answer, pass the last one back.
+
 ## The answer
 | Part | What it is |
 |-|-|
 | `chosen` | The chosen nodes, in ascending order |
 | `weight` | The sum of their weights |
-| `upper_bound` | A total that no conflict-free selection exceeds |
+| `upper_bound` | A total that no conflict-free selection exceeds, if it obeys `required` and `forbidden`. The previous selection has no say in what this means |
 | `is_optimal()` | Whether the weight meets the bound. If not, it may still be the best |
-| `reductions` | Those made before any branching, in order, each with its `rule`, `node` and `gain` |
+| `reductions` | Those made on the graph of open nodes before any branching, in order, under your numbers, each with its `rule`, `node` and `gain` |
 | `steps` | How much of the budget was used |
+| `carried_over` | The carried-over selection, in ascending order. It's empty without a previous selection |
+| `changes` | Each change, with its `added` and `dropped` nodes in ascending order and its `gain`. They're ordered by their lowest nodes, and there are none without a previous selection |
 
 A reduction's `gain` is the weight that it secures, which comes off the node and each of its
 neighbors. Any node that this leaves with no weight is gone, and has no entry of its own.
@@ -46,13 +81,23 @@ neighbors. Any node that this leaves with no weight is gone, and has no entry of
 | `:clique` | has neighbors that all conflict with each other | It's folded into them, and kept unless one of them is |
 | `:dominated(other)` | can always be replaced by the neighbor `other` at no loss | It's dropped |
 
-`solve` fails if a conflict names a node that doesn't exist (`:unknown_node`) or the same node twice
-(`:self_conflict`), or if the positive weights add up to more than an Int holds (`:too_heavy`).
+A listed reduction shows what's safe, so a previous node may stay where a reduction would have
+replaced it.
+
+| `solve` fails with | When |
+|-|-|
+| `:unknown_node(at)` | The conflict at that position names a node that doesn't exist |
+| `:self_conflict(at)` | The conflict at that position names the same node twice |
+| `:too_heavy` | The positive weights add up to more than an Int holds, or the required nodes' negative weights to less |
+| `:unknown_required(node)`, `:unknown_forbidden(node)`, `:unknown_previous(node)` | That list names a node that doesn't exist |
+| `:required_and_forbidden(node)` | A node is in both lists |
+| `:required_conflict(a, b)` | Two required nodes conflict |
 
 ## The budget
 `steps` limits the search's work, and is 100 million by default, which takes a second or two on most
 graphs. `bytes` roughly limits the memory that nested branches hold, and is 256 MiB by default.
 Reducing the graph and finding a first selection and bound are free, so even 0 steps gives an answer.
+So are carrying a previous selection over and comparing with it, which take a few passes and sorts.
 Branches nest at most 1,000 deep on any budget, which can leave a piece of more than 1,000 nodes
 unfinished with steps to spare.
 
@@ -68,22 +113,29 @@ unfinished with steps to spare.
 ## What's proved
 These hold for every graph and every budget.
 - No two chosen nodes conflict.
-- Every rejected node of positive weight has a chosen neighbor, and no node of weight 0 or less is
-  chosen.
+- Every required node is chosen, and no forbidden one is.
+- Every rejected node of positive weight that isn't forbidden has a chosen neighbor, and no node of
+  weight 0 or less is chosen unless it's required.
 - The weight is the exact sum of the chosen nodes' weights.
-- No conflict-free selection weighs more than the upper bound, or than an answer that's called
-  optimal.
-- Each listed reduction fits its rule in the table above, and the list has every one that the search
-  started from.
+- No conflict-free selection that obeys `required` and `forbidden` weighs more than the upper bound,
+  or than an answer that's called optimal.
+- The carried-over selection follows its rule, and the changes are just the groups described above,
+  in order and with their true gains. Both are empty without a previous selection.
+- Given a previous selection, every change gains more than 0, and every node that it drops weighs
+  less than its chosen neighbors together. The answer weighs at least what the carried-over
+  selection does, as it is or with any one open node swapped in for its neighbors.
+- Each listed reduction fits its rule in the table above, on the graph of open nodes, and the list
+  has every one that the search started from.
 - What that list leaves has no node that outweighs its neighbors, and none that dangles.
 - Replaying the list never changes the best attainable total: after each entry, the gains so far
   plus the best total of what's left equal the best total of the whole.
-- Undoing the reductions restores their gains, so the answer weighs at least their sum.
+- Undoing the reductions restores their gains, so the answer weighs at least their sum plus the
+  required nodes' weight.
 - An answer is optimal or reports that all its steps were spent, if there's room to branch. That's
   proved for up to 1,000 nodes, when `bytes` is at least nodes × (88 × nodes + 16 × conflicts). The
   default covers 1,000 nodes with 11,000 conflicts.
-- Input is refused when one of the three reasons above applies, and at no other time. The refusal
-  names a reason that does apply, and a conflict that has that fault.
+- Input is refused when one of the reasons above applies, and at no other time. The refusal names a
+  reason that does apply, and a conflict or nodes that have that fault.
 - `solve` always ends, with no index out of range and no sum that overflows.
 
 Three things can still make it panic: running out of memory, running out of stack, and a count of
@@ -92,7 +144,7 @@ call of `panic` that `stet add` reports. Branches are proved to nest at most 1,0
 this fits on your stack. Measured by hand, it fits in 512 KiB and not in 256.
 
 Your project repeats the proofs that rule out the other panics. So on a new machine, `stet add` and
-the first `stet prove` take about a minute together.
+the first `stet prove` take a minute or two together.
 
 ## What's only tested
 - Enough steps do reach the optimum, if there's room to branch. This is compared with trying every
@@ -100,14 +152,19 @@ the first `stet prove` take about a minute together.
 - Reducing leaves nothing that `:clique` or `:dominated` fits, unless it reaches its limit of about
   50 passes over the graph.
 - Settling the nodes that outweigh or dangle is quick, which is tried on a hub with 200,000 leaves.
+- The search builds on the carried-over selection: it starts with all of that weight, and
+  keeps the places where annealing does better.
+- Only open nodes have entries among the reductions, and they're those that the open nodes would get
+  alone. On a graph that reaches the limit of 50 passes, the other nodes can allow a few more.
+- Solving again is quick, which test/large.stet tries on up to a million nodes.
 - The search ends soon after its steps are spent.
 - The steps are a fair count of the work. Each part's count is checked on a small graph, and
   test/work.sh compares a whole call with the compiler's own measure. It's only proved that some
   of the inner loops count what they look at.
 - Nested branches keep to the budget's bytes. It's proved that a branch gives back the room that it
   sets aside, but that room is an estimate, which test/memory.stet compares with real memory.
-- The order, direction and repetition of conflicts make no difference, and a hard piece leaves an
-  easy one its share of the steps.
+- The order, direction and repetition of conflicts make no difference, nor do the order and
+  repetition of the lists. A hard piece leaves an easy one its share of the steps.
 - The results in the table of graphs, but not the times, are checked by test/large.stet.
 - A program that adds the package is told of no unproved guard or loop, and can prove and run it.
   slow/importer.sh checks that. The gate doesn't run it, so run it after changing a claim or a loop.

@@ -450,3 +450,11 @@ test "a short search improves on the answer of a longer one, where it can in pla
     answer = next
   }
 }
+
+test "the second solve in README.md gives what it says" {
+  conflicts = [(0, 1), (1, 2), (3, 4)]
+  first = solve([2, 4, 2, 6, 5], conflicts, required: [1])
+  second = solve([2, 4, 2, 1, 5], conflicts, previous: first.chosen)
+  expect first.chosen == [1, 3] and second.chosen == [1, 4]
+  expect second.changes == [Change { added: [4], dropped: [3], gain: 4 }]
+}
