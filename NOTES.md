@@ -15,14 +15,16 @@ None.
    its branches would nest more than 1,000 deep.
 7. A node whose weight is 0 or less is never chosen, unless it's required.
 8. The list of reductions has all those made before branching, in order, and each fits its rule.
-   They're those of the graph of open nodes, which are in neither list and have no required neighbor.
+   They're those of the graph of open nodes, which are in neither list and have no required
+   neighbor.
 9. No node that outweighs its neighbors, or that dangles from one, is left to the search.
 10. Every required node is chosen and its weight counts, and no forbidden node is chosen.
 11. Nothing moves for nothing. Given a previous selection, on any budget:
-    - Every change from the carried-over selection gains more than 0, so the answer is never lighter.
+    - Every change from the carried-over selection gains more than 0, so the answer is never
+      lighter.
     - Every node that a change drops weighs less than its chosen neighbors together.
-    - The answer weighs at least what the carried-over selection would with any one open node swapped
-      in for its neighbors there.
+    - The answer weighs at least what the carried-over selection would with any one open node
+      swapped in for its neighbors there.
 
 ## Other rules that a user would notice
 - Conflicts may be repeated, turned around or given in any order, and the answer is the same.
@@ -31,8 +33,8 @@ None.
   a slightly lighter one, unless the last answer is passed back as the previous selection.
 - Solving again may move nodes far from the edit, or with no edit at all, if the last answer wasn't
   optimal and the move gains weight. At 0 steps it can too.
-- A previous selection counts as given even if none of it is carried over. Each chosen node that isn't
-  required is then a change of its own.
+- A previous selection counts as given even if none of it is carried over. Each chosen node that
+  isn't required is then a change of its own.
 - Forbidden nodes still count toward the positive weights that have to fit in an Int, and their
   conflicts are still checked. A required node that's listed twice counts once.
 - The search may pass its budget by the work of one branch, since a branch isn't stopped halfway. On

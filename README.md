@@ -50,9 +50,9 @@ for change in second.changes {
 
 A node is *open* if it's neither required nor forbidden, and has no required neighbor.
 
-The previous selection is first *carried over*. That begins with the required nodes, and goes through
-the previous ones, heaviest first and lower number first on a tie. It keeps each that's open, has
-positive weight and conflicts with nothing kept so far.
+The previous selection is first *carried over*. That begins with the required nodes, and goes
+through the previous ones, heaviest first and lower number first on a tie. It keeps each that's
+open, has positive weight and conflicts with nothing kept so far.
 
 A *change* is a group of nodes that are in just one of the answer and the carried-over selection,
 and that are connected by conflicts among themselves. Every change gains weight, on any budget. So
