@@ -1,7 +1,16 @@
 # Notes
 
 ## Open questions about the spec
-None.
+- **Should a least gain be able to leave a node out when nothing chosen conflicts with it?** The
+  ticket says that the nodes of a change that gains too little stay out. SPEC.md says that every
+  rejected node of positive weight has a chosen neighbor (rule 2). They clash in two cases, and rule
+  2 wins in both. Neither drops a carried-over node.
+  - A change that drops nothing is made, however little it gains. With weights 10 and 1, no
+    conflicts, previous 0 and a least gain of 5, node 1 is added.
+  - A node that only held-back nodes kept out is added, heaviest first and lower number first on a
+    tie. It's listed among the changes, where it may be one of its own that gains less than the
+    least gain, or may join others. With weights 10, 12 and 1, conflicts 0-1 and 1-2, previous 0
+    and a least gain of 5, the answer is nodes 0 and 2.
 
 ## Rules that must always hold
 1. No two chosen nodes conflict.
@@ -12,7 +21,7 @@ None.
 5. The answer's weight is the exact sum of its nodes, and it's called optimal only when that meets
    the bound.
 6. The search stops when its budget is spent, and given enough budget it finds the optimum, unless
-   its branches would nest more than 1,000 deep.
+   its branches would nest more than 1,000 deep. That's before any change is held back.
 7. A node whose weight is 0 or less is never chosen, unless it's required.
 8. The list of reductions has all those made before branching, in order, and each fits its rule.
    They're those of the graph of open nodes, which are in neither list and have no required
@@ -24,7 +33,11 @@ None.
       lighter.
     - Every node that a change drops weighs less than its chosen neighbors together.
     - The answer weighs at least what the carried-over selection would with any one open node
-      swapped in for its neighbors there.
+      swapped in for its neighbors there. That's before any change is held back.
+12. No carried-over node is dropped for less than the least gain. Each change is judged alone, and
+    one that gains that much or more is made.
+13. The least gain has no say in the bound, the reductions, the steps or the carried-over selection.
+    It has no effect at all if it's 1 or less, or if there's no previous selection.
 
 ## Other rules that a user would notice
 - Conflicts may be repeated, turned around or given in any order, and the answer is the same.
@@ -34,7 +47,7 @@ None.
 - Solving again may move nodes far from the edit, or with no edit at all, if the last answer wasn't
   optimal and the move gains weight. At 0 steps it can too.
 - A previous selection counts as given even if none of it is carried over. Each chosen node that
-  isn't required is then a change of its own.
+  isn't required is then a change of its own, which no least gain holds back.
 - Forbidden nodes still count toward the positive weights that have to fit in an Int, and their
   conflicts are still checked. A required node that's listed twice counts once.
 - The search may pass its budget by the work of one branch, since a branch isn't stopped halfway. On
