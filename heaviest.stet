@@ -32,7 +32,7 @@ import ./solver/selection {
   Weight, are_nodes, completed, flags_of, is_ascending, is_complete, is_live_selection, is_problem,
   weight_of,
 }
-import ./solver/steady { steadied }
+import ./solver/steady { held_back, steadied }
 import ./solver/sums { all_of_a_sum }
 import ./solver/trial { weight_against }
 import ./solver/work { too_many_steps }
@@ -100,7 +100,7 @@ InputError is Shown {
 // Node i weighs `weights[i]`, and each conflict is a pair of nodes that can't both be chosen.
 // The `required` nodes are always chosen, and the `forbidden` ones never are. `previous` is an
 // earlier selection, which may be stale. The answer only moves away from it where that gains
-// weight.
+// weight, and it holds back each change that would drop a node to gain less than `least_gain`.
 pub fn solve(
   weights: [Int],
   conflicts: [(Int, Int)],
@@ -108,6 +108,7 @@ pub fn solve(
   required: [Int] = [],
   forbidden: [Int] = [],
   previous: [Int] = [],
+  least_gain: Int = 0,
 ) -> Answer fails InputError {
   claim terminates
   claim never panics except [too_many_steps, "deep recursion"]
@@ -218,6 +219,10 @@ pub fn solve(
     search_again(graph, worths, budget, previous)
   }
 
+  if not previous.is_empty() and least_gain > 1 {
+    answer = hold_back(graph, worths, answer, least_gain)
+  }
+
   spec open_answer = answer
 
   required_weight = required_total(weights, required)
@@ -305,6 +310,15 @@ fn search_again(graph: Graph, worths: [Weight], budget: Budget, previous: [Int])
   }
 
   Answer { ..found, weight: weight_of(worths, chosen), chosen, carried_over, changes }
+}
+
+// Holds back those of an answer's changes that gain too little.
+fn hold_back(graph: Graph, worths: [Weight], take found: Answer, least_gain: Int) -> Answer {
+  chosen = held_back(graph, worths, found.carried_over, found.chosen, found.changes, least_gain)
+
+  // A node that fills a gap may join other changes together, so they're worked out again.
+  changes = changes_between(graph, worths, found.carried_over, chosen)
+  Answer { ..found, weight: weight_of(worths, chosen), chosen, changes }
 }
 
 spec fn is_open_answer(graph: Graph, worths: [Weight], budget: Budget, answer: Answer) -> Bool {

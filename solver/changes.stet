@@ -9,6 +9,11 @@ import ./selection { Weight, flags_of, is_ascending, is_live_selection, is_probl
 // dropped.
 pub data Change { added: List<Size>, dropped: List<Size>, gain: Int }
 
+// A change that drops nothing is always made, since no chosen neighbor would keep its node out.
+pub fn is_worth_making(change: Change, least_gain: Int) -> Bool {
+  change.gain >= least_gain or change.dropped.is_empty()
+}
+
 pub spec fn nodes_of(change: Change) -> [Size] { change.added + change.dropped }
 
 // Whether it's a whole group of the nodes that differ, with its true gain.

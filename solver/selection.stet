@@ -60,7 +60,26 @@ pub fn completed(graph: Graph, weights: [Weight], chosen: [Size]) -> List<Size> 
   claim every node in chosen { result.has(node) }
   claim sum_at(weights, chosen) <= sum_at(weights, result)
 
-  others = live_nodes(weights)
+  completed_from(graph, weights, chosen, live_nodes(weights))
+}
+
+// The same, but it tries the live nodes in the order of `others`.
+pub fn completed_from(
+  graph: Graph,
+  weights: [Weight],
+  chosen: [Size],
+  others: [Size],
+) -> List<Size> {
+  proved require weights.size == graph.size() and is_live_selection(graph, weights, chosen)
+  proved require every node: Size {
+    others.has(node) == (node < weights.size and weights[node] > 0)
+  }
+
+  claim is_ascending(result) and is_live_selection(graph, weights, result)
+  claim is_complete(graph, weights, result)
+  claim every node in chosen { result.has(node) }
+  claim sum_at(weights, chosen) <= sum_at(weights, result)
+
   proof a_selection_is_kept(graph, weights, chosen, others)
   all = first_fit(graph, chosen + others)
   proof more_positions(weights, chosen, all)

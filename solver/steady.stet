@@ -1,15 +1,15 @@
 // Takes back the moves that gain nothing, since a search has no reason to prefer the nodes that
-// were carried over to others that are just as good.
+// were carried over to others that are just as good, and holds back those that gain too little.
 import ./best { sum_at, value }
 import ./blend {
   a_blend_is_a_selection, a_blend_is_no_lighter, a_blend_only_gains, drops_only_lighter,
   filling_gaps, only_gains,
 }
-import ./changes { changes_between, nodes_of }
+import ./changes { Change, are_changes, changes_between, is_worth_making, nodes_of }
 import ./graph { Graph }
 import ./selection {
-  Weight, completed, flags_of, set_flags, is_ascending, is_complete, is_live_selection, is_problem,
-  nodes_where,
+  Weight, completed, completed_from, flags_of, set_flags, is_ascending, is_complete,
+  is_live_selection, is_problem, live_nodes, nodes_where,
 }
 import ./trial { Trial, keeping_neighbors, reading_a_trial }
 import ./work { spend }
@@ -32,6 +32,28 @@ pub fn steadied(graph: Graph, weights: [Weight], carried: [Size], found: [Size])
   filled = completed(graph, weights, kept)
   proof filling_gaps(graph, weights, carried, kept, filled)
   filled
+}
+
+// Makes just those of the changes from `carried` to `found` that are worth making. The nodes that
+// this holds back may have been all that kept others out, so those go in, heaviest first.
+pub fn held_back(
+  graph: Graph,
+  weights: [Weight],
+  carried: [Size],
+  found: [Size],
+  changes: [Change],
+  least_gain: Int,
+) -> List<Size> {
+  proved require is_problem(graph, weights) and are_changes(graph, weights, carried, found, changes)
+  proved require is_live_selection(graph, weights, carried)
+    and is_live_selection(graph, weights, found)
+  claim is_ascending(result) and is_live_selection(graph, weights, result)
+  claim is_complete(graph, weights, result)
+
+  kept = with_changes_made(graph, weights, carried, found, changes, least_gain)
+  var others = live_nodes(weights)
+  others.sort_by_int(node => -weights[node])
+  completed_from(graph, weights, kept, others)
 }
 
 // Swaps each carried node back in if it weighs as much as its chosen neighbors. No node is swapped
@@ -115,8 +137,29 @@ pub fn with_gaining_changes(
     drops_only_lighter(graph, weights, before, result)
   }
 
-  var is_chosen = flags_of(graph.size(), before)
   changes = changes_between(graph, weights, before, after)
+  kept = with_changes_made(graph, weights, before, after, changes, least_gain: 1)
+  proof a_blend_is_a_selection(graph, weights, before, after, changes, kept)
+  proof a_blend_is_no_lighter(graph, weights, before, after, changes, kept)
+  proof a_blend_only_gains(graph, weights, before, after, changes, kept)
+  kept
+}
+
+// Makes just those of the changes from `before` to `after` that are worth making.
+fn with_changes_made(
+  graph: Graph,
+  weights: [Weight],
+  before: [Size],
+  after: [Size],
+  changes: [Change],
+  least_gain: Int,
+) -> List<Size> {
+  proved require weights.size == graph.size()
+    and are_changes(graph, weights, before, after, changes)
+  proved require is_live_selection(graph, weights, before)
+    and is_live_selection(graph, weights, after)
+
+  var is_chosen = flags_of(graph.size(), before)
   for done, change in changes {
     invariant is_chosen.size == graph.size() and every node in 0..graph.size() {
       if before.has(node) == after.has(node) { is_chosen[node] == before.has(node) }
@@ -125,18 +168,18 @@ pub fn with_gaining_changes(
     invariant every at, each in changes {
       every node in nodes_of(each) {
         is_chosen[node]
-          == if at < done and each.gain > 0 { after.has(node) } else { before.has(node) }
+          == if at < done and is_worth_making(each, least_gain) {
+            after.has(node)
+          } else {
+            before.has(node)
+          }
       }
     }
 
-    if change.gain <= 0 { continue }
+    if not is_worth_making(change, least_gain) { continue }
     set_flags(edit is_chosen, change.added, true)
     set_flags(edit is_chosen, change.dropped, false)
   }
 
-  kept = nodes_where(is_chosen.size, node => is_chosen[node])
-  proof a_blend_is_a_selection(graph, weights, before, after, changes, kept)
-  proof a_blend_is_no_lighter(graph, weights, before, after, changes, kept)
-  proof a_blend_only_gains(graph, weights, before, after, changes, kept)
-  kept
+  nodes_where(is_chosen.size, node => is_chosen[node])
 }
