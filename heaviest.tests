@@ -4,9 +4,15 @@ import ./solver/model {
 }
 
 // Solves a problem, and checks the rules that don't need its best total.
-fn checked(problem: Problem, budget: Budget = Budget {}, lists: Lists = Lists {}) -> Answer {
+fn checked(
+  problem: Problem,
+  budget: Budget = Budget {},
+  lists: Lists = Lists {},
+  least_gain: Int = 0,
+) -> Answer {
   answer = solve(
     problem.weights, problem.conflicts, budget, lists.required, lists.forbidden, lists.previous,
+    least_gain,
   )
   expect answer.chosen.is_sorted() and problem.is_conflict_free(answer.chosen)
   expect answer.weight == problem.total(answer.chosen) and answer.weight <= answer.upper_bound
@@ -23,18 +29,22 @@ fn checked(problem: Problem, budget: Budget = Budget {}, lists: Lists = Lists {}
   if lists.previous.is_empty() {
     expect answer.carried_over.is_empty() and answer.changes.is_empty()
   } else {
-    check_changes(problem, lists, answer)
+    check_changes(problem, lists, least_gain, answer)
   }
 
   answer
 }
 
-fn check_changes(problem: Problem, lists: Lists, answer: Answer) {
+fn check_changes(problem: Problem, lists: Lists, least_gain: Int, answer: Answer) {
   carried = problem.carried_over(lists)
   expect answer.carried_over == carried and problem.moves_only_for_gain(carried, answer.chosen)
-  for node in problem.nodes().filter(node => problem.is_open(node, lists)) {
-    others = carried.filter(other => other != node and not problem.do_conflict(node, other))
-    expect answer.weight >= problem.total(others + [node])
+  expect answer.weight >= problem.total(carried)
+  expect answer.changes.all(change => change.dropped.is_empty() or change.gain >= least_gain)
+  if least_gain <= 1 {
+    for node in problem.nodes().filter(node => problem.is_open(node, lists)) {
+      others = carried.filter(other => other != node and not problem.do_conflict(node, other))
+      expect answer.weight >= problem.total(others + [node])
+    }
   }
 
   expect answer.changes == problem.moved_groups(carried, answer.chosen).map(group => {
@@ -462,7 +472,7 @@ test "the second solve in README.md gives what it says" {
 const two_pairs = Problem { weights: [10, 12, 10, 15], conflicts: [(0, 1), (2, 3)] }
 
 fn solved_again(problem: Problem, previous: [Int], least_gain: Int) -> Answer {
-  solve(problem.weights, problem.conflicts, previous: previous, least_gain: least_gain)
+  checked(problem, lists: Lists { previous }, least_gain: least_gain)
 }
 
 test "a change that gains less than the least gain is held back, and isn't listed" {
@@ -550,4 +560,46 @@ test "a node that fills a gap can join two changes into one" {
   answer = solve([10, 12, 10, 15, 10, 15, 1], conflicts, previous: [0, 2, 4], least_gain: 5)
   expect answer.chosen == [0, 3, 5, 6]
   expect answer.changes == [Change { added: [3, 5, 6], dropped: [2, 4], gain: 11 }]
+}
+
+// Compares an answer with that of the same call without a least gain.
+fn check_holding_back(problem: Problem, budget: Budget, lists: Lists, least_gain: Int) {
+  full = checked(problem, budget, lists)
+  held = checked(problem, budget, lists, least_gain)
+  expect held == Answer { ..full, chosen: held.chosen, weight: held.weight, changes: held.changes }
+  if least_gain <= 1 or lists.previous.is_empty() {
+    expect held == full
+  } else {
+    kept = problem.without_small_changes(full.carried_over, full.chosen, least_gain)
+    expect held.chosen == problem.with_gaps_filled(kept, lists, favored: full.chosen)
+  }
+}
+
+test "any least gain holds back just the small changes from a stale selection" (
+  seed: Int,
+  steps: u8,
+  least_gain: Int,
+) {
+  problem = mixed_problem(seed)
+  lists = with_random_previous(problem, random_lists(problem, seed), seed)
+  check_holding_back(problem, Budget { steps }, lists, each(least_gain, 2, 4))
+}
+
+test "after the weights drift, each change is made up to its own gain and no further" (seed: Int) {
+  var problem = random_problem(seed, 30, 0.1, 1, 20), rng = random.new(seed)
+  previous = solve(problem.weights, problem.conflicts).chosen.map(node => Int(node))
+  for edit weight in problem.weights { weight += rng.between(-8, 8) }
+
+  budget = Budget { steps: [0, 5_000][rng.below(2)] }
+  lists = Lists { ..random_lists(problem, seed), previous }
+  for change in checked(problem, budget, lists).changes {
+    check_holding_back(problem, budget, lists, change.gain)
+    check_holding_back(problem, budget, lists, change.gain + 1)
+  }
+}
+
+test "a least gain can be as large as the weights" {
+  problem = Problem { weights: [1, Int.max_value() - 1], conflicts: [(0, 1)] }
+  expect solved_again(problem, [0], least_gain: Int.max_value() - 2).chosen == [1]
+  expect solved_again(problem, [0], least_gain: Int.max_value() - 1).chosen == [0]
 }

@@ -162,3 +162,33 @@ pub fn Problem.moves_only_for_gain(self, before: [Size], after: [Size]) -> Bool 
         or @weights[node] < @total(after.filter(other => @do_conflict(node, other)))
     )
 }
+
+// Undoes each change that gains less than `least_gain`, which may leave gaps.
+pub fn Problem.without_small_changes(
+  self,
+  before: [Size],
+  after: [Size],
+  least_gain: Int,
+) -> List<Size> {
+  undone = @moved_groups(before, after)
+    .filter(
+      group => @total(group.filter(node => after.has(node)))
+          - @total(group.filter(node => before.has(node)))
+        < least_gain
+    )
+    .flat_map(group => group)
+  @nodes().filter(node => if undone.has(node) { before.has(node) } else { after.has(node) })
+}
+
+// Adds the nodes that would be rejected with no chosen neighbor: those in `favored`, and then the
+// heaviest.
+pub fn Problem.with_gaps_filled(self, nodes: [Size], lists: Lists, favored: [Size]) -> List<Size> {
+  var chosen = copy nodes
+  for node in favored + @nodes().sorted_by(node => (-@weights[node], node)) {
+    if @is_open(node, lists) and @weights[node] > 0 and @is_conflict_free(chosen + [node]) {
+      chosen.push(node)
+    }
+  }
+
+  chosen.sorted()
+}
