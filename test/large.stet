@@ -2,7 +2,7 @@
 import heaviest { Answer, Budget }
 import random
 
-data Problem { weights: List<Int>, conflicts: List<(Int, Int)> }
+pub data Problem { weights: List<Int>, conflicts: List<(Int, Int)> }
 
 fn with_weights(size: Size, conflicts: List<(Int, Int)>) -> Problem {
   var rng = random.new(1)
@@ -20,7 +20,7 @@ fn star(size: Size) -> Problem {
   problem
 }
 
-fn rings(count: Size, size: Size) -> Problem {
+pub fn rings(count: Size, size: Size) -> Problem {
   conflicts = List.filled_by(count * size, i => (i, i / size * size + (i + 1) % size))
   Problem { weights: List.filled(count * size, 1), conflicts }
 }
@@ -55,7 +55,7 @@ fn scattered(size: Size, edges: Size) -> Problem {
 }
 
 // Labels of 30 by 10 on a square map.
-fn labels(count: Size, side: Size) -> Problem {
+pub fn labels(count: Size, side: Size) -> Problem {
   var rng = random.new(4), conflicts = List<(Int, Int)>()
   corners = List.filled_by(count, _ => (rng.below(side), rng.below(side))).sorted()
   for a, (x, y) in corners {
@@ -68,7 +68,7 @@ fn labels(count: Size, side: Size) -> Problem {
   with_weights(count, conflicts)
 }
 
-fn keeps_the_rules(problem: Problem, answer: Answer, forbidden: [Int] = []) -> Bool {
+pub fn keeps_the_rules(problem: Problem, answer: Answer, forbidden: [Int] = []) -> Bool {
   var is_chosen = List.filled(problem.weights.size, false)
   for node in answer.chosen { is_chosen[node] = true }
 

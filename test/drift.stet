@@ -1,0 +1,45 @@
+// Lets the weights of large problems drift, and solves them again with and without a least gain.
+import heaviest { Budget }
+import random
+import ./large { Problem, keeps_the_rules, labels, rings }
+
+// Makes each weight 100 times as large, and then up to 2% more or less.
+fn drifted(problem: Problem) -> Problem {
+  var rng = random.new(5)
+  weights = problem.weights.map(weight => 100 * weight + rng.between(-2 * weight, 2 * weight))
+  Problem { ..problem, weights }
+}
+
+fn run(name: Str, first: Problem, budget: Budget, least_gain: Int) {
+  previous = heaviest.solve(first.weights, first.conflicts, budget).chosen
+  problem = drifted(first)
+  full = heaviest.solve(problem.weights, problem.conflicts, budget, [], [], previous)
+  start = Clock.monotonic()
+  held = heaviest.solve(problem.weights, problem.conflicts, budget, [], [], previous, least_gain)
+  elapsed = Clock.monotonic() - start
+  Console.print(
+    "{name}: {held.changes.size} of {full.changes.size} changes, {held.weight} of {full.weight}, {elapsed.ms()} ms"
+  )
+
+  if not keeps_the_rules(problem, held) { panic("{name}: the answer breaks a rule") }
+  if held.changes.any(change => not change.dropped.is_empty() and change.gain < least_gain) {
+    panic("{name}: a node was dropped for too little")
+  }
+
+  // A node that fills a gap drops nothing, so just the large changes decide what's dropped.
+  large = full.changes.filter(change => change.gain >= least_gain)
+  if held.changes.flat_map(change => change.dropped).sorted()
+      != large.flat_map(change => change.dropped).sorted() {
+    panic("{name}: the wrong changes were made")
+  }
+
+  if not 0 < large.size < full.changes.size {
+    panic("{name}: the changes are no longer on both sides of the least gain")
+  }
+}
+
+fn main() {
+  run("2,000 crowded labels", labels(2_000, 350), Budget {}, 1_000)
+  run("100,000 packed labels", labels(100_000, 2_000), Budget { steps: 0 }, 1_000)
+  run("200,000 rings of 5", rings(200_000, 5), Budget { steps: 0 }, 3)
+}
