@@ -10,7 +10,7 @@ part proofs/heaviest
 must only panic explicitly
 
 import ./solver/best { best, compare, no_list_beats_best, sum_at }
-import ./solver/blend { drops_only_lighter, each_change_gains }
+import ./solver/blend { drops_only_lighter, each_change_gains, is_made, makes_just_the_large }
 import ./solver/carry {
   carry_over, goes_before, is_carried_over, matches_any_swap, start_from, with_swaps,
 }
@@ -141,9 +141,12 @@ pub fn solve(
     }
   }
 
+  // Three of the claims below speak of the answer before anything is held back.
+  spec holds_nothing_back = previous.is_empty() or least_gain <= 1
+
   // If the branches can't run short of memory or stack, it only stops short of the optimum when its
   // steps are spent.
-  claim if succeeds and has_room_for(weights.size, conflicts.size, budget) {
+  claim if succeeds and holds_nothing_back and has_room_for(weights.size, conflicts.size, budget) {
     result.is_optimal() or result.steps >= budget.steps
   }
 
@@ -163,7 +166,7 @@ pub fn solve(
   }
 
   // The answer has all the weight that the reductions secured, beside that of the required nodes.
-  claim if succeeds {
+  claim if succeeds and holds_nothing_back {
     result.weight >= required_weights(weights, required).sum() + gains(result.reductions)
   }
 
@@ -194,8 +197,13 @@ pub fn solve(
       and result.weight >= total(weights, result.carried_over)
   }
 
+  // No carried-over node is dropped for less than the least gain.
+  claim if succeeds {
+    every change in result.changes { change.dropped.is_empty() or change.gain >= least_gain }
+  }
+
   // The answer weighs as much as swapping any one open node into the carried-over selection would.
-  claim if succeeds and not previous.is_empty() {
+  claim if succeeds and holds_nothing_back and not previous.is_empty() {
     every node, weight in weights {
       if is_open(conflicts, required, forbidden, node) and not result.carried_over.has(node) {
         result.weight
@@ -263,11 +271,32 @@ pub fn solve(
   answer
 }
 
+// Compares a call with the same one without a least gain.
+pub proof fn what_a_least_gain_does(
+  weights: [Int],
+  conflicts: [(Int, Int)],
+  budget: Budget,
+  required: [Int],
+  forbidden: [Int],
+  previous: [Int],
+  least_gain: Int,
+) {
+  claim if solve(weights, conflicts, budget, required, forbidden, previous) returns full {
+    if solve(weights, conflicts, budget, required, forbidden, previous, least_gain) returns held {
+      if previous.is_empty() or least_gain <= 1 {
+        held == full
+      } else {
+        is_held_back(full, least_gain, held)
+      }
+    }
+  }
+}
+
 // Answers for the open nodes alone, and builds on `start` if there is one.
 fn search_open(graph: Graph, worths: [Weight], budget: Budget, start: [Size]?) -> Answer {
   proved require is_problem(graph, worths)
   proved require if start is some(nodes) { is_live_selection(graph, worths, nodes) }
-  claim is_open_answer(graph, worths, budget, result)
+  claim is_open_answer(graph, worths, result) and is_searched(graph, worths, budget, result)
   claim result.reductions == first_breakdown(graph, worths).reductions
   claim result.carried_over.is_empty() and result.changes.is_empty()
 
@@ -292,7 +321,9 @@ fn search_open(graph: Graph, worths: [Weight], budget: Budget, start: [Size]?) -
 // Answers for the open nodes alone, and only moves away from `previous` where that gains weight.
 fn search_again(graph: Graph, worths: [Weight], budget: Budget, previous: [Int]) -> Answer {
   proved require is_problem(graph, worths) and are_nodes(previous, graph.size())
-  claim is_open_answer(graph, worths, budget, result) and is_steady(graph, worths, result)
+  claim is_open_answer(graph, worths, result) and is_searched(graph, worths, budget, result)
+  claim is_steady(graph, worths, result)
+  claim matches_any_swap(graph, worths, result.carried_over, result.weight)
   claim result.reductions == first_breakdown(graph, worths).reductions
   claim is_carried_over(graph, worths, previous, result.carried_over)
 
@@ -306,7 +337,7 @@ fn search_again(graph: Graph, worths: [Weight], budget: Budget, previous: [Int])
   changes = changes_between(graph, worths, carried_over, chosen)
   proof no_list_beats_best(graph, worths, chosen)
   prove every change in changes { change.gain > 0 } by {
-    each_change_gains(graph, worths, carried_over, chosen, change)
+    each_change_gains(graph, worths, carried_over, chosen, 1, change)
   }
 
   Answer { ..found, weight: weight_of(worths, chosen), chosen, carried_over, changes }
@@ -314,26 +345,37 @@ fn search_again(graph: Graph, worths: [Weight], budget: Budget, previous: [Int])
 
 // Holds back those of an answer's changes that gain too little.
 fn hold_back(graph: Graph, worths: [Weight], take found: Answer, least_gain: Int) -> Answer {
+  proved require is_problem(graph, worths) and least_gain >= 1
+  proved require is_open_answer(graph, worths, found) and is_steady(graph, worths, found)
+  claim is_open_answer(graph, worths, result) and is_steady(graph, worths, result)
+  claim every change in result.changes { is_made(change, least_gain) }
+  claim is_held_back(old found, least_gain, result)
+
   chosen = held_back(graph, worths, found.carried_over, found.chosen, found.changes, least_gain)
 
   // A node that fills a gap may join other changes together, so they're worked out again.
   changes = changes_between(graph, worths, found.carried_over, chosen)
+  proof no_list_beats_best(graph, worths, chosen)
+  prove every change in changes { change.gain > 0 and is_made(change, least_gain) } by {
+    each_change_gains(graph, worths, found.carried_over, chosen, least_gain, change)
+  }
+
   Answer { ..found, weight: weight_of(worths, chosen), chosen, changes }
 }
 
-spec fn is_open_answer(graph: Graph, worths: [Weight], budget: Budget, answer: Answer) -> Bool {
+spec fn is_open_answer(graph: Graph, worths: [Weight], answer: Answer) -> Bool {
   is_ascending(answer.chosen)
     and is_live_selection(graph, worths, answer.chosen)
     and is_complete(graph, worths, answer.chosen)
     and answer.weight == sum_at(worths, answer.chosen)
-    and 0
-      <= gains(answer.reductions)
-      <= answer.weight
-      <= best(graph, worths)
-      <= answer.upper_bound
-      <= worths.sum()
+    and 0 <= answer.weight <= best(graph, worths) <= answer.upper_bound <= worths.sum()
     and is_true_record(graph, worths, answer.reductions)
     and has_no_easy_node(graph, replayed(graph, worths, answer.reductions))
+}
+
+// What the search promises of the weight, which holding a change back may give up.
+spec fn is_searched(graph: Graph, worths: [Weight], budget: Budget, answer: Answer) -> Bool {
+  0 <= gains(answer.reductions) <= answer.weight
     and if is_roomy(graph, live_count(worths), 0, budget.bytes) {
       answer.weight == answer.upper_bound or answer.steps >= budget.steps
     }
@@ -345,7 +387,7 @@ spec fn is_steady(graph: Graph, worths: [Weight], answer: Answer) -> Bool {
     and are_changes(graph, worths, answer.carried_over, answer.chosen, answer.changes)
     and (every change in answer.changes { change.gain > 0 })
     and drops_only_lighter(graph, worths, answer.carried_over, answer.chosen)
-    and matches_any_swap(graph, worths, answer.carried_over, answer.weight)
+    and answer.weight >= sum_at(worths, answer.carried_over)
 }
 
 fn check_input(
@@ -552,6 +594,18 @@ pub spec fn is_what_carries_over(
             do_conflict(conflicts, node, other) and goes_before(weights, other, node)
           }))
   }
+}
+
+// Whether `held` is `full` with just its small changes held back, and any gaps filled.
+pub spec fn is_held_back(full: Answer, least_gain: Int, held: Answer) -> Bool {
+  held.upper_bound == full.upper_bound
+    and held.reductions == full.reductions
+    and held.steps == full.steps
+    and held.carried_over == full.carried_over
+    and makes_just_the_large(full.changes, least_gain, held.chosen)
+    and every node in full.carried_over {
+      if full.chosen.has(node) { held.chosen.has(node) }
+    }
 }
 
 pub spec fn total(weights: [Int], nodes: [Size]) -> Int {

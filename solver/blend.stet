@@ -1,4 +1,4 @@
-// Shows what comes of making just the changes that gain weight. Nothing here is compiled.
+// Shows what comes of making just the changes that gain enough. Nothing here is compiled.
 import ./best { compare, compare_except, sum_at }
 import ./changes { Change, are_changes, is_change, nodes_of }
 import ./graph { Graph }
@@ -19,13 +19,20 @@ pub spec fn drops_only_lighter(
   }
 }
 
-// Whether any changes that are picked out gain weight together, and so each does alone.
-pub spec fn only_gains(graph: Graph, weights: [Weight], before: [Size], after: [Size]) -> Bool {
+// Whether any changes that are picked out gain weight together, and `least_gain` if they drop a
+// node. So each does alone.
+pub spec fn only_gains(
+  graph: Graph,
+  weights: [Weight],
+  before: [Size],
+  after: [Size],
+  least_gain: Int,
+) -> Bool {
   opaque
 
   every picks: List<Bool> {
     if are_whole_changes(graph, before, after, picks) {
-      do_gain(graph, weights, before, after, picks)
+      do_gain(graph, weights, before, after, least_gain, picks)
     }
   }
 }
@@ -46,11 +53,14 @@ spec fn do_gain(
   weights: [Weight],
   before: [Size],
   after: [Size],
+  least_gain: Int,
   picks: [Bool],
 ) -> Bool {
   gain = picked(differences(graph, weights, before, after), picks).sum()
   gain >= 0 and every node in 0..picks.size {
-    if picks[node] and before.has(node) != after.has(node) { gain > 0 }
+    if picks[node] and before.has(node) != after.has(node) {
+      gain > 0 and (after.has(node) or gain >= least_gain)
+    }
   }
 }
 
@@ -81,13 +91,27 @@ spec fn picked(xs: [Int], picks: [Bool]) -> [Int] {
   range_list(0, xs.size).map(i => if picks.get(i) == true { xs.get(i) else 0 } else { 0 })
 }
 
-// Whether `kept` is `before` with just the gaining changes made.
+pub spec fn is_made(change: Change, least_gain: Int) -> Bool {
+  change.dropped.is_empty() or change.gain >= least_gain
+}
+
+// Whether `kept` has made each of the changes that's large enough or drops nothing, and has made no
+// part of any other.
+pub spec fn makes_just_the_large(changes: [Change], least_gain: Int, kept: [Size]) -> Bool {
+  every change in changes {
+    (every node in change.added { kept.has(node) == is_made(change, least_gain) })
+      and every node in change.dropped { kept.has(node) != is_made(change, least_gain) }
+  }
+}
+
+// Whether `kept` is `before` with just those changes made.
 pub spec fn is_blend(
   graph: Graph,
   weights: [Weight],
   before: [Size],
   after: [Size],
   changes: [Change],
+  least_gain: Int,
   kept: [Size],
 ) -> Bool {
   weights.size == graph.size()
@@ -101,7 +125,8 @@ pub spec fn is_blend(
     })
     and every change in changes {
       every node in nodes_of(change) {
-        kept.has(node) == if change.gain > 0 { after.has(node) } else { before.has(node) }
+        kept.has(node)
+          == if is_made(change, least_gain) { after.has(node) } else { before.has(node) }
       }
     }
 }
@@ -112,9 +137,10 @@ pub proof fn a_blend_is_a_selection(
   before: [Size],
   after: [Size],
   changes: [Change],
+  least_gain: Int,
   kept: [Size],
 ) {
-  require is_blend(graph, weights, before, after, changes, kept)
+  require is_blend(graph, weights, before, after, changes, least_gain, kept)
   claim is_live_selection(graph, weights, kept)
   claim if drops_only_lighter(graph, weights, before, after) {
     drops_only_lighter(graph, weights, before, kept)
@@ -146,9 +172,11 @@ pub proof fn a_blend_is_no_lighter(
   before: [Size],
   after: [Size],
   changes: [Change],
+  least_gain: Int,
   kept: [Size],
 ) {
-  require is_blend(graph, weights, before, after, changes, kept)
+  require is_blend(graph, weights, before, after, changes, least_gain, kept)
+  require least_gain <= 1
   claim sum_at(weights, kept) >= sum_at(weights, after)
 
   xs = differences(graph, weights, after, kept)
@@ -160,7 +188,7 @@ pub proof fn a_blend_is_no_lighter(
       after,
       change,
       xs,
-      if change.gain > 0 { 0 } else { -1 },
+      if is_made(change, least_gain) { 0 } else { -1 },
     )
   }
 
@@ -174,23 +202,32 @@ pub proof fn a_blend_only_gains(
   before: [Size],
   after: [Size],
   changes: [Change],
+  least_gain: Int,
   kept: [Size],
 ) {
-  require is_blend(graph, weights, before, after, changes, kept)
-  claim only_gains(graph, weights, before, kept)
+  require is_blend(graph, weights, before, after, changes, least_gain, kept)
+  require least_gain >= 1
+  claim only_gains(graph, weights, before, kept, least_gain)
+  claim sum_at(weights, kept) >= sum_at(weights, before)
+
+  prove every change in changes {
+    if is_made(change, least_gain) { change.gain > 0 }
+  } by {
+    adding_gains(graph, weights, before, after, change)
+  }
 
   prove every picks: List<Bool> {
     if are_whole_changes(graph, before, kept, picks) {
-      do_gain(graph, weights, before, kept, picks)
+      do_gain(graph, weights, before, kept, least_gain, picks)
     }
   } by {
     xs = picked(differences(graph, weights, before, kept), picks)
     prove every change in changes {
       sum_at(xs, nodes_of(change))
-        == if change.gain > 0 and picks[nodes_of(change)[0]] { change.gain } else { 0 }
+        == if is_made(change, least_gain) and picks[nodes_of(change)[0]] { change.gain } else { 0 }
     } by {
-      prove if change.gain > 0 { is_uncut(graph, nodes_of(change), picks) }
-      prove if change.gain > 0 {
+      prove if is_made(change, least_gain) { is_uncut(graph, nodes_of(change), picks) }
+      prove if is_made(change, least_gain) {
         every node in nodes_of(change) { picks[node] == picks[nodes_of(change)[0]] }
       }
 
@@ -201,18 +238,91 @@ pub proof fn a_blend_only_gains(
         after,
         change,
         xs,
-        if change.gain > 0 and picks[nodes_of(change)[0]] { 1 } else { 0 },
+        if is_made(change, least_gain) and picks[nodes_of(change)[0]] { 1 } else { 0 },
       )
     }
 
     changes_add_up(graph, weights, before, after, changes, xs)
     prove every change in changes {
       every node in nodes_of(change) {
-        if picks[node] and change.gain > 0 { xs.sum() > 0 }
+        if picks[node] and is_made(change, least_gain) { xs.sum() >= change.gain }
       }
     } by {
-      prove if change.gain > 0 { is_uncut(graph, nodes_of(change), picks) }
+      prove if is_made(change, least_gain) { is_uncut(graph, nodes_of(change), picks) }
     }
+  }
+
+  all = differences(graph, weights, before, kept)
+  prove every change in changes { sum_at(all, nodes_of(change)) >= 0 } by {
+    summing_a_change(
+      graph,
+      weights,
+      before,
+      after,
+      change,
+      all,
+      if is_made(change, least_gain) { 1 } else { 0 },
+    )
+  }
+
+  changes_add_up(graph, weights, before, after, changes, all)
+  differences_add_up(graph, weights, before, kept)
+}
+
+proof fn adding_gains(
+  graph: Graph,
+  weights: [Weight],
+  before: [Size],
+  after: [Size],
+  change: Change,
+) {
+  require is_change(graph, weights, before, after, change), is_live_selection(graph, weights, after)
+  claim if change.dropped.is_empty() { change.gain > 0 }
+}
+
+// Each node of a change that both adds and drops has a neighbor on the other side. So whichever
+// side is kept, it keeps the other out of the gaps.
+pub proof fn filling_undoes_nothing(
+  graph: Graph,
+  weights: [Weight],
+  before: [Size],
+  after: [Size],
+  changes: [Change],
+  least_gain: Int,
+  kept: [Size],
+  filled: [Size],
+) {
+  require is_blend(graph, weights, before, after, changes, least_gain, kept), least_gain >= 1
+  require is_live_selection(graph, weights, filled), every node in kept { filled.has(node) }
+  require drops_only_lighter(graph, weights, before, kept)
+  claim makes_just_the_large(changes, least_gain, filled)
+
+  prove every node in before { filled.has(node) == kept.has(node) }
+  prove every change in changes {
+    every node in change.added { filled.has(node) == is_made(change, least_gain) }
+  } by {
+    beside_a_dropped_node(graph, weights, before, after, change, node)
+  }
+}
+
+proof fn beside_a_dropped_node(
+  graph: Graph,
+  weights: [Weight],
+  before: [Size],
+  after: [Size],
+  change: Change,
+  node: Size,
+) {
+  require is_change(graph, weights, before, after, change), is_live_selection(graph, weights, after)
+  require change.added.has(node)
+  claim change.dropped.is_empty() or any other in change.dropped { graph.has_edge(node, other) }
+
+  sides = range_list(0, graph.size()).map(i => i == node)
+  if change.dropped.first() is some(first) {
+    prove nodes_of(change).has(first)
+      and nodes_of(change).has(node)
+      and sides.get(first) != sides.get(node)
+    prove not is_uncut(graph, nodes_of(change), sides)
   }
 }
 
@@ -221,20 +331,22 @@ pub proof fn filling_gaps(
   graph: Graph,
   weights: [Weight],
   before: [Size],
+  least_gain: Int,
   kept: [Size],
   filled: [Size],
 ) {
   require weights.size == graph.size(), is_live_selection(graph, weights, filled)
   require every node in kept { filled.has(node) }
-  require only_gains(graph, weights, before, kept), drops_only_lighter(graph, weights, before, kept)
-  claim only_gains(graph, weights, before, filled)
+  require only_gains(graph, weights, before, kept, least_gain),
+    drops_only_lighter(graph, weights, before, kept)
+  claim only_gains(graph, weights, before, filled, least_gain)
     and drops_only_lighter(graph, weights, before, filled)
 
   prove every node in before { filled.has(node) == kept.has(node) }
 
   prove every picks: List<Bool> {
     if are_whole_changes(graph, before, filled, picks) {
-      do_gain(graph, weights, before, filled, picks)
+      do_gain(graph, weights, before, filled, least_gain, picks)
     }
   } by {
     low = picked(differences(graph, weights, before, kept), picks)
@@ -252,16 +364,18 @@ pub proof fn each_change_gains(
   weights: [Weight],
   before: [Size],
   after: [Size],
+  least_gain: Int,
   change: Change,
 ) {
-  require weights.size == graph.size(), only_gains(graph, weights, before, after)
+  require weights.size == graph.size(), only_gains(graph, weights, before, after, least_gain)
   require is_change(graph, weights, before, after, change)
-  claim change.gain > 0
+  claim change.gain > 0 and is_made(change, least_gain)
 
   picks = range_list(0, graph.size()).map(node => nodes_of(change).has(node))
   xs = picked(differences(graph, weights, before, after), picks)
   prove are_whole_changes(graph, before, after, picks)
   prove picks[nodes_of(change)[0]]
+  prove change.dropped.is_empty() or picks[change.dropped[0]]
   summing_a_change(graph, weights, before, after, change, xs, 1)
   all_of_a_sum(xs, nodes_of(change))
 }

@@ -3,7 +3,7 @@
 import ./best { sum_at, value }
 import ./blend {
   a_blend_is_a_selection, a_blend_is_no_lighter, a_blend_only_gains, drops_only_lighter,
-  filling_gaps, only_gains,
+  filling_gaps, filling_undoes_nothing, is_blend, is_made, makes_just_the_large, only_gains,
 }
 import ./changes { Change, are_changes, changes_between, is_worth_making, nodes_of }
 import ./graph { Graph }
@@ -24,13 +24,13 @@ pub fn steadied(graph: Graph, weights: [Weight], carried: [Size], found: [Size])
     and is_live_selection(graph, weights, found)
   claim is_ascending(result) and is_live_selection(graph, weights, result)
   claim is_complete(graph, weights, result) and sum_at(weights, result) >= sum_at(weights, found)
-  claim only_gains(graph, weights, carried, result)
+  claim only_gains(graph, weights, carried, result, 1)
   claim drops_only_lighter(graph, weights, carried, result)
 
   restored = with_nodes_put_back(graph, weights, carried, found)
   kept = with_gaining_changes(graph, weights, carried, restored)
   filled = completed(graph, weights, kept)
-  proof filling_gaps(graph, weights, carried, kept, filled)
+  proof filling_gaps(graph, weights, carried, 1, kept, filled)
   filled
 }
 
@@ -47,13 +47,26 @@ pub fn held_back(
   proved require is_problem(graph, weights) and are_changes(graph, weights, carried, found, changes)
   proved require is_live_selection(graph, weights, carried)
     and is_live_selection(graph, weights, found)
+  proved require drops_only_lighter(graph, weights, carried, found) and least_gain >= 1
   claim is_ascending(result) and is_live_selection(graph, weights, result)
-  claim is_complete(graph, weights, result)
+  claim is_complete(graph, weights, result) and sum_at(weights, result) >= sum_at(weights, carried)
+  claim only_gains(graph, weights, carried, result, least_gain)
+  claim drops_only_lighter(graph, weights, carried, result)
+  claim makes_just_the_large(changes, least_gain, result)
+  claim every node in carried {
+    if found.has(node) { result.has(node) }
+  }
 
   kept = with_changes_made(graph, weights, carried, found, changes, least_gain)
+  proof a_blend_is_a_selection(graph, weights, carried, found, changes, least_gain, kept)
+  proof a_blend_only_gains(graph, weights, carried, found, changes, least_gain, kept)
+
   var others = live_nodes(weights)
   others.sort_by_int(node => -weights[node])
-  completed_from(graph, weights, kept, others)
+  filled = completed_from(graph, weights, kept, others)
+  proof filling_gaps(graph, weights, carried, least_gain, kept, filled)
+  proof filling_undoes_nothing(graph, weights, carried, found, changes, least_gain, kept, filled)
+  filled
 }
 
 // Swaps each carried node back in if it weighs as much as its chosen neighbors. No node is swapped
@@ -132,16 +145,16 @@ pub fn with_gaining_changes(
     and is_live_selection(graph, weights, after)
   claim is_live_selection(graph, weights, result)
     and sum_at(weights, result) >= sum_at(weights, after)
-  claim only_gains(graph, weights, before, result)
+  claim only_gains(graph, weights, before, result, 1)
   claim if drops_only_lighter(graph, weights, before, after) {
     drops_only_lighter(graph, weights, before, result)
   }
 
   changes = changes_between(graph, weights, before, after)
   kept = with_changes_made(graph, weights, before, after, changes, least_gain: 1)
-  proof a_blend_is_a_selection(graph, weights, before, after, changes, kept)
-  proof a_blend_is_no_lighter(graph, weights, before, after, changes, kept)
-  proof a_blend_only_gains(graph, weights, before, after, changes, kept)
+  proof a_blend_is_a_selection(graph, weights, before, after, changes, 1, kept)
+  proof a_blend_is_no_lighter(graph, weights, before, after, changes, 1, kept)
+  proof a_blend_only_gains(graph, weights, before, after, changes, 1, kept)
   kept
 }
 
@@ -158,6 +171,7 @@ fn with_changes_made(
     and are_changes(graph, weights, before, after, changes)
   proved require is_live_selection(graph, weights, before)
     and is_live_selection(graph, weights, after)
+  claim is_blend(graph, weights, before, after, changes, least_gain, result)
 
   var is_chosen = flags_of(graph.size(), before)
   for done, change in changes {
@@ -168,7 +182,7 @@ fn with_changes_made(
     invariant every at, each in changes {
       every node in nodes_of(each) {
         is_chosen[node]
-          == if at < done and is_worth_making(each, least_gain) {
+          == if at < done and is_made(each, least_gain) {
             after.has(node)
           } else {
             before.has(node)
