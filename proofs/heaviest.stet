@@ -190,8 +190,4 @@ proof fn no_required_neighbor(
   require is_narrowed(weights, conflicts, required, forbidden, graph, worths), node < weights.size
   require is_live_selection(graph, worths, nodes), is_with_required(nodes, required, all)
   claim weight_against(graph, weights, all, node) == weight_against(graph, worths, nodes, node)
-
-  prove every other in graph.neighbor_list(node) {
-    other < weights.size and not required.has(other)
-  }
 }

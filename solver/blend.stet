@@ -151,19 +151,9 @@ pub proof fn a_blend_is_a_selection(
     every b in after {
       if graph.has_edge(a, b) { kept.has(a) != kept.has(b) }
     }
-  } by {
-    prove a < graph.size() and b < graph.size()
-    prove if graph.has_edge(a, b) { not after.has(a) and not before.has(b) }
   }
 
   prove every node in kept { before.has(node) or after.has(node) }
-  prove every node in before {
-    if not kept.has(node) {
-      not after.has(node)
-        and weight_against(graph, weights, after, node)
-          <= weight_against(graph, weights, kept, node)
-    }
-  }
 }
 
 pub proof fn a_blend_is_no_lighter(
@@ -317,12 +307,10 @@ proof fn beside_a_dropped_node(
   require change.added.has(node)
   claim change.dropped.is_empty() or any other in change.dropped { graph.has_edge(node, other) }
 
+  // The change is connected, so some conflict joins this node to the rest of it.
   sides = range_list(0, graph.size()).map(i => i == node)
   if change.dropped.first() is some(first) {
-    prove nodes_of(change).has(first)
-      and nodes_of(change).has(node)
-      and sides.get(first) != sides.get(node)
-    prove not is_uncut(graph, nodes_of(change), sides)
+    prove nodes_of(change).has(first) and not is_uncut(graph, nodes_of(change), sides)
   }
 }
 
@@ -353,9 +341,7 @@ pub proof fn filling_gaps(
     high = picked(differences(graph, weights, before, filled), picks)
     prove are_whole_changes(graph, before, kept, picks)
     compare(low, high)
-    prove every node in 0..picks.size { low.sum() - low[node] <= high.sum() - high[node] } by {
-      compare_except(low, high, node)
-    }
+    prove every node in 0..picks.size { low.sum() - low[node] <= high.sum() - high[node] }
   }
 }
 
