@@ -1,5 +1,5 @@
 // Shows what comes of making just the changes that gain enough. Nothing here is compiled.
-import ./best { compare, compare_except, sum_at }
+import ./best { compare, sum_at }
 import ./changes { Change, are_changes, is_change, nodes_of }
 import ./graph { Graph }
 import ./pieces { is_uncut }
