@@ -45,7 +45,8 @@
   returns the same one. A larger budget may return another, and on a graph that it can't finish, even
   a slightly lighter one, unless the last answer is passed back as the previous selection.
 - Solving again may move nodes far from the edit, or with no edit at all, if the last answer wasn't
-  optimal and the move gains weight. At 0 steps it can too.
+  optimal and the move gains weight. At 0 steps it can too, and so can passing back an answer with
+  the same least gain, since its changes are worked out afresh.
 - A previous selection counts as given even if none of it is carried over. Each chosen node that
   isn't required is then a change of its own, which no least gain holds back.
 - Forbidden nodes still count toward the positive weights that have to fit in an Int, and their

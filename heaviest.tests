@@ -603,3 +603,11 @@ test "a least gain can be as large as the weights" {
   expect solved_again(problem, [0], least_gain: Int.max_value() - 2).chosen == [1]
   expect solved_again(problem, [0], least_gain: Int.max_value() - 1).chosen == [0]
 }
+
+test "a node that fills a gap can join two held-back changes, which the next call makes as one" {
+  problem = Problem { weights: [10, 13, 10, 13, 1], conflicts: [(0, 1), (2, 3), (1, 4), (3, 4)] }
+  first = solved_again(problem, [0, 2], least_gain: 5)
+  expect first.chosen == [0, 2, 4]
+  expect solved_again(problem, first.chosen, least_gain: 5).changes
+    == [Change { added: [1, 3], dropped: [0, 2, 4], gain: 5 }]
+}
