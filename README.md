@@ -58,6 +58,31 @@ A *change* is a group of nodes that are in just one of the answer and the carrie
 and that are connected by conflicts among themselves. Every change gains weight, on any budget. So
 if more budget must never give a lighter answer, pass the last one back.
 
+## Holding back small changes
+When weights drift, a selection can move a lot to gain very little. To stop that, give a
+`least_gain`.
+
+```stet
+weights = [10, 12, 10, 15]
+answer = heaviest.solve(weights, [(0, 1), (2, 3)], previous: [0, 2], least_gain: 3)
+Console.print("{answer.chosen}")  // [0, 3]. Node 3 gains 5, but node 1 would only gain 2.
+Console.print("{answer.weight} of at most {answer.upper_bound}")  // 25 of at most 27
+```
+
+The changes are worked out as usual, and then each that gains less than the least gain is *held
+back*: the nodes that it would drop stay chosen, and those that it would add stay out. Each is judged
+alone, and one that gains exactly the least gain is made. A least gain of 1 or less has no effect,
+and nor has any without a previous selection.
+
+A rejected node of positive weight still needs a chosen neighbor, unless it's forbidden. So a change
+that drops nothing is always made, and nodes that only held-back ones kept out are added, heaviest
+first. A listed change can therefore gain less than the least gain, but only if it drops nothing.
+
+`chosen`, `weight` and `changes` describe the answer that's returned, and its other parts are those
+of the same call without a least gain. So it may be lighter than the best on any budget, and stop with
+steps to spare. Three promises below speak of the answer *before anything is held back*: that enough
+budget finds the optimum, that it matches any one swap, and that it has all the reductions' gains.
+
 ## The answer
 | Part | What it is |
 |-|-|
@@ -97,7 +122,8 @@ replaced it.
 `steps` limits the search's work, and is 100 million by default, which takes a second or two on most
 graphs. `bytes` roughly limits the memory that nested branches hold, and is 256 MiB by default.
 Reducing the graph and finding a first selection and bound are free, so even 0 steps gives an answer.
-So are carrying a previous selection over and comparing with it, which take a few passes and sorts.
+So are carrying a previous selection over, comparing with it and holding changes back, which take a
+few passes and sorts.
 Branches nest at most 1,000 deep on any budget, which can leave a piece of more than 1,000 nodes
 unfinished with steps to spare.
 
@@ -123,17 +149,23 @@ These hold for every graph and every budget.
   in order and with their true gains. Both are empty without a previous selection.
 - Given a previous selection, every change gains more than 0, and every node that it drops weighs
   less than its chosen neighbors together. The answer weighs at least what the carried-over
-  selection does, as it is or with any one open node swapped in for its neighbors.
+  selection does. Before anything is held back, that's so even with any one open node swapped in
+  for its neighbors there.
+- Every change that drops a node gains at least the least gain.
+- Of the changes that the same call lists without a least gain, those that gain enough or drop
+  nothing are made in full, and no part of any other is. No other carried-over node is dropped, and
+  the bound, reductions, steps and carried-over selection are the same. With a least gain of 1 or
+  less, or no previous selection, so is the whole answer.
 - Each listed reduction fits its rule in the table above, on the graph of open nodes, and the list
   has every one that the search started from.
 - What that list leaves has no node that outweighs its neighbors, and none that dangles.
 - Replaying the list never changes the best attainable total: after each entry, the gains so far
   plus the best total of what's left equal the best total of the whole.
-- Undoing the reductions restores their gains, so the answer weighs at least their sum plus the
-  required nodes' weight.
-- An answer is optimal or reports that all its steps were spent, if there's room to branch. That's
-  proved for up to 1,000 nodes, when `bytes` is at least nodes × (88 × nodes + 16 × conflicts). The
-  default covers 1,000 nodes with 11,000 conflicts.
+- Undoing the reductions restores their gains, so before anything is held back, the answer weighs at
+  least their sum plus the required nodes' weight.
+- Before anything is held back, an answer is optimal or reports that all its steps were spent, if
+  there's room to branch. That's proved for up to 1,000 nodes, when `bytes` is at least
+  nodes × (88 × nodes + 16 × conflicts). The default covers 1,000 nodes with 11,000 conflicts.
 - Input is refused when one of the reasons above applies, and at no other time. The refusal names a
   reason that does apply, and a conflict or nodes that have that fault.
 - `solve` always ends, with no index out of range and no sum that overflows.
@@ -147,8 +179,9 @@ Your project repeats the proofs that rule out the other panics. So on a new mach
 the first `stet prove` take a minute or two together.
 
 ## What's only tested
-- Enough steps do reach the optimum, if there's room to branch. This is compared with trying every
-  selection of small graphs, and test/deep.stet tries each side of the limit on nesting.
+- Enough steps do reach the optimum before anything is held back, if there's room to branch. This is
+  compared with trying every selection of small graphs, and test/deep.stet tries each side of the
+  limit on nesting.
 - Reducing leaves nothing that `:clique` or `:dominated` fits, unless it reaches its limit of about
   50 passes over the graph.
 - Settling the nodes that outweigh or dangle is quick, which is tried on a hub with 200,000 leaves.
@@ -156,7 +189,9 @@ the first `stet prove` take a minute or two together.
   keeps the places where annealing does better.
 - Only open nodes have entries among the reductions, and they're those that the open nodes would get
   alone. On a graph that reaches the limit of 50 passes, the other nodes can allow a few more.
-- Solving again is quick, which test/large.stet tries on up to a million nodes.
+- The gaps that holding back leaves are filled heaviest first.
+- Solving again is quick, which test/large.stet tries on up to a million nodes. test/drift.stet does
+  the same with a least gain.
 - The search ends soon after its steps are spent.
 - The steps are a fair count of the work. Each part's count is checked on a small graph, and
   test/work.sh compares a whole call with the compiler's own measure. It's only proved that some
