@@ -138,6 +138,8 @@ unfinished with steps to spare.
 
 ## What's proved
 These hold for every graph and every budget.
+
+**The answer**
 - No two chosen nodes conflict.
 - Every required node is chosen, and no forbidden one is.
 - Every rejected node of positive weight that isn't forbidden has a chosen neighbor, and no node of
@@ -145,27 +147,44 @@ These hold for every graph and every budget.
 - The weight is the exact sum of the chosen nodes' weights.
 - No conflict-free selection that obeys `required` and `forbidden` weighs more than the upper bound,
   or than an answer that's called optimal.
-- The carried-over selection follows its rule, and the changes are just the groups described above,
-  in order and with their true gains. Both are empty without a previous selection.
-- Given a previous selection, every change gains more than 0, and every node that it drops weighs
-  less than its chosen neighbors together. The answer weighs at least what the carried-over
-  selection does. Before anything is held back, that's so even with any one open node swapped in
-  for its neighbors there.
-- Every change that drops a node gains at least the least gain.
-- Of the changes that the same call lists without a least gain, those that gain enough or drop
-  nothing are made in full, and no part of any other is. No other carried-over node is dropped, and
-  the bound, reductions, steps and carried-over selection are the same. With a least gain of 1 or
-  less, or no previous selection, so is the whole answer.
-- Each listed reduction fits its rule in the table above, on the graph of open nodes, and the list
-  has every one that the search started from.
-- What that list leaves has no node that outweighs its neighbors, and none that dangles.
-- Replaying the list never changes the best attainable total: after each entry, the gains so far
-  plus the best total of what's left equal the best total of the whole.
-- Undoing the reductions restores their gains, so before anything is held back, the answer weighs at
-  least their sum plus the required nodes' weight.
-- Before anything is held back, an answer is optimal or reports that all its steps were spent, if
-  there's room to branch. That's proved for up to 1,000 nodes, when `bytes` is at least
-  nodes × (88 × nodes + 16 × conflicts). The default covers 1,000 nodes with 11,000 conflicts.
+- Before anything is held back, an answer is optimal or reports that all its steps were spent. That's
+  proved for up to 1,000 nodes, when `bytes` is at least nodes × (88 × nodes + 16 × conflicts). The
+  default covers 1,000 nodes with 11,000 conflicts.
+
+It isn't proved that the reported steps were really used, or that a weight which isn't optimal is
+close to the best, or that the bound is.
+
+**Solving again**
+- The carried-over selection follows its rule. Every change from it is listed, in order and with its
+  true gain. Both lists are empty without a previous selection.
+- Every change gains more than 0, so the answer is never lighter than the carried-over selection.
+- Every dropped node weighs less than its chosen neighbors together.
+- Before anything is held back, the answer weighs at least as much as you'd get by swapping any one
+  open node into the carried-over selection, in place of its neighbors.
+
+**A least gain**
+- Every change that drops a node gains at least the least gain. That's the gain of the whole change,
+  and one move inside it may gain less.
+- Take the changes that the same call lists without a least gain. Those that gain enough or drop
+  nothing are made in full, the rest aren't made at all, and no other carried-over node is dropped.
+- The bound, reductions, steps and carried-over selection are the same as without a least gain.
+- A least gain of 1 or less changes nothing, and nor does any without a previous selection.
+
+**Reductions**
+- Every reduction that's made before the search is listed.
+- Each listed node fits its rule's description in the table above. That goes by the open nodes and
+  the weights that earlier reductions left, which may be less than those you gave.
+- After the last reduction, no node is left that outweighs its neighbors or dangles. Some that
+  `:clique` or `:dominated` fits may be left.
+- Reductions never change the best attainable total. After each, the gains so far plus the best total
+  of what's left equal the best total of the open nodes.
+- Before anything is held back, the answer weighs at least the reductions' gains plus the required
+  nodes' weight.
+
+It isn't proved that the answer keeps or drops each node as the table's last column says, so go by
+`chosen`.
+
+**Refusals and panics**
 - Input is refused when one of the reasons above applies, and at no other time. The refusal names a
   reason that does apply, and a conflict or nodes that have that fault.
 - `solve` always ends, with no index out of range and no sum that overflows.
