@@ -69,3 +69,86 @@ These follow the ticket, README.md or NOTES.md, but could hurt a user.
    13,000,000 steps. Beside 100 random pieces of 200 nodes, it comes out 1.4% lighter.
 7. **Should a caller be able to lift the limit of 1,000 nested branches?** The graph of 5,001 nodes in
    test/deep.stet is never called optimal, on any budget.
+
+## 2027-01-07, second review, at a26b197
+I found three more bugs, one in sharing the budget and two in speed. None of them gives a broken
+selection or a false "optimal". The code is the same as in the review above, so its findings stand.
+
+### What I tried
+- Regular graphs full of ties, such as chains of rings, grids, rotas and labels along a road, each
+  numbered in order and at random.
+- Graphs built from a known answer, such as planted selections, bipartite graphs and bundled bids.
+  Each came within 4% of it on the default budget. On equal-weight grids, the worst was 5% short.
+- One problem beside another, very dense graphs, and budgets from 0 to 2^56 steps.
+- The reduction table's last column, which isn't proved, on 60,000 random calls. It always held
+  without a previous selection. See question 3 for the rest.
+- `bytes` of 0, 32 MiB and 256 MiB on five shapes of graph. The whole process never took more than
+  13 MiB over that.
+- A caller built as JavaScript and as Wasm, and run in node. Both gave the same totals and steps, and
+  neither ran out of stack on branches nested 1,000 deep.
+
+### Bugs
+Below, "draw x" means to set x = x × 48271 mod 2147483647, starting from x = 1.
+
+**1. One hard piece can take all of an easy piece's share of the steps.**
+
+There are r + n nodes. For each in turn, draw x and give it the weight 100 + x mod 100. The first r
+form a ring, in which i conflicts with (i + 1) mod r. Then for each a from 0 to n - 1, and each b
+from 0 to a - 1, draw x, and let r + a conflict with r + b unless x mod 100 is 0.
+
+The ring should get its best total. README.md says "A hard piece leaves an easy one its share of the
+steps", NOTES.md says that it "can't take" that share, and the ring alone is optimal on half the
+budget. It also gets its best total beside a hard piece that has as many conflicts but is half as
+dense (n = 1,700 or 540, with x mod 2). Here it comes out 2% short.
+
+| r, n | Budget | The ring's best | What the ring got | Steps reported |
+|-|-|-|-|-|
+| 500,001, 1,200 | The default | 38,456,245 | 37,643,056 | 119,142,329 |
+| 50,001, 380 | 10,000,000 | 3,846,389 | 3,766,782 | 11,102,218 |
+
+**2. A chain of 200 nodes takes minutes if it's numbered in order, and milliseconds otherwise.**
+
+There are k rings of five nodes, and every node weighs 1. Ring i is nodes 5i to 5i + 4 in order, and
+node 5i + 2 conflicts with node 5i + 5 if that exists.
+
+The right answer is 2k, called optimal at once, since dropping one node in the middle cuts the chain
+in two. The program does that in 20 ms or less under each of 20 random numberings, and in 7 ms for
+k = 40 if node v is renamed 77v mod 200. In order, it finds the weight, but the work to prove it
+grows about 11 times for every five rings.
+
+| k | On the default budget | On 20,000,000,000 steps |
+|-|-|-|
+| 30 | 60 of at most 90 | Optimal, after 479,241,224 steps |
+| 35 | 70 of at most 105 | Optimal, after 5,314,114,749 steps and 62 s |
+| 40 | 80 of at most 120 | Still 80 of at most 120, after 330 s with other runs on the machine |
+
+**3. Bids for one item take minutes if they're listed as they rose, and seconds otherwise.**
+
+There are n nodes, every pair conflicts, and node i weighs i + 1. The right answer is the last node,
+in about the time that the same bids take in any other order. The program gives that answer, and
+reports 0 steps, so no budget shortens the wait.
+
+| n | Rising | Falling | Mixed |
+|-|-|-|-|
+| 5,000 | 21 s | 0.8 s | 1.0 s |
+| 10,000 | 112 s | 3.3 s | 2.8 s |
+
+Whoever fixes the first review's bug 1 should time this too, since it's about the same `:clique` rule.
+
+### For the owner to decide
+These follow README.md and NOTES.md, but could hurt a user.
+1. **Should more budget help on a crowded map?** README.md says "For a harder graph, allow more
+   work". On a map of 1,000 points with four label positions each, the default budget gave 84,098 in
+   1.4 s. A hundred times as much gave the same weight and bound in 148 s. Passing the answer back
+   three times on the default budget gave 85,322, in 3 s more. A second map behaved alike.
+2. **Should hundreds of nodes move where one would gain the same?** Take a ladder of nodes 0 to 999,
+   each weighing 1, where i conflicts with i + 2, and each even i with i + 1. Add nodes 1000, 1001 and
+   1002, weighing 3, 2 and 2, where 1000 conflicts with 0, 1001 and 1002. The previous selection is
+   1000 and each ladder node that's 0 or 3 mod 4. Replacing 1000 with 0, 1001 and 1002 is optimal. The
+   answer weighs the same, but also drops all 499 carried-over ladder nodes. I saw no such needless
+   moves on 48 edits of maps.
+3. **Should the answer go against a listed reduction in favor of a node that wasn't previous?**
+   README.md only says that a previous node may stay. With five nodes of weight 1, conflicts 0-2, 0-4
+   and 1-2, and previous 1, 3, node 4 is listed as `:outweighs`, but its rival 0 is chosen instead.
+   A program that explains its answer by the reductions, as the demo does, would name the wrong
+   winner. This happened in about 2% of my random calls that had a previous selection.
