@@ -1,0 +1,59 @@
+// Solves large problems on which time or steps are easily wasted, and checks the exact answers.
+import heaviest { Answer, Budget }
+import ./large { Problem, keeps_the_rules }
+
+// Numbers that anyone can repeat, in any language.
+type Draws { last: Int = 1 }
+
+fn Draws.below(edit self, limit: Int) -> Int {
+  @last = @last * 48_271 % 2_147_483_647
+  @last % limit
+}
+
+fn renamed(problem: Problem, name_of: fn(Int) -> Int) -> Problem {
+  var weights = copy problem.weights
+  for node, weight in problem.weights { weights[name_of(node)] = weight }
+  Problem { weights, conflicts: problem.conflicts.map(((a, b)) => (name_of(a), name_of(b))) }
+}
+
+fn solved(name: Str, problem: Problem, budget: Budget = Budget {}, required: [Int] = []) -> Answer {
+  start = Clock.monotonic()
+  answer = heaviest.solve(problem.weights, problem.conflicts, budget, required)
+  elapsed = Clock.monotonic() - start
+  Console.print(
+    "{name}: {answer.weight} of at most {answer.upper_bound}, {answer.steps} steps, {elapsed.ms()} ms"
+  )
+
+  if not keeps_the_rules(problem, answer) { panic("{name}: the answer breaks a rule") }
+  answer
+}
+
+fn check_optimal(name: Str, problem: Problem, best: Int, required: [Int] = []) {
+  answer = solved(name, problem, required: required)
+  if answer.weight != best or not answer.is_optimal() { panic("{name}: {best} should be optimal") }
+}
+
+// Bookings of one room, each of which overlaps up to `longest` of those that follow it.
+fn bookings(count: Size, longest: Size) -> Problem {
+  var draws = Draws {}, problem = Problem { weights: [], conflicts: [] }
+  for booking in 0..count {
+    length = 1 + draws.below(longest)
+    problem.weights.push(10 * length + booking % 10)
+    for later in booking + 1..min(booking + length + 1, count) {
+      problem.conflicts.push((booking, later))
+    }
+  }
+
+  problem
+}
+
+fn book_one_room() {
+  few = bookings(3_000, 60)
+  check_optimal("3,000 bookings", few, 30_076)
+  check_optimal("3,000 bookings, renamed", renamed(few, node => 77 * node % 3_000), 30_076)
+  check_optimal("3,000 bookings, one required", few, 30_004, required: [1_000])
+  check_optimal("100,000 bookings", bookings(100_000, 20), 960_133)
+  check_optimal("3,000 long bookings", bookings(3_000, 200), 31_591)
+}
+
+fn main() { book_one_room() }
