@@ -1,6 +1,7 @@
 import random
 import ./solver/model {
-  Lists, Problem, random_lists, random_problem, ring, small_problem, with_random_previous,
+  Lists, Numbering, Problem, random_lists, random_problem, ring, small_problem,
+  with_random_previous,
 }
 
 // Solves a problem, and checks the rules that don't need its best total.
@@ -242,6 +243,38 @@ test "a dangling node is folded away, however dense the rest is" {
 
   answer = solve(problem.weights, problem.conflicts, Budget { steps: 0 })
   expect answer.reductions.has(Reduction { rule: :dangling, node: 200, gain: 3 })
+}
+
+// Returns some bookings of one room, and their best total by the usual dynamic program.
+fn random_bookings(seed: Int) -> (Problem, Int) {
+  var rng = random.new(seed), problem = Problem { weights: [], conflicts: [] }
+  count = rng.between(200, 400)
+  longest = rng.between(20, 80)
+  price = [0, 1, 10][rng.below(3)]
+  var best_before = List.filled(count + 1, 0)
+  for booking in 0..count {
+    length = rng.between(1, longest)
+    weight = price * length + rng.between(1, 10)
+    end = min(booking + length, count)
+    problem.weights.push(weight)
+    for later in booking + 1..end { problem.conflicts.push((booking, later)) }
+
+    best_before[end] = max(best_before[end], best_before[booking] + weight)
+    best_before[booking + 1] = max(best_before[booking + 1], best_before[booking])
+  }
+
+  (problem, best_before[count])
+}
+
+test "reductions alone settle any bookings of one room, however they're numbered" (
+  seed: Int,
+  numbering: Numbering,
+) {
+  (bookings, best) = random_bookings(seed)
+  problem = bookings.numbered(numbering, seed)
+  answer = solve(problem.weights, problem.conflicts, Budget { steps: 0 })
+  expect answer.reductions.sum(reduction => reduction.gain) == best
+  expect answer.weight == best and answer.is_optimal() and problem.is_conflict_free(answer.chosen)
 }
 
 test "the search stops soon after its budget is spent" {

@@ -50,6 +50,32 @@ pub fn small_problem(seed: Int) -> Problem {
 
 pub fn ring(size: Size) -> List<(Int, Int)> { List.filled_by(size, i => (i, (i + 1) % size)) }
 
+// The same problem, in which node i is called `names[i]`.
+fn Problem.renamed(self, names: [Int]) -> Problem {
+  var weights = copy @weights
+  for node, weight in @weights { weights[names[node]] = weight }
+  Problem { weights, conflicts: @conflicts.map(((a, b)) => (names[a], names[b])) }
+}
+
+pub type Numbering = in_order | backward | ends_first | middle_first | shuffled
+
+pub fn Problem.numbered(self, numbering: Numbering, seed: Int) -> Problem {
+  size = @weights.size
+  var names = List.filled_by(size, node => {
+    from_the_ends = min(2 * node, 2 * (size - node) - 1)
+    match numbering {
+      :in_order | :shuffled => Int(node)
+      :backward => size - 1 - node
+      :ends_first => from_the_ends
+      :middle_first => size - 1 - from_the_ends
+    }
+  })
+
+  var rng = random.new(seed)
+  if numbering == :shuffled { rng.shuffle(edit names) }
+  @renamed(names)
+}
+
 // The nodes of positive weight that conflict with this one.
 pub fn Problem.rivals(self, node: Size) -> List<Size> {
   var rivals = List<Size>()
