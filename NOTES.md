@@ -59,6 +59,7 @@
   take an easy one's share, but many hard ones can make that share too small to solve it.
 - Looking for `:clique` and `:dominated` reductions stops after about 50 passes over the graph, so the
   list may lack some that would fit, mostly where nodes have hundreds of neighbors. The search
-  handles those nodes instead.
+  handles those nodes instead. But a piece is always reduced to nothing, however it's numbered, if
+  each of its rings of four or more nodes has a conflict across it, as with bookings of one room.
 - Settling the nodes that outweigh or dangle has no such limit. It usually takes a pass or two, and on
   a graph that's built to be slow, about m × √m steps for m conflicts.

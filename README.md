@@ -203,6 +203,8 @@ the first `stet prove` take a minute or two together.
   limit on nesting.
 - Reducing leaves nothing that `:clique` or `:dominated` fits, unless it reaches its limit of about
   50 passes over the graph.
+- Reductions alone settle bookings of one room, however they're numbered, and any other piece in
+  which each ring of four or more nodes has a conflict across it.
 - Settling the nodes that outweigh or dangle is quick, which is tried on a hub with 200,000 leaves.
 - The search builds on the carried-over selection: it starts with all of that weight, and
   keeps the places where annealing does better.

@@ -277,6 +277,15 @@ test "reductions alone settle any bookings of one room, however they're numbered
   expect answer.weight == best and answer.is_optimal() and problem.is_conflict_free(answer.chosen)
 }
 
+test "forbidden nodes have no say in how bookings are reduced" {
+  (problem, _) = random_bookings(each(-2, 1))
+  size = problem.weights.size
+  forbidden = List.filled_by(20_000, i => size + i)
+  more = problem.weights + List.filled(forbidden.size, 1)
+  expect solve(more, problem.conflicts, forbidden: forbidden)
+    == solve(problem.weights, problem.conflicts)
+}
+
 test "the search stops soon after its budget is spent" {
   problem = random_problem(1, 100, 0.1, 50, 100)
   steps = each(0, 1, 20_000)

@@ -4,13 +4,14 @@
 import ./best { best, is_clique, sum_at }
 import ./exchange { are_live_neighbors, weight_beside }
 import ./graph { Graph }
+import ./peel { Peeling }
 import ./record {
   a_true_record_keeps_best, applied, fits, gains, has_no_easy_node, is_easy, is_true_record,
   live_neighbors, replayed, undoing_restores_gains, undone,
 }
 import ./selection {
   Weight, a_selection_fits, first_fit, fitted, is_ascending, is_live_selection, is_problem, lighten,
-  weight_of,
+  live_nodes, weight_of,
 }
 import ./sums { more_positions }
 import ./tally { Tally, reading_a_tally }
@@ -49,6 +50,9 @@ pub spec fn Reduced.is_record_of(self, graph: Graph, weights: [Weight]) -> Bool 
 // stops after this many passes' worth of steps, even if some rules still fit.
 const max_passes = 50
 
+// If it hasn't finished after this many, it peels off what it can in one go, and then carries on.
+const passes_before_peeling = 10
+
 // Applies the rules until none fits or its passes are spent, and adds the work done to `steps`.
 pub fn reduce(graph: Graph, take weights: List<Weight>, edit steps: Size) -> Reduced {
   proved require is_problem(graph, weights)
@@ -59,10 +63,12 @@ pub fn reduce(graph: Graph, take weights: List<Weight>, edit steps: Size) -> Red
 
   var reduced = Reduced { weights, reductions: [], gain: 0 }
   var worklist = Worklist.new(graph), around = List<Size>()
-  for node in reverse 0..graph.size() {
-    if reduced.weights[node] > 0 { worklist.add(graph, node) }
-  }
+  nodes = live_nodes(reduced.weights)
+  for node in reverse nodes { worklist.add(graph, node) }
 
+  // Nodes that aren't open have no say in when this comes, since they'd change the reductions.
+  peeling_time = steps + passes_before_peeling * (graph.entry_count - graph.size() + nodes.size)
+  var has_peeled = false
   deadline = steps + max_passes * graph.entry_count
   while steps < deadline and worklist.next(graph, edit steps) is some(node) {
     invariant reduced.is_record_of(graph, old weights)
@@ -91,10 +97,65 @@ pub fn reduce(graph: Graph, take weights: List<Weight>, edit steps: Size) -> Red
 
       worklist.add_lightened(graph, loser)
     }
+
+    if not has_peeled and steps >= peeling_time {
+      reduced.peel(graph, proof_only(old weights), edit worklist, edit steps)
+      has_peeled = true
+    }
   }
 
   proof a_true_record_keeps_best(graph, old weights, reduced.reductions)
   reduced
+}
+
+// Folds each loose node whose later neighbors are gone. Taking such nodes from the worklist would
+// examine everything within two conflicts of each fold, and a long run of folds takes many passes.
+fn Reduced.peel(
+  edit self,
+  graph: Graph,
+  start: ProofOnly<List<Weight>>,
+  edit worklist: Worklist,
+  edit steps: Size,
+) {
+  proved require is_problem(graph, start) and @is_record_of(graph, start)
+  proved require worklist.is_waiting.size == graph.size()
+  claim @is_record_of(graph, start) and worklist.is_waiting.size == graph.size()
+  claim steps >= old steps
+
+  peeling = Peeling.new(graph, @weights, edit steps)
+  for node in reverse peeling.order {
+    invariant @is_record_of(graph, start) and worklist.is_waiting.size == graph.size()
+
+    if @weights[node] > 0 and peeling.can_peel(graph, @weights, node, edit steps) {
+      @fold_into_clique(graph, start, node, edit worklist, edit steps)
+    }
+  }
+}
+
+// Folds a node whose live neighbors are known to conflict with each other.
+fn Reduced.fold_into_clique(
+  edit self,
+  graph: Graph,
+  start: ProofOnly<List<Weight>>,
+  node: Size,
+  edit worklist: Worklist,
+  edit steps: Size,
+) {
+  proved require is_problem(graph, start) and @is_record_of(graph, start)
+  proved require worklist.is_waiting.size == graph.size()
+  proved require node < graph.size() and @weights[node] > 0
+  proved require is_clique(graph, live_neighbors(graph, @weights, node))
+  claim @is_record_of(graph, start) and worklist.is_waiting.size == graph.size()
+  claim steps >= old steps
+
+  var around = List<Size>()
+  find_live_neighbors(graph, @weights, node, edit around)
+  spend(edit steps, graph.degree(node))
+  rule = easy_rule(@weights, node, around) else :clique
+  @fold(rule, node, around)
+  prove @weights
+    == applied(graph, old @weights, Reduction { rule, node, gain: (old @weights)[node] })
+  for neighbor in around { worklist.add_lightened(graph, neighbor) }
 }
 
 // Settles every node that outweighs its neighbors or dangles, which `reduce` may have had no passes
@@ -214,9 +275,16 @@ fn folding_rule(
     fits(graph, weights, Reduction { rule, node, gain: weights[node] })
   }
 
-  if weight_of(weights, around) <= weights[node] { return :outweighs }
-  if around.size == 1 { return :dangling }
+  if easy_rule(weights, node, around) is some(rule) { return rule }
   if all_conflict(graph, around, edit steps) { :clique } else { none }
+}
+
+fn easy_rule(weights: [Weight], node: Size, around: [Size]) -> Rule? {
+  proved require weights.sum() <= Int.max_value() and node < weights.size
+  proved require is_ascending(around) and every other in around { other < weights.size }
+
+  if weight_of(weights, around) <= weights[node] { return :outweighs }
+  if around.size == 1 { :dangling } else { none }
 }
 
 fn all_conflict(graph: Graph, nodes: [Size], edit steps: Size) -> Bool {
