@@ -1,6 +1,6 @@
 // Solves large problems on which time or steps are easily wasted, and checks the exact answers.
 import heaviest { Answer, Budget }
-import ./large { Problem, keeps_the_rules }
+import ./large { Problem, clique, keeps_the_rules }
 
 // Numbers that anyone can repeat, in any language.
 type Draws { last: Int = 1 }
@@ -56,4 +56,34 @@ fn book_one_room() {
   check_optimal("3,000 long bookings", bookings(3_000, 200), 31_591)
 }
 
-fn main() { book_one_room() }
+fn time_to_pick(name: Str, bids: Problem, winner: Size) -> Duration {
+  start = Clock.monotonic()
+  answer = heaviest.solve(bids.weights, bids.conflicts)
+  elapsed = Clock.monotonic() - start
+  Console.print("{name}: {answer.reductions.size} reductions, {elapsed.ms()} ms")
+  if answer.chosen != [winner] or answer.weight != bids.weights.size or not answer.is_optimal() {
+    panic("{name}: the highest bid should win")
+  }
+
+  elapsed
+}
+
+fn bid_for_one_item() {
+  var bids = clique(5_000)
+
+  // Other scripts run beside this one, and can slow either call of a pair.
+  for _ in 0..3 {
+    rising = time_to_pick("5,000 rising bids", bids, 4_999)
+    bids.weights.reverse()
+    falling = time_to_pick("5,000 falling bids", bids, 0)
+    bids.weights.reverse()
+    if rising <= falling * 2 { return }
+  }
+
+  panic("rising bids took over twice as long as falling ones")
+}
+
+fn main() {
+  book_one_room()
+  bid_for_one_item()
+}

@@ -25,7 +25,7 @@ pub fn rings(count: Size, size: Size) -> Problem {
   Problem { weights: List.filled(count * size, 1), conflicts }
 }
 
-fn clique(size: Size) -> Problem {
+pub fn clique(size: Size) -> Problem {
   var conflicts = List<(Int, Int)>()
   for a in 0..size {
     for b in 0..a { conflicts.push((a, b)) }
