@@ -1,5 +1,5 @@
 import random
-import ./model { Problem, ring, small_problem }
+import ./model { Numbering, Problem, ring, small_problem }
 import ./selection { greedy, weight_of }
 
 fn reduced(weights: [Int], conflicts: [(Int, Int)]) -> Reduced {
@@ -46,6 +46,42 @@ test "a hub with many leaves takes a few passes" {
   var weights = List.filled(2001, Weight(1)), steps: Size = 0
   weights[0] = 1999
   expect reduce(graph, weights, edit steps).gain == 2000 and steps < 3 * graph.entry_count
+}
+
+// Rising bids for a row of items, which arrive mixed up. Four items also have a bid for each pair
+// of neighbors, and those make a ring with no conflict across it.
+fn auction(seed: Int) -> Problem {
+  var rng = random.new(seed), wants = List<List<Int>>(), weights = List<Int>()
+  items = rng.between(1, 4)
+  for bid in 0..rng.between(50, 70) * items {
+    wants.push([rng.below(items)])
+    weights.push(10 * bid + rng.between(1, 15))
+  }
+
+  if items == 4 {
+    for (a, b) in ring(4) {
+      wants.push([a, b])
+      weights.push(3_000)
+    }
+  }
+
+  var conflicts = List<(Int, Int)>()
+  for a, wanted in wants {
+    for b in 0..a {
+      if wanted.any(item => wants[b].has(item)) { conflicts.push((a, b)) }
+    }
+  }
+
+  Problem { weights, conflicts }
+}
+
+test "bids for the same items take a few passes, in any order" (seed: Int, numbering: Numbering) {
+  problem = auction(seed).numbered(numbering, seed)
+  graph = Graph.new(problem.weights.size, problem.conflicts)
+  var steps: Size = 0
+  result = reduce(graph, problem.weights.map(weight => Weight(weight)), edit steps)
+  expect result.weights.count(weight => weight > 0) <= 4
+  expect steps <= 3 * graph.entry_count
 }
 
 test "reducing keeps the best total, and leaves nothing that a rule fits" (seed: Int) {
