@@ -205,6 +205,7 @@ the first `stet prove` take a minute or two together.
   50 passes over the graph.
 - Reductions alone settle bookings of one room, however they're numbered, and any other piece in
   which each ring of four or more nodes has a conflict across it.
+- Bids for the same items take a few passes to reduce, in any order.
 - Settling the nodes that outweigh or dangle is quick, which is tried on a hub with 200,000 leaves.
 - The search builds on the carried-over selection: it starts with all of that weight, and
   keeps the places where annealing does better.

@@ -53,6 +53,9 @@ const max_passes = 50
 // If it hasn't finished after this many, it peels off what it can in one go, and then carries on.
 const passes_before_peeling = 10
 
+// Trying a clique's pairs again for each of its nodes is cheap, if it has fewer than this many.
+const large_clique = 16
+
 // Applies the rules until none fits or its passes are spent, and adds the work done to `steps`.
 pub fn reduce(graph: Graph, take weights: List<Weight>, edit steps: Size) -> Reduced {
   proved require is_problem(graph, weights)
@@ -81,7 +84,11 @@ pub fn reduce(graph: Graph, take weights: List<Weight>, edit steps: Size) -> Red
     spend(edit steps, graph.degree(node))
     spec before = reduced
 
-    if folding_rule(graph, reduced.weights, node, around, edit steps) is some(rule) {
+    folding = folding_rule(graph, reduced.weights, node, around, edit steps)
+    if folding == :clique and around.size >= large_clique {
+      heaviest = heaviest_enclosed(graph, reduced.weights, node, around, deadline, edit steps)
+      reduced.fold_into_clique(graph, proof_only(old weights), heaviest, edit worklist, edit steps)
+    } else if folding is some(rule) {
       reduced.fold(rule, node, around)
       prove reduced.weights
         == applied(graph, before.weights, Reduction { rule, node, gain: before.weights[node] })
@@ -305,6 +312,39 @@ fn all_conflict(graph: Graph, nodes: [Size], edit steps: Size) -> Bool {
   }
 
   true
+}
+
+// A node and its live neighbors, `around`, make a clique. This returns the heaviest of them that
+// has no live neighbor outside it. Folding that one removes all the lighter ones at once.
+fn heaviest_enclosed(
+  graph: Graph,
+  weights: [Weight],
+  node: Size,
+  around: [Size],
+  deadline: Int,
+  edit steps: Size,
+) -> Size {
+  proved require are_live_neighbors(graph, weights, node, around) and weights[node] > 0
+  proved require is_clique(graph, around)
+  claim steps >= old steps
+  claim result < weights.size and weights[result] > 0
+  claim is_clique(graph, live_neighbors(graph, weights, result))
+
+  // A hub would take longer to look over than the clique's pairs did.
+  var heavier = around.filter(
+    other => weights[other] > weights[node] and graph.degree(other) <= 2 * graph.degree(node)
+  )
+  heavier.sort_by_int(other => -weights[other])
+  for member in heavier {
+    if steps >= deadline { break }
+    outsider = graph.neighbors(member).find_where(
+      other => weights[other] > 0 and other != node and not graph.are_neighbors(node, other)
+    )
+    spend(edit steps, outsider else graph.degree(member))
+    if outsider is none { return member }
+  }
+
+  node
 }
 
 fn find_dominated(
