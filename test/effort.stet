@@ -1,6 +1,6 @@
 // Solves large problems on which time or steps are easily wasted, and checks the exact answers.
 import heaviest { Answer, Budget }
-import ./large { Problem, clique, keeps_the_rules }
+import ./large { Problem, clique, keeps_the_rules, rings }
 
 // Numbers that anyone can repeat, in any language.
 type Draws { last: Int = 1 }
@@ -83,7 +83,17 @@ fn bid_for_one_item() {
   panic("rising bids took over twice as long as falling ones")
 }
 
+fn chain_rings(count: Size, best: Int) {
+  var chain = rings(count, 5)
+  for ring in 0..count - 1 { chain.conflicts.push((5 * ring + 2, 5 * ring + 5)) }
+
+  check_optimal("a chain of {count} rings", chain, best)
+  check_optimal("the same, backward", renamed(chain, node => 5 * count - 1 - node), best)
+}
+
 fn main() {
   book_one_room()
   bid_for_one_item()
+  chain_rings(40, 80)
+  chain_rings(100, 200)
 }
