@@ -286,6 +286,34 @@ test "forbidden nodes have no say in how bookings are reduced" {
     == solve(problem.weights, problem.conflicts)
 }
 
+// Odd rings of equal nodes, each joined to an earlier one by a conflict. It returns the best total
+// too, in which each ring has as many nodes as it could alone.
+fn joined_rings(seed: Int) -> (Problem, Int) {
+  var rng = random.new(seed), conflicts = List<(Int, Int)>()
+  count = rng.between(25, 35)
+  size = [5, 7][rng.below(2)]
+  reach = rng.between(1, 2)
+  outlet = rng.below(size)
+  for at in 0..count {
+    conflicts.extend(ring(size).map(((a, b)) => (at * size + a, at * size + b)))
+    if at > 0 {
+      conflicts.push((max(at - rng.between(1, reach), 0) * size + outlet, at * size))
+    }
+  }
+
+  (Problem { weights: List.filled(count * size, 1), conflicts }, count * (size / 2))
+}
+
+test "a long piece that's full of ties is soon finished, however it's numbered" (
+  seed: Int,
+  numbering: Numbering,
+) {
+  (rings, best) = joined_rings(seed)
+  problem = rings.numbered(numbering, seed)
+  answer = solve(problem.weights, problem.conflicts, Budget { steps: 1_000_000 })
+  expect answer.weight == best and answer.is_optimal() and problem.is_conflict_free(answer.chosen)
+}
+
 test "the search stops soon after its budget is spent" {
   problem = random_problem(1, 100, 0.1, 50, 100)
   steps = each(0, 1, 20_000)
