@@ -207,6 +207,7 @@ the first `stet prove` take a minute or two together.
   which each ring of four or more nodes has a conflict across it.
 - Bids for the same items take a few passes to reduce, in any order.
 - Settling the nodes that outweigh or dangle is quick, which is tried on a hub with 200,000 leaves.
+- A long, thin piece of equal nodes, such as a chain of rings, is soon finished however it's numbered.
 - The search builds on the carried-over selection: it starts with all of that weight, and
   keeps the places where annealing does better.
 - Only open nodes have entries among the reductions, and they're those that the open nodes would get

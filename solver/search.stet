@@ -3,6 +3,7 @@
 import ./best { best, branching, compare, compare_except, no_list_beats_best, sum_at }
 import ./cover { cover_bound }
 import ./graph { Graph }
+import ./middle { remoteness }
 import ./pieces { Piece, adding_a_piece, are_apart, are_pieces_of, split }
 import ./record { a_true_record_keeps_best, gains, is_true_record, replayed }
 import ./reduce { Reduced, Reduction, reduce, undo }
@@ -217,7 +218,7 @@ pub fn Progress.branch(edit self, floor: Int, depth: Depth, edit meter: Meter) {
 
   // Each pivot is first kept, and then dropped for the branches that follow.
   var rest = copy @piece.weights, bound = 0
-  nodes = pivots(@piece)
+  nodes = pivots(@piece, edit meter)
   for done, node in nodes {
     invariant done == 0 or rest.get(nodes[0]) == 0
     invariant if has_room and meter.has_steps() { bound <= max(floor, @weight) }
@@ -319,15 +320,32 @@ fn search(
 
 // Returns the nodes to branch on: heavy ones with many neighbors, since they do most to the bound.
 // A dense piece gets several, as dropping just one would leave a copy that's hardly any smaller.
-fn pivots(piece: Piece) -> List<Size> {
+fn pivots(piece: Piece, edit meter: Meter) -> List<Size> {
   proved require piece.weights.size > 0
   proved require every weight in piece.weights { weight > 0 }
   claim result.size > 0 and every node in result { node < piece.weights.size }
+  claim meter.is_later_than(old meter)
 
   var nodes = live_nodes(piece.weights)
-  nodes.sort_by(node => -F64(piece.weights[node]) * F64(piece.graph.degree(node)))
+  nodes.sort_by(node => -pull(piece, node))
+
+  // A tie goes to the node nearest the middle, which may cut a long piece in two. Working from one
+  // end would take exponential time. A plain ring is no better cut in one place than another.
+  if nodes.size > 1
+      and pull(piece, nodes[0]) == pull(piece, nodes[1])
+      and piece.graph.entry_count > 3 * nodes.size
+      and remoteness(piece.graph, edit meter.steps) is some(distances) {
+    nodes.sort_by(node => (-pull(piece, node), distances[node]))
+  }
+
   nodes.truncate(1 + piece.graph.entry_count / piece.graph.size() / 16)
   nodes
+}
+
+fn pull(piece: Piece, node: Size) -> F64 {
+  proved require node < piece.weights.size
+
+  F64(piece.weights[node]) * F64(piece.graph.degree(node))
 }
 
 // Returns the weights that are left once a node is kept, which removes it and its neighbors.
