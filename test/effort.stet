@@ -91,9 +91,32 @@ fn chain_rings(count: Size, best: Int) {
   check_optimal("the same, backward", renamed(chain, node => 5 * count - 1 - node), best)
 }
 
+// A ring, and then a crowd in which 99% of the pairs conflict.
+fn ring_beside_a_crowd(ring: Size, crowd: Size) -> Problem {
+  var draws = Draws {}, problem = rings(1, ring)
+  problem.weights = List.filled_by(ring + crowd, _ => 100 + draws.below(100))
+  for a in 0..crowd {
+    for b in 0..a {
+      if draws.below(100) != 0 { problem.conflicts.push((ring + a, ring + b)) }
+    }
+  }
+
+  problem
+}
+
+fn share_with_a_crowd(crowd: Size) {
+  problem = ring_beside_a_crowd(50_001, crowd)
+  answer = solved("a ring beside {crowd} nodes", problem, Budget { steps: 10_000_000 })
+  if answer.chosen.filter(node => node < 50_001).sum(node => problem.weights[node]) != 3_846_389 {
+    panic("the ring beside {crowd} nodes didn't get its best total")
+  }
+}
+
 fn main() {
   book_one_room()
   bid_for_one_item()
   chain_rings(40, 80)
   chain_rings(100, 200)
+  share_with_a_crowd(380)
+  share_with_a_crowd(1_000)
 }
