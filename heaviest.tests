@@ -334,6 +334,41 @@ test "a hard piece doesn't starve a larger, easy one" {
     <= 150_000 + solve(hard.weights, hard.conflicts, Budget { steps: 0 }).upper_bound
 }
 
+// A budget within which a problem is finished alone, and that's not much more than it needs.
+fn enough_steps(problem: Problem) -> Size {
+  var steps: Size = 1_000
+  loop {
+    answer = solve(problem.weights, problem.conflicts, Budget { steps })
+    if answer.is_optimal() and answer.steps <= steps { return steps }
+    steps += steps / 4
+  }
+}
+
+test "hard pieces, however dense, leave an easy one its share and keep to the budget" (seed: Int) {
+  set_time_limit(120s)
+  var rng = random.new(seed)
+  size = 2 * rng.between(200, 2_500) + 1
+  var problem = if rng.chance(0.5) {
+    Problem { weights: List.filled(size, 1), conflicts: ring(size) }
+  } else {
+    joined_rings(seed).0
+  }
+
+  // The easy piece weighs whole millions, and the others much less, so a total shows its part.
+  for edit weight in problem.weights { weight *= 1_000_000 }
+  best = solve(problem.weights, problem.conflicts).weight
+  share = enough_steps(problem) * 3 / 2
+
+  hard_count = rng.between(1, 3)
+  hard = random_problem(seed, rng.between(80, 160), [0.5, 0.9, 0.96][rng.below(3)], 100, 199)
+  for _ in 0..hard_count { problem = beside(problem, hard) }
+
+  steps = (1 + hard_count) * share
+  answer = solve(problem.weights, problem.conflicts, Budget { steps })
+  expect best <= answer.weight <= answer.upper_bound < best + 1_000_000
+  expect answer.steps <= steps + 60 * (hard.weights.size + 2 * hard.conflicts.size)
+}
+
 test "steps that one piece doesn't need go to another" {
   hard = random_problem(1, 40, 0.2, 50, 100)
   easy = Problem { weights: List.filled(151, 1), conflicts: ring(151) }
