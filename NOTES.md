@@ -52,7 +52,8 @@
 - Forbidden nodes still count toward the positive weights that have to fit in an Int, and their
   conflicts are still checked. A required node that's listed twice counts once.
 - The search may pass its budget by the work of one branch, since a branch isn't stopped halfway. On
-  a dense piece, that can be 50 or so passes over it.
+  a dense piece, that can be 50 or so passes over it. But a piece's branch is cut short if other
+  pieces are waiting for their shares.
 - It may also stop with steps to spare and no optimal answer, if its branches would need more than
   the budget's bytes, or would nest more than 1,000 deep.
 - Unsolved pieces get equal shares of the steps that are left, smallest first. So a hard piece can't

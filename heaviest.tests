@@ -544,10 +544,18 @@ test "an answer that's passed back after an edit keeps the rules, on any budget"
 }
 
 test "a search that starts from the optimum needs fewer steps to prove it" {
-  problem = random_problem(each(0..3), 50, 0.15, 50, 100)
-  first = solve(problem.weights, problem.conflicts)
-  second = solve(problem.weights, problem.conflicts, previous: first.chosen)
-  expect second.is_optimal() and second.chosen == first.chosen and second.steps < first.steps
+  // It saves nothing where annealing finds the optimum anyway, so this adds up over many graphs.
+  var afresh = 0, again = 0
+  for seed in 0..30 {
+    problem = random_problem(seed, 50, 0.15, 50, 100)
+    first = solve(problem.weights, problem.conflicts)
+    second = solve(problem.weights, problem.conflicts, previous: first.chosen)
+    expect second.is_optimal() and second.chosen == first.chosen
+    afresh += first.steps
+    again += second.steps
+  }
+
+  expect again < afresh * 99 / 100
 }
 
 test "a short search improves on the answer of a longer one, where it can in places" {

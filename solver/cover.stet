@@ -3,15 +3,21 @@
 // A clique is a set of nodes that all conflict, so a selection has at most one of them. Taking
 // some amount off the weight of each therefore costs any selection at most that amount. Once every
 // weight is 0, the amounts add up to a bound.
-import ./best { best, is_clique, lightening_a_clique, nothing_is_left }
+import ./best { best, best_picks, compare, is_clique, lightening_a_clique, nothing_is_left, shares }
 import ./graph { Graph }
 import ./selection { Weight, is_distinct, is_problem, lighten, live_nodes }
-import ./work { spend }
+import ./work { no_cutoff, spend }
 
 type LiveWeight = Int where it > 0
 
-// Returns a total that no conflict-free selection exceeds, and adds the work done to `steps`.
-pub fn cover_bound(graph: Graph, weights: [Weight], edit steps: Size) -> Int {
+// Returns a total that no conflict-free selection exceeds, and adds the work done to `steps`. If
+// that reaches the cutoff, it settles for the sum of the weights.
+pub fn cover_bound(
+  graph: Graph,
+  weights: [Weight],
+  edit steps: Size,
+  cutoff: Int = no_cutoff,
+) -> Int {
   proved require is_problem(graph, weights)
   claim best(graph, weights) <= result
   claim 0 <= result <= weights.sum()
@@ -31,6 +37,11 @@ pub fn cover_bound(graph: Graph, weights: [Weight], edit steps: Size) -> Int {
       invariant every i in 0..uncovered.size { uncovered[i] == 0 or order[done..].has(i) }
       invariant 0 <= bound <= weights.sum() - uncovered.sum()
       decreases Int.max_value() - bound
+
+      if steps >= cutoff {
+        proof compare(shares(weights, best_picks(graph, weights)), weights)
+        return weights.sum(weight => Int(weight))
+      }
 
       grow_clique(graph, uncovered, node, edit clique, edit steps)
       amount = amount_to_cover(uncovered, clique, edit amounts)

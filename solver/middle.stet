@@ -2,6 +2,9 @@
 import ./graph { Graph }
 import ./work { spend }
 
+// The most passes over the graph that `remoteness` takes.
+pub const remoteness_passes = 3
+
 // A piece has no middle to speak of if every node is fewer than this many conflicts from the first.
 const least_length = 6
 

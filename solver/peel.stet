@@ -9,6 +9,9 @@ import ./record { live_neighbors }
 import ./selection { Weight, live_nodes }
 import ./work { spend }
 
+// The most passes over the graph that it takes to find a peeling and to follow it.
+pub const peeling_passes = 5
+
 // Nodes are peeled from the end of `order`, and `places` has each one's place in it. A node is
 // loose if its neighbors in earlier places all conflict.
 pub data Peeling { order: List<Size>, places: List<Size>, is_loose: List<Bool> }

@@ -4,7 +4,7 @@
 import ./best { best, is_clique, sum_at }
 import ./exchange { are_live_neighbors, weight_beside }
 import ./graph { Graph }
-import ./peel { Peeling }
+import ./peel { Peeling, peeling_passes }
 import ./record {
   a_true_record_keeps_best, applied, fits, gains, has_no_easy_node, is_easy, is_true_record,
   live_neighbors, replayed, undoing_restores_gains, undone,
@@ -16,7 +16,7 @@ import ./selection {
 import ./sums { more_positions }
 import ./tally { Tally, reading_a_tally }
 import ./worklist { Worklist }
-import ./work { spend }
+import ./work { no_cutoff, spend }
 
 // Why a node could be settled. Weights and neighbors are those that earlier reductions left.
 pub type Rule =
@@ -56,8 +56,14 @@ const passes_before_peeling = 10
 // Trying a clique's pairs again for each of its nodes is cheap, if it has fewer than this many.
 const large_clique = 16
 
-// Applies the rules until none fits or its passes are spent, and adds the work done to `steps`.
-pub fn reduce(graph: Graph, take weights: List<Weight>, edit steps: Size) -> Reduced {
+// Applies the rules until none fits, its passes are spent or it reaches the cutoff, and adds the
+// work done to `steps`.
+pub fn reduce(
+  graph: Graph,
+  take weights: List<Weight>,
+  edit steps: Size,
+  cutoff: Int = no_cutoff,
+) -> Reduced {
   proved require is_problem(graph, weights)
   claim steps >= old steps
   claim result.weights.size == graph.size()
@@ -72,7 +78,7 @@ pub fn reduce(graph: Graph, take weights: List<Weight>, edit steps: Size) -> Red
   // Nodes that aren't open have no say in when this comes, since they'd change the reductions.
   peeling_time = steps + passes_before_peeling * (graph.entry_count - graph.size() + nodes.size)
   var has_peeled = false
-  deadline = steps + max_passes * graph.entry_count
+  deadline = min(steps + max_passes * graph.entry_count, cutoff)
   while steps < deadline and worklist.next(graph, edit steps) is some(node) {
     invariant reduced.is_record_of(graph, old weights)
 
@@ -105,7 +111,9 @@ pub fn reduce(graph: Graph, take weights: List<Weight>, edit steps: Size) -> Red
       worklist.add_lightened(graph, loser)
     }
 
-    if not has_peeled and steps >= peeling_time {
+    if not has_peeled
+        and steps >= peeling_time
+        and steps + peeling_passes * graph.entry_count <= cutoff {
       reduced.peel(graph, proof_only(old weights), edit worklist, edit steps)
       has_peeled = true
     }

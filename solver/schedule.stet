@@ -19,8 +19,7 @@ pub fn improve(edit parts: List<Progress>, max_steps: Size, max_bytes: Size, is_
   for edit part in parts { part.offer(greedy(part.piece.graph, part.piece.weights)) }
 
   var meter = Meter { deadline: 0, room: max_bytes }
-  trial_steps = trial_passes * unsolved_entries(parts)
-  if trial_steps <= max_steps / 10 { branch_in_turn(edit parts, trial_steps, edit meter) }
+  if trial_passes * unsolved_entries(parts) <= max_steps / 10 { try_each(edit parts, edit meter) }
   anneal_in_turn(edit parts, max(max_steps - meter.steps, 0) / 2, is_warm, edit meter.steps)
 
   var unsolved = count_unsolved(parts)
@@ -37,6 +36,17 @@ pub fn improve(edit parts: List<Progress>, max_steps: Size, max_bytes: Size, is_
   }
 
   meter.steps
+}
+
+// Solves the pieces that only need a branch or two, before the steps are shared out.
+fn try_each(edit parts: List<Progress>, edit meter: Meter) {
+  claim pieces_of(parts) == pieces_of(old parts) and meter.room == old meter.room
+
+  meter.is_strict = true
+  for edit part in parts {
+    meter.deadline = meter.steps + trial_passes * part.piece.graph.entry_count
+    part.branch(0, 0, edit meter)
+  }
 }
 
 // Each unsolved piece gets the same number of passes over its graph, except that a small piece is
@@ -87,7 +97,12 @@ fn branch_in_turn(edit parts: List<Progress>, max_steps: Size, edit meter: Meter
 
     prove part.piece == pieces_of(old parts)[done]
     if part.is_solved() { continue }
+
+    // Only a turn that no other follows may run over. The rest leave a pass to stop in.
+    meter.is_strict = waiting > 1
     meter.deadline = meter.steps + (max_steps - meter.steps).ceil_div(waiting)
+    if meter.is_strict { meter.deadline -= part.piece.graph.entry_count }
+
     part.branch(0, 0, edit meter)
     waiting -= 1
   }

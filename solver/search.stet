@@ -3,7 +3,7 @@
 import ./best { best, branching, compare, compare_except, no_list_beats_best, sum_at }
 import ./cover { cover_bound }
 import ./graph { Graph }
-import ./middle { remoteness }
+import ./middle { remoteness, remoteness_passes }
 import ./pieces { Piece, adding_a_piece, are_apart, are_pieces_of, split }
 import ./record { a_true_record_keeps_best, gains, is_true_record, replayed }
 import ./reduce { Reduced, Reduction, reduce, undo }
@@ -13,10 +13,12 @@ import ./room {
 }
 import ./selection { Weight, is_live_selection, is_problem, live_nodes, weight_of }
 import ./sums { raising_items }
+import ./work { no_cutoff }
 
 // The work done so far, and the count at which branching stops. `room` is the bytes of memory that
-// are left for nested branches.
-pub data Meter { steps: Size = 0, deadline: Int, room: Size }
+// are left for nested branches. The branch that meets the deadline is finished, unless the meter is
+// strict.
+pub data Meter { steps: Size = 0, deadline: Int, room: Size, is_strict: Bool = false }
 
 // What's known of a piece: the best selection so far, its weight, and a bound on all the others.
 pub type Progress {
@@ -117,6 +119,7 @@ pub fn break_down(
   weights: ProofOnly<List<Weight>>,
   take reduced: Reduced,
   edit steps: Size,
+  cutoff: Int = no_cutoff,
 ) -> Breakdown {
   proved require is_problem(graph, weights) and reduced.is_record_of(graph, weights)
   claim result.weights == weights
@@ -133,7 +136,8 @@ pub fn break_down(
     invariant pieces_of(parts) == all_pieces[..done]
 
     prove piece.weights.sum() <= all_pieces.sum(each => each.weights.sum())
-    parts.push(Progress { bound: cover_bound(piece.graph, piece.weights, edit steps), piece })
+    bound = cover_bound(piece.graph, piece.weights, edit steps, cutoff)
+    parts.push(Progress { bound, piece })
   }
 
   Breakdown { weights, reductions: reduced.reductions, gain: reduced.gain, parts }
@@ -285,11 +289,14 @@ fn search(
   }
 
   // Many branches can be cut before the work of reducing and splitting them.
-  quick_bound = cover_bound(graph, weights, edit meter.steps)
+  cutoff = meter.cutoff()
+  quick_bound = cover_bound(graph, weights, edit meter.steps, cutoff)
   if quick_bound <= floor { return Outcome { chosen: none, bound: quick_bound } }
 
-  reduced = reduce(graph, weights, edit meter.steps)
-  var breakdown = break_down(graph, proof_only(old weights), reduced, edit meter.steps)
+  reduced = reduce(graph, weights, edit meter.steps, cutoff)
+  if meter.steps >= cutoff { return Outcome { chosen: none, bound: quick_bound } }
+
+  var breakdown = break_down(graph, proof_only(old weights), reduced, edit meter.steps, cutoff)
   var bound = breakdown.bound(), weight = breakdown.gain
   spec start = breakdown
   proof pieces_need_less(graph, breakdown, depth, meter.room)
@@ -334,6 +341,7 @@ fn pivots(piece: Piece, edit meter: Meter) -> List<Size> {
   if nodes.size > 1
       and pull(piece, nodes[0]) == pull(piece, nodes[1])
       and piece.graph.entry_count > 3 * nodes.size
+      and meter.steps + remoteness_passes * piece.graph.entry_count <= meter.cutoff()
       and remoteness(piece.graph, edit meter.steps) is some(distances) {
     nodes.sort_by(node => (-pull(piece, node), distances[node]))
   }
@@ -363,6 +371,10 @@ fn after_keeping(graph: Graph, weights: [Weight], node: Size) -> List<Weight> {
 }
 
 pub fn Meter.has_steps(self) -> Bool { @steps < @deadline }
+
+pub fn Meter.cutoff(self) -> Int {
+  if @is_strict { @deadline } else { no_cutoff }
+}
 
 pub spec fn Meter.is_later_than(self, other: Meter) -> Bool {
   @steps >= other.steps and @deadline == other.deadline and @room == other.room

@@ -36,6 +36,19 @@ test "a search that's cut short still has a sound bound" {
   }
 }
 
+test "a strict search stops within a pass of its deadline, and its bound is still sound" (
+  seed: Int,
+  deadline: u16,
+) {
+  problem = random_problem(seed, 60, each(0.05, 0.5, 0.95), each(1, 20), 20)
+  var meter = Meter { deadline, room: plenty, is_strict: true }
+  bound = searched(problem, -1, edit meter).bound
+  expect meter.steps < Int(deadline) + problem.weights.size + 2 * problem.conflicts.size
+
+  var ample = Meter { deadline: plenty, room: plenty }
+  expect bound >= searched(problem, -1, edit ample).bound
+}
+
 test "it doesn't branch without steps, memory or stack" {
   (deadline, room, depth) = each((0, plenty, 0), (plenty, 0, 0), (plenty, plenty, max_nesting))
   var meter = Meter { deadline, room }
