@@ -57,7 +57,11 @@
 - It may also stop with steps to spare and no optimal answer, if its branches would need more than
   the budget's bytes, or would nest more than 1,000 deep.
 - Unsolved pieces get equal shares of the steps that are left, smallest first. So a hard piece can't
-  take an easy one's share, but many hard ones can make that share too small to solve it.
+  take an easy one's share, however dense it is, but many hard ones can make that share too small to
+  solve it. A piece stops less than one pass over it after its share is spent.
+- Two things come before that sharing. Each piece is tried for 10 passes, if that takes at most a
+  tenth of the budget. And a piece with over twice the average number of nodes gets a head start for
+  annealing. The head starts take less than half of the steps.
 - Looking for `:clique` and `:dominated` reductions stops after about 50 passes over the graph, so the
   list may lack some that would fit, mostly where nodes have hundreds of neighbors. The search
   handles those nodes instead. But a piece is always reduced to nothing, however it's numbered, if

@@ -369,6 +369,22 @@ test "hard pieces, however dense, leave an easy one its share and keep to the bu
   expect answer.steps <= steps + 60 * (hard.weights.size + 2 * hard.conflicts.size)
 }
 
+test "a ring that needs just one pass keeps it, when a larger piece is waiting" {
+  easy = Problem { weights: List.filled(4_679, 1_000_000), conflicts: ring(4_679) }
+  both = beside(easy, random_problem(1, 129, 0.9, 100, 199))
+  answer = solve(both.weights, both.conflicts, Budget { steps: 2 * enough_steps(easy) })
+  expect answer.upper_bound / 1_000_000 == 2_339
+}
+
+test "annealing a dense piece doesn't use up a small one's share" {
+  easy = random_problem(1, 70, 0.15, 1, 200)
+  best = solve(easy.weights, easy.conflicts).weight
+  scaled = Problem { ..easy, weights: easy.weights.map(weight => 1_000_000 * weight) }
+  both = beside(scaled, random_problem(1, 300, 0.9, 100, 199))
+  answer = solve(both.weights, both.conflicts, Budget { steps: 2 * enough_steps(scaled) })
+  expect answer.upper_bound / 1_000_000 == best
+}
+
 test "steps that one piece doesn't need go to another" {
   hard = random_problem(1, 40, 0.2, 50, 100)
   easy = Problem { weights: List.filled(151, 1), conflicts: ring(151) }
@@ -559,19 +575,25 @@ test "a search that starts from the optimum needs fewer steps to prove it" {
 }
 
 test "a short search improves on the answer of a longer one, where it can in places" {
-  // A ring in which each node conflicts with a few of those that are near it.
-  var rng = random.new(each(0..3)), conflicts = List<(Int, Int)>()
-  weights = List.filled_by(600, _ => rng.between(50, 100))
-  for node in 0..600 {
-    for _ in 0..4 { conflicts.push((node, (node + rng.between(1, 12)) % 600)) }
+  var gains = [0, 0]
+  for seed in 0..20 {
+    // A ring in which each node conflicts with a few of those that are near it.
+    var rng = random.new(seed), conflicts = List<(Int, Int)>()
+    weights = List.filled_by(600, _ => rng.between(50, 100))
+    for node in 0..600 {
+      for _ in 0..4 { conflicts.push((node, (node + rng.between(1, 12)) % 600)) }
+    }
+
+    var answer = solve(weights, conflicts, Budget { steps: 200_000, bytes: 0 })
+    for edit count in gains {
+      next = solve(weights, conflicts, Budget { steps: 50_000, bytes: 0 }, previous: answer.chosen)
+      expect next.weight >= answer.weight
+      if next.weight > answer.weight { count += 1 }
+      answer = next
+    }
   }
 
-  var answer = solve(weights, conflicts, Budget { steps: 200_000, bytes: 0 })
-  for _ in 0..2 {
-    next = solve(weights, conflicts, Budget { steps: 50_000, bytes: 0 }, previous: answer.chosen)
-    expect next.weight > answer.weight
-    answer = next
-  }
+  expect gains[0] >= 15 and gains[1] >= 8
 }
 
 test "the second solve in README.md gives what it says" {

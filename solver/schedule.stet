@@ -1,8 +1,9 @@
 // Shares a budget among the pieces of the whole problem.
-import ./anneal { anneal }
+import ./anneal { anneal, overrun_passes }
 import ./search { Meter, Progress, are_roomy, entries_of, parts_add_up, pieces_of }
 import ./selection { greedy }
 import ./steady { with_gaining_changes }
+import ./work { spend }
 
 // These limits are in passes over a piece's graph. They keep a generous budget from being spent on
 // annealing a large piece that a few branches would solve.
@@ -20,7 +21,11 @@ pub fn improve(edit parts: List<Progress>, max_steps: Size, max_bytes: Size, is_
 
   var meter = Meter { deadline: 0, room: max_bytes }
   if trial_passes * unsolved_entries(parts) <= max_steps / 10 { try_each(edit parts, edit meter) }
-  anneal_in_turn(edit parts, max(max_steps - meter.steps, 0) / 2, is_warm, edit meter.steps)
+
+  // Up to half of the steps go to annealing.
+  left = max(max_steps - meter.steps, 0)
+  give_head_starts(edit parts, left, is_warm, edit meter.steps)
+  var for_annealing: Size = max(max_steps - meter.steps - left / 2, 0)
 
   var unsolved = count_unsolved(parts)
   while unsolved > 0 and meter.steps < max_steps {
@@ -28,7 +33,7 @@ pub fn improve(edit parts: List<Progress>, max_steps: Size, max_bytes: Size, is_
     invariant unsolved == count_unsolved(parts) and meter.room == max_bytes
     decreases unsolved
 
-    branch_in_turn(edit parts, max_steps, edit meter)
+    take_turns(edit parts, max_steps, edit for_annealing, is_warm, edit meter)
 
     // If that solved a piece, the steps that it didn't need give the rest another try.
     before = replace(edit unsolved, count_unsolved(parts))
@@ -49,33 +54,43 @@ fn try_each(edit parts: List<Progress>, edit meter: Meter) {
   }
 }
 
-// Each unsolved piece gets the same number of passes over its graph, except that a small piece is
-// quicker to search than to anneal for long, so it gets at most one for each of its nodes.
-fn anneal_in_turn(edit parts: List<Progress>, max_steps: Size, is_warm: Bool, edit steps: Size) {
+// Beside many small pieces, an equal share would be too little to anneal a large one. So if sharing
+// half the steps by the number of nodes would give a piece more, it's annealed on the difference.
+// That takes over twice the average number of nodes, and being dense doesn't help.
+fn give_head_starts(edit parts: List<Progress>, max_steps: Size, is_warm: Bool, edit steps: Size) {
   proved require entries_of(parts) <= Size.largest()
   claim pieces_of(parts) == pieces_of(old parts)
 
-  entries = unsolved_entries(parts)
-  if entries == 0 or entries > max_steps { return }
+  count = count_unsolved(parts)
+  nodes = unsolved_nodes(parts)
+  if count == 0 { return }
   for edit part in parts {
     if part.is_solved() { continue }
-    passes = min(max_steps / entries, min(part.piece.graph.size(), max_annealing_passes))
-    prove part.piece.graph.entry_count <= entries and passes * entries <= max_steps
-    allowance = passes * part.piece.graph.entry_count
-    var annealed = anneal(part.piece.graph, part.piece.weights, part.chosen, allowance, edit steps)
-
-    // Annealing seldom beats a previous selection as a whole, but it often does in places.
-    if is_warm {
-      annealed = with_gaining_changes(part.piece.graph, part.piece.weights, part.chosen, annealed)
-    }
-
-    part.offer(annealed)
+    extra = part_of(max_steps / 2, part.piece.graph.size(), nodes) - max_steps / count
+    anneal_for(
+      edit part,
+      extra - overrun_passes * part.piece.graph.entry_count,
+      is_warm,
+      edit steps,
+    )
   }
+}
+
+fn part_of(steps: Size, count: Size, whole: Size) -> Size {
+  proved require 0 < count <= whole
+
+  steps / whole * count
 }
 
 // Each unsolved piece gets an equal share of the steps that are left, so that a hard piece can't
 // starve an easy one.
-fn branch_in_turn(edit parts: List<Progress>, max_steps: Size, edit meter: Meter) {
+fn take_turns(
+  edit parts: List<Progress>,
+  max_steps: Size,
+  edit for_annealing: Size,
+  is_warm: Bool,
+  edit meter: Meter,
+) {
   claim pieces_of(parts) == pieces_of(old parts) and meter.room == old meter.room
 
   // The last piece gets all the steps that are left, so it's either solved or spends them.
@@ -98,21 +113,60 @@ fn branch_in_turn(edit parts: List<Progress>, max_steps: Size, edit meter: Meter
     prove part.piece == pieces_of(old parts)[done]
     if part.is_solved() { continue }
 
-    // Only a turn that no other follows may run over. The rest leave a pass to stop in.
+    // Only a turn that no other follows may run over to finish a branch.
     meter.is_strict = waiting > 1
     meter.deadline = meter.steps + (max_steps - meter.steps).ceil_div(waiting)
-    if meter.is_strict { meter.deadline -= part.piece.graph.entry_count }
 
+    annealed = part.annealing_steps
+    anneal_in_turn(edit part, for_annealing / waiting, is_warm, edit meter)
+    for_annealing = max(for_annealing - (part.annealing_steps - annealed), 0)
     part.branch(0, 0, edit meter)
     waiting -= 1
   }
+}
+
+// Anneals for up to `limit` steps and half of a piece's turn, less any that it has had already.
+fn anneal_in_turn(edit part: Progress, limit: Size, is_warm: Bool, edit meter: Meter) {
+  proved require -Size.largest() <= meter.deadline <= Size.largest()
+  claim part.piece == old part.piece and meter.is_later_than(old meter)
+  claim part.annealing_steps >= old part.annealing_steps
+
+  share = meter.deadline - meter.steps
+  safe = meter.cutoff() - meter.steps - overrun_passes * part.piece.graph.entry_count
+  allowance = min(limit, min(share / 2 - part.annealing_steps, safe))
+  anneal_for(edit part, allowance, is_warm, edit meter.steps)
+}
+
+// A small piece is quicker to search than to anneal for long, so it gets a pass for each node.
+fn first_round(part: Progress) -> Int {
+  passes = min(part.piece.graph.size(), max_annealing_passes)
+  entries = part.piece.graph.entry_count
+  min(Size.largest() / entries, passes) * entries
+}
+
+fn anneal_for(edit part: Progress, allowance: Int, is_warm: Bool, edit steps: Size) {
+  claim part.piece == old part.piece and steps >= old steps
+  claim part.annealing_steps >= old part.annealing_steps
+
+  length = min(allowance, first_round(part) - part.annealing_steps)
+  if length < part.piece.graph.entry_count { return }
+  var used: Size = 0
+  var annealed = anneal(part.piece.graph, part.piece.weights, part.chosen, length, edit used)
+  spend(edit steps, used)
+  spend(edit part.annealing_steps, used)
+
+  // Annealing seldom beats a previous selection as a whole, but it often does in places.
+  if is_warm {
+    annealed = with_gaining_changes(part.piece.graph, part.piece.weights, part.chosen, annealed)
+  }
+
+  part.offer(annealed)
 }
 
 fn count_unsolved(parts: [Progress]) -> Size { parts.count(part => not part.is_solved()) }
 
 fn unsolved_entries(parts: [Progress]) -> Size {
   proved require entries_of(parts) <= Size.largest()
-  claim every part in parts { part.is_solved() or part.piece.graph.entry_count <= result }
 
   var entries: Size = 0
   for done, part in parts {
@@ -122,4 +176,19 @@ fn unsolved_entries(parts: [Progress]) -> Size {
   }
 
   entries
+}
+
+fn unsolved_nodes(parts: [Progress]) -> Size {
+  proved require entries_of(parts) <= Size.largest()
+  claim every part in parts { part.is_solved() or part.piece.graph.size() <= result }
+
+  var nodes: Size = 0
+  for done, part in parts {
+    invariant nodes + parts[done..].sum(each => each.piece.graph.entry_count) <= entries_of(parts)
+
+    prove part.piece.graph.size() <= part.piece.graph.entry_count
+    if not part.is_solved() { nodes += part.piece.graph.size() }
+  }
+
+  nodes
 }

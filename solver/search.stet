@@ -26,6 +26,8 @@ pub type Progress {
   pub readonly chosen: List<Size> = [],
   pub readonly weight: Int = 0,
   pub readonly bound: Int,
+  // The steps that it has been annealed for.
+  pub annealing_steps: Size = 0,
 }
   claim is_problem(@piece.graph, @piece.weights)
   claim 0 <= @weight <= @bound <= @piece.weights.sum()
