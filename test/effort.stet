@@ -112,6 +112,36 @@ fn share_with_a_crowd(crowd: Size) {
   }
 }
 
+// Each point has four places for its label, which is 50 wide and 12 high.
+fn map_of(points: Size, side: Size, edit draws: Draws) -> Problem {
+  var corners = List<(Int, Int)>(), problem = Problem { weights: [], conflicts: [] }
+  for _ in 0..points {
+    across = draws.below(side)
+    up = draws.below(side)
+    problem.weights.grow_by(4, 100 + draws.below(100))
+    corners.extend([(across, up), (across - 50, up), (across, up - 12), (across - 50, up - 12)])
+  }
+
+  for a, (across, up) in corners {
+    for b, other in corners[..a] {
+      if a / 4 == b / 4 or ((across - other.0).abs() < 50 and (up - other.1).abs() < 12) {
+        problem.conflicts.push((a, b))
+      }
+    }
+  }
+
+  problem
+}
+
+fn label_for_longer(side: Size, conflict_count: Size, least: Int) {
+  var draws = Draws {}
+  map = map_of(1_000, side, edit draws)
+  if map.conflicts.size != conflict_count { panic("the map of side {side} has changed") }
+  if solved("a map of side {side}", map, Budget { steps: 400_000_000 }).weight < least {
+    panic("the map of side {side} should weigh at least {least}")
+  }
+}
+
 fn main() {
   book_one_room()
   bid_for_one_item()
@@ -119,4 +149,6 @@ fn main() {
   chain_rings(100, 200)
   share_with_a_crowd(380)
   share_with_a_crowd(1_000)
+  label_for_longer(1_000, 23_473, 122_421)
+  label_for_longer(800, 32_121, 98_910)
 }
