@@ -142,6 +142,23 @@ fn label_for_longer(side: Size, conflict_count: Size, least: Int) {
   }
 }
 
+// A larger budget may lose on one map by chance, so this adds up over several.
+fn compare_budgets(points: Size, side: Size, steps: Size) {
+  var draws = Draws {}, once = 0, twice = 0, longer = 0
+  for _ in 0..4 {
+    Problem { weights, conflicts } = map_of(points, side, edit draws)
+    first = heaviest.solve(weights, conflicts, Budget { steps })
+    once += first.weight
+    twice += heaviest.solve(weights, conflicts, Budget { steps }, previous: first.chosen).weight
+    longer += heaviest.solve(weights, conflicts, Budget { steps: 4 * steps }).weight
+  }
+
+  Console.print(
+    "maps of {points} points: {once} once, {twice} twice, {longer} on 4 times the steps"
+  )
+  if longer <= once or longer < twice { panic("more budget bought less than a second call") }
+}
+
 fn main() {
   book_one_room()
   bid_for_one_item()
@@ -151,4 +168,7 @@ fn main() {
   share_with_a_crowd(1_000)
   label_for_longer(1_000, 23_473, 122_421)
   label_for_longer(800, 32_121, 98_910)
+  compare_budgets(150, 280, 15_000_000)
+  compare_budgets(400, 600, 10_000_000)
+  compare_budgets(2_000, 1_300, 10_000_000)
 }
