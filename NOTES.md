@@ -42,8 +42,7 @@
 ## Other rules that a user would notice
 - Conflicts may be repeated, turned around or given in any order, and the answer is the same.
 - Among equally heavy selections, which one is returned isn't promised, but the same call always
-  returns the same one. A larger budget may return another, and on a graph that it can't finish, even
-  a slightly lighter one, unless the last answer is passed back as the previous selection.
+  returns the same one. A larger budget may return another.
 - Solving again may move nodes far from the edit, or with no edit at all, if the last answer wasn't
   optimal and the move gains weight. At 0 steps it can too, and so can passing back an answer with
   the same least gain, since its changes are worked out afresh.
@@ -59,6 +58,8 @@
 - Unsolved pieces get equal shares of the steps that are left, smallest first. So a hard piece can't
   take an easy one's share, however dense it is, but many hard ones can make that share too small to
   solve it. A piece stops less than one pass over it after its share is spent.
+- A piece that isn't soon finished is annealed for up to half of its share, for as long as that
+  gains weight.
 - Two things come before that sharing. Each piece is tried for 10 passes, if that takes at most a
   tenth of the budget. And a piece with over twice the average number of nodes gets a head start for
   annealing. The head starts take less than half of the steps.

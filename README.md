@@ -127,11 +127,16 @@ few passes and sorts.
 Branches nest at most 1,000 deep on any budget, which can leave a piece of more than 1,000 nodes
 unfinished with steps to spare.
 
+On a graph that can't be finished, more steps go to finding a heavier selection. On a crowded map,
+four times the steps usually buy more than passing the answer back once does. But a larger budget
+may give a lighter answer now and then, and among tiny budgets a much lighter one. To rule that out,
+pass the last answer back as `previous`.
+
 | Graph, on the default budget | Time | Result |
 |-|-|-|
 | A tree of 1,000,000 nodes | 1 s | Optimal |
 | 100,000 map labels, sparse | 0.1 s | Optimal |
-| 100,000 map labels, crowded | 2 s | 93% of the bound |
+| 100,000 map labels, crowded | 2 s | 94% of the bound |
 | 150 nodes, 1,100 random conflicts | 1 s | Optimal |
 | 1,000 nodes, 1,000,000 random conflicts | 1 s | 24% of the bound, which is loose on dense graphs |
 | 1,000,000 nodes, 3,000,000 random conflicts | 12 s | 83% of the bound |
@@ -210,6 +215,7 @@ the first `stet prove` take a minute or two together.
 - A long, thin piece of equal nodes, such as a chain of rings, is soon finished however it's numbered.
 - The search builds on the carried-over selection: it starts with all of that weight, and
   keeps the places where annealing does better.
+- More budget gives a heavier answer on crowded maps, which test/effort.stet compares with two calls.
 - Only open nodes have entries among the reductions, and they're those that the open nodes would get
   alone. On a graph that reaches the limit of 50 passes, the other nodes can allow a few more.
 - The gaps that holding back leaves are filled heaviest first.

@@ -303,7 +303,7 @@ fn search_open(graph: Graph, worths: [Weight], budget: Budget, start: [Size]?) -
   var breakdown = first_breakdown(graph, worths)
   if start is some(nodes) { start_from(edit breakdown, graph, worths, nodes) }
   proof pieces_need_less(graph, breakdown, 0, budget.bytes)
-  steps = improve(edit breakdown.parts, budget.steps, budget.bytes, is_warm: start is not none)
+  steps = improve(edit breakdown.parts, budget.steps, budget.bytes)
 
   chosen = completed(graph, worths, breakdown.selection(graph))
   proof parts_add_up(breakdown.parts)

@@ -400,6 +400,12 @@ test "a generous budget isn't spent on a large piece that one branch solves" {
   expect answer.weight == 500 and answer.is_optimal() and answer.steps < 30_000
 }
 
+test "a generous budget isn't spent on annealing a piece that there's no room to search" {
+  problem = random_problem(1, 60, 0.1, 50, 100)
+  answer = checked(problem, Budget { steps: 1 << 56, bytes: 0 })
+  expect not answer.is_optimal() and answer.steps < 300_000
+}
+
 const path = Problem { weights: [4, 6, 4, 3], conflicts: [(0, 1), (1, 2), (2, 3)] }
 
 test "a required node is chosen, and a forbidden one isn't" {

@@ -11,7 +11,7 @@ import ./work { spend }
 // in the first sweep. The share then falls evenly toward 0.
 const first_temperature = 0.3
 
-// The most passes over the graph by which a run can go past its allowance.
+// The most passes over the graph by which a run, and keeping its gains, can pass its allowance.
 pub const overrun_passes = 4
 
 // Sweeps over the nodes for about `allowance` steps, and may swap each in for its chosen neighbors.
@@ -21,17 +21,16 @@ pub fn anneal(
   weights: [Weight],
   start: [Size],
   allowance: Size,
+  seed: Int,
   edit steps: Size,
 ) -> List<Size> {
   proved require is_problem(graph, weights) and every weight in weights { weight > 0 }
   proved require is_live_selection(graph, weights, start)
-  claim is_live_selection(graph, weights, result)
+  claim is_live_selection(graph, weights, result) and steps >= old steps
 
   deadline = steps + allowance
   var trial = Trial.new(graph, weights, start, edit steps)
-
-  // The seed is fixed, so that the same problem always gets the same answer.
-  var rng = random.new(0)
+  var rng = random.new(seed)
   while steps < deadline {
     invariant trial.is_of(graph, weights) and is_conflict_free(graph, trial.is_chosen)
     decreases deadline - steps

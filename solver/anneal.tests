@@ -7,7 +7,7 @@ fn before_and_after(problem: Problem, allowance: Size) -> (List<Size>, List<Size
   weights = problem.weights.map(weight => Weight(weight))
   start = greedy(graph, weights)
   var steps: Size = 0
-  (start, anneal(graph, weights, start, allowance, edit steps))
+  (start, anneal(graph, weights, start, allowance, 0, edit steps))
 }
 
 test "the selection stays conflict-free" (seed: Int, allowance: u8) {
@@ -28,6 +28,6 @@ test "it ends on a graph with no nodes" {
 test "a sweep takes a step for itself, each node, and each neighbor of a node that flips" {
   // Node 0 is chosen at the start, and then swapped for the heavier node 1.
   var steps: Size = 0
-  chosen = anneal(Graph.new(2, [(0, 1)]), [1, 100], [0], 2, edit steps)
+  chosen = anneal(Graph.new(2, [(0, 1)]), [1, 100], [0], 2, 0, edit steps)
   expect chosen == [1] and steps == (1 + 2) + 3
 }

@@ -8,11 +8,13 @@ import ./work { spend }
 // These limits are in passes over a piece's graph. They keep a generous budget from being spent on
 // annealing a large piece that a few branches would solve.
 const trial_passes = 10
-const max_annealing_passes = 1000
+const first_round_passes = 1000
 
-// Improves the pieces, which come smallest first, and returns the steps that it took. `is_warm`
-// says that they start from a previous selection.
-pub fn improve(edit parts: List<Progress>, max_steps: Size, max_bytes: Size, is_warm: Bool) -> Int {
+// The length of a short run of annealing.
+const short_run_passes = 8
+
+// Improves the pieces, which come smallest first, and returns the steps that it took.
+pub fn improve(edit parts: List<Progress>, max_steps: Size, max_bytes: Size) -> Int {
   proved require entries_of(parts) <= Size.largest()
   claim pieces_of(parts) == pieces_of(old parts)
   claim if are_roomy(old parts, 0, max_bytes) { count_unsolved(parts) == 0 or result >= max_steps }
@@ -24,7 +26,7 @@ pub fn improve(edit parts: List<Progress>, max_steps: Size, max_bytes: Size, is_
 
   // Up to half of the steps go to annealing.
   left = max(max_steps - meter.steps, 0)
-  give_head_starts(edit parts, left, is_warm, edit meter.steps)
+  give_head_starts(edit parts, left, edit meter.steps)
   var for_annealing: Size = max(max_steps - meter.steps - left / 2, 0)
 
   var unsolved = count_unsolved(parts)
@@ -33,7 +35,7 @@ pub fn improve(edit parts: List<Progress>, max_steps: Size, max_bytes: Size, is_
     invariant unsolved == count_unsolved(parts) and meter.room == max_bytes
     decreases unsolved
 
-    take_turns(edit parts, max_steps, edit for_annealing, is_warm, edit meter)
+    take_turns(edit parts, max_steps, edit for_annealing, edit meter)
 
     // If that solved a piece, the steps that it didn't need give the rest another try.
     before = replace(edit unsolved, count_unsolved(parts))
@@ -57,7 +59,7 @@ fn try_each(edit parts: List<Progress>, edit meter: Meter) {
 // Beside many small pieces, an equal share would be too little to anneal a large one. So if sharing
 // half the steps by the number of nodes would give a piece more, it's annealed on the difference.
 // That takes over twice the average number of nodes, and being dense doesn't help.
-fn give_head_starts(edit parts: List<Progress>, max_steps: Size, is_warm: Bool, edit steps: Size) {
+fn give_head_starts(edit parts: List<Progress>, max_steps: Size, edit steps: Size) {
   proved require entries_of(parts) <= Size.largest()
   claim pieces_of(parts) == pieces_of(old parts)
 
@@ -67,12 +69,10 @@ fn give_head_starts(edit parts: List<Progress>, max_steps: Size, is_warm: Bool, 
   for edit part in parts {
     if part.is_solved() { continue }
     extra = part_of(max_steps / 2, part.piece.graph.size(), nodes) - max_steps / count
-    anneal_for(
-      edit part,
-      extra - overrun_passes * part.piece.graph.entry_count,
-      is_warm,
-      edit steps,
-    )
+    allowance = extra - overrun_passes * part.piece.graph.entry_count
+    if allowance > 0 {
+      anneal_round(edit part, first_round(part, allowance), edit steps)
+    }
   }
 }
 
@@ -88,7 +88,6 @@ fn take_turns(
   edit parts: List<Progress>,
   max_steps: Size,
   edit for_annealing: Size,
-  is_warm: Bool,
   edit meter: Meter,
 ) {
   claim pieces_of(parts) == pieces_of(old parts) and meter.room == old meter.room
@@ -118,49 +117,85 @@ fn take_turns(
     meter.deadline = meter.steps + (max_steps - meter.steps).ceil_div(waiting)
 
     annealed = part.annealing_steps
-    anneal_in_turn(edit part, for_annealing / waiting, is_warm, edit meter)
+    anneal_in_turn(edit part, for_annealing / waiting, edit meter)
     for_annealing = max(for_annealing - (part.annealing_steps - annealed), 0)
     part.branch(0, 0, edit meter)
     waiting -= 1
   }
 }
 
-// Anneals for up to `limit` steps and half of a piece's turn, less any that it has had already.
-fn anneal_in_turn(edit part: Progress, limit: Size, is_warm: Bool, edit meter: Meter) {
+// Anneals for up to `limit` steps, and half of a piece's turn less any that it has had already.
+fn anneal_in_turn(edit part: Progress, limit: Size, edit meter: Meter) {
   proved require -Size.largest() <= meter.deadline <= Size.largest()
   claim part.piece == old part.piece and meter.is_later_than(old meter)
   claim part.annealing_steps >= old part.annealing_steps
 
+  pass = part.piece.graph.entry_count
   share = meter.deadline - meter.steps
-  safe = meter.cutoff() - meter.steps - overrun_passes * part.piece.graph.entry_count
-  allowance = min(limit, min(share / 2 - part.annealing_steps, safe))
-  anneal_for(edit part, allowance, is_warm, edit meter.steps)
+  safe = meter.cutoff() - meter.steps - overrun_passes * pass
+  total = min(part.annealing_steps + min(limit, safe), share / 2)
+  if total <= part.annealing_steps { return }
+  first = first_round(part, total)
+  anneal_round(edit part, first - part.annealing_steps, edit meter.steps)
+  if total - part.annealing_steps < short_run_passes * pass { return }
+
+  // A piece that a small part of its share can solve needs no more annealing.
+  var round = first.clamp(share / 32, share / 8)
+  var probe = Meter { ..meter, deadline: meter.steps + round, is_strict: true }
+  part.branch(0, 0, edit probe)
+  meter.steps = probe.steps
+
+  // If that stopped for lack of room, a huge budget mustn't be spent on waiting for a gain.
+  if probe.has_steps() { round = first }
+
+  // The piece may be too hard to finish, so it's annealed until a whole round gains nothing.
+  while not part.is_solved() {
+    invariant part.piece == old part.piece and meter.is_later_than(old meter)
+    invariant part.annealing_steps >= old part.annealing_steps
+    decreases Int.max_value() - part.weight
+
+    before = part.weight
+    anneal_round(edit part, min(round, total - part.annealing_steps), edit meter.steps)
+    if part.weight <= before { break }
+  }
 }
 
 // A small piece is quicker to search than to anneal for long, so it gets a pass for each node.
-fn first_round(part: Progress) -> Int {
-  passes = min(part.piece.graph.size(), max_annealing_passes)
-  entries = part.piece.graph.entry_count
-  min(Size.largest() / entries, passes) * entries
+fn first_round(part: Progress, allowance: Size) -> Size {
+  claim result <= allowance
+
+  pass = part.piece.graph.entry_count
+  min(allowance / pass, min(part.piece.graph.size(), first_round_passes)) * pass
 }
 
-fn anneal_for(edit part: Progress, allowance: Int, is_warm: Bool, edit steps: Size) {
+// A run seldom beats the best selection as a whole, but it often does in places, and those are
+// kept. Where conflicts are local, as on a map, many short runs find the most. Other graphs need a
+// long one, which gets the first quarter of the allowance.
+fn anneal_round(edit part: Progress, allowance: Int, edit steps: Size) {
+  proved require -Size.largest() <= allowance <= Size.largest()
   claim part.piece == old part.piece and steps >= old steps
   claim part.annealing_steps >= old part.annealing_steps
 
-  length = min(allowance, first_round(part) - part.annealing_steps)
-  if length < part.piece.graph.entry_count { return }
-  var used: Size = 0
-  var annealed = anneal(part.piece.graph, part.piece.weights, part.chosen, length, edit used)
-  spend(edit steps, used)
-  spend(edit part.annealing_steps, used)
+  pass = part.piece.graph.entry_count
+  short = short_run_passes * pass
+  var length = max(allowance / 4, short), used: Size = 0
+  while allowance - used >= pass and not part.is_solved() {
+    invariant part.piece == old part.piece and length >= 0
+    invariant part.annealing_steps == old part.annealing_steps
+    decreases allowance - used
 
-  // Annealing seldom beats a previous selection as a whole, but it often does in places.
-  if is_warm {
-    annealed = with_gaining_changes(part.piece.graph, part.piece.weights, part.chosen, annealed)
+    if allowance - used <= length + short { length = allowance - used }
+
+    // With the same seed, a run would repeat one that gained nothing.
+    seed = part.annealing_steps + used
+    annealed = anneal(part.piece.graph, part.piece.weights, part.chosen, length, seed, edit used)
+    part.offer(with_gaining_changes(part.piece.graph, part.piece.weights, part.chosen, annealed))
+    spend(edit used, pass)  // For finding and keeping the gains.
+    length = short
   }
 
-  part.offer(annealed)
+  spend(edit part.annealing_steps, used)
+  spend(edit steps, used)
 }
 
 fn count_unsolved(parts: [Progress]) -> Size { parts.count(part => not part.is_solved()) }

@@ -194,7 +194,7 @@ pub fn Progress.is_solved(self) -> Bool { @weight == @bound }
 // Keeps a conflict-free selection of the piece's nodes, if it's the best so far.
 pub fn Progress.offer(edit self, take chosen: List<Size>) {
   proved require is_live_selection(@piece.graph, @piece.weights, chosen)
-  claim @piece == old @piece and @bound == old @bound
+  claim @piece == old @piece and @bound == old @bound and @annealing_steps == old @annealing_steps
   claim @weight == max(old @weight, sum_at(@piece.weights, old chosen))
 
   weight = weight_of(@piece.weights, chosen)
@@ -210,6 +210,7 @@ pub fn Progress.offer(edit self, take chosen: List<Size>) {
 pub fn Progress.branch(edit self, floor: Int, depth: Depth, edit meter: Meter) {
   decreases 2 * (max_nesting - depth)
   claim identical(@piece, old @piece) and @bound <= old @bound and @weight >= old @weight
+  claim @annealing_steps == old @annealing_steps
   spec has_room = is_roomy(old @piece.graph, (old @piece.graph).size(), depth, old meter.room)
   claim meter.is_later_than(old meter)
   claim if has_room and meter.has_steps() { @bound <= max(floor, @weight) }

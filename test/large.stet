@@ -172,7 +172,7 @@ fn main() {
   run("100,000 rings of 5", rings(100_000, 5), 100)
   run("clique of 1,500", clique(1_500), 100)
   run("100,000 sparse labels", labels(100_000, 5_000), 100)
-  run("100,000 crowded labels", labels(100_000, 3_500), 92)
+  run("100,000 crowded labels", labels(100_000, 3_500), 94)
   run("1,000 crowded labels", labels(1_000, 350), 100)
   run("100,000 packed labels", labels(100_000, 2_000), 72)
   run("grid of 300 by 300", grid(300), 95)
