@@ -38,11 +38,7 @@ pub fn cover_bound(
       invariant 0 <= bound <= weights.sum() - uncovered.sum()
       decreases Int.max_value() - bound
 
-      if steps >= cutoff {
-        proof compare(shares(weights, best_picks(graph, weights)), weights)
-        return weights.sum(weight => Int(weight))
-      }
-
+      if steps >= cutoff { return sum_bound(graph, weights) }
       grow_clique(graph, uncovered, node, edit clique, edit steps)
       amount = amount_to_cover(uncovered, clique, edit amounts)
       spec before = uncovered
@@ -54,6 +50,22 @@ pub fn cover_bound(
 
   proof nothing_is_left(graph, uncovered)
   bound
+}
+
+// The loosest bound, which is the weight of all the nodes.
+fn sum_bound(graph: Graph, weights: [Weight]) -> Int {
+  proved require is_problem(graph, weights)
+  claim best(graph, weights) <= result and 0 <= result == weights.sum()
+
+  proof compare(shares(weights, best_picks(graph, weights)), weights)
+  var sum = 0
+  for done, weight in weights {
+    invariant 0 <= sum == weights[..done].sum()
+
+    sum += weight
+  }
+
+  sum
 }
 
 // Replaces `clique` with one that has `first`, and as many of its live neighbors as fit.
