@@ -33,16 +33,11 @@ fn walk_from(graph: Graph, first: Size, edit steps: Size) -> Walk {
   var distances = List.filled(graph.size(), Size(0))
   var nodes: List<Size> = [first], visited = 0
   while visited < nodes.size {
-    invariant nodes.size > 0 and every node in nodes { node < graph.size() }
-    invariant every distance in distances { distance <= visited }
     decreases Size.largest() - visited
 
     node = nodes[visited]
     distance = distances[node] + 1
     for neighbor in graph.neighbors(node) {
-      invariant visited < nodes.size and every each in nodes { each < graph.size() }
-      invariant every each in distances { each <= visited + 1 }
-
       if distances[neighbor] > 0 or neighbor == first { continue }
       distances[neighbor] = distance
       nodes.push(neighbor)

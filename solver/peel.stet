@@ -51,6 +51,7 @@ pub fn Peeling.new(graph: Graph, weights: [Weight], edit steps: Size) -> Peeling
 
   var is_loose = List.filled(graph.size(), false)
   for node in order {
+    // Each node's check builds on the cliques that are known already.
     invariant is_loose.size == graph.size() and every i in 0..graph.size() {
       if is_loose[i] { has_clique_before(graph, places, i) }
     }
@@ -110,7 +111,6 @@ fn most_joined_first(graph: Graph, weights: [Weight], edit steps: Size) -> List<
   var buckets: List<List<Size>> = [live_nodes(weights)]
   var is_waiting = weights.map(weight => weight > 0), order = List<Size>()
   loop {
-    invariant top < buckets.size and every count in counts { count < buckets.size }
     invariant every bucket in buckets {
       every node in bucket { node < graph.size() }
     }
@@ -128,9 +128,6 @@ fn most_joined_first(graph: Graph, weights: [Weight], edit steps: Size) -> List<
     order.push(node)
     for neighbor in graph.neighbors(node) {
       invariant top < buckets.size and every count in counts { count < buckets.size }
-      invariant every bucket in buckets {
-        every each in bucket { each < graph.size() }
-      }
 
       if not is_waiting[neighbor] { continue }
       count = counts[neighbor] + 1

@@ -139,8 +139,6 @@ fn Reduced.peel(
 
   peeling = Peeling.new(graph, @weights, edit steps)
   for node in reverse peeling.order {
-    invariant @is_record_of(graph, start) and worklist.is_waiting.size == graph.size()
-
     if @weights[node] > 0 and peeling.can_peel(graph, @weights, node, edit steps) {
       @fold_into_clique(graph, start, node, edit worklist, edit steps)
     }

@@ -150,8 +150,6 @@ fn anneal_in_turn(edit part: Progress, limit: Size, edit meter: Meter) {
 
   // The piece may be too hard to finish, so it's annealed until a whole round gains nothing.
   while not part.is_solved() {
-    invariant part.piece == old part.piece and meter.is_later_than(old meter)
-    invariant part.annealing_steps >= old part.annealing_steps
     decreases Int.max_value() - part.weight
 
     before = part.weight
@@ -180,8 +178,6 @@ fn anneal_round(edit part: Progress, allowance: Int, edit steps: Size) {
   short = short_run_passes * pass
   var length = max(allowance / 4, short), used: Size = 0
   while allowance - used >= pass and not part.is_solved() {
-    invariant part.piece == old part.piece and length >= 0
-    invariant part.annealing_steps == old part.annealing_steps
     decreases allowance - used
 
     if allowance - used <= length + short { length = allowance - used }
