@@ -26,7 +26,7 @@ pub fn anneal(
 ) -> List<Size> {
   proved require is_problem(graph, weights) and every weight in weights { weight > 0 }
   proved require is_live_selection(graph, weights, start)
-  claim is_live_selection(graph, weights, result) and steps >= old steps
+  claim is_live_selection(graph, weights, result)
 
   deadline = steps + allowance
   var trial = Trial.new(graph, weights, start, edit steps)

@@ -114,7 +114,10 @@ pub fn reduce(
     if not has_peeled
         and steps >= peeling_time
         and steps + peeling_passes * graph.entry_count <= cutoff {
-      reduced.peel(graph, proof_only(old weights), edit worklist, edit steps)
+      // With a count of its own, `stet add` can see that this loop's steps only rise.
+      var peeling_steps: Size = 0
+      reduced.peel(graph, proof_only(old weights), edit worklist, edit peeling_steps)
+      spend(edit steps, peeling_steps)
       has_peeled = true
     }
   }

@@ -184,9 +184,14 @@ fn anneal_round(edit part: Progress, allowance: Int, edit steps: Size) {
 
     // With the same seed, a run would repeat one that gained nothing.
     seed = part.annealing_steps + used
-    annealed = anneal(part.piece.graph, part.piece.weights, part.chosen, length, seed, edit used)
+    var run: Size = 0
+    annealed = anneal(part.piece.graph, part.piece.weights, part.chosen, length, seed, edit run)
     part.offer(with_gaining_changes(part.piece.graph, part.piece.weights, part.chosen, annealed))
-    spend(edit used, pass)  // For finding and keeping the gains.
+
+    // Finding and keeping the gains counts as a step and a pass.
+    spend(edit used, run)
+    spend(edit used, 1)
+    spend(edit used, pass)
     length = short
   }
 
