@@ -1,16 +1,7 @@
 # Notes
 
 ## Open questions about the spec
-- **Should a least gain be able to leave a node out when nothing chosen conflicts with it?** The
-  ticket says that the nodes of a change that gains too little stay out. SPEC.md says that every
-  rejected node of positive weight has a chosen neighbor (rule 2). They clash in two cases, and rule
-  2 wins in both. Neither drops a carried-over node.
-  - A change that drops nothing is made, however little it gains. With weights 10 and 1, no
-    conflicts, previous 0 and a least gain of 5, node 1 is added.
-  - A node that only held-back nodes kept out is added, heaviest first and lower number first on a
-    tie. It's listed among the changes, where it may be one of its own that gains less than the
-    least gain, or may join others. With weights 10, 12 and 1, conflicts 0-1 and 1-2, previous 0
-    and a least gain of 5, the answer is nodes 0 and 2.
+None.
 
 ## Rules that must always hold
 1. No two chosen nodes conflict.
@@ -38,6 +29,7 @@
     one that gains that much or more is made.
 13. The least gain has no say in the bound, the reductions, the steps or the carried-over selection.
     It has no effect at all if it's 1 or less, or if there's no previous selection.
+14. A hard piece, however dense, leaves an easy one its share of the steps.
 
 ## Other rules that a user would notice
 - Conflicts may be repeated, turned around or given in any order, and the answer is the same.
@@ -48,6 +40,8 @@
   the same least gain, since its changes are worked out afresh.
 - A previous selection counts as given even if none of it is carried over. Each chosen node that
   isn't required is then a change of its own, which no least gain holds back.
+- A node that fills a gap after holding back is listed among the changes. It may be one of its own
+  that gains less than the least gain, or may join others.
 - Forbidden nodes still count toward the positive weights that have to fit in an Int, and their
   conflicts are still checked. A required node that's listed twice counts once.
 - The search may pass its budget by the work of one branch, since a branch isn't stopped halfway. On
@@ -55,14 +49,14 @@
   pieces are waiting for their shares.
 - It may also stop with steps to spare and no optimal answer, if its branches would need more than
   the budget's bytes, or would nest more than 1,000 deep.
-- Unsolved pieces get equal shares of the steps that are left, smallest first. So a hard piece can't
-  take an easy one's share, however dense it is, but many hard ones can make that share too small to
-  solve it. A piece stops less than one pass over it after its share is spent.
-- A piece that isn't soon finished is annealed for up to half of its share, for as long as that
-  gains weight.
+- Unsolved pieces get equal shares of the steps that are left, smallest first. Many hard ones can
+  make that share too small to solve an easy one. If others are waiting, a piece stops within about
+  one pass over it of the end of its share.
 - Two things come before that sharing. Each piece is tried for 10 passes, if that takes at most a
   tenth of the budget. And a piece with over twice the average number of nodes gets a head start for
   annealing. The head starts take less than half of the steps.
+- A piece that isn't soon finished is annealed for up to half of its share, for as long as that
+  gains weight.
 - Looking for `:clique` and `:dominated` reductions stops after about 50 passes over the graph, so the
   list may lack some that would fit, mostly where nodes have hundreds of neighbors. The search
   handles those nodes instead. But a piece is always reduced to nothing, however it's numbered, if

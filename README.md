@@ -76,7 +76,8 @@ and nor has any without a previous selection.
 
 A rejected node of positive weight still needs a chosen neighbor, unless it's forbidden. So a change
 that drops nothing is always made, and nodes that only held-back ones kept out are added, heaviest
-first. A listed change can therefore gain less than the least gain, but only if it drops nothing.
+first and lower number first on a tie. A listed change can therefore gain less than the least gain,
+but only if it drops nothing.
 
 `chosen`, `weight` and `changes` describe the answer that's returned, and its other parts are those
 of the same call without a least gain. So it may be lighter than the best on any budget, and stop with
@@ -210,12 +211,13 @@ the first `stet prove` take a minute or two together.
   50 passes over the graph.
 - Reductions alone settle bookings of one room, however they're numbered, and any other piece in
   which each ring of four or more nodes has a conflict across it.
-- Bids for the same items take a few passes to reduce, in any order.
+- Bids for one item take a few passes to reduce, in any order.
 - Settling the nodes that outweigh or dangle is quick, which is tried on a hub with 200,000 leaves.
-- A long, thin piece of equal nodes, such as a chain of rings, is soon finished however it's numbered.
+- A chain or a tree of equal rings is soon finished, however it's numbered.
 - The search builds on the carried-over selection: it starts with all of that weight, and
   keeps the places where annealing does better.
-- More budget gives a heavier answer on crowded maps, which test/effort.stet compares with two calls.
+- More budget usually gives a heavier answer on a crowded map. test/effort.stet compares four times
+  the steps with two calls.
 - Only open nodes have entries among the reductions, and they're those that the open nodes would get
   alone. On a graph that reaches the limit of 50 passes, the other nodes can allow a few more.
 - The gaps that holding back leaves are filled heaviest first.
@@ -228,7 +230,8 @@ the first `stet prove` take a minute or two together.
 - Nested branches keep to the budget's bytes. It's proved that a branch gives back the room that it
   sets aside, but that room is an estimate, which test/memory.stet compares with real memory.
 - The order, direction and repetition of conflicts make no difference, nor do the order and
-  repetition of the lists. A hard piece leaves an easy one its share of the steps.
+  repetition of the lists.
+- A hard piece, however dense, leaves an easy one its share of the steps.
 - The results in the table of graphs, but not the times, are checked by test/large.stet.
 - A program that adds the package is told of no unproved guard or loop, and can prove and run it.
   slow/importer.sh checks that. The gate doesn't run it, so run it after changing a claim or a loop.
