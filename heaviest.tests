@@ -581,25 +581,19 @@ test "a search that starts from the optimum needs fewer steps to prove it" {
 }
 
 test "a short search improves on the answer of a longer one, where it can in places" {
-  var gains = [0, 0]
-  for seed in 0..20 {
-    // A ring in which each node conflicts with a few of those that are near it.
-    var rng = random.new(seed), conflicts = List<(Int, Int)>()
-    weights = List.filled_by(600, _ => rng.between(50, 100))
-    for node in 0..600 {
-      for _ in 0..4 { conflicts.push((node, (node + rng.between(1, 12)) % 600)) }
-    }
-
-    var answer = solve(weights, conflicts, Budget { steps: 200_000, bytes: 0 })
-    for edit count in gains {
-      next = solve(weights, conflicts, Budget { steps: 50_000, bytes: 0 }, previous: answer.chosen)
-      expect next.weight >= answer.weight
-      if next.weight > answer.weight { count += 1 }
-      answer = next
-    }
+  // A ring in which each node conflicts with a few of those that are near it.
+  var rng = random.new(each(0..3)), conflicts = List<(Int, Int)>()
+  weights = List.filled_by(6_000, _ => rng.between(50, 100))
+  for node in 0..6_000 {
+    for _ in 0..4 { conflicts.push((node, (node + rng.between(1, 12)) % 6_000)) }
   }
 
-  expect gains[0] >= 15 and gains[1] >= 8
+  var answer = solve(weights, conflicts, Budget { steps: 2_000_000, bytes: 0 })
+  for _ in 0..2 {
+    next = solve(weights, conflicts, Budget { steps: 500_000, bytes: 0 }, previous: answer.chosen)
+    expect next.weight > answer.weight
+    answer = next
+  }
 }
 
 test "the second solve in README.md gives what it says" {
