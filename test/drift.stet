@@ -39,7 +39,7 @@ fn run(name: Str, first: Problem, budget: Budget, least_gain: Int) {
 }
 
 fn main() {
-  run("2,000 crowded labels", labels(2_000, 350), Budget {}, 1_000)
+  run("8,000 crowded labels", labels(8_000, 700), Budget {}, 1_000)
   run("100,000 packed labels", labels(100_000, 2_000), Budget { steps: 0 }, 1_000)
   run("200,000 rings of 5", rings(200_000, 5), Budget { steps: 0 }, 3)
 }
