@@ -97,6 +97,18 @@ test "bad input is refused" {
   expect solve([Int.max_value(), -5, 1], []) fails :too_heavy
 }
 
+test "a refusal's message names the conflict, or the sum that doesn't fit" {
+  expect refusal([1, 1], [(0, 1), (0, 2)]) == "conflict 1 names a node that has no weight"
+  expect refusal([1, 1], [(1, 1)]) == "conflict 0 is between a node and itself"
+  expect refusal([Int.max_value(), 1], [])
+    == "the positive weights add up to more than an Int can hold, or the required negative ones to less"
+}
+
+fn refusal(weights: [Int], conflicts: [(Int, Int)]) -> Text? {
+  _ = solve(weights, conflicts) catch error { return "{error}" }
+  none
+}
+
 test "weights may add up to the largest Int" {
   var problem = random_problem(each(0..10), 16, 0.3, Int.max_value() / 32, Int.max_value() / 16)
   problem.weights[0] += Int.max_value() - problem.weights.sum()
@@ -433,6 +445,17 @@ test "lists that can't be obeyed are refused" {
   expect solve([Int.min_value(), 5, -1], [], required: [0, 1, 2]) fails :too_heavy
 }
 
+test "of several faults, a conflict's is named first, then an unknown node, then a clash of lists" {
+  expect solve([1, 1], [(0, 1), (1, 1)], required: [0, 1], forbidden: [0], previous: [
+    5,
+  ]) fails :self_conflict(1)
+  expect solve([1, 1], [(0, 1)], required: [0, 1], forbidden: [0], previous: [
+    5,
+  ]) fails :unknown_previous(5)
+  expect solve([1, 1], [(0, 1)], required: [0, 1], forbidden: [0]) fails :required_and_forbidden(0)
+  expect solve([1, 1], [(0, 1)], required: [0, 1]) fails :required_conflict(0, 1)
+}
+
 test "forbidding a node doesn't excuse its faults" {
   expect solve([Int.max_value(), 1], [], forbidden: [0]) fails :too_heavy
   expect solve([1, 1], [(1, 1)], forbidden: [1]) fails :self_conflict(0)
@@ -546,6 +569,18 @@ test "a change that gains drops no node for nothing" {
   expect answer.changes == [Change { added: [4], dropped: [0], gain: 4 }]
 }
 
+test "a node that a reduction keeps may lose to one that wasn't previous" {
+  problem = Problem { weights: [1, 1, 1, 1, 1], conflicts: [(0, 2), (0, 4), (1, 2)] }
+  afresh = checked(problem)
+  expect afresh.reductions == [3, 1, 4].map(node => Reduction { rule: :outweighs, node, gain: 1 })
+  expect afresh.chosen == [1, 3, 4]
+
+  again = checked(problem, lists: Lists { previous: [1, 3] })
+  expect again.reductions == afresh.reductions
+  expect again.chosen == [0, 1, 3] and again.weight == 3 and again.is_optimal()
+  expect again.changes == [Change { added: [0], dropped: [], gain: 1 }]
+}
+
 test "with no steps, a new node is swapped in if it outweighs the chosen ones beside it" {
   var problem = random_problem(each(0..3), 60, 0.1, 50, 100)
   first = solve(problem.weights, problem.conflicts)
@@ -627,6 +662,29 @@ test "small changes don't add up to a large one" {
   answer = solved_again(two_pairs, [0, 2], least_gain: 6)
   expect answer.chosen == [0, 2] and answer.weight == 20 and answer.upper_bound == 27
   expect answer.changes.is_empty()
+}
+
+test "holding back small changes can leave a large swap unmade" {
+  // Swapping node 6 in would gain 11, but the three small changes gain 12 together.
+  problem = Problem {
+    weights: [10, 10, 10, 14, 14, 14, 41],
+    conflicts: [(0, 3), (1, 4), (2, 5)] + List.filled_by(6, node => (6, Int(node))),
+  }
+
+  held = solved_again(problem, [0, 1, 2], least_gain: 5)
+  expect held.chosen == [0, 1, 2] and held.weight == 30 and held.upper_bound == 42
+  expect held.changes.is_empty()
+
+  made = solved_again(problem, [0, 1, 2], least_gain: 4)
+  expect made.chosen == [3, 4, 5] and made.weight == 42 and made.is_optimal()
+  expect made.changes.map(change => change.gain) == [4, 4, 4]
+}
+
+test "a small move is made as part of a large change" {
+  problem = Problem { weights: [10, 110, 10, 11], conflicts: [(0, 1), (0, 3), (2, 3)] }
+  answer = solved_again(problem, [0, 2], least_gain: 50)
+  expect answer.chosen == [1, 3] and answer.weight == 121 and answer.is_optimal()
+  expect answer.changes == [Change { added: [1, 3], dropped: [0, 2], gain: 101 }]
 }
 
 test "a least gain has no effect without a previous selection" {

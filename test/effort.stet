@@ -56,6 +56,21 @@ fn book_one_room() {
   check_optimal("3,000 long bookings", bookings(3_000, 200), 31_591)
 }
 
+fn book_with_lists() {
+  Problem { weights, conflicts } = bookings(3_000, 60)
+  nodes = List.filled_by(3_000, node => node)
+  again = heaviest.solve(weights, conflicts, Budget { steps: 0 }, previous: nodes)
+  if again.weight != 30_076 or not again.is_optimal() or again.carried_over.size != 70 {
+    panic("from every booking, 70 should be carried over and 30,076 should be optimal")
+  }
+
+  forbidden = nodes.filter(node => node % 10 == 9)
+  fewer = heaviest.solve(weights, conflicts, Budget { steps: 0 }, forbidden: forbidden)
+  if fewer.weight != 30_027 or not fewer.is_optimal() {
+    panic("with a tenth of the bookings forbidden, 30,027 should be optimal")
+  }
+}
+
 fn time_to_pick(name: Str, bids: Problem, winner: Size) -> Duration {
   start = Clock.monotonic()
   answer = heaviest.solve(bids.weights, bids.conflicts)
@@ -83,12 +98,25 @@ fn bid_for_one_item() {
   panic("rising bids took over twice as long as falling ones")
 }
 
-fn chain_rings(count: Size, best: Int) {
+fn chain_of(count: Size) -> Problem {
   var chain = rings(count, 5)
   for ring in 0..count - 1 { chain.conflicts.push((5 * ring + 2, 5 * ring + 5)) }
+  chain
+}
 
+fn chain_rings(count: Size, best: Int) {
+  chain = chain_of(count)
   check_optimal("a chain of {count} rings", chain, best)
   check_optimal("the same, backward", renamed(chain, node => 5 * count - 1 - node), best)
+}
+
+fn chain_rings_with_lists() {
+  chain = chain_of(40)
+  check_optimal("a chain of 40 rings, two nodes required", chain, 80, required: [0, 100])
+  answer = heaviest.solve(chain.weights, chain.conflicts, required: [0], forbidden: [100])
+  if answer.weight != 80 or not answer.is_optimal() {
+    panic("with one node required and one forbidden, 80 should be optimal")
+  }
 }
 
 // A ring, and then a crowd in which 99% of the pairs conflict.
@@ -161,9 +189,11 @@ fn compare_budgets(points: Size, side: Size, steps: Size) {
 
 fn main() {
   book_one_room()
+  book_with_lists()
   bid_for_one_item()
   chain_rings(40, 80)
   chain_rings(100, 200)
+  chain_rings_with_lists()
   share_with_a_crowd(380)
   share_with_a_crowd(1_000)
   label_for_longer(1_000, 23_473, 122_421)
