@@ -1,5 +1,5 @@
 import random
-import ./solver/model {
+import ./test/support/model {
   Lists, Numbering, Problem, random_lists, random_problem, ring, small_problem,
   with_random_previous,
 }

@@ -1,4 +1,4 @@
-import ./model { Problem, random_problem, small_problem }
+import /test/support/model { Problem, random_problem, small_problem }
 import ./selection { greedy }
 
 // Returns the greedy selection, and what annealing makes of it.

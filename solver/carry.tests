@@ -1,4 +1,4 @@
-import ./model { Problem, random_problem, ring }
+import /test/support/model { Problem, random_problem, ring }
 import ./reduce { reduce }
 import ./search { break_down }
 import ./selection { weight_of }

@@ -1,4 +1,4 @@
-import ./model { Problem, random_problem, ring, small_problem }
+import /test/support/model { Problem, random_problem, ring, small_problem }
 
 fn bound_of(problem: Problem) -> Int {
   var steps: Size = 0

@@ -1,5 +1,5 @@
 import random
-import ./model { Numbering, Problem, ring, small_problem }
+import /test/support/model { Numbering, Problem, ring, small_problem }
 
 // Returns the nodes that can be peeled off in turn, and checks that each one's rivals all conflict.
 fn peeled(problem: Problem, edit steps: Size) -> List<Size> {

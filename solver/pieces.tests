@@ -1,4 +1,4 @@
-import ./model { Problem, small_problem }
+import /test/support/model { Problem, small_problem }
 
 fn pieces_of(weights: [Int], conflicts: [(Int, Int)]) -> List<Piece> {
   var steps: Size = 0

@@ -1,5 +1,5 @@
 import random
-import ./model { Numbering, Problem, ring, small_problem }
+import /test/support/model { Numbering, Problem, ring, small_problem }
 import ./selection { greedy, weight_of }
 
 fn reduced(weights: [Int], conflicts: [(Int, Int)]) -> Reduced {

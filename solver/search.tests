@@ -1,4 +1,4 @@
-import ./model { Problem, random_problem, ring, small_problem }
+import /test/support/model { Problem, random_problem, ring, small_problem }
 
 const plenty = 1 << 40
 

@@ -1,5 +1,5 @@
 import random
-import ./model { Problem, small_problem }
+import /test/support/model { Problem, small_problem }
 import ./selection { first_fit }
 
 fn steadied_in(problem: Problem, carried: [Size], found: [Size]) -> List<Size> {

@@ -1,7 +1,8 @@
 // Lets the weights of large problems drift, and solves them again with and without a least gain.
 import heaviest { Budget }
 import random
-import ./large { Problem, keeps_the_rules, labels, rings }
+import ./large { keeps_the_rules, labels, rings }
+import ./support/model { Problem }
 
 // Makes each weight 100 times as large, and then up to 2% more or less.
 fn drifted(problem: Problem) -> Problem {

@@ -1,6 +1,7 @@
 // Solves large problems on which time or steps are easily wasted, and checks the exact answers.
 import heaviest { Answer, Budget }
-import ./large { Problem, clique, keeps_the_rules, rings }
+import ./large { clique, keeps_the_rules, rings }
+import ./support/model { Problem }
 
 // Numbers that anyone can repeat, in any language.
 type Draws { last: Int = 1 }
@@ -8,12 +9,6 @@ type Draws { last: Int = 1 }
 fn Draws.below(edit self, limit: Int) -> Int {
   @last = @last * 48_271 % 2_147_483_647
   @last % limit
-}
-
-fn renamed(problem: Problem, name_of: fn(Int) -> Int) -> Problem {
-  var weights = copy problem.weights
-  for node, weight in problem.weights { weights[name_of(node)] = weight }
-  Problem { weights, conflicts: problem.conflicts.map(((a, b)) => (name_of(a), name_of(b))) }
 }
 
 fn solved(name: Str, problem: Problem, budget: Budget = Budget {}, required: [Int] = []) -> Answer {
@@ -50,7 +45,7 @@ fn bookings(count: Size, longest: Size) -> Problem {
 fn book_one_room() {
   few = bookings(3_000, 60)
   check_optimal("3,000 bookings", few, 30_076)
-  check_optimal("3,000 bookings, renamed", renamed(few, node => 77 * node % 3_000), 30_076)
+  check_optimal("3,000 bookings, renamed", few.renamed(node => 77 * node % 3_000), 30_076)
   check_optimal("3,000 bookings, one required", few, 30_004, required: [1_000])
   check_optimal("100,000 bookings", bookings(100_000, 20), 960_133)
   check_optimal("3,000 long bookings", bookings(3_000, 200), 31_591)
@@ -107,7 +102,7 @@ fn chain_of(count: Size) -> Problem {
 fn chain_rings(count: Size, best: Int) {
   chain = chain_of(count)
   check_optimal("a chain of {count} rings", chain, best)
-  check_optimal("the same, backward", renamed(chain, node => 5 * count - 1 - node), best)
+  check_optimal("the same, backward", chain.renamed(node => 5 * count - 1 - node), best)
 }
 
 fn chain_rings_with_lists() {

@@ -1,8 +1,7 @@
 // Solves large problems of several shapes, checks each answer, and prints how it went.
 import heaviest { Answer, Budget }
 import random
-
-pub data Problem { weights: List<Int>, conflicts: List<(Int, Int)> }
+import ./support/model { Problem }
 
 fn with_weights(size: Size, conflicts: List<(Int, Int)>) -> Problem {
   var rng = random.new(1)

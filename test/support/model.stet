@@ -1,5 +1,5 @@
-// A slow and plain version of the problem for tests to compare with. It calls nothing of the
-// solver's.
+// A slow and plain version of the problem, for tests and scripts to compare with. It calls nothing
+// of the solver's.
 import random
 
 pub data Problem { weights: List<Int>, conflicts: List<(Int, Int)> }
@@ -50,11 +50,11 @@ pub fn small_problem(seed: Int) -> Problem {
 
 pub fn ring(size: Size) -> List<(Int, Int)> { List.filled_by(size, i => (i, (i + 1) % size)) }
 
-// The same problem, in which node i is called `names[i]`.
-fn Problem.renamed(self, names: [Int]) -> Problem {
+// The same problem, in which node i is called `name_of(i)`.
+pub fn Problem.renamed(self, name_of: fn(Int) -> Int) -> Problem {
   var weights = copy @weights
-  for node, weight in @weights { weights[names[node]] = weight }
-  Problem { weights, conflicts: @conflicts.map(((a, b)) => (names[a], names[b])) }
+  for node, weight in @weights { weights[name_of(node)] = weight }
+  Problem { weights, conflicts: @conflicts.map(((a, b)) => (name_of(a), name_of(b))) }
 }
 
 pub type Numbering = in_order | backward | ends_first | middle_first | shuffled
@@ -73,7 +73,7 @@ pub fn Problem.numbered(self, numbering: Numbering, seed: Int) -> Problem {
 
   var rng = random.new(seed)
   if numbering == :shuffled { rng.shuffle(edit names) }
-  @renamed(names)
+  @renamed(node => names[node])
 }
 
 // The nodes of positive weight that conflict with this one.
