@@ -1,8 +1,9 @@
 // Lets the weights of large problems drift, and solves them again with and without a least gain.
 import heaviest { Budget }
 import random
-import ./large { keeps_the_rules, labels, rings }
+import ./support/large_problems { labels, rings }
 import ./support/model { Problem }
+import ./support/runs { run }
 
 // Makes each weight 100 times as large, and then up to 2% more or less.
 fn drifted(problem: Problem) -> Problem {
@@ -11,21 +12,12 @@ fn drifted(problem: Problem) -> Problem {
   Problem { ..problem, weights }
 }
 
-fn run(name: Str, first: Problem, budget: Budget, least_gain: Int) {
+fn check_holding_back(name: Str, first: Problem, budget: Budget, least_gain: Int) {
   previous = heaviest.solve(first.weights, first.conflicts, budget).chosen
   problem = drifted(first)
-  full = heaviest.solve(problem.weights, problem.conflicts, budget, [], [], previous)
-  start = Clock.monotonic()
-  held = heaviest.solve(problem.weights, problem.conflicts, budget, [], [], previous, least_gain)
-  elapsed = Clock.monotonic() - start
-  Console.print(
-    "{name}: {held.changes.size} of {full.changes.size} changes, {held.weight} of {full.weight}, {elapsed.ms()} ms"
-  )
-
-  if not keeps_the_rules(problem, held) { panic("{name}: the answer breaks a rule") }
-  if held.changes.any(change => not change.dropped.is_empty() and change.gain < least_gain) {
-    panic("{name}: a node was dropped for too little")
-  }
+  full = run(name, problem, budget, previous: previous).answer
+  held =
+    run("{name}, held back", problem, budget, previous: previous, least_gain: least_gain).answer
 
   // A node that fills a gap drops nothing, so just the large changes decide what's dropped.
   large = full.changes.filter(change => change.gain >= least_gain)
@@ -40,7 +32,7 @@ fn run(name: Str, first: Problem, budget: Budget, least_gain: Int) {
 }
 
 fn main() {
-  run("8,000 crowded labels", labels(8_000, 700), Budget {}, 1_000)
-  run("100,000 packed labels", labels(100_000, 2_000), Budget { steps: 0 }, 1_000)
-  run("200,000 rings of 5", rings(200_000, 5), Budget { steps: 0 }, 3)
+  check_holding_back("8,000 crowded labels", labels(8_000, 700), Budget {}, 1_000)
+  check_holding_back("100,000 packed labels", labels(100_000, 2_000), Budget { steps: 0 }, 1_000)
+  check_holding_back("200,000 rings of 5", rings(200_000, 5), Budget { steps: 0 }, 3)
 }

@@ -1,7 +1,8 @@
 // Solves large problems on which time or steps are easily wasted, and checks the exact answers.
 import heaviest { Answer, Budget }
-import ./large { clique, keeps_the_rules, rings }
+import ./support/large_problems { clique, rings }
 import ./support/model { Problem }
+import ./support/runs { run }
 
 // Numbers that anyone can repeat, in any language.
 type Draws { last: Int = 1 }
@@ -11,21 +12,20 @@ fn Draws.below(edit self, limit: Int) -> Int {
   @last % limit
 }
 
-fn solved(name: Str, problem: Problem, budget: Budget = Budget {}, required: [Int] = []) -> Answer {
-  start = Clock.monotonic()
-  answer = heaviest.solve(problem.weights, problem.conflicts, budget, required)
-  elapsed = Clock.monotonic() - start
-  Console.print(
-    "{name}: {answer.weight} of at most {answer.upper_bound}, {answer.steps} steps, {elapsed.ms()} ms"
-  )
-
-  if not keeps_the_rules(problem, answer) { panic("{name}: the answer breaks a rule") }
-  answer
+fn check_optimal(
+  name: Str,
+  problem: Problem,
+  best: Int,
+  required: [Int] = [],
+  forbidden: [Int] = [],
+) {
+  if not is_optimal_at(run(name, problem, required: required, forbidden: forbidden).answer, best) {
+    panic("{name}: {best} should be optimal")
+  }
 }
 
-fn check_optimal(name: Str, problem: Problem, best: Int, required: [Int] = []) {
-  answer = solved(name, problem, required: required)
-  if answer.weight != best or not answer.is_optimal() { panic("{name}: {best} should be optimal") }
+fn is_optimal_at(answer: Answer, best: Int) -> Bool {
+  answer.weight == best and answer.is_optimal()
 }
 
 // Bookings of one room, each of which overlaps up to `longest` of those that follow it.
@@ -52,30 +52,27 @@ fn book_one_room() {
 }
 
 fn book_with_lists() {
-  Problem { weights, conflicts } = bookings(3_000, 60)
-  nodes = List.filled_by(3_000, node => node)
-  again = heaviest.solve(weights, conflicts, Budget { steps: 0 }, previous: nodes)
-  if again.weight != 30_076 or not again.is_optimal() or again.carried_over.size != 70 {
+  few = bookings(3_000, 60)
+  budget = Budget { steps: 0 }
+  again = run("3,000 bookings, all previous", few, budget, previous: few.nodes()).answer
+  if not is_optimal_at(again, 30_076) or again.carried_over.size != 70 {
     panic("from every booking, 70 should be carried over and 30,076 should be optimal")
   }
 
-  forbidden = nodes.filter(node => node % 10 == 9)
-  fewer = heaviest.solve(weights, conflicts, Budget { steps: 0 }, forbidden: forbidden)
-  if fewer.weight != 30_027 or not fewer.is_optimal() {
+  forbidden = few.nodes().filter(node => node % 10 == 9)
+  fewer = run("3,000 bookings, a tenth forbidden", few, budget, forbidden: forbidden).answer
+  if not is_optimal_at(fewer, 30_027) {
     panic("with a tenth of the bookings forbidden, 30,027 should be optimal")
   }
 }
 
 fn time_to_pick(name: Str, bids: Problem, winner: Size) -> Duration {
-  start = Clock.monotonic()
-  answer = heaviest.solve(bids.weights, bids.conflicts)
-  elapsed = Clock.monotonic() - start
-  Console.print("{name}: {answer.reductions.size} reductions, {elapsed.ms()} ms")
-  if answer.chosen != [winner] or answer.weight != bids.weights.size or not answer.is_optimal() {
+  picked = run(name, bids)
+  if picked.answer.chosen != [winner] or not is_optimal_at(picked.answer, bids.weights.size) {
     panic("{name}: the highest bid should win")
   }
 
-  elapsed
+  picked.elapsed
 }
 
 fn bid_for_one_item() {
@@ -108,10 +105,7 @@ fn chain_rings(count: Size, best: Int) {
 fn chain_rings_with_lists() {
   chain = chain_of(40)
   check_optimal("a chain of 40 rings, two nodes required", chain, 80, required: [0, 100])
-  answer = heaviest.solve(chain.weights, chain.conflicts, required: [0], forbidden: [100])
-  if answer.weight != 80 or not answer.is_optimal() {
-    panic("with one node required and one forbidden, 80 should be optimal")
-  }
+  check_optimal("the same, one forbidden", chain, 80, required: [0], forbidden: [100])
 }
 
 // A ring, and then a crowd in which 99% of the pairs conflict.
@@ -129,7 +123,7 @@ fn ring_beside_a_crowd(ring: Size, crowd: Size) -> Problem {
 
 fn share_with_a_crowd(crowd: Size) {
   problem = ring_beside_a_crowd(50_001, crowd)
-  answer = solved("a ring beside {crowd} nodes", problem, Budget { steps: 10_000_000 })
+  answer = run("a ring beside {crowd} nodes", problem, Budget { steps: 10_000_000 }).answer
   if answer.chosen.filter(node => node < 50_001).sum(node => problem.weights[node]) != 3_846_389 {
     panic("the ring beside {crowd} nodes didn't get its best total")
   }
@@ -160,7 +154,7 @@ fn label_for_longer(side: Size, conflict_count: Size, least: Int) {
   var draws = Draws {}
   map = map_of(1_000, side, edit draws)
   if map.conflicts.size != conflict_count { panic("the map of side {side} has changed") }
-  if solved("a map of side {side}", map, Budget { steps: 400_000_000 }).weight < least {
+  if run("a map of side {side}", map, Budget { steps: 400_000_000 }).answer.weight < least {
     panic("the map of side {side} should weigh at least {least}")
   }
 }
