@@ -1,10 +1,10 @@
 import /test/support/model { Problem, random_problem, small_problem }
+import ./prepare { prepared }
 import ./selection { greedy }
 
 // Returns the greedy selection, and what annealing makes of it.
 fn before_and_after(problem: Problem, allowance: Size) -> (List<Size>, List<Size>) {
-  graph = Graph.new(problem.weights.size, problem.conflicts)
-  weights = problem.weights.map(weight => Weight(weight))
+  (graph, weights) = prepared(problem)
   start = greedy(graph, weights)
   var steps: Size = 0
   (start, anneal(graph, weights, start, allowance, 0, edit steps))

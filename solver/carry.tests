@@ -1,4 +1,5 @@
 import /test/support/model { Problem, random_problem, ring }
+import ./prepare { prepared }
 import ./reduce { reduce }
 import ./search { break_down }
 import ./selection { weight_of }
@@ -15,8 +16,7 @@ test "a swap that only ties isn't made" {
 
 // What the search would answer if it never improved on the pieces that `start` gives it.
 fn starting_weight(problem: Problem, start: [Size]) -> Int {
-  graph = Graph.new(problem.weights.size, problem.conflicts)
-  weights = problem.weights.map(weight => Weight(weight))
+  (graph, weights) = prepared(problem)
   var steps: Size = 0
   reduced = reduce(graph, weights, edit steps)
   var breakdown = break_down(graph, proof_only(weights), reduced, edit steps)
@@ -28,7 +28,8 @@ test "the pieces start with all of a selection's weight, whatever the reductions
   seed: Int,
 ) {
   problem = random_problem(seed, 20, 0.2, 1, 4)
-  start = first_fit(Graph.new(20, problem.conflicts), problem.nodes())
+  (graph, _) = prepared(problem)
+  start = first_fit(graph, problem.nodes())
   expect starting_weight(problem, start) >= problem.total(start)
 }
 

@@ -1,9 +1,10 @@
 import /test/support/model { Problem, random_problem, ring, small_problem }
+import ./prepare { prepared }
 
 fn bound_of(problem: Problem) -> Int {
   var steps: Size = 0
-  graph = Graph.new(problem.weights.size, problem.conflicts)
-  cover_bound(graph, problem.weights.map(weight => Weight(weight)), edit steps)
+  (graph, weights) = prepared(problem)
+  cover_bound(graph, weights, edit steps)
 }
 
 test "a clique's bound is its heaviest node" {
@@ -26,8 +27,8 @@ test "the bound lies between the best total and the sum of all weights" (seed: I
 
 test "growing a clique takes a step for each neighbor that it looks at, and each pair that it tries" {
   size = each(1, 2, 30)
-  graph = Graph.new(size, random_problem(1, size, 1.0, 1, 1).conflicts)
+  (graph, weights) = prepared(random_problem(1, size, 1.0, 1, 1))
   var clique = List<Size>(), steps: Size = 0
-  grow_clique(graph, List.filled(size, Weight(1)), 0, edit clique, edit steps)
+  grow_clique(graph, weights, 0, edit clique, edit steps)
   expect clique.size == size and steps == size - 1 + size * (size - 1) / 2
 }

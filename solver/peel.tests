@@ -1,10 +1,11 @@
 import random
 import /test/support/model { Numbering, Problem, ring, small_problem }
+import ./prepare { prepared }
 
 // Returns the nodes that can be peeled off in turn, and checks that each one's rivals all conflict.
 fn peeled(problem: Problem, edit steps: Size) -> List<Size> {
-  graph = Graph.new(problem.weights.size, problem.conflicts)
-  var weights = problem.weights.map(weight => Weight(weight)), nodes = List<Size>()
+  var (graph, weights) = prepared(problem)
+  var nodes = List<Size>()
   peeling = Peeling.new(graph, weights, edit steps)
   for node in reverse peeling.order {
     if not peeling.can_peel(graph, weights, node, edit steps) { continue }

@@ -1,8 +1,10 @@
 import /test/support/model { Problem, small_problem }
+import ./prepare { prepared }
 
-fn pieces_of(weights: [Int], conflicts: [(Int, Int)]) -> List<Piece> {
+fn pieces_of(problem: Problem) -> List<Piece> {
+  (graph, weights) = prepared(problem)
   var steps: Size = 0
-  split(Graph.new(weights.size, conflicts), weights.map(weight => Weight(weight)), edit steps)
+  split(graph, weights, edit steps)
 }
 
 fn Piece.problem(self) -> Problem {
@@ -15,14 +17,15 @@ fn Piece.problem(self) -> Problem {
 }
 
 test "a node of no weight joins nothing, and the smallest piece comes first" {
-  pieces = pieces_of([1, 2, 3, 0, 5], [(0, 2), (2, 1), (1, 3), (3, 4)])
+  pieces =
+    pieces_of(Problem { weights: [1, 2, 3, 0, 5], conflicts: [(0, 2), (2, 1), (1, 3), (3, 4)] })
   expect pieces.map(piece => piece.nodes) == [[4], [0, 1, 2]]
   expect pieces[1].weights == [1, 2, 3] and pieces[1].graph.neighbors(2) == [0, 1]
 }
 
 test "the pieces' best totals add up to the whole's" (seed: Int) {
   problem = small_problem(seed)
-  pieces = pieces_of(problem.weights, problem.conflicts)
+  pieces = pieces_of(problem)
   expect pieces.sum(piece => piece.problem().best_total()) == problem.best_total()
 }
 

@@ -1,10 +1,12 @@
 import random
 import /test/support/model { Numbering, Problem, ring, small_problem }
+import ./prepare { prepared }
 import ./selection { greedy, weight_of }
 
 fn reduced(weights: [Int], conflicts: [(Int, Int)]) -> Reduced {
+  (graph, start) = prepared(Problem { weights, conflicts })
   var steps: Size = 0
-  reduce(Graph.new(weights.size, conflicts), weights.map(weight => Weight(weight)), edit steps)
+  reduce(graph, start, edit steps)
 }
 
 test "a node that outweighs its neighbors is kept, even on a tie" {
@@ -77,9 +79,9 @@ fn auction(seed: Int) -> Problem {
 
 test "bids for the same items take a few passes, in any order" (seed: Int, numbering: Numbering) {
   problem = auction(seed).numbered(numbering, seed)
-  graph = Graph.new(problem.weights.size, problem.conflicts)
+  (graph, weights) = prepared(problem)
   var steps: Size = 0
-  result = reduce(graph, problem.weights.map(weight => Weight(weight)), edit steps)
+  result = reduce(graph, weights, edit steps)
   expect result.weights.count(weight => weight > 0) <= 4
   expect steps <= 3 * graph.entry_count
 }
@@ -94,7 +96,7 @@ test "reducing keeps the best total, and leaves nothing that a rule fits" (seed:
 
 test "undoing adds the gain to a selection of what's left" (seed: Int) {
   problem = small_problem(seed)
-  graph = Graph.new(problem.weights.size, problem.conflicts)
+  (graph, _) = prepared(problem)
   result = reduced(problem.weights, problem.conflicts)
   part = greedy(graph, result.weights)
   whole = undo(graph, result.reductions, part)
@@ -117,10 +119,10 @@ test "reducing takes a step for each look at a node, a neighbor or a pair" {
 
 // What settling the easy nodes makes of a problem that `reduce` had no passes for.
 fn settled(problem: Problem, edit steps: Size) -> Reduced {
-  weights = problem.weights.map(weight => Weight(weight))
+  (graph, weights) = prepared(problem)
+  spec start = weights
   var result = Reduced { weights, reductions: [], gain: 0 }
-  graph = Graph.new(weights.size, problem.conflicts)
-  result.settle_easy_nodes(graph, proof_only(weights), edit steps)
+  result.settle_easy_nodes(graph, proof_only(start), edit steps)
   result
 }
 

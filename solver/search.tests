@@ -1,10 +1,11 @@
 import /test/support/model { Problem, random_problem, ring, small_problem }
+import ./prepare { prepared }
 
 const plenty = 1 << 40
 
 fn searched(problem: Problem, floor: Int, edit meter: Meter, depth: Depth = 0) -> Outcome {
-  graph = Graph.new(problem.weights.size, problem.conflicts)
-  search(graph, problem.weights.map(weight => Weight(weight)), floor, depth, edit meter)
+  (graph, weights) = prepared(problem)
+  search(graph, weights, floor, depth, edit meter)
 }
 
 test "with enough budget, it finds the best total and meets it with its bound" (seed: Int) {
@@ -77,7 +78,8 @@ test "with room or stack for one branch, it solves only what needs no second one
     conflicts: ring(5) + ring(5).map(((a, b)) => (a + 5, b + 5)),
   }
 
-  (room, depth) = each((branch_bytes(Graph.new(24, hard.conflicts)), 0), (plenty, max_nesting - 1))
+  (graph, _) = prepared(hard)
+  (room, depth) = each((branch_bytes(graph), 0), (plenty, max_nesting - 1))
   var meter = Meter { deadline: plenty, room }
   expect searched(easy, -1, edit meter, depth).bound == easy.best_total()
   expect searched(hard, -1, edit meter, depth).bound > hard.best_total()

@@ -1,10 +1,11 @@
 import random
 import /test/support/model { Problem, small_problem }
+import ./prepare { prepared }
 import ./selection { first_fit }
 
 fn steadied_in(problem: Problem, carried: [Size], found: [Size]) -> List<Size> {
-  graph = Graph.new(problem.weights.size, problem.conflicts)
-  steadied(graph, problem.weights.map(weight => Weight(weight)), carried, found)
+  (graph, weights) = prepared(problem)
+  steadied(graph, weights, carried, found)
 }
 
 // The nodes that fit when they're tried in a random order, up to a random point.
@@ -12,7 +13,8 @@ fn any_selection(problem: Problem, edit rng: random.Rng) -> List<Size> {
   var order = problem.nodes().filter(node => problem.weights[node] > 0)
   rng.shuffle(edit order)
   order.truncate(rng.below(2 * order.size + 1))
-  first_fit(Graph.new(problem.weights.size, problem.conflicts), order)
+  (graph, _) = prepared(problem)
+  first_fit(graph, order)
 }
 
 fn path(weights: List<Int>) -> Problem {
