@@ -1,7 +1,8 @@
 import random
-import ./test/support/model {
-  Lists, Numbering, Problem, random_lists, random_problem, ring, small_problem,
-  with_random_previous,
+import ./test/support/model { Lists, Numbering, Problem }
+import ./test/support/problems {
+  beside, crowd, joined_rings, mixed_problem, path, random_bookings, random_lists, random_problem,
+  ring, small_problem, with_random_previous,
 }
 
 // Solves a problem, and checks the rules that don't need its best total.
@@ -53,25 +54,6 @@ fn check_changes(problem: Problem, lists: Lists, least_gain: Int, answer: Answer
     dropped = group.filter(node => carried.has(node))
     Change { added, dropped, gain: problem.total(added) - problem.total(dropped) }
   })
-}
-
-// A small problem in which about one node in ten has a negative weight.
-fn mixed_problem(seed: Int) -> Problem {
-  var problem = small_problem(seed), rng = random.new(seed)
-  for edit weight in problem.weights {
-    if rng.chance(0.1) { weight = -weight }
-  }
-
-  problem
-}
-
-// Puts two problems side by side, with no conflict between them.
-fn beside(left: Problem, right: Problem) -> Problem {
-  shift = left.weights.size
-  Problem {
-    weights: left.weights + right.weights,
-    conflicts: left.conflicts + right.conflicts.map(((a, b)) => (a + shift, b + shift)),
-  }
 }
 
 test "two light nodes can beat the heavy one between them" {
@@ -159,12 +141,7 @@ test "each listed reduction keeps the best total" (seed: Int) {
   var rest = small_problem(seed), gain = 0
   best = rest.best_total()
   for reduction in solve(rest.weights, rest.conflicts).reductions {
-    rest.weights[reduction.node] = 0
-    for (a, b) in rest.conflicts {
-      if a == reduction.node { rest.weights[b] -= reduction.gain }
-      if b == reduction.node { rest.weights[a] -= reduction.gain }
-    }
-
+    rest.settle(reduction.node, reduction.gain)
     gain += reduction.gain
     expect gain + rest.best_total() == best
   }
@@ -229,13 +206,6 @@ test "a fold into a clique of any size is listed as one" {
     == [Reduction { rule: :clique, node: 0, gain: 5 }]
 }
 
-// Each node conflicts with all the others but one. No rule fits, and finding that out takes more
-// passes over the graph than reducing is allowed.
-fn crowd(size: Size) -> Problem {
-  clique = random_problem(0, size, 1.0, 10, 10)
-  Problem { ..clique, conflicts: clique.conflicts.filter(((a, b)) => a / 2 != b / 2) }
-}
-
 test "a node that outweighs its neighbors is settled, however dense the rest is" {
   // Node 200 leaves only nodes 0, 198 and 199.
   var problem = crowd(200)
@@ -257,27 +227,6 @@ test "a dangling node is folded away, however dense the rest is" {
   expect answer.reductions.has(Reduction { rule: :dangling, node: 200, gain: 3 })
 }
 
-// Returns some bookings of one room, and their best total by the usual dynamic program.
-fn random_bookings(seed: Int) -> (Problem, Int) {
-  var rng = random.new(seed), problem = Problem { weights: [], conflicts: [] }
-  count = rng.between(200, 400)
-  longest = rng.between(20, 80)
-  price = [0, 1, 10][rng.below(3)]
-  var best_before = List.filled(count + 1, 0)
-  for booking in 0..count {
-    length = rng.between(1, longest)
-    weight = price * length + rng.between(1, 10)
-    end = min(booking + length, count)
-    problem.weights.push(weight)
-    for later in booking + 1..end { problem.conflicts.push((booking, later)) }
-
-    best_before[end] = max(best_before[end], best_before[booking] + weight)
-    best_before[booking + 1] = max(best_before[booking + 1], best_before[booking])
-  }
-
-  (problem, best_before[count])
-}
-
 test "reductions alone settle any bookings of one room, however they're numbered" (
   seed: Int,
   numbering: Numbering,
@@ -296,24 +245,6 @@ test "forbidden nodes have no say in how bookings are reduced" {
   more = problem.weights + List.filled(forbidden.size, 1)
   expect solve(more, problem.conflicts, forbidden: forbidden)
     == solve(problem.weights, problem.conflicts)
-}
-
-// Odd rings of equal nodes, each joined to an earlier one by a conflict. It returns the best total
-// too, in which each ring has as many nodes as it could alone.
-fn joined_rings(seed: Int) -> (Problem, Int) {
-  var rng = random.new(seed), conflicts = List<(Int, Int)>()
-  count = rng.between(25, 35)
-  size = [5, 7][rng.below(2)]
-  reach = rng.between(1, 2)
-  outlet = rng.below(size)
-  for at in 0..count {
-    conflicts.extend(ring(size).map(((a, b)) => (at * size + a, at * size + b)))
-    if at > 0 {
-      conflicts.push((max(at - rng.between(1, reach), 0) * size + outlet, at * size))
-    }
-  }
-
-  (Problem { weights: List.filled(count * size, 1), conflicts }, count * (size / 2))
 }
 
 test "a long piece that's full of ties is soon finished, however it's numbered" (
@@ -417,8 +348,6 @@ test "a generous budget isn't spent on annealing a piece that there's no room to
   answer = checked(problem, Budget { steps: 1 << 56, bytes: 0 })
   expect not answer.is_optimal() and answer.steps < 300_000
 }
-
-const path = Problem { weights: [4, 6, 4, 3], conflicts: [(0, 1), (1, 2), (2, 3)] }
 
 test "a required node is chosen, and a forbidden one isn't" {
   answer = checked(path, lists: each(Lists { required: [0] }, Lists { forbidden: [1] }))

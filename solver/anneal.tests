@@ -1,4 +1,5 @@
-import /test/support/model { Problem, random_problem, small_problem }
+import /test/support/model { Problem }
+import /test/support/problems { random_problem, small_problem }
 import ./prepare { prepared }
 import ./selection { greedy }
 

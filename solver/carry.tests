@@ -1,4 +1,5 @@
-import /test/support/model { Problem, random_problem, ring }
+import /test/support/model { Problem }
+import /test/support/problems { random_problem, ring }
 import ./prepare { prepared }
 import ./reduce { reduce }
 import ./search { break_down }

@@ -1,5 +1,6 @@
 import random
-import /test/support/model { Numbering, Problem, ring, small_problem }
+import /test/support/model { Numbering, Problem }
+import /test/support/problems { ring, small_problem }
 import ./prepare { prepared }
 
 // Returns the nodes that can be peeled off in turn, and checks that each one's rivals all conflict.

@@ -1,4 +1,5 @@
-import /test/support/model { Problem, small_problem }
+import /test/support/model { Problem }
+import /test/support/problems { small_problem }
 import ./prepare { prepared }
 
 fn pieces_of(problem: Problem) -> List<Piece> {

@@ -1,5 +1,6 @@
 import random
-import /test/support/model { Numbering, Problem, ring, small_problem }
+import /test/support/model { Numbering, Problem }
+import /test/support/problems { ring, small_problem }
 import ./prepare { prepared }
 import ./selection { greedy, weight_of }
 

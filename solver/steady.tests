@@ -1,5 +1,6 @@
 import random
-import /test/support/model { Problem, small_problem }
+import /test/support/model { Problem }
+import /test/support/problems { small_problem }
 import ./prepare { prepared }
 import ./selection { first_fit }
 

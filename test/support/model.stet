@@ -29,27 +29,6 @@ pub fn Problem.is_conflict_free(self, nodes: [Size]) -> Bool {
 
 pub fn Problem.total(self, nodes: [Size]) -> Int { nodes.sum(node => @weights[node]) }
 
-// Each pair of nodes conflicts with the given chance, and the weights are in `lightest..=heaviest`.
-pub fn random_problem(seed: Int, size: Size, chance: F64, lightest: Int, heaviest: Int) -> Problem {
-  var rng = random.new(seed), conflicts = List<(Int, Int)>()
-  for a in 0..size {
-    for b in 0..a {
-      if rng.chance(chance) { conflicts.push((a, b)) }
-    }
-  }
-
-  Problem { weights: List.filled_by(size, _ => rng.between(lightest, heaviest)), conflicts }
-}
-
-// A problem of up to 14 nodes. The seed decides how dense it is, and how often weights tie.
-pub fn small_problem(seed: Int) -> Problem {
-  var rng = random.new(seed)
-  heaviest = [1, 3, 10, 1000][rng.below(4)]
-  random_problem(seed, rng.below(15), rng.float(), rng.below(2), heaviest)
-}
-
-pub fn ring(size: Size) -> List<(Int, Int)> { List.filled_by(size, i => (i, (i + 1) % size)) }
-
 // The same problem, in which node i is called `name_of(i)`.
 pub fn Problem.renamed(self, name_of: fn(Int) -> Int) -> Problem {
   var weights = copy @weights
@@ -99,23 +78,6 @@ pub fn Problem.settle(edit self, node: Size, gain: Int) {
 // What a caller asks of a selection, beside the problem itself.
 pub data Lists { required: List<Int> = [], forbidden: List<Int> = [], previous: List<Int> = [] }
 
-// Lists that a caller may give for this problem, out of order and with repeats.
-pub fn random_lists(problem: Problem, seed: Int) -> Lists {
-  var rng = random.new(seed ^ 1), lists = Lists {}
-  if problem.weights.is_empty() { return lists }
-  for _ in 0..rng.below(4) {
-    node = rng.below(problem.weights.size)
-    if not problem.has_neighbor_in(node, lists.required) { lists.required.push(node) }
-  }
-
-  for _ in 0..rng.below(4) {
-    node = rng.below(problem.weights.size)
-    if not lists.required.has(node) { lists.forbidden.push(node) }
-  }
-
-  lists
-}
-
 pub fn Problem.has_neighbor_in(self, node: Size, others: [Int]) -> Bool {
   others.any(other => @do_conflict(node, other))
 }
@@ -143,13 +105,6 @@ fn best_obeying_from(problem: Problem, lists: Lists, node: Size, chosen: [Int]) 
   }
 
   totals.filter_map(total => total).max()
-}
-
-// The same lists, and a previous selection that may have conflicts, repeats and any kind of node.
-pub fn with_random_previous(problem: Problem, lists: Lists, seed: Int) -> Lists {
-  var rng = random.new(seed ^ 2)
-  size = problem.weights.size
-  Lists { ..lists, previous: List.filled_by(rng.below(2 * size + 1), _ => rng.below(size)) }
 }
 
 pub fn Problem.carried_over(self, lists: Lists) -> List<Size> {
