@@ -9,7 +9,7 @@ part proofs/heaviest
 
 must only panic explicitly
 
-import ./solver/best { best, compare, no_list_beats_best, sum_at }
+import ./solver/best { best, no_list_beats_best }
 import ./solver/blend { drops_only_lighter, each_change_gains, is_made, makes_just_the_large }
 import ./solver/carry {
   carry_over, goes_before, is_carried_over, matches_any_swap, start_from, with_swaps,
@@ -33,7 +33,7 @@ import ./solver/selection {
   weight_of,
 }
 import ./solver/steady { held_back, steadied }
-import ./solver/sums { all_of_a_sum }
+import ./solver/sums { all_of_a_sum, compare, sum_at }
 import ./solver/trial { weight_against }
 import ./solver/work { too_many_steps }
 

@@ -3,6 +3,7 @@
 // A selection is written as `picks`, with a flag for each node.
 import ./graph { Graph }
 import ./selection { Weight, is_distinct }
+import ./sums { all_of_a_sum, compare, compare_except, part_of_a_sum, sum_at }
 
 pub spec fn is_conflict_free(graph: Graph, picks: [Bool]) -> Bool {
   picks.size == graph.size() and every a in 0..picks.size {
@@ -76,20 +77,6 @@ pub proof fn nothing_is_left(graph: Graph, weights: [Weight]) {
   claim best(graph, weights) == 0
 }
 
-// Two sums can be compared item by item, with one position left out of both.
-pub proof fn compare_except(xs: [Int], ys: [Int], at: Int) {
-  require xs.size == ys.size, every i in 0..xs.size { i == at or xs[i] <= ys[i] }
-  decreases xs.size
-  claim xs.sum() - (xs.get(at) else 0) <= ys.sum() - (ys.get(at) else 0)
-
-  if xs.size > 0 { compare_except(xs[..xs.size - 1], ys[..ys.size - 1], at) }
-}
-
-pub proof fn compare(xs: [Int], ys: [Int]) {
-  require xs.size == ys.size, every i in 0..xs.size { xs[i] <= ys[i] }
-  claim xs.sum() <= ys.sum()
-}
-
 pub spec fn is_clique(graph: Graph, nodes: [Size]) -> Bool {
   every a in nodes {
     every b in nodes { a == b or graph.has_edge(a, b) }
@@ -120,24 +107,6 @@ pub proof fn lightening_a_clique(
     compare_except(shares(before, picks), shares(after, picks), member)
   } else {
     compare(shares(before, picks), shares(after, picks))
-  }
-}
-
-pub spec fn sum_at(xs: [Int], nodes: [Size]) -> Int { nodes.sum(node => xs.get(node) else 0) }
-
-// Two sums can be compared item by item, with some positions paid for separately.
-pub proof fn compare_apart_from(xs: [Int], ys: [Int], nodes: [Size]) {
-  require xs.size == ys.size, every node in nodes { node < xs.size }
-  require every i in 0..xs.size {
-    xs[i] >= 0 and ys[i] >= 0 and (xs[i] <= ys[i] or nodes.has(i))
-  }
-
-  decreases nodes.size
-  claim xs.sum() <= ys.sum() + sum_at(xs, nodes)
-
-  if nodes.last() is some(last) {
-    raised = ys.with_item_at(last, ys[last] + xs[last])
-    compare_apart_from(xs, raised, nodes[..nodes.size - 1])
   }
 }
 
@@ -225,13 +194,11 @@ pub proof fn no_list_beats_best(graph: Graph, weights: [Weight], nodes: [Size]) 
   prove sum_at(weights, nodes) == sum_at(shares(weights, picks), nodes)
 }
 
-pub proof fn part_of_a_sum(xs: [Int], nodes: [Size]) {
-  require is_distinct(nodes), every node in nodes { node < xs.size }, every x in xs { x >= 0 }
-  decreases nodes.size
-  claim sum_at(xs, nodes) <= xs.sum()
+// A selection weighs the same, whether it's written as flags or as a list.
+pub proof fn flags_or_list(weights: [Weight], picks: [Bool], nodes: [Size]) {
+  require picks.size == weights.size, is_distinct(nodes), every node in nodes { node < picks.size }
+  require every i in 0..picks.size { picks[i] == nodes.has(i) }
+  claim value(weights, picks) == sum_at(weights, nodes)
 
-  if nodes.last() is some(last) {
-    earlier = nodes[..nodes.size - 1]
-    part_of_a_sum(xs.with_item_at(last, 0), earlier)
-  }
+  all_of_a_sum(shares(weights, picks), nodes)
 }

@@ -1,10 +1,9 @@
 // Shows what comes of making just the changes that gain enough. Nothing here is compiled.
-import ./best { compare, sum_at }
 import ./changes { Change, are_changes, is_change, nodes_of }
 import ./graph { Graph }
 import ./pieces { is_uncut }
 import ./selection { Weight, is_distinct, is_live_selection }
-import ./sums { all_of_a_sum, clearing_positions }
+import ./sums { all_of_a_sum, clearing_positions, compare, sum_at }
 import ./trial { weight_against }
 
 // Whether each node that's dropped weighs less than its chosen neighbors together.

@@ -1,5 +1,5 @@
 // Carries a previous selection over to a problem that may have been edited since.
-import ./best { is_conflict_free, sum_at, value }
+import ./best { is_conflict_free, value }
 import ./graph { Graph }
 import ./pieces { Piece }
 import ./record { is_true_record }
@@ -9,6 +9,7 @@ import ./selection {
   Weight, are_nodes, flags_of, earlier_ones_fit_first, first_fit, is_ascending, is_distinct,
   is_live_selection, is_problem, live_nodes, nodes_where,
 }
+import ./sums { sum_at }
 import ./trial { Trial, reading_a_trial, weight_against }
 
 pub spec fn goes_before(weights: [Int], a: Size, b: Size) -> Bool {

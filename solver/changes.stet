@@ -1,8 +1,8 @@
 // Compares a selection with the one that was carried over.
-import ./best { sum_at }
 import ./graph { Graph }
 import ./pieces { are_apart, is_connected, is_cut_off, remove_connected, still_connected }
 import ./selection { Weight, flags_of, is_ascending, is_live_selection, is_problem, weight_of }
+import ./sums { sum_at }
 
 // A group of nodes that are in just one of two selections, and are connected by conflicts among
 // themselves. Both lists ascend, and `gain` is the weight that's added less the weight that's

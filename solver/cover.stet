@@ -3,9 +3,10 @@
 // A clique is a set of nodes that all conflict, so a selection has at most one of them. Taking
 // some amount off the weight of each therefore costs any selection at most that amount. Once every
 // weight is 0, the amounts add up to a bound.
-import ./best { best, best_picks, compare, is_clique, lightening_a_clique, nothing_is_left, shares }
+import ./best { best, best_picks, is_clique, lightening_a_clique, nothing_is_left, shares }
 import ./graph { Graph }
 import ./selection { Weight, is_distinct, is_problem, lighten, live_nodes }
+import ./sums { compare }
 import ./work { no_cutoff, spend }
 
 type LiveWeight = Int where it > 0

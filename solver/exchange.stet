@@ -1,12 +1,12 @@
 // Shows that each reduction keeps the best total, mostly by turning a best selection into one
 // that's no lighter and that the reduction allows. Nothing here is compiled.
 import ./best {
-  best, best_picks, compare, compare_apart_from, compare_except, is_clique, is_conflict_free,
-  lightening_a_clique, lighter_is_no_better, none_beats_best, shares, sum_at, value, with_node,
-  without_node,
+  best, best_picks, is_clique, is_conflict_free, lightening_a_clique, lighter_is_no_better,
+  none_beats_best, shares, value, with_node, without_node,
 }
 import ./graph { Graph }
 import ./selection { Weight, is_ascending }
+import ./sums { compare, compare_apart_from, compare_except, sum_at }
 
 pub spec fn are_live_neighbors(
   graph: Graph,

@@ -1,6 +1,6 @@
 // An undirected graph whose nodes are numbered from 0.
-import ./best { part_of_a_sum, sum_at }
 import ./selection { is_ascending }
+import ./sums { part_of_a_sum, sum_at }
 
 // Each node's neighbors are in ascending order, with no repeats.
 pub type Graph { lists: List<List<Size>>, pub readonly entry_count: Size }

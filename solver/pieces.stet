@@ -1,10 +1,8 @@
 // Splits a problem into connected pieces, which can be solved one at a time.
-import ./best {
-  best, best_picks, compare, compare_apart_from, none_beats_best, nothing_is_left, shares, sum_at,
-}
+import ./best { best, best_picks, none_beats_best, nothing_is_left, shares }
 import ./graph { Graph }
 import ./selection { Weight, is_ascending, is_live_selection }
-import ./sums { clearing_positions }
+import ./sums { clearing_positions, compare, compare_apart_from, sum_at }
 import ./work { spend }
 
 // A problem of its own, whose node i is `nodes[i]` in the graph that it came from.

@@ -1,11 +1,11 @@
 // Says what a list of reductions means, and shows that a true one keeps the best total and that
 // undoing it restores its gains. Nothing here is compiled.
-import ./best { best, is_clique, sum_at }
+import ./best { best, is_clique }
 import ./exchange { are_live_neighbors, dropping_keeps_best, folding_keeps_best, weight_beside }
 import ./graph { Graph }
 import ./reduce { Reduction }
 import ./selection { Weight, is_live_selection, with_fitted }
-import ./sums { raising_items }
+import ./sums { raising_items, sum_at }
 
 // Whether each reduction fits the weights that the earlier ones left.
 pub spec fn is_true_record(graph: Graph, weights: [Weight], reductions: [Reduction]) -> Bool {

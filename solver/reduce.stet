@@ -1,7 +1,7 @@
 // Shrinks a problem by rules that keep its best total, and undoes them on a selection.
 //
 // No rule changes the edges. Each only lowers weights, and a node whose weight reaches 0 is gone.
-import ./best { best, is_clique, sum_at }
+import ./best { best, is_clique }
 import ./exchange { are_live_neighbors, weight_beside }
 import ./graph { Graph }
 import ./peel { Peeling, peeling_passes }
@@ -13,7 +13,7 @@ import ./selection {
   Weight, a_selection_fits, first_fit, fitted, is_ascending, is_live_selection, is_problem, lighten,
   live_nodes, weight_of,
 }
-import ./sums { more_positions }
+import ./sums { more_positions, sum_at }
 import ./tally { Tally, reading_a_tally }
 import ./worklist { Worklist }
 import ./work { no_cutoff, spend }

@@ -1,8 +1,8 @@
 // Says how much memory and stack nested branches take, and when a search can't run short of them.
-import ./best { compare_except, part_of_a_sum, sum_at }
 import ./graph { Graph }
 import ./pieces { Piece }
 import ./selection { Weight }
+import ./sums { compare_except, part_of_a_sum, sum_at }
 
 // Branches nest by recursion, and this many fit on the stack.
 pub const max_nesting = 1000

@@ -1,6 +1,6 @@
 // Branch and bound. Each branch is reduced and split again, and can be cut short at any point,
 // since a piece always holds a selection and a bound that are sound.
-import ./best { best, branching, compare, compare_except, no_list_beats_best, sum_at }
+import ./best { best, branching, no_list_beats_best }
 import ./cover { cover_bound }
 import ./graph { Graph }
 import ./middle { remoteness, remoteness_passes }
@@ -12,7 +12,7 @@ import ./room {
   without_a_node,
 }
 import ./selection { Weight, is_live_selection, is_problem, live_nodes, weight_of }
-import ./sums { raising_items }
+import ./sums { compare, compare_except, raising_items, sum_at }
 import ./work { no_cutoff }
 
 // The work done so far, and the count at which branching stops. `room` is the bytes of memory that

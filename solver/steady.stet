@@ -1,6 +1,6 @@
 // Takes back the moves that gain nothing, since a search has no reason to prefer the nodes that
 // were carried over to others that are just as good, and holds back those that gain too little.
-import ./best { sum_at, value }
+import ./best { value }
 import ./blend {
   a_blend_is_a_selection, a_blend_is_no_lighter, a_blend_only_gains, drops_only_lighter,
   filling_gaps, filling_undoes_nothing, is_blend, is_made, makes_just_the_large, only_gains,
@@ -11,6 +11,7 @@ import ./selection {
   Weight, completed, completed_from, flags_of, set_flags, is_ascending, is_complete,
   is_live_selection, is_problem, live_nodes, nodes_where,
 }
+import ./sums { sum_at }
 import ./trial { Trial, keeping_neighbors, reading_a_trial }
 import ./work { spend }
 import ./worklist { Worklist }

@@ -1,6 +1,48 @@
-// Facts about sums over some of a list's positions. Nothing here is compiled.
-import ./best { shares, sum_at, value }
-import ./selection { Weight, is_distinct }
+// General facts about the sum of a list, or of some of its positions. Nothing here is compiled.
+import ./selection { is_distinct }
+
+pub spec fn sum_at(xs: [Int], nodes: [Size]) -> Int { nodes.sum(node => xs.get(node) else 0) }
+
+// Two sums can be compared item by item, with one position left out of both.
+pub proof fn compare_except(xs: [Int], ys: [Int], at: Int) {
+  require xs.size == ys.size, every i in 0..xs.size { i == at or xs[i] <= ys[i] }
+  decreases xs.size
+  claim xs.sum() - (xs.get(at) else 0) <= ys.sum() - (ys.get(at) else 0)
+
+  if xs.size > 0 { compare_except(xs[..xs.size - 1], ys[..ys.size - 1], at) }
+}
+
+pub proof fn compare(xs: [Int], ys: [Int]) {
+  require xs.size == ys.size, every i in 0..xs.size { xs[i] <= ys[i] }
+  claim xs.sum() <= ys.sum()
+}
+
+// Two sums can be compared item by item, with some positions paid for separately.
+pub proof fn compare_apart_from(xs: [Int], ys: [Int], nodes: [Size]) {
+  require xs.size == ys.size, every node in nodes { node < xs.size }
+  require every i in 0..xs.size {
+    xs[i] >= 0 and ys[i] >= 0 and (xs[i] <= ys[i] or nodes.has(i))
+  }
+
+  decreases nodes.size
+  claim xs.sum() <= ys.sum() + sum_at(xs, nodes)
+
+  if nodes.last() is some(last) {
+    raised = ys.with_item_at(last, ys[last] + xs[last])
+    compare_apart_from(xs, raised, nodes[..nodes.size - 1])
+  }
+}
+
+pub proof fn part_of_a_sum(xs: [Int], nodes: [Size]) {
+  require is_distinct(nodes), every node in nodes { node < xs.size }, every x in xs { x >= 0 }
+  decreases nodes.size
+  claim sum_at(xs, nodes) <= xs.sum()
+
+  if nodes.last() is some(last) {
+    earlier = nodes[..nodes.size - 1]
+    part_of_a_sum(xs.with_item_at(last, 0), earlier)
+  }
+}
 
 // Raising the items raises a sum by at least what one of its positions gains.
 pub proof fn raising_items(low: [Int], high: [Int], nodes: [Size], at: Size) {
@@ -60,13 +102,4 @@ pub proof fn all_of_a_sum(xs: [Int], nodes: [Size]) {
   claim sum_at(xs, nodes) == xs.sum()
 
   clearing_positions(xs, xs.map(_ => 0), nodes)
-}
-
-// A selection weighs the same, whether it's written as flags or as a list.
-pub proof fn flags_or_list(weights: [Weight], picks: [Bool], nodes: [Size]) {
-  require picks.size == weights.size, is_distinct(nodes), every node in nodes { node < picks.size }
-  require every i in 0..picks.size { picks[i] == nodes.has(i) }
-  claim value(weights, picks) == sum_at(weights, nodes)
-
-  all_of_a_sum(shares(weights, picks), nodes)
 }

@@ -1,11 +1,10 @@
 // Keeps the number and the weight of each node's live neighbors, so that telling whether a node is
 // easy doesn't take a look at each of them.
-import ./best { part_of_a_sum, sum_at }
 import ./graph { Graph }
 import ./record { is_easy, live_neighbors }
 import ./room { live_flags }
 import ./selection { Weight, is_problem, weight_of }
-import ./sums { changing_an_item, raising_items }
+import ./sums { changing_an_item, part_of_a_sum, raising_items, sum_at }
 
 // `counts` and `totals` are those of each node's neighbors, going by `weights`.
 pub type Tally { pub readonly weights: List<Weight>, counts: List<Int>, totals: List<Int> }

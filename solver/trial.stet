@@ -1,8 +1,8 @@
 // A selection that's changed one swap at a time, and that knows what each swap would cost.
-import ./best { compare, is_conflict_free, part_of_a_sum, shares, sum_at, value }
+import ./best { flags_or_list, is_conflict_free, shares, value }
 import ./graph { Graph }
 import ./selection { Weight, is_ascending, is_distinct, is_live_selection, is_problem, nodes_where }
-import ./sums { changing_an_item, clearing_positions, flags_or_list }
+import ./sums { changing_an_item, clearing_positions, compare, part_of_a_sum, sum_at }
 import ./work { spend }
 
 // `costs` has the total weight of each node's chosen neighbors.
