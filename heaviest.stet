@@ -43,7 +43,9 @@ pub type Rule = reduce.Rule
 
 // Limits the search. Reducing the graph, and finding a first selection and bound, aren't counted.
 pub data Budget {
-  // A step is about one look at a node or an edge. The branch that uses the last one is finished.
+  // A step is about one look at a node or an edge. A piece's branch is cut short at the end of its
+  // share if other pieces are waiting. The last piece's branch is finished, which may take far more
+  // steps than were left.
   steps: Size = 100_000_000,
   // Roughly the most memory that nested branches may hold at once.
   bytes: Size = 256 << 20,

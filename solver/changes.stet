@@ -1,4 +1,5 @@
-// Compares a selection with the one that was carried over.
+// Finds the changes between two selections. They're what an answer reports of a previous selection,
+// and they let annealing keep just the places where a run did better.
 import ./graph { Graph }
 import ./pieces { are_apart, is_connected, is_cut_off, remove_connected, still_connected }
 import ./selection { Weight, flags_of, is_ascending, is_live_selection, is_problem, weight_of }

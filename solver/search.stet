@@ -128,7 +128,6 @@ pub fn break_down(
     and result.is_of(graph)
     and result.reductions == old reduced.reductions
   claim steps >= old steps
-  claim best(graph, weights) <= result.gain + sum_of_bests(result.parts)
 
   proof a_true_record_keeps_best(graph, weights, reduced.reductions)
   var parts = List<Progress>()

@@ -1,5 +1,8 @@
-// Takes back the moves that gain nothing, since a search has no reason to prefer the nodes that
-// were carried over to others that are just as good, and holds back those that gain too little.
+// Moves from one selection toward another only where that gains enough weight.
+//
+// Annealing uses this to keep the gains of each run. Solving again uses it to take back the moves
+// that gain nothing, since a search has no reason to prefer the nodes that were carried over to
+// others that are just as good, and to hold back those that gain too little.
 import ./best { value }
 import ./blend {
   a_blend_is_a_selection, a_blend_is_no_lighter, a_blend_only_gains, drops_only_lighter,
