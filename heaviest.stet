@@ -16,6 +16,7 @@ import ./solver/carry {
 }
 import ./solver/changes { are_changes, changes_between, is_change }
 import ./solver/graph { Graph }
+import ./solver/meter { Meter }
 import ./solver/open {
   is_open, is_with_required, negative_total, open_flags, open_graph, open_worths, required_total,
   required_weights, with_required,
@@ -456,10 +457,10 @@ fn first_breakdown(graph: Graph, worths: [Weight]) -> Breakdown {
   claim result.weights == worths and result.is_of(graph)
   claim has_no_easy_node(graph, replayed(graph, worths, result.reductions))
 
-  var uncounted_steps: Size = 0
-  var reduced = reduce.reduce(graph, worths, edit uncounted_steps)
-  reduced.settle_easy_nodes(graph, proof_only(worths), edit uncounted_steps)
-  break_down(graph, proof_only(worths), reduced, edit uncounted_steps)
+  var meter = Meter.unlimited()
+  var reduced = reduce.reduce(graph, worths, edit meter)
+  reduced.settle_easy_nodes(graph, proof_only(worths), edit meter.steps)
+  break_down(graph, proof_only(worths), reduced, edit meter)
 }
 
 fn worthless_nodes(weights: [Int], open: [Bool]) -> List<Reduction> {

@@ -1,5 +1,6 @@
 import /test/support/model { Problem }
 import /test/support/problems { random_problem, ring }
+import ./meter { Meter }
 import ./prepare { prepared }
 import ./reduce { reduce }
 import ./search { break_down }
@@ -18,9 +19,9 @@ test "a swap that only ties isn't made" {
 // What the search would answer if it never improved on the pieces that `start` gives it.
 fn starting_weight(problem: Problem, start: [Size]) -> Int {
   (graph, weights) = prepared(problem)
-  var steps: Size = 0
-  reduced = reduce(graph, weights, edit steps)
-  var breakdown = break_down(graph, proof_only(weights), reduced, edit steps)
+  var meter = Meter.unlimited()
+  reduced = reduce(graph, weights, edit meter)
+  var breakdown = break_down(graph, proof_only(weights), reduced, edit meter)
   start_from(edit breakdown, graph, weights, start)
   weight_of(weights, breakdown.selection(graph))
 }

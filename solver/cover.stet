@@ -5,24 +5,20 @@
 // weight is 0, the amounts add up to a bound.
 import ./best { best, best_picks, is_clique, lightening_a_clique, nothing_is_left, shares }
 import ./graph { Graph }
+import ./meter { Meter }
 import ./selection { Weight, is_distinct, is_problem, lighten, live_nodes }
 import ./sums { compare }
-import ./work { no_cutoff, spend }
+import ./work { spend }
 
 type LiveWeight = Int where it > 0
 
-// Returns a total that no conflict-free selection exceeds, and adds the work done to `steps`. If
-// that reaches the cutoff, it settles for the sum of the weights.
-pub fn cover_bound(
-  graph: Graph,
-  weights: [Weight],
-  edit steps: Size,
-  cutoff: Int = no_cutoff,
-) -> Int {
+// Returns a total that no conflict-free selection exceeds. If the meter cuts it off, it settles for
+// the sum of the weights.
+pub fn cover_bound(graph: Graph, weights: [Weight], edit meter: Meter) -> Int {
   proved require is_problem(graph, weights)
   claim best(graph, weights) <= result
   claim 0 <= result <= weights.sum()
-  claim steps >= old steps
+  claim meter.is_later_than(old meter)
 
   var uncovered = copy weights, bound = 0
   var clique = List<Size>(), amounts = List<LiveWeight>()
@@ -39,8 +35,8 @@ pub fn cover_bound(
       invariant 0 <= bound <= weights.sum() - uncovered.sum()
       decreases Int.max_value() - bound
 
-      if steps >= cutoff { return sum_bound(graph, weights) }
-      grow_clique(graph, uncovered, node, edit clique, edit steps)
+      if meter.is_cut_off() { return sum_bound(graph, weights) }
+      grow_clique(graph, uncovered, node, edit clique, edit meter.steps)
       amount = amount_to_cover(uncovered, clique, edit amounts)
       spec before = uncovered
       lighten(edit uncovered, clique, amount)

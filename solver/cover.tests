@@ -3,9 +3,9 @@ import /test/support/problems { random_problem, ring, small_problem }
 import ./prepare { prepared }
 
 fn bound_of(problem: Problem) -> Int {
-  var steps: Size = 0
   (graph, weights) = prepared(problem)
-  cover_bound(graph, weights, edit steps)
+  var meter = Meter.unlimited()
+  cover_bound(graph, weights, edit meter)
 }
 
 test "a clique's bound is its heaviest node" {

@@ -4,6 +4,7 @@
 import ./best { best, is_clique }
 import ./exchange { are_live_neighbors, weight_beside }
 import ./graph { Graph }
+import ./meter { Meter }
 import ./peel { Peeling, peeling_passes }
 import ./record {
   a_true_record_keeps_best, applied, fits, gains, has_no_easy_node, is_easy, is_true_record,
@@ -16,7 +17,7 @@ import ./selection {
 import ./sums { more_positions, sum_at }
 import ./tally { Tally, reading_a_tally }
 import ./worklist { Worklist }
-import ./work { no_cutoff, spend }
+import ./work { spend }
 
 // Why a node could be settled. Weights and neighbors are those that earlier reductions left.
 pub type Rule =
@@ -56,16 +57,10 @@ const passes_before_peeling = 10
 // Trying a clique's pairs again for each of its nodes is cheap, if it has fewer than this many.
 const large_clique = 16
 
-// Applies the rules until none fits, its passes are spent or it reaches the cutoff, and adds the
-// work done to `steps`.
-pub fn reduce(
-  graph: Graph,
-  take weights: List<Weight>,
-  edit steps: Size,
-  cutoff: Int = no_cutoff,
-) -> Reduced {
+// Applies the rules until none fits, its passes are spent or the meter cuts it off.
+pub fn reduce(graph: Graph, take weights: List<Weight>, edit meter: Meter) -> Reduced {
   proved require is_problem(graph, weights)
-  claim steps >= old steps
+  claim meter.is_later_than(old meter)
   claim result.weights.size == graph.size()
   claim result.is_record_of(graph, old weights)
   claim result.gain + best(graph, result.weights) == best(graph, old weights)
@@ -76,31 +71,38 @@ pub fn reduce(
   for node in reverse nodes { worklist.add(graph, node) }
 
   // Nodes that aren't open have no say in when this comes, since they'd change the reductions.
-  peeling_time = steps + passes_before_peeling * (graph.entry_count - graph.size() + nodes.size)
+  peeling_time =
+    meter.steps + passes_before_peeling * (graph.entry_count - graph.size() + nodes.size)
   var has_peeled = false
-  deadline = min(steps + max_passes * graph.entry_count, cutoff)
-  while steps < deadline and worklist.next(graph, edit steps) is some(node) {
+  var limited = meter.with_cutoff(min(meter.steps + max_passes * graph.entry_count, meter.cutoff))
+  spec begun = limited
+  while not limited.is_cut_off() and worklist.next(graph, edit limited.steps) is some(node) {
     invariant reduced.is_record_of(graph, old weights)
 
-    invariant steps >= old steps
-    decreases deadline - steps
+    invariant limited.is_later_than(begun)
+    decreases limited.cutoff - limited.steps
 
     if reduced.weights[node] == 0 { continue }
     find_live_neighbors(graph, reduced.weights, node, edit around)
-    spend(edit steps, graph.degree(node))
+    spend(edit limited.steps, graph.degree(node))
     spec before = reduced
 
-    folding = folding_rule(graph, reduced.weights, node, around, edit steps)
+    folding = folding_rule(graph, reduced.weights, node, around, edit limited.steps)
     if folding == :clique and around.size >= large_clique {
-      heaviest = heaviest_enclosed(graph, reduced.weights, node, around, deadline, edit steps)
-      reduced.fold_into_clique(graph, proof_only(old weights), heaviest, edit worklist, edit steps)
+      heaviest = heaviest_enclosed(graph, reduced.weights, node, around, edit limited)
+      reduced.fold_into_clique(
+        graph,
+        proof_only(old weights),
+        heaviest,
+        edit worklist,
+        edit limited.steps,
+      )
     } else if folding is some(rule) {
       reduced.fold(rule, node, around)
       prove reduced.weights
         == applied(graph, before.weights, Reduction { rule, node, gain: before.weights[node] })
       for neighbor in around { worklist.add_lightened(graph, neighbor) }
-    } else if find_dominated(graph, reduced.weights, node, around, deadline, edit steps)
-        is some(loser) {
+    } else if find_dominated(graph, reduced.weights, node, around, edit limited) is some(loser) {
       reduced.drop(loser, node)
       prove reduced.weights == applied(graph, before.weights, Reduction {
         rule: :dominated(node),
@@ -112,16 +114,17 @@ pub fn reduce(
     }
 
     if not has_peeled
-        and steps >= peeling_time
-        and steps + peeling_passes * graph.entry_count <= cutoff {
+        and limited.steps >= peeling_time
+        and limited.steps + peeling_passes * graph.entry_count <= meter.cutoff {
       // With a count of its own, `stet add` can see that this loop's steps only rise.
       var peeling_steps: Size = 0
       reduced.peel(graph, proof_only(old weights), edit worklist, edit peeling_steps)
-      spend(edit steps, peeling_steps)
+      spend(edit limited.steps, peeling_steps)
       has_peeled = true
     }
   }
 
+  meter.steps = limited.steps
   proof a_true_record_keeps_best(graph, old weights, reduced.reductions)
   reduced
 }
@@ -330,12 +333,11 @@ fn heaviest_enclosed(
   weights: [Weight],
   node: Size,
   around: [Size],
-  deadline: Int,
-  edit steps: Size,
+  edit meter: Meter,
 ) -> Size {
   proved require are_live_neighbors(graph, weights, node, around) and weights[node] > 0
   proved require is_clique(graph, around)
-  claim steps >= old steps
+  claim meter.is_later_than(old meter)
   claim result < weights.size and weights[result] > 0
   claim is_clique(graph, live_neighbors(graph, weights, result))
 
@@ -345,11 +347,11 @@ fn heaviest_enclosed(
   )
   heavier.sort_by_int(other => -weights[other])
   for member in heavier {
-    if steps >= deadline { break }
+    if meter.is_cut_off() { break }
     outsider = graph.neighbors(member).find_where(
       other => weights[other] > 0 and other != node and not graph.are_neighbors(node, other)
     )
-    spend(edit steps, outsider else graph.degree(member))
+    spend(edit meter.steps, outsider else graph.degree(member))
     if outsider is none { return member }
   }
 
@@ -361,18 +363,17 @@ fn find_dominated(
   weights: [Weight],
   node: Size,
   around: [Size],
-  deadline: Int,
-  edit steps: Size,
+  edit meter: Meter,
 ) -> Size? {
   proved require are_live_neighbors(graph, weights, node, around)
-  claim steps >= old steps
+  claim meter.is_later_than(old meter)
   claim if result is some(rival) {
     around.has(rival) and weight_beside(graph, weights, around, rival) <= weights[node]
   }
 
   for neighbor in around {
-    if steps >= deadline { break }
-    if dominates(graph, weights, node, around, neighbor, edit steps) { return neighbor }
+    if meter.is_cut_off() { break }
+    if dominates(graph, weights, node, around, neighbor, edit meter.steps) { return neighbor }
   }
 
   none

@@ -6,8 +6,8 @@ import ./selection { greedy, weight_of }
 
 fn reduced(weights: [Int], conflicts: [(Int, Int)]) -> Reduced {
   (graph, start) = prepared(Problem { weights, conflicts })
-  var steps: Size = 0
-  reduce(graph, start, edit steps)
+  var meter = Meter.unlimited()
+  reduce(graph, start, edit meter)
 }
 
 test "a node that outweighs its neighbors is kept, even on a tie" {
@@ -46,9 +46,9 @@ test "a tree is reduced to nothing" (seed: Int) {
 
 test "a hub with many leaves takes a few passes" {
   graph = Graph.new(2001, List.filled_by(2000, i => (0, i + 1)))
-  var weights = List.filled(2001, Weight(1)), steps: Size = 0
+  var weights = List.filled(2001, Weight(1)), meter = Meter.unlimited()
   weights[0] = 1999
-  expect reduce(graph, weights, edit steps).gain == 2000 and steps < 3 * graph.entry_count
+  expect reduce(graph, weights, edit meter).gain == 2000 and meter.steps < 3 * graph.entry_count
 }
 
 // Rising bids for a row of items, which arrive mixed up. Four items also have a bid for each pair
@@ -81,10 +81,10 @@ fn auction(seed: Int) -> Problem {
 test "bids for the same items take a few passes, in any order" (seed: Int, numbering: Numbering) {
   problem = auction(seed).numbered(numbering, seed)
   (graph, weights) = prepared(problem)
-  var steps: Size = 0
-  result = reduce(graph, weights, edit steps)
+  var meter = Meter.unlimited()
+  result = reduce(graph, weights, edit meter)
   expect result.weights.count(weight => weight > 0) <= 4
-  expect steps <= 3 * graph.entry_count
+  expect meter.steps <= 3 * graph.entry_count
 }
 
 test "reducing keeps the best total, and leaves nothing that a rule fits" (seed: Int) {
@@ -108,14 +108,14 @@ test "undoing adds the gain to a selection of what's left" (seed: Int) {
 test "reducing takes a step for each look at a node, a neighbor or a pair" {
   // Each node of the ring has 2 neighbors and 1 pair of them, and is compared with both. Those
   // comparisons give up after 2 looks and after 1.
-  var steps: Size = 0
-  _ = reduce(Graph.new(5, ring(5)), [1, 1, 1, 1, 1], edit steps)
-  expect steps == 5 * (1 + 2 + 1 + 2 + 1)
+  var meter = Meter.unlimited()
+  _ = reduce(Graph.new(5, ring(5)), [1, 1, 1, 1, 1], edit meter)
+  expect meter.steps == 5 * (1 + 2 + 1 + 2 + 1)
 
   // Node 0 removes node 1, which then wakes its one neighbor. Both are found to be gone.
-  steps = 0
-  _ = reduce(Graph.new(2, [(0, 1)]), [1, 1], edit steps)
-  expect steps == (1 + 1) + (1 + 1) + 1
+  meter.steps = 0
+  _ = reduce(Graph.new(2, [(0, 1)]), [1, 1], edit meter)
+  expect meter.steps == (1 + 1) + (1 + 1) + 1
 }
 
 // What settling the easy nodes makes of a problem that `reduce` had no passes for.

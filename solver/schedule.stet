@@ -1,6 +1,7 @@
 // Shares a budget among the pieces of the whole problem.
 import ./anneal { anneal, overrun_passes }
-import ./search { Meter, Progress, are_roomy, entries_of, parts_add_up, pieces_of }
+import ./meter { Meter }
+import ./search { Progress, are_roomy, entries_of, parts_add_up, pieces_of }
 import ./selection { greedy }
 import ./steady { with_gaining_changes }
 import ./work { spend }
@@ -49,9 +50,8 @@ pub fn improve(edit parts: List<Progress>, max_steps: Size, max_bytes: Size) -> 
 fn try_each(edit parts: List<Progress>, edit meter: Meter) {
   claim pieces_of(parts) == pieces_of(old parts) and meter.room == old meter.room
 
-  meter.is_strict = true
   for edit part in parts {
-    meter.deadline = meter.steps + trial_passes * part.piece.graph.entry_count
+    meter = meter.with_cutoff(meter.steps + trial_passes * part.piece.graph.entry_count)
     part.branch(0, 0, edit meter)
   }
 }
@@ -113,8 +113,8 @@ fn take_turns(
     if part.is_solved() { continue }
 
     // Only a turn that no other follows may run over to finish a branch.
-    meter.is_strict = waiting > 1
-    meter.deadline = meter.steps + (max_steps - meter.steps).ceil_div(waiting)
+    end = meter.steps + (max_steps - meter.steps).ceil_div(waiting)
+    meter = if waiting > 1 { meter.with_cutoff(end) } else { meter.with_deadline(end) }
 
     annealed = part.annealing_steps
     anneal_in_turn(edit part, for_annealing / waiting, edit meter)
@@ -132,7 +132,7 @@ fn anneal_in_turn(edit part: Progress, limit: Size, edit meter: Meter) {
 
   pass = part.piece.graph.entry_count
   share = meter.deadline - meter.steps
-  safe = meter.cutoff() - meter.steps - overrun_passes * pass
+  safe = meter.cutoff - meter.steps - overrun_passes * pass
   total = min(part.annealing_steps + min(limit, safe), share / 2)
   if total <= part.annealing_steps { return }
   first = first_round(part, total)
@@ -141,7 +141,7 @@ fn anneal_in_turn(edit part: Progress, limit: Size, edit meter: Meter) {
 
   // A piece that a small part of its share can solve needs no more annealing.
   var round = first.clamp(share / 32, share / 8)
-  var probe = Meter { ..meter, deadline: meter.steps + round, is_strict: true }
+  var probe = meter.with_cutoff(meter.steps + round)
   part.branch(0, 0, edit probe)
   meter.steps = probe.steps
 

@@ -3,6 +3,7 @@
 import ./best { best, branching, no_list_beats_best }
 import ./cover { cover_bound }
 import ./graph { Graph }
+import ./meter { Meter }
 import ./middle { remoteness, remoteness_passes }
 import ./pieces { Piece, adding_a_piece, are_apart, are_pieces_of, split }
 import ./record { a_true_record_keeps_best, gains, is_true_record, replayed }
@@ -13,12 +14,6 @@ import ./room {
 }
 import ./selection { Weight, is_live_selection, is_problem, live_nodes, weight_of }
 import ./sums { compare, compare_except, raising_items, sum_at }
-import ./work { no_cutoff }
-
-// The work done so far, and the count at which branching stops. `room` is the bytes of memory that
-// are left for nested branches. The branch that meets the deadline is finished, unless the meter is
-// strict.
-pub data Meter { steps: Size = 0, deadline: Int, room: Size, is_strict: Bool = false }
 
 // What's known of a piece: the best selection so far, its weight, and a bound on all the others.
 pub type Progress {
@@ -120,24 +115,23 @@ pub fn break_down(
   graph: Graph,
   weights: ProofOnly<List<Weight>>,
   take reduced: Reduced,
-  edit steps: Size,
-  cutoff: Int = no_cutoff,
+  edit meter: Meter,
 ) -> Breakdown {
   proved require is_problem(graph, weights) and reduced.is_record_of(graph, weights)
   claim result.weights == weights
     and result.is_of(graph)
     and result.reductions == old reduced.reductions
-  claim steps >= old steps
+  claim meter.is_later_than(old meter)
 
   proof a_true_record_keeps_best(graph, weights, reduced.reductions)
   var parts = List<Progress>()
-  pieces = split(graph, reduced.weights, edit steps)
+  pieces = split(graph, reduced.weights, edit meter.steps)
   spec all_pieces = pieces
   for done, piece in take pieces {
     invariant pieces_of(parts) == all_pieces[..done]
 
     prove piece.weights.sum() <= all_pieces.sum(each => each.weights.sum())
-    bound = cover_bound(piece.graph, piece.weights, edit steps, cutoff)
+    bound = cover_bound(piece.graph, piece.weights, edit meter)
     parts.push(Progress { bound, piece })
   }
 
@@ -291,14 +285,13 @@ fn search(
   }
 
   // Many branches can be cut before the work of reducing and splitting them.
-  cutoff = meter.cutoff()
-  quick_bound = cover_bound(graph, weights, edit meter.steps, cutoff)
+  quick_bound = cover_bound(graph, weights, edit meter)
   if quick_bound <= floor { return Outcome { chosen: none, bound: quick_bound } }
 
-  reduced = reduce(graph, weights, edit meter.steps, cutoff)
-  if meter.steps >= cutoff { return Outcome { chosen: none, bound: quick_bound } }
+  reduced = reduce(graph, weights, edit meter)
+  if meter.is_cut_off() { return Outcome { chosen: none, bound: quick_bound } }
 
-  var breakdown = break_down(graph, proof_only(old weights), reduced, edit meter.steps, cutoff)
+  var breakdown = break_down(graph, proof_only(old weights), reduced, edit meter)
   var bound = breakdown.bound(), weight = breakdown.gain
   spec start = breakdown
   proof pieces_need_less(graph, breakdown, depth, meter.room)
@@ -343,7 +336,7 @@ fn pivots(piece: Piece, edit meter: Meter) -> List<Size> {
   if nodes.size > 1
       and pull(piece, nodes[0]) == pull(piece, nodes[1])
       and piece.graph.entry_count > 3 * nodes.size
-      and meter.steps + remoteness_passes * piece.graph.entry_count <= meter.cutoff()
+      and meter.allows_passes(remoteness_passes, piece.graph)
       and remoteness(piece.graph, edit meter.steps) is some(distances) {
     nodes.sort_by(node => (-pull(piece, node), distances[node]))
   }
@@ -370,31 +363,4 @@ fn after_keeping(graph: Graph, weights: [Weight], node: Size) -> List<Weight> {
   left[node] = 0
   for neighbor in graph.neighbors(node) { left[neighbor] = 0 }
   left
-}
-
-pub fn Meter.has_steps(self) -> Bool { @steps < @deadline }
-
-pub fn Meter.cutoff(self) -> Int {
-  if @is_strict { @deadline } else { no_cutoff }
-}
-
-pub spec fn Meter.is_later_than(self, other: Meter) -> Bool {
-  @steps >= other.steps and @deadline == other.deadline and @room == other.room
-}
-
-// Sets aside the room for a branch on this graph, or returns false if the budget doesn't allow one.
-fn Meter.enter(edit self, graph: Graph) -> Bool {
-  claim result == ((old self).has_steps() and old @room >= branch_bytes(graph))
-  claim self
-    == if result { Meter { ..old self, room: old @room - branch_bytes(graph) } } else { old self }
-
-  if not @has_steps() or @room < branch_bytes(graph) { return false }
-  @room -= branch_bytes(graph)
-  true
-}
-
-fn Meter.leave(edit self, graph: Graph) {
-  proved require @room + branch_bytes(graph) <= Size.largest()
-
-  @room += branch_bytes(graph)
 }

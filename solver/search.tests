@@ -38,14 +38,14 @@ test "a search that's cut short still has a sound bound" {
   }
 }
 
-test "a strict search stops within a pass of its deadline, and its bound is still sound" (
+test "a search stops within a pass of its cutoff, and its bound is still sound" (
   seed: Int,
-  deadline: u16,
+  cutoff: u16,
 ) {
   problem = random_problem(seed, 60, each(0.05, 0.5, 0.95), each(1, 20), 20)
-  var meter = Meter { deadline, room: plenty, is_strict: true }
+  var meter = Meter { deadline: cutoff, cutoff, room: plenty }
   bound = searched(problem, -1, edit meter).bound
-  expect meter.steps < Int(deadline) + problem.weights.size + 2 * problem.conflicts.size
+  expect meter.steps < Int(cutoff) + problem.weights.size + 2 * problem.conflicts.size
 
   var ample = Meter { deadline: plenty, room: plenty }
   expect bound >= searched(problem, -1, edit ample).bound
@@ -56,20 +56,6 @@ test "it doesn't branch without steps, memory or stack" {
   var meter = Meter { deadline, room }
   problem = Problem { weights: [1, 1, 1, 1, 1], conflicts: ring(5) }
   expect searched(problem, -1, edit meter, depth).bound == 3
-}
-
-test "nested branches share the room, and give it back" {
-  graph = Graph.new(5, ring(5))
-  start = Meter { deadline: plenty, room: 3 * branch_bytes(graph) - 1 }
-  var meter = copy start
-  expect meter.enter(graph)
-  expect meter.enter(graph)
-  expect not meter.enter(graph)
-  meter.leave(graph)
-  expect meter.enter(graph)
-  meter.leave(graph)
-  meter.leave(graph)
-  expect meter == start
 }
 
 test "with room or stack for one branch, it solves only what needs no second one inside it" {

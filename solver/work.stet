@@ -9,6 +9,3 @@ pub inline fn spend(edit steps: Size, count: Size) {
 // The count holds 2^56 steps, which take decades. No limit on the input rules that out, so it's the
 // one panic that the proofs leave.
 pub fn too_many_steps() -> never { panic("the search took more than 2^56 steps") }
-
-// Work that's given a cutoff stops less than a pass over its graph after `steps` reaches it.
-pub const no_cutoff = Int.max_value()
