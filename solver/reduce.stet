@@ -4,11 +4,11 @@
 import ./best { best, is_clique }
 import ./exchange { are_live_neighbors, weight_beside }
 import ./graph { Graph }
-import ./meter { Meter }
+import ./meter { Meter, no_limit }
 import ./peel { Peeling, peeling_passes }
 import ./record {
-  a_true_record_keeps_best, applied, fits, gains, has_no_easy_node, is_easy, is_true_record,
-  live_neighbors, replayed, undoing_restores_gains, undone,
+  a_true_record_keeps_best, applied, can_replace, fits, gains, has_no_easy_node, is_easy,
+  is_true_record, live_neighbors, replayed, undoing_restores_gains, undone,
 }
 import ./selection {
   Weight, a_selection_fits, first_fit, fitted, is_ascending, is_live_selection, is_problem, lighten,
@@ -65,116 +65,179 @@ pub fn reduce(graph: Graph, take weights: List<Weight>, edit meter: Meter) -> Re
   claim result.is_record_of(graph, old weights)
   claim result.gain + best(graph, result.weights) == best(graph, old weights)
 
-  var reduced = Reduced { weights, reductions: [], gain: 0 }
-  var worklist = Worklist.new(graph), around = List<Size>()
-  nodes = live_nodes(reduced.weights)
-  for node in reverse nodes { worklist.add(graph, node) }
+  nodes = live_nodes(weights)
+  var reducer = Reducer.new(graph, weights, nodes)
 
   // Nodes that aren't open have no say in when this comes, since they'd change the reductions.
   peeling_time =
     meter.steps + passes_before_peeling * (graph.entry_count - graph.size() + nodes.size)
-  var has_peeled = false
-  var limited = meter.with_cutoff(min(meter.steps + max_passes * graph.entry_count, meter.cutoff))
-  spec begun = limited
-  while not limited.is_cut_off() and worklist.next(graph, edit limited.steps) is some(node) {
-    invariant reduced.is_record_of(graph, old weights)
+  cutoff = min(meter.steps + max_passes * graph.entry_count, meter.cutoff)
 
-    invariant limited.is_later_than(begun)
-    decreases limited.cutoff - limited.steps
+  is_slow = reducer.apply_rules(graph, pause: peeling_time, cutoff, edit meter)
+  if is_slow {
+    if meter.allows_passes(peeling_passes, graph) { reducer.peel(graph, edit meter.steps) }
+    _ = reducer.apply_rules(graph, pause: no_limit, cutoff, edit meter)
+  }
 
-    if reduced.weights[node] == 0 { continue }
-    find_live_neighbors(graph, reduced.weights, node, edit around)
-    spend(edit limited.steps, graph.degree(node))
-    spec before = reduced
+  proof a_true_record_keeps_best(graph, old weights, reducer.reduced.reductions)
+  reducer.reduced
+}
 
-    folding = folding_rule(graph, reduced.weights, node, around, edit limited.steps)
-    if folding == :clique and around.size >= large_clique {
-      heaviest = heaviest_enclosed(graph, reduced.weights, node, around, edit limited)
-      reduced.fold_into_clique(
-        graph,
-        proof_only(old weights),
-        heaviest,
-        edit worklist,
-        edit limited.steps,
-      )
-    } else if folding is some(rule) {
-      reduced.fold(rule, node, around)
-      prove reduced.weights
-        == applied(graph, before.weights, Reduction { rule, node, gain: before.weights[node] })
-      for neighbor in around { worklist.add_lightened(graph, neighbor) }
-    } else if find_dominated(graph, reduced.weights, node, around, edit limited) is some(loser) {
-      reduced.drop(loser, node)
-      prove reduced.weights == applied(graph, before.weights, Reduction {
-        rule: :dominated(node),
-        node: loser,
-        gain: 0,
-      })
+// A problem that's being reduced.
+type Reducer {
+  start: ProofOnly<List<Weight>>,
+  reduced: Reduced,
+  // The nodes that a rule may have come to fit.
+  worklist: Worklist,
+  // The live neighbors of the node that was looked at last.
+  around: List<Size> = [],
+}
 
-      worklist.add_lightened(graph, loser)
-    }
+spec fn Reducer.is_of(self, graph: Graph) -> Bool {
+  is_problem(graph, @start)
+    and @reduced.is_record_of(graph, @start)
+    and @worklist.is_waiting.size == graph.size()
+}
 
-    if not has_peeled
-        and limited.steps >= peeling_time
-        and limited.steps + peeling_passes * graph.entry_count <= meter.cutoff {
-      // With a count of its own, `stet add` can see that this loop's steps only rise.
-      var peeling_steps: Size = 0
-      reduced.peel(graph, proof_only(old weights), edit worklist, edit peeling_steps)
-      spend(edit limited.steps, peeling_steps)
-      has_peeled = true
-    }
+spec fn Reducer.is_at(self, graph: Graph, node: Size) -> Bool {
+  node < graph.size()
+    and node < @reduced.weights.size
+    and @reduced.weights[node] > 0
+    and @around == live_neighbors(graph, @reduced.weights, node)
+}
+
+fn Reducer.new(graph: Graph, take weights: List<Weight>, waiting: [Size]) -> Reducer {
+  proved require is_problem(graph, weights) and every node in waiting { node < graph.size() }
+  claim result.is_of(graph) and result.start == old weights
+
+  var worklist = Worklist.new(graph)
+  for node in reverse waiting { worklist.add(graph, node) }
+  Reducer {
+    start: proof_only(old weights),
+    reduced: Reduced { weights, reductions: [], gain: 0 },
+    worklist,
+  }
+}
+
+// Examines the waiting nodes until none is left or the steps reach `cutoff`. But if they've reached
+// `pause` once a node has been examined, it stops there and returns true.
+fn Reducer.apply_rules(
+  edit self,
+  graph: Graph,
+  pause: Int,
+  cutoff: Int,
+  edit meter: Meter,
+) -> Bool {
+  proved require @is_of(graph)
+  claim @is_of(graph) and @start == old @start and meter.is_later_than(old meter)
+
+  var limited = meter.with_cutoff(cutoff), is_paused = false
+  while not is_paused
+      and limited.steps < cutoff
+      and @worklist.next(graph, edit limited.steps) is some(node) {
+    invariant @is_of(graph) and @start == old @start and limited.steps >= meter.steps
+    decreases cutoff - limited.steps
+
+    if @reduced.weights[node] == 0 { continue }
+    @examine(graph, node, edit limited)
+    is_paused = limited.steps >= pause
   }
 
   meter.steps = limited.steps
-  proof a_true_record_keeps_best(graph, old weights, reduced.reductions)
-  reduced
+  is_paused
+}
+
+// Folds a live node if it can, and otherwise drops a neighbor that it dominates, if there's one.
+fn Reducer.examine(edit self, graph: Graph, node: Size, edit meter: Meter) {
+  proved require @is_of(graph) and node < graph.size() and @reduced.weights[node] > 0
+  claim @is_of(graph) and @start == old @start and meter.is_later_than(old meter)
+
+  @look_around(graph, node, edit meter.steps)
+  rule = folding_rule(@reduced.weights, node, @around)
+  if rule != :clique {
+    @fold(graph, rule, node)
+  } else if all_conflict(graph, @around, edit meter.steps) {
+    @fold_clique(graph, node, edit meter)
+  } else if find_dominated(graph, @reduced.weights, node, @around, edit meter) is some(loser) {
+    @drop(graph, loser, node)
+  }
+}
+
+// Folds a node whose neighbors all conflict. In a large clique, a heavier one may go in its place.
+fn Reducer.fold_clique(edit self, graph: Graph, node: Size, edit meter: Meter) {
+  proved require @is_of(graph) and @is_at(graph, node) and is_clique(graph, @around)
+  proved require @around.size > 1 and sum_at(@reduced.weights, @around) > @reduced.weights[node]
+  claim @is_of(graph) and @start == old @start and meter.is_later_than(old meter)
+
+  if @around.size < large_clique {
+    @fold(graph, :clique, node)
+  } else {
+    heaviest = heaviest_enclosed(graph, @reduced.weights, node, @around, edit meter)
+    @look_and_fold(graph, heaviest, edit meter.steps)
+  }
 }
 
 // Folds each loose node whose later neighbors are gone. Taking such nodes from the worklist would
 // examine everything within two conflicts of each fold, and a long run of folds takes many passes.
-fn Reduced.peel(
-  edit self,
-  graph: Graph,
-  start: ProofOnly<List<Weight>>,
-  edit worklist: Worklist,
-  edit steps: Size,
-) {
-  proved require is_problem(graph, start) and @is_record_of(graph, start)
-  proved require worklist.is_waiting.size == graph.size()
-  claim @is_record_of(graph, start) and worklist.is_waiting.size == graph.size()
-  claim steps >= old steps
+fn Reducer.peel(edit self, graph: Graph, edit steps: Size) {
+  proved require @is_of(graph)
+  claim @is_of(graph) and @start == old @start and steps >= old steps
 
-  peeling = Peeling.new(graph, @weights, edit steps)
+  peeling = Peeling.new(graph, @reduced.weights, edit steps)
   for node in reverse peeling.order {
-    if @weights[node] > 0 and peeling.can_peel(graph, @weights, node, edit steps) {
-      @fold_into_clique(graph, start, node, edit worklist, edit steps)
+    if @reduced.weights[node] > 0 and peeling.can_peel(graph, @reduced.weights, node, edit steps) {
+      @look_and_fold(graph, node, edit steps)
     }
   }
 }
 
 // Folds a node whose live neighbors are known to conflict with each other.
-fn Reduced.fold_into_clique(
-  edit self,
-  graph: Graph,
-  start: ProofOnly<List<Weight>>,
-  node: Size,
-  edit worklist: Worklist,
-  edit steps: Size,
-) {
-  proved require is_problem(graph, start) and @is_record_of(graph, start)
-  proved require worklist.is_waiting.size == graph.size()
-  proved require node < graph.size() and @weights[node] > 0
-  proved require is_clique(graph, live_neighbors(graph, @weights, node))
-  claim @is_record_of(graph, start) and worklist.is_waiting.size == graph.size()
-  claim steps >= old steps
+fn Reducer.look_and_fold(edit self, graph: Graph, node: Size, edit steps: Size) {
+  proved require @is_of(graph) and node < graph.size() and @reduced.weights[node] > 0
+  proved require is_clique(graph, live_neighbors(graph, @reduced.weights, node))
+  claim @is_of(graph) and @start == old @start and steps >= old steps
 
-  var around = List<Size>()
-  find_live_neighbors(graph, @weights, node, edit around)
+  @look_around(graph, node, edit steps)
+  @fold(graph, folding_rule(@reduced.weights, node, @around), node)
+}
+
+fn Reducer.look_around(edit self, graph: Graph, node: Size, edit steps: Size) {
+  proved require @reduced.weights.size == graph.size() and node < graph.size()
+
+  find_live_neighbors(graph, @reduced.weights, node, edit @around)
   spend(edit steps, graph.degree(node))
-  rule = easy_rule(@weights, node, around) else :clique
-  @fold(rule, node, around)
-  prove @weights
-    == applied(graph, old @weights, Reduction { rule, node, gain: (old @weights)[node] })
-  for neighbor in around { worklist.add_lightened(graph, neighbor) }
+}
+
+// Folds a node into its live neighbors, and wakes them.
+fn Reducer.fold(edit self, graph: Graph, rule: Rule, node: Size) {
+  proved require @is_of(graph) and @is_at(graph, node)
+  proved require fits(graph, @reduced.weights, Reduction {
+    rule,
+    node,
+    gain: @reduced.weights[node],
+  })
+
+  claim @is_of(graph) and @start == old @start
+
+  spec before = @reduced.weights
+  @reduced.fold(rule, node, @around)
+  prove @reduced.weights == applied(graph, before, Reduction { rule, node, gain: before[node] })
+  for neighbor in @around { @worklist.add_lightened(graph, neighbor) }
+}
+
+// Drops a node that `winner` dominates, and wakes its neighbors.
+fn Reducer.drop(edit self, graph: Graph, node: Size, winner: Size) {
+  proved require @is_of(graph)
+    and node < graph.size()
+    and can_replace(graph, @reduced.weights, winner, node)
+  claim @is_of(graph) and @start == old @start
+
+  spec before = @reduced.weights
+  reduction = Reduction { rule: :dominated(winner), node, gain: 0 }
+  @reduced.weights[node] = 0
+  @reduced.reductions.push(reduction)
+  prove @reduced.weights == applied(graph, before, reduction)
+  @worklist.add_lightened(graph, node)
 }
 
 // Settles every node that outweighs its neighbors or dangles, which `reduce` may have had no passes
@@ -222,8 +285,7 @@ pub fn Reduced.settle_easy_nodes(
       find_live_neighbors(graph, @weights, node, edit around)
       spend(edit steps, graph.degree(node))
       spec before = self
-      outweighs = weight_of(@weights, around) <= @weights[node]
-      rule: Rule = if outweighs { :outweighs } else { :dangling }
+      rule = folding_rule(@weights, node, around)
       @fold(rule, node, around)
       prove @weights
         == applied(graph, before.weights, Reduction { rule, node, gain: before.weights[node] })
@@ -279,31 +341,14 @@ fn find_live_neighbors(graph: Graph, weights: [Weight], node: Size, edit around:
   }
 }
 
-// Returns a rule that lets a node be folded into `around`, its live neighbors.
-fn folding_rule(
-  graph: Graph,
-  weights: [Weight],
-  node: Size,
-  around: [Size],
-  edit steps: Size,
-) -> Rule? {
-  proved require is_problem(graph, weights) and node < weights.size and weights[node] > 0
-  proved require around == live_neighbors(graph, weights, node)
-  claim steps >= old steps
-  claim if result is some(rule) {
-    fits(graph, weights, Reduction { rule, node, gain: weights[node] })
-  }
-
-  if easy_rule(weights, node, around) is some(rule) { return rule }
-  if all_conflict(graph, around, edit steps) { :clique } else { none }
-}
-
-fn easy_rule(weights: [Weight], node: Size, around: [Size]) -> Rule? {
+// Returns the one rule that could fold a node into `around`, its live neighbors. If that's
+// `:clique`, it only fits if they all conflict.
+fn folding_rule(weights: [Weight], node: Size, around: [Size]) -> Rule {
   proved require weights.sum() <= Int.max_value() and node < weights.size
   proved require is_ascending(around) and every other in around { other < weights.size }
 
   if weight_of(weights, around) <= weights[node] { return :outweighs }
-  if around.size == 1 { :dangling } else { none }
+  if around.size == 1 { :dangling } else { :clique }
 }
 
 fn all_conflict(graph: Graph, nodes: [Size], edit steps: Size) -> Bool {
@@ -427,11 +472,4 @@ fn Reduced.fold(edit self, rule: Rule, node: Size, around: [Size]) {
   lighten(edit @weights, around, gain)
   @gain += gain
   @reductions.push(Reduction { rule, node, gain })
-}
-
-fn Reduced.drop(edit self, node: Size, winner: Size) {
-  proved require node < @weights.size
-
-  @weights[node] = 0
-  @reductions.push(Reduction { rule: :dominated(winner), node, gain: 0 })
 }
