@@ -11,9 +11,6 @@ import ./work { spend }
 // in the first sweep. The share then falls evenly toward 0.
 const first_temperature = 0.3
 
-// The most passes over the graph by which a run, and keeping its gains, can pass its allowance.
-pub const overrun_passes = 4
-
 // Sweeps over the nodes for about `allowance` steps, and may swap each in for its chosen neighbors.
 // Returns a conflict-free selection, which is usually heavier than `start`.
 pub fn anneal(

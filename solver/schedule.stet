@@ -1,18 +1,11 @@
 // Shares a budget among the pieces of the whole problem.
-import ./anneal { anneal, overrun_passes }
 import ./meter { Meter }
+import ./rounds { anneal_round, first_round_steps, overrun_passes, short_run_passes }
 import ./search { Progress, are_roomy, entries_of, parts_add_up, pieces_of }
 import ./selection { greedy }
-import ./steady { with_gaining_changes }
-import ./work { spend }
 
-// These limits are in passes over a piece's graph. They keep a generous budget from being spent on
-// annealing a large piece that a few branches would solve.
-const trial_passes = 10
-const first_round_passes = 1000
-
-// The length of a short run of annealing.
-const short_run_passes = 8
+// The length of the quick search, in passes over the piece.
+const quick_search_passes = 10
 
 // Improves the pieces, which come smallest first, and returns the steps that it took.
 pub fn improve(edit parts: List<Progress>, max_steps: Size, max_bytes: Size) -> Int {
@@ -23,7 +16,9 @@ pub fn improve(edit parts: List<Progress>, max_steps: Size, max_bytes: Size) -> 
   for edit part in parts { part.offer(greedy(part.piece.graph, part.piece.weights)) }
 
   var meter = Meter { deadline: 0, room: max_bytes }
-  if trial_passes * unsolved_entries(parts) <= max_steps / 10 { try_each(edit parts, edit meter) }
+  if quick_search_passes * unsolved_entries(parts) <= max_steps / 10 {
+    search_each_quickly(edit parts, edit meter)
+  }
 
   // Up to half of the steps go to annealing.
   left = max(max_steps - meter.steps, 0)
@@ -47,11 +42,11 @@ pub fn improve(edit parts: List<Progress>, max_steps: Size, max_bytes: Size) -> 
 }
 
 // Solves the pieces that only need a branch or two, before the steps are shared out.
-fn try_each(edit parts: List<Progress>, edit meter: Meter) {
+fn search_each_quickly(edit parts: List<Progress>, edit meter: Meter) {
   claim pieces_of(parts) == pieces_of(old parts) and meter.room == old meter.room
 
   for edit part in parts {
-    meter = meter.with_cutoff(meter.steps + trial_passes * part.piece.graph.entry_count)
+    meter = meter.with_cutoff(meter.steps + quick_search_passes * part.piece.graph.entry_count)
     part.branch(0, 0, edit meter)
   }
 }
@@ -71,7 +66,7 @@ fn give_head_starts(edit parts: List<Progress>, max_steps: Size, edit steps: Siz
     extra = part_of(max_steps / 2, part.piece.graph.size(), nodes) - max_steps / count
     allowance = extra - overrun_passes * part.piece.graph.entry_count
     if allowance > 0 {
-      anneal_round(edit part, first_round(part, allowance), edit steps)
+      anneal_round(edit part, first_round_steps(part, allowance), edit steps)
     }
   }
 }
@@ -135,7 +130,7 @@ fn anneal_in_turn(edit part: Progress, limit: Size, edit meter: Meter) {
   safe = meter.cutoff - meter.steps - overrun_passes * pass
   total = min(part.annealing_steps + min(limit, safe), share / 2)
   if total <= part.annealing_steps { return }
-  first = first_round(part, total)
+  first = first_round_steps(part, total)
   anneal_round(edit part, first - part.annealing_steps, edit meter.steps)
   if total - part.annealing_steps < short_run_passes * pass { return }
 
@@ -156,47 +151,6 @@ fn anneal_in_turn(edit part: Progress, limit: Size, edit meter: Meter) {
     anneal_round(edit part, min(round, total - part.annealing_steps), edit meter.steps)
     if part.weight <= before { break }
   }
-}
-
-// A small piece is quicker to search than to anneal for long, so it gets a pass for each node.
-fn first_round(part: Progress, allowance: Size) -> Size {
-  claim result <= allowance
-
-  pass = part.piece.graph.entry_count
-  min(allowance / pass, min(part.piece.graph.size(), first_round_passes)) * pass
-}
-
-// A run seldom beats the best selection as a whole, but it often does in places, and those are
-// kept. Where conflicts are local, as on a map, many short runs find the most. Other graphs need a
-// long one, which gets the first quarter of the allowance.
-fn anneal_round(edit part: Progress, allowance: Int, edit steps: Size) {
-  proved require -Size.largest() <= allowance <= Size.largest()
-  claim part.piece == old part.piece and steps >= old steps
-  claim part.annealing_steps >= old part.annealing_steps
-
-  pass = part.piece.graph.entry_count
-  short = short_run_passes * pass
-  var length = max(allowance / 4, short), used: Size = 0
-  while allowance - used >= pass and not part.is_solved() {
-    decreases allowance - used
-
-    if allowance - used <= length + short { length = allowance - used }
-
-    // With the same seed, a run would repeat one that gained nothing.
-    seed = part.annealing_steps + used
-    var run: Size = 0
-    annealed = anneal(part.piece.graph, part.piece.weights, part.chosen, length, seed, edit run)
-    part.offer(with_gaining_changes(part.piece.graph, part.piece.weights, part.chosen, annealed))
-
-    // Finding and keeping the gains counts as a step and a pass.
-    spend(edit used, run)
-    spend(edit used, 1)
-    spend(edit used, pass)
-    length = short
-  }
-
-  spend(edit part.annealing_steps, used)
-  spend(edit steps, used)
 }
 
 fn count_unsolved(parts: [Progress]) -> Size { parts.count(part => not part.is_solved()) }
