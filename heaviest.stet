@@ -5,7 +5,7 @@
 
 pub module
 
-part proofs/heaviest
+part input, terms, proofs/heaviest
 
 must only panic explicitly
 
@@ -72,33 +72,6 @@ pub data Answer {
 
 // If this is false, the answer may still be the best, but the search hasn't shown that it is.
 pub fn Answer.is_optimal(self) -> Bool { @weight == @upper_bound }
-
-pub type InputError =
-  // These two have the position of the conflict that's at fault.
-  | unknown_node(Size)
-  | self_conflict(Size)
-  | too_heavy
-  // These have the nodes that are at fault.
-  | unknown_required(Int)
-  | unknown_forbidden(Int)
-  | unknown_previous(Int)
-  | required_and_forbidden(Size)
-  | required_conflict(Size, Size)
-
-InputError is Shown {
-  fn text(self) -> Text {
-    match self {
-      :unknown_node(at) => "conflict {at} names a node that has no weight"
-      :self_conflict(at) => "conflict {at} is between a node and itself"
-      :too_heavy => "the positive weights add up to more than an Int can hold, or the required negative ones to less"
-      :unknown_required(node) => "required node {node} doesn't exist"
-      :unknown_forbidden(node) => "forbidden node {node} doesn't exist"
-      :unknown_previous(node) => "previous node {node} doesn't exist"
-      :required_and_forbidden(node) => "node {node} is both required and forbidden"
-      :required_conflict(a, b) => "required nodes {a} and {b} conflict"
-    }
-  }
-}
 
 // Node i weighs `weights[i]`, and each conflict is a pair of nodes that can't both be chosen.
 // The `required` nodes are always chosen, and the `forbidden` ones never are. `previous` is an
@@ -393,64 +366,6 @@ spec fn is_steady(graph: Graph, worths: [Weight], answer: Answer) -> Bool {
     and answer.weight >= sum_at(worths, answer.carried_over)
 }
 
-fn check_input(
-  weights: [Int],
-  conflicts: [(Int, Int)],
-  required: [Int],
-  forbidden: [Int],
-  previous: [Int],
-) fails InputError {
-  claim succeeds == is_valid_input(weights, conflicts, required, forbidden, previous)
-  claim if fails error {
-    is_fault_of(error, weights, conflicts, required, forbidden, previous)
-  }
-
-  for at, (a, b) in conflicts {
-    if not (0 <= a < weights.size and 0 <= b < weights.size) { fail :unknown_node(at) }
-
-    // Such a node could be neither chosen nor kept out by a chosen neighbor.
-    if a == b { fail :self_conflict(at) }
-  }
-
-  // Every total and bound is at most this sum, so none can overflow if it doesn't.
-  var sum = 0
-  for weight in weights { sum = sum.checked_add(max(weight, 0)) else fail :too_heavy }
-
-  if first_unknown(required, weights.size) is some(node) { fail :unknown_required(node) }
-  if first_unknown(forbidden, weights.size) is some(node) { fail :unknown_forbidden(node) }
-  if first_unknown(previous, weights.size) is some(node) { fail :unknown_previous(node) }
-  if required.is_empty() { return }
-
-  is_required = flags_of(weights.size, required)
-  for node in forbidden {
-    if is_required[node] { fail :required_and_forbidden(node) }
-  }
-
-  for (a, b) in conflicts {
-    if is_required[a] and is_required[b] { fail :required_conflict(min(a, b), max(a, b)) }
-  }
-
-  // No total or bound is below this sum, since only a required node's negative weight counts.
-  spec pinned = required_weights(weights, required)
-  var debt = 0
-  for node, weight in weights {
-    invariant debt == negative_total(pinned[..node])
-
-    prove negative_total(pinned) <= negative_total(pinned[..node + 1])
-    if is_required[node] { debt = debt.checked_add(min(weight, 0)) else fail :too_heavy }
-  }
-}
-
-fn first_unknown(nodes: [Int], node_count: Size) -> Int? {
-  claim if result is some(node) {
-    nodes.has(node) and not (0 <= node < node_count)
-  } else {
-    are_nodes(nodes, node_count)
-  }
-
-  nodes.first_where(node => not (0 <= node < node_count))
-}
-
 // The budget doesn't count this work.
 fn first_breakdown(graph: Graph, worths: [Weight]) -> Breakdown {
   proved require is_problem(graph, worths)
@@ -485,132 +400,4 @@ fn worthless_nodes(weights: [Int], open: [Bool]) -> List<Reduction> {
   }
 
   reductions
-}
-
-proof fn room_for_the_whole(graph: Graph, worths: [Weight], conflict_count: Int, budget: Budget) {
-  require worths.size == graph.size(), graph.entry_count <= graph.size() + 2 * conflict_count
-  claim if has_room_for(graph.size(), conflict_count, budget) {
-    is_roomy(graph, live_count(worths), 0, budget.bytes)
-  }
-}
-
-// The claims on `solve` are written in these terms.
-
-pub spec fn is_valid_input(
-  weights: [Int],
-  conflicts: [(Int, Int)],
-  required: [Int],
-  forbidden: [Int],
-  previous: [Int],
-) -> Bool {
-  are_pairs_of_nodes(conflicts, weights.size)
-    and positive_total(weights) <= Int.max_value()
-    and are_nodes(required, weights.size)
-    and are_nodes(forbidden, weights.size)
-    and are_nodes(previous, weights.size)
-    and (every node in forbidden { not required.has(node) })
-    and (every (a, b) in conflicts { not (required.has(a) and required.has(b)) })
-    and negative_total(required_weights(weights, required)) >= Int.min_value()
-}
-
-pub spec fn are_pairs_of_nodes(conflicts: [(Int, Int)], node_count: Int) -> Bool {
-  every (a, b) in conflicts { 0 <= a < node_count and 0 <= b < node_count and a != b }
-}
-
-pub spec fn positive_total(weights: [Int]) -> Int { weights.sum(weight => max(weight, 0)) }
-
-// Whether the input really has the fault that an error names.
-pub spec fn is_fault_of(
-  error: InputError,
-  weights: [Int],
-  conflicts: [(Int, Int)],
-  required: [Int],
-  forbidden: [Int],
-  previous: [Int],
-) -> Bool {
-  match error {
-    :unknown_node(at) =>
-      conflicts.get(at) is some((a, b)) and (min(a, b) < 0 or max(a, b) >= weights.size)
-    :self_conflict(at) => conflicts.get(at) is some((a, b)) and a == b
-    :too_heavy => positive_total(weights) > Int.max_value()
-      or negative_total(required_weights(weights, required)) < Int.min_value()
-    :unknown_required(node) => required.has(node) and not (0 <= node < weights.size)
-    :unknown_forbidden(node) => forbidden.has(node) and not (0 <= node < weights.size)
-    :unknown_previous(node) => previous.has(node) and not (0 <= node < weights.size)
-    :required_and_forbidden(node) => required.has(node) and forbidden.has(node)
-    :required_conflict(a, b) => required.has(a) and required.has(b) and do_conflict(conflicts, a, b)
-  }
-}
-
-pub spec fn has_room_for(node_count: Int, conflict_count: Int, budget: Budget) -> Bool {
-  node_count <= 1000 and budget.bytes >= node_count * (88 * node_count + 16 * conflict_count)
-}
-
-pub spec fn do_conflict(conflicts: [(Int, Int)], a: Size, b: Size) -> Bool {
-  conflicts.has((a, b)) or conflicts.has((b, a))
-}
-
-// Whether these are nodes, in ascending order, of which no two conflict.
-pub spec fn is_selection(nodes: [Size], node_count: Int, conflicts: [(Int, Int)]) -> Bool {
-  is_ascending(nodes) and (every node in nodes { node < node_count }) and every a in nodes {
-    every b in nodes { not do_conflict(conflicts, a, b) }
-  }
-}
-
-pub spec fn obeys(nodes: [Size], required: [Int], forbidden: [Int]) -> Bool {
-  (every wanted in required {
-    any node in nodes { node == wanted }
-  }) and every node in nodes { not forbidden.has(node) }
-}
-
-pub spec fn explains_each_rejection(
-  weights: [Int],
-  conflicts: [(Int, Int)],
-  forbidden: [Int],
-  chosen: [Size],
-) -> Bool {
-  every node, weight in weights {
-    weight <= 0
-      or forbidden.has(node)
-      or chosen.has(node)
-      or any other in chosen { do_conflict(conflicts, node, other) }
-  }
-}
-
-// Whether these are the required nodes, and each previous one that's open, has positive weight and
-// conflicts with none that was kept before it.
-pub spec fn is_what_carries_over(
-  weights: [Int],
-  conflicts: [(Int, Int)],
-  required: [Int],
-  forbidden: [Int],
-  previous: [Int],
-  kept: [Size],
-) -> Bool {
-  every node, weight in weights {
-    kept.has(node)
-      == (required.has(node)
-        or (previous.has(node)
-          and is_open(conflicts, required, forbidden, node)
-          and weight > 0
-          and not any other in kept {
-            do_conflict(conflicts, node, other) and goes_before(weights, other, node)
-          }))
-  }
-}
-
-// Whether `held` is `full` with just its small changes held back, and any gaps filled.
-pub spec fn is_held_back(full: Answer, least_gain: Int, held: Answer) -> Bool {
-  held.upper_bound == full.upper_bound
-    and held.reductions == full.reductions
-    and held.steps == full.steps
-    and held.carried_over == full.carried_over
-    and makes_just_the_large(full.changes, least_gain, held.chosen)
-    and every node in full.carried_over {
-      if full.chosen.has(node) { held.chosen.has(node) }
-    }
-}
-
-pub spec fn total(weights: [Int], nodes: [Size]) -> Int {
-  nodes.sum(node => weights.get(node) else 0)
 }

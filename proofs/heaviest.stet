@@ -191,3 +191,10 @@ proof fn no_required_neighbor(
   require is_live_selection(graph, worths, nodes), is_with_required(nodes, required, all)
   claim weight_against(graph, weights, all, node) == weight_against(graph, worths, nodes, node)
 }
+
+proof fn room_for_the_whole(graph: Graph, worths: [Weight], conflict_count: Int, budget: Budget) {
+  require worths.size == graph.size(), graph.entry_count <= graph.size() + 2 * conflict_count
+  claim if has_room_for(graph.size(), conflict_count, budget) {
+    is_roomy(graph, live_count(worths), 0, budget.bytes)
+  }
+}
