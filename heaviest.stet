@@ -18,8 +18,8 @@ import ./solver/changes { are_changes, changes_between, is_change }
 import ./solver/graph { Graph }
 import ./solver/meter { Meter }
 import ./solver/open {
-  is_open, is_with_required, negative_total, open_flags, open_graph, open_worths, required_total,
-  required_weights, with_required,
+  OpenProblem, is_open, is_with_required, negative_total, open_flags, open_graph, open_weights,
+  required_total, required_weights, with_required,
 }
 import ./solver/record {
   a_true_record_keeps_best, after_worthless, gains, has_no_easy_node, is_true_record, keeps_best,
@@ -33,7 +33,7 @@ import ./solver/selection {
   Weight, are_nodes, completed, flags_of, is_ascending, is_complete, is_live_selection, is_problem,
   weight_of,
 }
-import ./solver/steady { held_back, steadied }
+import ./solver/steady { with_worthwhile_changes, steadied }
 import ./solver/sums { all_of_a_sum, compare, sum_at }
 import ./solver/trial { weight_against }
 import ./solver/work { too_many_steps }
@@ -128,17 +128,17 @@ pub fn solve(
 
   spec open_nodes = open_flags(weights.size, conflicts, required, forbidden)
   spec graph_of_input = open_graph(conflicts, open_nodes)
-  spec worths_of_input = open_worths(weights, open_nodes)
+  spec weights_of_input = open_weights(weights, open_nodes)
 
   // Each listed reduction fits its rule, and replaying the list keeps the best total at each step.
   claim if succeeds {
-    is_true_record(graph_of_input, worths_of_input, result.reductions)
-      and keeps_best(graph_of_input, worths_of_input, result.reductions)
+    is_true_record(graph_of_input, weights_of_input, result.reductions)
+      and keeps_best(graph_of_input, weights_of_input, result.reductions)
   }
 
   // No node that outweighs its neighbors, or that dangles from one, is left to the search.
   claim if succeeds {
-    has_no_easy_node(graph_of_input, replayed(graph_of_input, worths_of_input, result.reductions))
+    has_no_easy_node(graph_of_input, replayed(graph_of_input, weights_of_input, result.reductions))
   }
 
   // The answer has all the weight that the reductions secured, beside that of the required nodes.
@@ -150,7 +150,7 @@ pub fn solve(
   claim if succeeds {
     result.reductions
       == worthless_nodes(weights, open_nodes)
-        + first_breakdown(graph_of_input, worths_of_input).reductions
+        + first_breakdown(graph_of_input, weights_of_input).reductions
   }
 
   // The previous selection is carried over by its rule, and the changes from it are all listed.
@@ -191,20 +191,24 @@ pub fn solve(
   }
 
   check_input(weights, conflicts, required, forbidden, previous)
-  open = open_flags(weights.size, conflicts, required, forbidden)
-  graph = open_graph(conflicts, open)
-  worths = open_worths(weights, open)
-  proof room_for_the_whole(graph, worths, conflicts.size, budget)
-  proof totals_fit(weights, conflicts, required, forbidden, graph, worths)
+  flags = open_flags(weights.size, conflicts, required, forbidden)
+  open = OpenProblem {
+    graph: open_graph(conflicts, flags),
+    weights: open_weights(weights, flags),
+    flags,
+  }
+
+  proof room_for_the_whole(open, conflicts.size, budget)
+  proof totals_fit(weights, conflicts, required, forbidden, open)
 
   var answer = if previous.is_empty() {
-    search_open(graph, worths, budget, none)
+    search_open(open.graph, open.weights, budget, none)
   } else {
-    search_again(graph, worths, budget, previous)
+    search_again(open.graph, open.weights, budget, previous)
   }
 
   if not previous.is_empty() and least_gain > 1 {
-    answer = hold_back(graph, worths, answer, least_gain)
+    answer = hold_back(open.graph, open.weights, answer, least_gain)
   }
 
   spec open_answer = answer
@@ -214,32 +218,36 @@ pub fn solve(
   answer.upper_bound += required_weight
   answer.chosen = with_required(weights.size, answer.chosen, required)
   proof adding_the_required(
-    weights, conflicts, required, forbidden, graph, worths, open_answer.chosen, answer.chosen,
+    weights, conflicts, required, forbidden, open, open_answer.chosen, answer.chosen,
   )
   prove every rival: List<Size> {
     if is_selection(rival, weights.size, conflicts) and obeys(rival, required, forbidden) {
       total(weights, rival) <= answer.upper_bound
     }
   } by {
-    no_rival_beats_best(weights, conflicts, required, forbidden, graph, worths, rival)
+    no_rival_beats_best(weights, conflicts, required, forbidden, open, rival)
   }
 
-  answer.reductions = worthless_nodes(weights, open) + answer.reductions
-  proof after_worthless(graph, worths, worthless_nodes(weights, open), open_answer.reductions)
-  proof a_true_record_keeps_best(graph, worths, answer.reductions)
+  answer.reductions = worthless_nodes(weights, open.flags) + answer.reductions
+  proof after_worthless(
+    open.graph,
+    open.weights,
+    worthless_nodes(weights, open.flags),
+    open_answer.reductions,
+  )
+  proof a_true_record_keeps_best(open.graph, open.weights, answer.reductions)
 
   if not previous.is_empty() {
     answer.carried_over = with_required(weights.size, answer.carried_over, required)
     proof adding_the_required(
-      weights, conflicts, required, forbidden, graph, worths, open_answer.carried_over,
-      answer.carried_over,
+      weights, conflicts, required, forbidden, open, open_answer.carried_over, answer.carried_over,
     )
     proof carrying_the_required(
-      weights, conflicts, required, forbidden, previous, graph, worths, open_answer.carried_over,
+      weights, conflicts, required, forbidden, previous, open, open_answer.carried_over,
       answer.carried_over,
     )
     proof changing_beside_the_required(
-      weights, conflicts, required, forbidden, graph, worths, open_answer, answer.carried_over,
+      weights, conflicts, required, forbidden, open, open_answer, answer.carried_over,
       answer.chosen,
     )
   }
@@ -269,24 +277,24 @@ pub proof fn what_a_least_gain_does(
 }
 
 // Answers for the open nodes alone, and builds on `start` if there is one.
-fn search_open(graph: Graph, worths: [Weight], budget: Budget, start: [Size]?) -> Answer {
-  proved require is_problem(graph, worths)
-  proved require if start is some(nodes) { is_live_selection(graph, worths, nodes) }
-  claim is_open_answer(graph, worths, result) and is_searched(graph, worths, budget, result)
-  claim result.reductions == first_breakdown(graph, worths).reductions
+fn search_open(graph: Graph, weights: [Weight], budget: Budget, start: [Size]?) -> Answer {
+  proved require is_problem(graph, weights)
+  proved require if start is some(nodes) { is_live_selection(graph, weights, nodes) }
+  claim is_open_answer(graph, weights, result) and is_searched(graph, weights, budget, result)
+  claim result.reductions == first_breakdown(graph, weights).reductions
   claim result.carried_over.is_empty() and result.changes.is_empty()
 
-  var breakdown = first_breakdown(graph, worths)
-  if start is some(nodes) { start_from(edit breakdown, graph, worths, nodes) }
+  var breakdown = first_breakdown(graph, weights)
+  if start is some(nodes) { start_from(edit breakdown, graph, weights, nodes) }
   proof pieces_need_less(graph, breakdown, 0, budget.bytes)
   steps = improve(edit breakdown.parts, budget.steps, budget.bytes)
 
-  chosen = completed(graph, worths, breakdown.selection(graph))
+  chosen = completed(graph, weights, breakdown.selection(graph))
   proof parts_add_up(breakdown.parts)
-  proof no_list_beats_best(graph, worths, chosen)
+  proof no_list_beats_best(graph, weights, chosen)
 
   Answer {
-    weight: weight_of(worths, chosen),
+    weight: weight_of(weights, chosen),
     chosen,
     upper_bound: breakdown.bound(),
     reductions: breakdown.reductions,
@@ -295,87 +303,89 @@ fn search_open(graph: Graph, worths: [Weight], budget: Budget, start: [Size]?) -
 }
 
 // Answers for the open nodes alone, and only moves away from `previous` where that gains weight.
-fn search_again(graph: Graph, worths: [Weight], budget: Budget, previous: [Int]) -> Answer {
-  proved require is_problem(graph, worths) and are_nodes(previous, graph.size())
-  claim is_open_answer(graph, worths, result) and is_searched(graph, worths, budget, result)
-  claim is_steady(graph, worths, result)
-  claim matches_any_swap(graph, worths, result.carried_over, result.weight)
-  claim result.reductions == first_breakdown(graph, worths).reductions
-  claim is_carried_over(graph, worths, previous, result.carried_over)
+fn search_again(graph: Graph, weights: [Weight], budget: Budget, previous: [Int]) -> Answer {
+  proved require is_problem(graph, weights) and are_nodes(previous, graph.size())
+  claim is_open_answer(graph, weights, result) and is_searched(graph, weights, budget, result)
+  claim is_steady(graph, weights, result)
+  claim matches_any_swap(graph, weights, result.carried_over, result.weight)
+  claim result.reductions == first_breakdown(graph, weights).reductions
+  claim is_carried_over(graph, weights, previous, result.carried_over)
 
-  carried_over = carry_over(graph, worths, previous)
-  start = with_swaps(graph, worths, carried_over)
-  found = search_open(graph, worths, budget, start)
+  carried_over = carry_over(graph, weights, previous)
+  start = with_swaps(graph, weights, carried_over)
+  found = search_open(graph, weights, budget, start)
 
   // On a tie, the one that has moved less goes on.
-  heavier = if found.weight > weight_of(worths, start) { found.chosen } else { start }
-  chosen = steadied(graph, worths, carried_over, heavier)
-  changes = changes_between(graph, worths, carried_over, chosen)
-  proof no_list_beats_best(graph, worths, chosen)
+  heavier = if found.weight > weight_of(weights, start) { found.chosen } else { start }
+  chosen = steadied(graph, weights, carried_over, heavier)
+  changes = changes_between(graph, weights, carried_over, chosen)
+  proof no_list_beats_best(graph, weights, chosen)
   prove every change in changes { change.gain > 0 } by {
-    each_change_gains(graph, worths, carried_over, chosen, 1, change)
+    each_change_gains(graph, weights, carried_over, chosen, 1, change)
   }
 
-  Answer { ..found, weight: weight_of(worths, chosen), chosen, carried_over, changes }
+  Answer { ..found, weight: weight_of(weights, chosen), chosen, carried_over, changes }
 }
 
 // Holds back those of an answer's changes that gain too little.
-fn hold_back(graph: Graph, worths: [Weight], take found: Answer, least_gain: Int) -> Answer {
-  proved require is_problem(graph, worths) and least_gain >= 1
-  proved require is_open_answer(graph, worths, found) and is_steady(graph, worths, found)
-  claim is_open_answer(graph, worths, result) and is_steady(graph, worths, result)
+fn hold_back(graph: Graph, weights: [Weight], take found: Answer, least_gain: Int) -> Answer {
+  proved require is_problem(graph, weights) and least_gain >= 1
+  proved require is_open_answer(graph, weights, found) and is_steady(graph, weights, found)
+  claim is_open_answer(graph, weights, result) and is_steady(graph, weights, result)
   claim every change in result.changes { is_made(change, least_gain) }
   claim is_held_back(old found, least_gain, result)
 
-  chosen = held_back(graph, worths, found.carried_over, found.chosen, found.changes, least_gain)
+  chosen = with_worthwhile_changes(
+    graph, weights, found.carried_over, found.chosen, found.changes, least_gain,
+  )
 
   // A node that fills a gap may join other changes together, so they're worked out again.
-  changes = changes_between(graph, worths, found.carried_over, chosen)
-  proof no_list_beats_best(graph, worths, chosen)
+  changes = changes_between(graph, weights, found.carried_over, chosen)
+  proof no_list_beats_best(graph, weights, chosen)
   prove every change in changes { change.gain > 0 and is_made(change, least_gain) } by {
-    each_change_gains(graph, worths, found.carried_over, chosen, least_gain, change)
+    each_change_gains(graph, weights, found.carried_over, chosen, least_gain, change)
   }
 
-  Answer { ..found, weight: weight_of(worths, chosen), chosen, changes }
+  Answer { ..found, weight: weight_of(weights, chosen), chosen, changes }
 }
 
-spec fn is_open_answer(graph: Graph, worths: [Weight], answer: Answer) -> Bool {
+spec fn is_open_answer(graph: Graph, weights: [Weight], answer: Answer) -> Bool {
   is_ascending(answer.chosen)
-    and is_live_selection(graph, worths, answer.chosen)
-    and is_complete(graph, worths, answer.chosen)
-    and answer.weight == sum_at(worths, answer.chosen)
-    and 0 <= answer.weight <= best(graph, worths) <= answer.upper_bound <= worths.sum()
-    and is_true_record(graph, worths, answer.reductions)
-    and has_no_easy_node(graph, replayed(graph, worths, answer.reductions))
+    and is_live_selection(graph, weights, answer.chosen)
+    and is_complete(graph, weights, answer.chosen)
+    and answer.weight == sum_at(weights, answer.chosen)
+    and 0 <= answer.weight <= best(graph, weights) <= answer.upper_bound <= weights.sum()
+    and is_true_record(graph, weights, answer.reductions)
+    and has_no_easy_node(graph, replayed(graph, weights, answer.reductions))
 }
 
 // What the search promises of the weight, which holding a change back may give up.
-spec fn is_searched(graph: Graph, worths: [Weight], budget: Budget, answer: Answer) -> Bool {
+spec fn is_searched(graph: Graph, weights: [Weight], budget: Budget, answer: Answer) -> Bool {
   0 <= gains(answer.reductions) <= answer.weight
-    and if is_roomy(graph, live_count(worths), 0, budget.bytes) {
+    and if is_roomy(graph, live_count(weights), 0, budget.bytes) {
       answer.weight == answer.upper_bound or answer.steps >= budget.steps
     }
 }
 
-spec fn is_steady(graph: Graph, worths: [Weight], answer: Answer) -> Bool {
+spec fn is_steady(graph: Graph, weights: [Weight], answer: Answer) -> Bool {
   is_ascending(answer.carried_over)
-    and is_live_selection(graph, worths, answer.carried_over)
-    and are_changes(graph, worths, answer.carried_over, answer.chosen, answer.changes)
+    and is_live_selection(graph, weights, answer.carried_over)
+    and are_changes(graph, weights, answer.carried_over, answer.chosen, answer.changes)
     and (every change in answer.changes { change.gain > 0 })
-    and drops_only_lighter(graph, worths, answer.carried_over, answer.chosen)
-    and answer.weight >= sum_at(worths, answer.carried_over)
+    and drops_only_lighter(graph, weights, answer.carried_over, answer.chosen)
+    and answer.weight >= sum_at(weights, answer.carried_over)
 }
 
 // The budget doesn't count this work.
-fn first_breakdown(graph: Graph, worths: [Weight]) -> Breakdown {
-  proved require is_problem(graph, worths)
-  claim result.weights == worths and result.is_of(graph)
-  claim has_no_easy_node(graph, replayed(graph, worths, result.reductions))
+fn first_breakdown(graph: Graph, weights: [Weight]) -> Breakdown {
+  proved require is_problem(graph, weights)
+  claim result.weights == weights and result.is_of(graph)
+  claim has_no_easy_node(graph, replayed(graph, weights, result.reductions))
 
   var meter = Meter.unlimited()
-  var reduced = reduce.reduce(graph, worths, edit meter)
-  reduced.settle_easy_nodes(graph, proof_only(worths), edit meter.steps)
-  break_down(graph, proof_only(worths), reduced, edit meter)
+  var reduced = reduce.reduce(graph, weights, edit meter)
+  reduced.settle_easy_nodes(graph, proof_only(weights), edit meter.steps)
+  break_down(graph, proof_only(weights), reduced, edit meter)
 }
 
 fn worthless_nodes(weights: [Int], open: [Bool]) -> List<Reduction> {

@@ -2,24 +2,24 @@
 // nodes are added. Nothing here is compiled.
 part of heaviest
 
-// Whether `graph` and `worths` are the problem of the open nodes.
+// Whether `open` is the problem of the open nodes.
 spec fn is_narrowed(
   weights: [Int],
   conflicts: [(Int, Int)],
   required: [Int],
   forbidden: [Int],
-  graph: Graph,
-  worths: [Weight],
+  open: OpenProblem,
 ) -> Bool {
   is_valid_input(weights, conflicts, required, forbidden, [])
-    and graph.size() == weights.size
-    and worths.size == weights.size
+    and open.graph.size() == weights.size
+    and open.weights.size == weights.size
     and (every node, weight in weights {
-      worths[node] == if is_open(conflicts, required, forbidden, node) { max(weight, 0) } else { 0 }
+      open.weights[node]
+        == if is_open(conflicts, required, forbidden, node) { max(weight, 0) } else { 0 }
     })
     and every a in 0..weights.size {
       every b in 0..weights.size {
-        graph.has_edge(a, b)
+        open.graph.has_edge(a, b)
           == (is_open(conflicts, required, forbidden, a)
             and is_open(conflicts, required, forbidden, b)
             and do_conflict(conflicts, a, b))
@@ -32,16 +32,15 @@ proof fn totals_fit(
   conflicts: [(Int, Int)],
   required: [Int],
   forbidden: [Int],
-  graph: Graph,
-  worths: [Weight],
+  open: OpenProblem,
 ) {
-  require is_narrowed(weights, conflicts, required, forbidden, graph, worths)
-  claim required_weights(weights, required).sum() + worths.sum() <= Int.max_value()
+  require is_narrowed(weights, conflicts, required, forbidden, open)
+  claim required_weights(weights, required).sum() + open.weights.sum() <= Int.max_value()
 
   pinned = required_weights(weights, required)
-  both = range_list(0, weights.size).map(i => (pinned.get(i) else 0) + (worths.get(i) else 0))
+  both = range_list(0, weights.size).map(i => (pinned.get(i) else 0) + (open.weights.get(i) else 0))
   compare(both, weights.map(weight => max(weight, 0)))
-  prove both.sum() == pinned.sum() + worths.sum()
+  prove both.sum() == pinned.sum() + open.weights.sum()
 }
 
 proof fn no_rival_beats_best(
@@ -49,19 +48,19 @@ proof fn no_rival_beats_best(
   conflicts: [(Int, Int)],
   required: [Int],
   forbidden: [Int],
-  graph: Graph,
-  worths: [Weight],
+  open: OpenProblem,
   rival: [Size],
 ) {
-  require is_narrowed(weights, conflicts, required, forbidden, graph, worths)
+  require is_narrowed(weights, conflicts, required, forbidden, open)
   require is_selection(rival, weights.size, conflicts), obeys(rival, required, forbidden)
-  claim total(weights, rival) <= required_weights(weights, required).sum() + best(graph, worths)
+  claim total(weights, rival)
+    <= required_weights(weights, required).sum() + best(open.graph, open.weights)
 
   pinned = required_weights(weights, required)
 
-  prove every node in rival { weights[node] <= pinned[node] + worths[node] }
+  prove every node in rival { weights[node] <= pinned[node] + open.weights[node] }
   all_of_a_sum(pinned, rival)
-  no_list_beats_best(graph, worths, rival)
+  no_list_beats_best(open.graph, open.weights, rival)
 }
 
 proof fn adding_the_required(
@@ -69,17 +68,17 @@ proof fn adding_the_required(
   conflicts: [(Int, Int)],
   required: [Int],
   forbidden: [Int],
-  graph: Graph,
-  worths: [Weight],
+  open: OpenProblem,
   nodes: [Size],
   all: [Size],
 ) {
-  require is_narrowed(weights, conflicts, required, forbidden, graph, worths)
-  require is_live_selection(graph, worths, nodes), is_with_required(nodes, required, all)
+  require is_narrowed(weights, conflicts, required, forbidden, open)
+  require is_live_selection(open.graph, open.weights, nodes), is_with_required(nodes, required, all)
   claim is_selection(all, weights.size, conflicts) and obeys(all, required, forbidden)
   claim every node in all { weights[node] > 0 or required.has(node) }
-  claim total(weights, all) == required_weights(weights, required).sum() + sum_at(worths, nodes)
-  claim if is_complete(graph, worths, nodes) {
+  claim total(weights, all)
+    == required_weights(weights, required).sum() + sum_at(open.weights, nodes)
+  claim if is_complete(open.graph, open.weights, nodes) {
     explains_each_rejection(weights, conflicts, forbidden, all)
   }
 
@@ -87,14 +86,15 @@ proof fn adding_the_required(
   prove every node in nodes { is_open(conflicts, required, forbidden, node) }
   prove every node in all { node < weights.size }
   prove every wanted in required { all.has(wanted) }
-  prove every node in all { weights[node] == pinned[node] + worths[node] }
-  prove total(weights, all) == sum_at(pinned, all) + sum_at(worths, all)
+  prove every node in all { weights[node] == pinned[node] + open.weights[node] }
+  prove total(weights, all) == sum_at(pinned, all) + sum_at(open.weights, all)
   all_of_a_sum(pinned, all)
-  won = range_list(0, weights.size).map(i => if nodes.has(i) { worths.get(i) else 0 } else { 0 })
+  won = range_list(0, weights.size)
+    .map(i => if nodes.has(i) { open.weights.get(i) else 0 } else { 0 })
   all_of_a_sum(won, all)
   all_of_a_sum(won, nodes)
-  prove sum_at(won, all) == sum_at(worths, all)
-  prove sum_at(won, nodes) == sum_at(worths, nodes)
+  prove sum_at(won, all) == sum_at(open.weights, all)
+  prove sum_at(won, nodes) == sum_at(open.weights, nodes)
 }
 
 proof fn carrying_the_required(
@@ -103,21 +103,22 @@ proof fn carrying_the_required(
   required: [Int],
   forbidden: [Int],
   previous: [Int],
-  graph: Graph,
-  worths: [Weight],
+  open: OpenProblem,
   nodes: [Size],
   all: [Size],
 ) {
-  require is_narrowed(weights, conflicts, required, forbidden, graph, worths)
-  require is_live_selection(graph, worths, nodes), is_with_required(nodes, required, all)
-  require is_carried_over(graph, worths, previous, nodes)
+  require is_narrowed(weights, conflicts, required, forbidden, open)
+  require is_live_selection(open.graph, open.weights, nodes), is_with_required(nodes, required, all)
+  require is_carried_over(open.graph, open.weights, previous, nodes)
   claim is_what_carries_over(weights, conflicts, required, forbidden, previous, all)
 
   prove every node in 0..weights.size {
-    if worths[node] > 0 {
+    if open.weights[node] > 0 {
       every other in all {
         (do_conflict(conflicts, node, other) and goes_before(weights, other, node))
-          == (nodes.has(other) and graph.has_edge(node, other) and goes_before(worths, other, node))
+          == (nodes.has(other)
+            and open.graph.has_edge(node, other)
+            and goes_before(open.weights, other, node))
       }
     }
   }
@@ -129,50 +130,48 @@ proof fn changing_beside_the_required(
   conflicts: [(Int, Int)],
   required: [Int],
   forbidden: [Int],
-  graph: Graph,
-  worths: [Weight],
+  open: OpenProblem,
   open_answer: Answer,
   before: [Size],
   after: [Size],
 ) {
-  require is_narrowed(weights, conflicts, required, forbidden, graph, worths)
-  require is_live_selection(graph, worths, open_answer.chosen),
-    is_steady(graph, worths, open_answer)
+  require is_narrowed(weights, conflicts, required, forbidden, open)
+  require is_live_selection(open.graph, open.weights, open_answer.chosen),
+    is_steady(open.graph, open.weights, open_answer)
   require is_with_required(open_answer.carried_over, required, before)
   require is_with_required(open_answer.chosen, required, after)
-  claim are_changes(graph, weights, before, after, open_answer.changes)
-  claim drops_only_lighter(graph, weights, before, after)
+  claim are_changes(open.graph, weights, before, after, open_answer.changes)
+  claim drops_only_lighter(open.graph, weights, before, after)
   claim every node in 0..weights.size {
-    weight_against(graph, weights, before, node)
-      == weight_against(graph, worths, open_answer.carried_over, node)
+    weight_against(open.graph, weights, before, node)
+      == weight_against(open.graph, open.weights, open_answer.carried_over, node)
   }
 
   prove every node in 0..weights.size {
-    weight_against(graph, weights, before, node)
-        == weight_against(graph, worths, open_answer.carried_over, node)
-      and weight_against(graph, weights, after, node)
-        == weight_against(graph, worths, open_answer.chosen, node)
+    weight_against(open.graph, weights, before, node)
+        == weight_against(open.graph, open.weights, open_answer.carried_over, node)
+      and weight_against(open.graph, weights, after, node)
+        == weight_against(open.graph, open.weights, open_answer.chosen, node)
   } by {
     no_required_neighbor(
-      weights, conflicts, required, forbidden, graph, worths, open_answer.carried_over, before,
-      node,
+      weights, conflicts, required, forbidden, open, open_answer.carried_over, before, node,
     )
     no_required_neighbor(
-      weights, conflicts, required, forbidden, graph, worths, open_answer.chosen, after, node,
+      weights, conflicts, required, forbidden, open, open_answer.chosen, after, node,
     )
   }
 
   prove every node in 0..weights.size {
     if open_answer.carried_over.has(node) or open_answer.chosen.has(node) {
-      not required.has(node) and worths[node] == weights[node]
+      not required.has(node) and open.weights[node] == weights[node]
     }
   }
 
   prove every change in open_answer.changes {
-    is_change(graph, weights, before, after, change)
+    is_change(open.graph, weights, before, after, change)
   } by {
-    prove is_change(graph, worths, open_answer.carried_over, open_answer.chosen, change)
-    prove sum_at(weights, change.dropped) == sum_at(worths, change.dropped)
+    prove is_change(open.graph, open.weights, open_answer.carried_over, open_answer.chosen, change)
+    prove sum_at(weights, change.dropped) == sum_at(open.weights, change.dropped)
   }
 }
 
@@ -181,20 +180,21 @@ proof fn no_required_neighbor(
   conflicts: [(Int, Int)],
   required: [Int],
   forbidden: [Int],
-  graph: Graph,
-  worths: [Weight],
+  open: OpenProblem,
   nodes: [Size],
   all: [Size],
   node: Size,
 ) {
-  require is_narrowed(weights, conflicts, required, forbidden, graph, worths), node < weights.size
-  require is_live_selection(graph, worths, nodes), is_with_required(nodes, required, all)
-  claim weight_against(graph, weights, all, node) == weight_against(graph, worths, nodes, node)
+  require is_narrowed(weights, conflicts, required, forbidden, open), node < weights.size
+  require is_live_selection(open.graph, open.weights, nodes), is_with_required(nodes, required, all)
+  claim weight_against(open.graph, weights, all, node)
+    == weight_against(open.graph, open.weights, nodes, node)
 }
 
-proof fn room_for_the_whole(graph: Graph, worths: [Weight], conflict_count: Int, budget: Budget) {
-  require worths.size == graph.size(), graph.entry_count <= graph.size() + 2 * conflict_count
-  claim if has_room_for(graph.size(), conflict_count, budget) {
-    is_roomy(graph, live_count(worths), 0, budget.bytes)
+proof fn room_for_the_whole(open: OpenProblem, conflict_count: Int, budget: Budget) {
+  require open.weights.size == open.graph.size(),
+    open.graph.entry_count <= open.graph.size() + 2 * conflict_count
+  claim if has_room_for(open.graph.size(), conflict_count, budget) {
+    is_roomy(open.graph, live_count(open.weights), 0, budget.bytes)
   }
 }

@@ -3,6 +3,9 @@
 import ./graph { Graph }
 import ./selection { Weight, are_nodes, flags_of, is_ascending, nodes_where, set_flags }
 
+// `flags` says for each node whether it's open.
+pub data OpenProblem { flags: List<Bool>, graph: Graph, weights: List<Weight> }
+
 // Whether a node is in neither list, and has no required neighbor.
 pub spec fn is_open(
   conflicts: [(Int, Int)],
@@ -44,7 +47,7 @@ pub fn open_flags(
 }
 
 // The solver treats a node of no positive weight as gone.
-pub fn open_worths(weights: [Int], open: [Bool]) -> List<Weight> {
+pub fn open_weights(weights: [Int], open: [Bool]) -> List<Weight> {
   proved require open.size == weights.size
   claim result.size == weights.size
   claim every node, weight in weights {

@@ -40,7 +40,7 @@ pub fn steadied(graph: Graph, weights: [Weight], carried: [Size], found: [Size])
 
 // Makes just those of the changes from `carried` to `found` that are worth making. The nodes that
 // this holds back may have been all that kept others out, so those go in, heaviest first.
-pub fn held_back(
+pub fn with_worthwhile_changes(
   graph: Graph,
   weights: [Weight],
   carried: [Size],
