@@ -6,7 +6,7 @@ import ./best {
 }
 import ./graph { Graph }
 import ./selection { Weight, is_ascending }
-import ./sums { compare, compare_apart_from, compare_except, sum_at }
+import ./sums { compare_apart_from, compare_except, sum_at }
 
 pub spec fn are_live_neighbors(
   graph: Graph,

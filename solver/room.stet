@@ -2,7 +2,7 @@
 import ./graph { Graph }
 import ./pieces { Piece }
 import ./selection { Weight }
-import ./sums { compare_except, part_of_a_sum, sum_at }
+import ./sums { part_of_a_sum }
 
 // Branches nest by recursion, and this many fit on the stack.
 pub const max_nesting = 1000

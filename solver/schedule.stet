@@ -19,7 +19,7 @@
 // share.
 import ./meter { Meter }
 import ./rounds { anneal_round, first_round_steps, overrun_passes, short_run_passes }
-import ./search { Progress, are_roomy, entries_of, parts_add_up, pieces_of }
+import ./search { Progress, are_roomy, entries_of, pieces_of }
 import ./selection { greedy }
 
 // The length of the quick search, in passes over the piece.

@@ -9,11 +9,10 @@ import ./pieces { Piece, adding_a_piece, are_apart, are_pieces_of, split }
 import ./record { a_true_record_keeps_best, gains, is_true_record, replayed }
 import ./reduce { Reduced, Reduction, reduce, undo }
 import ./room {
-  Depth, branch_bytes, in_a_piece, is_roomy, live_count, max_nesting, one_level_down,
-  without_a_node,
+  Depth, in_a_piece, is_roomy, live_count, max_nesting, one_level_down, without_a_node,
 }
 import ./selection { Weight, is_live_selection, is_problem, live_nodes, weight_of }
-import ./sums { compare, compare_except, raising_items, sum_at }
+import ./sums { compare_except, raising_items, sum_at }
 
 // What's known of a piece: the best selection so far, its weight, and a bound on all the others.
 pub type Progress {

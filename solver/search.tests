@@ -1,6 +1,7 @@
 import /test/support/model { Problem }
 import /test/support/problems { random_problem, ring, small_problem }
 import ./prepare { prepared }
+import ./room { branch_bytes }
 
 const plenty = 1 << 40
 

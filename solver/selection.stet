@@ -1,6 +1,6 @@
 // Builds conflict-free selections.
 import ./graph { Graph }
-import ./sums { compare_except, more_positions, part_of_a_sum, sum_at }
+import ./sums { more_positions, part_of_a_sum, sum_at }
 
 // A node of weight 0 adds nothing, so the solver removes a node by setting its weight to 0. The
 // others are called live.

@@ -4,7 +4,7 @@ import ./graph { Graph }
 import ./record { is_easy, live_neighbors }
 import ./room { live_flags }
 import ./selection { Weight, is_problem, weight_of }
-import ./sums { changing_an_item, part_of_a_sum, raising_items, sum_at }
+import ./sums { changing_an_item, raising_items, sum_at }
 
 // `counts` and `totals` are those of each node's neighbors, going by `weights`.
 pub type Tally { pub readonly weights: List<Weight>, counts: List<Int>, totals: List<Int> }
