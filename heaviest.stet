@@ -10,30 +10,21 @@ part input, terms, proofs/heaviest
 must only panic explicitly
 
 import ./solver/best { best, no_list_beats_best }
-import ./solver/blend { drops_only_lighter, each_change_gains, is_made, makes_just_the_large }
-import ./solver/carry {
-  carry_over, goes_before, is_carried_over, matches_any_swap, start_from, with_swaps,
-}
-import ./solver/changes { are_changes, changes_between, is_change }
-import ./solver/graph { Graph }
-import ./solver/meter { Meter }
+import ./solver/blend { drops_only_lighter, makes_just_the_large }
+import ./solver/carry { goes_before, is_carried_over }
+import ./solver/changes { are_changes, is_change }
 import ./solver/open {
   OpenProblem, is_open, is_with_required, negative_total, open_flags, open_graph, open_weights,
-  required_total, required_weights, with_required,
+  required_total, required_weights, with_required, worthless_nodes,
 }
 import ./solver/record {
   a_true_record_keeps_best, after_worthless, gains, has_no_easy_node, is_true_record, keeps_best,
   replayed,
 }
 import ./solver/reduce
-import ./solver/room { branch_bytes, fewer_bytes, is_roomy, live_count, nested_bytes }
-import ./solver/schedule { improve }
-import ./solver/search { Breakdown, break_down, parts_add_up, pieces_need_less }
-import ./solver/selection {
-  Weight, are_nodes, completed, flags_of, is_ascending, is_complete, is_live_selection, is_problem,
-  weight_of,
-}
-import ./solver/steady { with_worthwhile_changes, steadied }
+import ./solver/room { is_roomy, live_count }
+import ./solver/selection { are_nodes, flags_of, is_ascending, is_complete, is_live_selection }
+import ./solver/stages { Revision, Solution, first_breakdown, hold_back, search_again, search_open }
 import ./solver/sums { all_of_a_sum, compare, sum_at }
 import ./solver/trial { weight_against }
 import ./solver/work { too_many_steps }
@@ -201,58 +192,69 @@ pub fn solve(
   proof room_for_the_whole(open, conflicts.size, budget)
   proof totals_fit(weights, conflicts, required, forbidden, open)
 
-  var answer = if previous.is_empty() {
-    search_open(open.graph, open.weights, budget, none)
-  } else {
-    search_again(open.graph, open.weights, budget, previous)
+  if previous.is_empty() {
+    solution = search_open(open.graph, open.weights, budget.steps, budget.bytes, none)
+    spec solved = solution
+    answer = answer_from(weights, required, open, solution)
+    proof answering_the_caller(weights, conflicts, required, forbidden, open, solved, answer)
+    return answer
   }
 
-  if not previous.is_empty() and least_gain > 1 {
-    answer = hold_back(open.graph, open.weights, answer, least_gain)
+  var revision = search_again(open.graph, open.weights, budget.steps, budget.bytes, previous)
+  if least_gain > 1 {
+    revision = hold_back(open.graph, open.weights, revision, least_gain)
   }
 
-  spec open_answer = answer
+  spec revised = revision
+  answer = Answer {
+    ..answer_from(weights, required, open, revision.solution),
+    carried_over: with_required(weights.size, revision.carried_over, required),
+    changes: revision.changes,
+  }
 
-  required_weight = required_total(weights, required)
-  answer.weight += required_weight
-  answer.upper_bound += required_weight
-  answer.chosen = with_required(weights.size, answer.chosen, required)
+  proof answering_the_caller(
+    weights, conflicts, required, forbidden, open, revised.solution, answer,
+  )
   proof adding_the_required(
-    weights, conflicts, required, forbidden, open, open_answer.chosen, answer.chosen,
+    weights, conflicts, required, forbidden, open, revised.carried_over, answer.carried_over,
   )
-  prove every rival: List<Size> {
-    if is_selection(rival, weights.size, conflicts) and obeys(rival, required, forbidden) {
-      total(weights, rival) <= answer.upper_bound
-    }
-  } by {
-    no_rival_beats_best(weights, conflicts, required, forbidden, open, rival)
-  }
-
-  answer.reductions = worthless_nodes(weights, open.flags) + answer.reductions
-  proof after_worthless(
-    open.graph,
-    open.weights,
-    worthless_nodes(weights, open.flags),
-    open_answer.reductions,
+  proof carrying_the_required(
+    weights, conflicts, required, forbidden, previous, open, revised.carried_over,
+    answer.carried_over,
   )
-  proof a_true_record_keeps_best(open.graph, open.weights, answer.reductions)
-
-  if not previous.is_empty() {
-    answer.carried_over = with_required(weights.size, answer.carried_over, required)
-    proof adding_the_required(
-      weights, conflicts, required, forbidden, open, open_answer.carried_over, answer.carried_over,
-    )
-    proof carrying_the_required(
-      weights, conflicts, required, forbidden, previous, open, open_answer.carried_over,
-      answer.carried_over,
-    )
-    proof changing_beside_the_required(
-      weights, conflicts, required, forbidden, open, open_answer, answer.carried_over,
-      answer.chosen,
-    )
-  }
+  proof changing_beside_the_required(
+    weights, conflicts, required, forbidden, open, revised, answer.carried_over, answer.chosen,
+  )
 
   answer
+}
+
+// Adds what a solution for the open nodes leaves out: the required nodes, and the worthless ones.
+fn answer_from(
+  weights: [Int],
+  required: [Int],
+  open: OpenProblem,
+  take solution: Solution,
+) -> Answer {
+  proved require can_add_required(weights, required, open)
+    and solution.is_of(open.graph, open.weights)
+  claim is_answer_from(weights, required, old solution, result)
+  claim result.reductions == worthless_nodes(weights, open.flags) + old solution.reductions
+  claim is_true_record(open.graph, open.weights, result.reductions)
+    and has_no_easy_node(open.graph, replayed(open.graph, open.weights, result.reductions))
+  claim result.carried_over.is_empty() and result.changes.is_empty()
+
+  required_weight = required_total(weights, required)
+  worthless = worthless_nodes(weights, open.flags)
+  proof after_worthless(open.graph, open.weights, worthless, solution.reductions)
+
+  Answer {
+    chosen: with_required(weights.size, solution.chosen, required),
+    weight: required_weight + solution.weight,
+    upper_bound: required_weight + solution.bound,
+    reductions: worthless + solution.reductions,
+    steps: solution.steps,
+  }
 }
 
 // Compares a call with the same one without a least gain.
@@ -274,140 +276,4 @@ pub proof fn what_a_least_gain_does(
       }
     }
   }
-}
-
-// Answers for the open nodes alone, and builds on `start` if there is one.
-fn search_open(graph: Graph, weights: [Weight], budget: Budget, start: [Size]?) -> Answer {
-  proved require is_problem(graph, weights)
-  proved require if start is some(nodes) { is_live_selection(graph, weights, nodes) }
-  claim is_open_answer(graph, weights, result) and is_searched(graph, weights, budget, result)
-  claim result.reductions == first_breakdown(graph, weights).reductions
-  claim result.carried_over.is_empty() and result.changes.is_empty()
-
-  var breakdown = first_breakdown(graph, weights)
-  if start is some(nodes) { start_from(edit breakdown, graph, weights, nodes) }
-  proof pieces_need_less(graph, breakdown, 0, budget.bytes)
-  steps = improve(edit breakdown.parts, budget.steps, budget.bytes)
-
-  chosen = completed(graph, weights, breakdown.selection(graph))
-  proof parts_add_up(breakdown.parts)
-  proof no_list_beats_best(graph, weights, chosen)
-
-  Answer {
-    weight: weight_of(weights, chosen),
-    chosen,
-    upper_bound: breakdown.bound(),
-    reductions: breakdown.reductions,
-    steps,
-  }
-}
-
-// Answers for the open nodes alone, and only moves away from `previous` where that gains weight.
-fn search_again(graph: Graph, weights: [Weight], budget: Budget, previous: [Int]) -> Answer {
-  proved require is_problem(graph, weights) and are_nodes(previous, graph.size())
-  claim is_open_answer(graph, weights, result) and is_searched(graph, weights, budget, result)
-  claim is_steady(graph, weights, result)
-  claim matches_any_swap(graph, weights, result.carried_over, result.weight)
-  claim result.reductions == first_breakdown(graph, weights).reductions
-  claim is_carried_over(graph, weights, previous, result.carried_over)
-
-  carried_over = carry_over(graph, weights, previous)
-  start = with_swaps(graph, weights, carried_over)
-  found = search_open(graph, weights, budget, start)
-
-  // On a tie, the one that has moved less goes on.
-  heavier = if found.weight > weight_of(weights, start) { found.chosen } else { start }
-  chosen = steadied(graph, weights, carried_over, heavier)
-  changes = changes_between(graph, weights, carried_over, chosen)
-  proof no_list_beats_best(graph, weights, chosen)
-  prove every change in changes { change.gain > 0 } by {
-    each_change_gains(graph, weights, carried_over, chosen, 1, change)
-  }
-
-  Answer { ..found, weight: weight_of(weights, chosen), chosen, carried_over, changes }
-}
-
-// Holds back those of an answer's changes that gain too little.
-fn hold_back(graph: Graph, weights: [Weight], take found: Answer, least_gain: Int) -> Answer {
-  proved require is_problem(graph, weights) and least_gain >= 1
-  proved require is_open_answer(graph, weights, found) and is_steady(graph, weights, found)
-  claim is_open_answer(graph, weights, result) and is_steady(graph, weights, result)
-  claim every change in result.changes { is_made(change, least_gain) }
-  claim is_held_back(old found, least_gain, result)
-
-  chosen = with_worthwhile_changes(
-    graph, weights, found.carried_over, found.chosen, found.changes, least_gain,
-  )
-
-  // A node that fills a gap may join other changes together, so they're worked out again.
-  changes = changes_between(graph, weights, found.carried_over, chosen)
-  proof no_list_beats_best(graph, weights, chosen)
-  prove every change in changes { change.gain > 0 and is_made(change, least_gain) } by {
-    each_change_gains(graph, weights, found.carried_over, chosen, least_gain, change)
-  }
-
-  Answer { ..found, weight: weight_of(weights, chosen), chosen, changes }
-}
-
-spec fn is_open_answer(graph: Graph, weights: [Weight], answer: Answer) -> Bool {
-  is_ascending(answer.chosen)
-    and is_live_selection(graph, weights, answer.chosen)
-    and is_complete(graph, weights, answer.chosen)
-    and answer.weight == sum_at(weights, answer.chosen)
-    and 0 <= answer.weight <= best(graph, weights) <= answer.upper_bound <= weights.sum()
-    and is_true_record(graph, weights, answer.reductions)
-    and has_no_easy_node(graph, replayed(graph, weights, answer.reductions))
-}
-
-// What the search promises of the weight, which holding a change back may give up.
-spec fn is_searched(graph: Graph, weights: [Weight], budget: Budget, answer: Answer) -> Bool {
-  0 <= gains(answer.reductions) <= answer.weight
-    and if is_roomy(graph, live_count(weights), 0, budget.bytes) {
-      answer.weight == answer.upper_bound or answer.steps >= budget.steps
-    }
-}
-
-spec fn is_steady(graph: Graph, weights: [Weight], answer: Answer) -> Bool {
-  is_ascending(answer.carried_over)
-    and is_live_selection(graph, weights, answer.carried_over)
-    and are_changes(graph, weights, answer.carried_over, answer.chosen, answer.changes)
-    and (every change in answer.changes { change.gain > 0 })
-    and drops_only_lighter(graph, weights, answer.carried_over, answer.chosen)
-    and answer.weight >= sum_at(weights, answer.carried_over)
-}
-
-// The budget doesn't count this work.
-fn first_breakdown(graph: Graph, weights: [Weight]) -> Breakdown {
-  proved require is_problem(graph, weights)
-  claim result.weights == weights and result.is_of(graph)
-  claim has_no_easy_node(graph, replayed(graph, weights, result.reductions))
-
-  var meter = Meter.unlimited()
-  var reduced = reduce.reduce(graph, weights, edit meter)
-  reduced.settle_easy_nodes(graph, proof_only(weights), edit meter.steps)
-  break_down(graph, proof_only(weights), reduced, edit meter)
-}
-
-fn worthless_nodes(weights: [Int], open: [Bool]) -> List<Reduction> {
-  proved require open.size == weights.size
-  claim every each in result {
-    each.rule == :worthless
-      and each.gain == 0
-      and each.node < weights.size
-      and weights[each.node] <= 0
-      and open[each.node]
-  }
-
-  claim every node, weight in weights {
-    if weight <= 0 and open[node] { result.has(Reduction { rule: :worthless, node, gain: 0 }) }
-  }
-
-  var reductions = List<Reduction>()
-  for node, weight in weights {
-    if weight <= 0 and open[node] {
-      reductions.push(Reduction { rule: :worthless, node, gain: 0 })
-    }
-  }
-
-  reductions
 }

@@ -1,5 +1,5 @@
-// Shows that what holds of an answer for the open nodes holds of the caller's, once the required
-// nodes are added. Nothing here is compiled.
+// Shows that what holds of a solution for the open nodes holds of the caller's answer, once the
+// required nodes are added. Nothing here is compiled.
 part of heaviest
 
 // Whether `open` is the problem of the open nodes.
@@ -41,6 +41,62 @@ proof fn totals_fit(
   both = range_list(0, weights.size).map(i => (pinned.get(i) else 0) + (open.weights.get(i) else 0))
   compare(both, weights.map(weight => max(weight, 0)))
   prove both.sum() == pinned.sum() + open.weights.sum()
+}
+
+// Whether the required nodes can be added to any solution of `open`, with no total that overflows.
+spec fn can_add_required(weights: [Int], required: [Int], open: OpenProblem) -> Bool {
+  are_nodes(required, weights.size)
+    and positive_total(weights) <= Int.max_value()
+    and negative_total(required_weights(weights, required)) >= Int.min_value()
+    and required_weights(weights, required).sum() + open.weights.sum() <= Int.max_value()
+    and open.flags.size == weights.size
+    and open.graph.size() == weights.size
+    and open.weights.size == weights.size
+    and every node, weight in weights { weight > 0 or open.weights[node] == 0 }
+}
+
+spec fn is_answer_from(
+  weights: [Int],
+  required: [Int],
+  solution: Solution,
+  answer: Answer,
+) -> Bool {
+  is_with_required(solution.chosen, required, answer.chosen)
+    and answer.weight == required_weights(weights, required).sum() + solution.weight
+    and answer.upper_bound == required_weights(weights, required).sum() + solution.bound
+    and answer.steps == solution.steps
+    and gains(answer.reductions) == gains(solution.reductions)
+}
+
+proof fn answering_the_caller(
+  weights: [Int],
+  conflicts: [(Int, Int)],
+  required: [Int],
+  forbidden: [Int],
+  open: OpenProblem,
+  solution: Solution,
+  answer: Answer,
+) {
+  require is_narrowed(weights, conflicts, required, forbidden, open)
+  require solution.is_of(open.graph, open.weights),
+    is_answer_from(weights, required, solution, answer)
+  require is_true_record(open.graph, open.weights, answer.reductions)
+  claim is_selection(answer.chosen, weights.size, conflicts)
+    and obeys(answer.chosen, required, forbidden)
+  claim every node in answer.chosen { weights[node] > 0 or required.has(node) }
+  claim answer.weight == total(weights, answer.chosen)
+  claim explains_each_rejection(weights, conflicts, forbidden, answer.chosen)
+  claim keeps_best(open.graph, open.weights, answer.reductions)
+  claim every rival: List<Size> {
+    if is_selection(rival, weights.size, conflicts) and obeys(rival, required, forbidden) {
+      total(weights, rival) <= answer.upper_bound
+    }
+  } by {
+    no_rival_beats_best(weights, conflicts, required, forbidden, open, rival)
+  }
+
+  adding_the_required(weights, conflicts, required, forbidden, open, solution.chosen, answer.chosen)
+  a_true_record_keeps_best(open.graph, open.weights, answer.reductions)
 }
 
 proof fn no_rival_beats_best(
@@ -131,46 +187,47 @@ proof fn changing_beside_the_required(
   required: [Int],
   forbidden: [Int],
   open: OpenProblem,
-  open_answer: Answer,
+  revision: Revision,
   before: [Size],
   after: [Size],
 ) {
   require is_narrowed(weights, conflicts, required, forbidden, open)
-  require is_live_selection(open.graph, open.weights, open_answer.chosen),
-    is_steady(open.graph, open.weights, open_answer)
-  require is_with_required(open_answer.carried_over, required, before)
-  require is_with_required(open_answer.chosen, required, after)
-  claim are_changes(open.graph, weights, before, after, open_answer.changes)
+  require revision.is_of(open.graph, open.weights)
+  require is_with_required(revision.carried_over, required, before)
+  require is_with_required(revision.solution.chosen, required, after)
+  claim are_changes(open.graph, weights, before, after, revision.changes)
   claim drops_only_lighter(open.graph, weights, before, after)
   claim every node in 0..weights.size {
     weight_against(open.graph, weights, before, node)
-      == weight_against(open.graph, open.weights, open_answer.carried_over, node)
+      == weight_against(open.graph, open.weights, revision.carried_over, node)
   }
 
   prove every node in 0..weights.size {
     weight_against(open.graph, weights, before, node)
-        == weight_against(open.graph, open.weights, open_answer.carried_over, node)
+        == weight_against(open.graph, open.weights, revision.carried_over, node)
       and weight_against(open.graph, weights, after, node)
-        == weight_against(open.graph, open.weights, open_answer.chosen, node)
+        == weight_against(open.graph, open.weights, revision.solution.chosen, node)
   } by {
     no_required_neighbor(
-      weights, conflicts, required, forbidden, open, open_answer.carried_over, before, node,
+      weights, conflicts, required, forbidden, open, revision.carried_over, before, node,
     )
     no_required_neighbor(
-      weights, conflicts, required, forbidden, open, open_answer.chosen, after, node,
+      weights, conflicts, required, forbidden, open, revision.solution.chosen, after, node,
     )
   }
 
   prove every node in 0..weights.size {
-    if open_answer.carried_over.has(node) or open_answer.chosen.has(node) {
+    if revision.carried_over.has(node) or revision.solution.chosen.has(node) {
       not required.has(node) and open.weights[node] == weights[node]
     }
   }
 
-  prove every change in open_answer.changes {
+  prove every change in revision.changes {
     is_change(open.graph, weights, before, after, change)
   } by {
-    prove is_change(open.graph, open.weights, open_answer.carried_over, open_answer.chosen, change)
+    prove is_change(
+      open.graph, open.weights, revision.carried_over, revision.solution.chosen, change,
+    )
     prove sum_at(weights, change.dropped) == sum_at(open.weights, change.dropped)
   }
 }

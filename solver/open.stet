@@ -1,6 +1,7 @@
 // Narrows a problem to its open nodes, which are those that the caller's lists leave undecided.
 // They keep their numbers, and every other node is left with no weight and no conflicts.
 import ./graph { Graph }
+import ./reduce { Reduction }
 import ./selection { Weight, are_nodes, flags_of, is_ascending, nodes_where, set_flags }
 
 // `flags` says for each node whether it's open.
@@ -131,4 +132,29 @@ pub fn with_required(size: Size, take nodes: List<Size>, required: [Int]) -> Lis
   var is_chosen = flags_of(size, required)
   set_flags(edit is_chosen, nodes, true)
   nodes_where(is_chosen.size, node => is_chosen[node])
+}
+
+// Lists the open nodes that `open_weights` leaves with no weight, as reductions.
+pub fn worthless_nodes(weights: [Int], open: [Bool]) -> List<Reduction> {
+  proved require open.size == weights.size
+  claim every each in result {
+    each.rule == :worthless
+      and each.gain == 0
+      and each.node < weights.size
+      and weights[each.node] <= 0
+      and open[each.node]
+  }
+
+  claim every node, weight in weights {
+    if weight <= 0 and open[node] { result.has(Reduction { rule: :worthless, node, gain: 0 }) }
+  }
+
+  var reductions = List<Reduction>()
+  for node, weight in weights {
+    if weight <= 0 and open[node] {
+      reductions.push(Reduction { rule: :worthless, node, gain: 0 })
+    }
+  }
+
+  reductions
 }
