@@ -15,6 +15,7 @@ pub fn Problem.best_total(self) -> Int {
   best_from(@weights, clashes, 0, 0)
 }
 
+// allow(may-not-terminate): it nests once for each node, and is only given a few.
 fn best_from(weights: [Int], clashes: [u64], node: Int, chosen: u64) -> Int {
   if node == weights.size { return 0 }
   without = best_from(weights, clashes, node + 1, chosen)
@@ -93,6 +94,7 @@ pub fn Problem.best_obeying(self, lists: Lists) -> Int {
   best_obeying_from(self, lists, 0, []) else panic("no selection obeys the lists")
 }
 
+// allow(may-not-terminate): it nests once for each node, and is only given a few.
 fn best_obeying_from(problem: Problem, lists: Lists, node: Size, chosen: [Int]) -> Int? {
   if node == problem.weights.size { return chosen.sum(each => problem.weights[each]) }
   var totals = List<Int?>()
@@ -166,7 +168,7 @@ pub fn Problem.without_small_changes(
 pub fn Problem.with_gaps_filled(self, nodes: [Size], lists: Lists, favored: [Size]) -> List<Size> {
   var chosen = copy nodes
   for node in favored + @nodes().sorted_by(node => (-@weights[node], node)) {
-    if @is_open(node, lists) and @weights[node] > 0 and @is_conflict_free(chosen + [node]) {
+    if @is_open(node, lists) and @weights[node] > 0 and @is_conflict_free(copy chosen + [node]) {
       chosen.push(node)
     }
   }
