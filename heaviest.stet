@@ -276,4 +276,17 @@ pub proof fn what_a_least_gain_does(
       }
     }
   }
+
+  if previous.is_empty() or least_gain <= 1 { return }
+  if solve(weights, conflicts, budget, required, forbidden, previous) returns full {
+    if solve(weights, conflicts, budget, required, forbidden, previous, least_gain) returns held {
+      // Both calls find the same revision.
+      flags = open_flags(weights.size, conflicts, required, forbidden)
+      graph = open_graph(conflicts, flags)
+      left = open_weights(weights, flags)
+      revision = search_again(graph, left, budget.steps, budget.bytes, previous)
+      kept = hold_back(graph, left, revision, least_gain)
+      holding_back_beside_the_required(required, revision, kept, least_gain, full, held)
+    }
+  }
 }

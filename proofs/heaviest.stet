@@ -255,3 +255,26 @@ proof fn room_for_the_whole(open: OpenProblem, conflict_count: Int, budget: Budg
     is_roomy(open.graph, live_count(open.weights), 0, budget.bytes)
   }
 }
+
+// No change has a required node, so adding those makes no change and undoes none.
+proof fn holding_back_beside_the_required(
+  required: [Int],
+  revision: Revision,
+  kept: Revision,
+  least_gain: Int,
+  full: Answer,
+  held: Answer,
+) {
+  require kept.is_held_back_from(revision, least_gain), full.changes == revision.changes
+  require is_with_required(revision.carried_over, required, full.carried_over)
+  require is_with_required(revision.solution.chosen, required, full.chosen)
+  require is_with_required(kept.solution.chosen, required, held.chosen)
+  require every change in full.changes {
+    every node in change.added + change.dropped { not required.has(node) }
+  }
+
+  claim makes_just_the_large(full.changes, least_gain, held.chosen)
+  claim every node in full.carried_over {
+    if full.chosen.has(node) { held.chosen.has(node) }
+  }
+}

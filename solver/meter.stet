@@ -31,8 +31,10 @@ pub fn Meter.has_steps(self) -> Bool { @steps < @deadline }
 pub fn Meter.is_cut_off(self) -> Bool { @steps >= @cutoff }
 
 // Whether this many passes over the graph would end by the cutoff.
-pub fn Meter.allows_passes(self, count: u8, graph: Graph) -> Bool {
-  @steps + Int(count) * graph.entry_count <= @cutoff
+pub fn Meter.allows_passes(self, count: Size, graph: Graph) -> Bool {
+  proved require count <= 100  // Many more could overflow.
+
+  @steps + count * graph.entry_count <= @cutoff
 }
 
 // Whether it's the other one, with perhaps more steps spent.
