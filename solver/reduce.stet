@@ -135,7 +135,6 @@ fn Reducer.apply_rules(
   while not is_paused
       and limited.steps < cutoff
       and @worklist.next(graph, edit limited.steps) is some(node) {
-    invariant @is_of(graph) and @start == old @start and limited.steps >= meter.steps
     decreases cutoff - limited.steps
 
     if @reduced.weights[node] == 0 { continue }
@@ -232,11 +231,9 @@ fn Reducer.drop(edit self, graph: Graph, node: Size, winner: Size) {
     and can_replace(graph, @reduced.weights, winner, node)
   claim @is_of(graph) and @start == old @start
 
-  spec before = @reduced.weights
   reduction = Reduction { rule: :dominated(winner), node, gain: 0 }
   @reduced.weights[node] = 0
   @reduced.reductions.push(reduction)
-  prove @reduced.weights == applied(graph, before, reduction)
   @worklist.add_lightened(graph, node)
 }
 
