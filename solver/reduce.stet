@@ -131,18 +131,21 @@ fn Reducer.apply_rules(
   proved require @is_of(graph)
   claim @is_of(graph) and @start == old @start and meter.is_later_than(old meter)
 
-  var limited = meter.with_cutoff(cutoff), is_paused = false
+  var is_paused = false
   while not is_paused
-      and limited.steps < cutoff
-      and @worklist.next(graph, edit limited.steps) is some(node) {
-    decreases cutoff - limited.steps
+      and meter.steps < cutoff
+      and @worklist.next(graph, edit meter.steps) is some(node) {
+    decreases cutoff - meter.steps
 
     if @reduced.weights[node] == 0 { continue }
-    @examine(graph, node, edit limited)
-    is_paused = limited.steps >= pause
+
+    // With a count of its own, `stet add` can see that this loop's steps only rise.
+    var examination = Meter.unlimited().with_cutoff(cutoff - meter.steps)
+    @examine(graph, node, edit examination)
+    spend(edit meter.steps, examination.steps)
+    is_paused = meter.steps >= pause
   }
 
-  meter.steps = limited.steps
   is_paused
 }
 
