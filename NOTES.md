@@ -6,8 +6,8 @@ None.
 ## Rules that must always hold
 1. No two chosen nodes conflict.
 2. Every rejected node of positive weight that isn't forbidden has a chosen neighbor.
-3. Every required node is chosen and its weight counts. No forbidden node is chosen, and nor is any
-   other whose weight is 0 or less, unless it's required.
+3. Every required node is chosen and its weight counts. No forbidden node is chosen. A node whose
+   weight is 0 or less is never chosen, unless it's required.
 4. The answer's weight is the exact sum of its nodes, and it's called optimal only when that meets
    the upper bound. No conflict-free selection that obeys the required and forbidden lists weighs
    more than the bound, however small the budget, and whatever the previous selection is.
@@ -32,8 +32,7 @@ None.
 - Among equally heavy selections, which one is returned isn't promised, but the same call always
   returns the same one. A larger budget may return another.
 - Solving again may move nodes far from the edit, or with no edit at all, if the last answer wasn't
-  optimal and the move gains weight. At 0 steps it can too, and so can passing back an answer with
-  the same least gain, since its changes are worked out afresh.
+  optimal and the move gains weight. At 0 steps it can too.
 - A previous selection counts as given even if none of it is carried over. Each chosen node that
   isn't required is then a change of its own, which no least gain holds back.
 - A node that fills a gap after holding back is listed among the changes, alone or joined to others.
@@ -43,14 +42,11 @@ None.
   1. Each is searched for 10 passes, if that takes at most a tenth of the budget.
   2. One with over twice the average number of nodes gets a head start for annealing. The head
      starts take less than half of the steps.
-  3. They take turns, smallest first, on equal shares of the steps that are left. Many hard ones can
-     make that share too small to solve an easy one. A piece that isn't soon finished is annealed for
-     up to half of its share, for as long as that gains weight. If others are waiting, it stops
-     within about one pass over it of the end of its share. The last one finishes its branch, so it
-     may pass the budget, by 50 or so passes if it's dense.
-- The search may stop with steps to spare and no optimal answer, if its branches would need more than
-  the budget's bytes.
-- Settling the nodes that outweigh or dangle has no limit on its work. It usually takes a pass or two,
-  and on a graph that's built to be slow, about m × √m steps for m conflicts. Looking for `:clique`
-  and `:dominated` reductions stops after about 50 passes, so the list may lack some that would fit,
-  mostly where nodes have hundreds of neighbors. The search handles those nodes instead.
+  3. They take their turns, smallest first. A piece that isn't soon finished is annealed for up to
+     half of its share, for as long as that gains weight. If others are waiting, it stops within
+     about one pass over it of the end of its share. The last one's branch may pass the budget by 50
+     or so passes, if it's dense.
+- Settling the nodes that outweigh or dangle has no limit on its work. It usually takes a pass or
+  two, and on a graph that's built to be slow, about m × √m steps for m conflicts. Looking for
+  `:clique` and `:dominated` reductions stops after about 50 passes, so the list may lack some that
+  would fit, mostly where nodes have hundreds of neighbors. The search handles those nodes instead.
